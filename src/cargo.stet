@@ -1,0 +1,36 @@
+// What the two countries trade, and the ways to get it across the border.
+
+// `fee` is paid for a wagonload that's delivered within `hours_allowed` of its order. A crane takes
+// `crane_minutes` to move a load, and spills or breaks `crane_damage` dollars' worth.
+pub table Cargo | title: Str | fee: Int | hours_allowed: Int | crane_minutes: Int
+    | crane_damage: Int {
+  containers | "Containers" | 60  | 12 | 25  | 0
+  grain      | "Grain"      | 50  | 20 | 50  | 4
+  oil        | "Oil"        | 80  | 16 | 120 | 15
+  machines   | "Machines"   | 110 | 12 | 60  | 50
+  fruit      | "Fruit"      | 150 | 6  | 60  | 45
+}
+
+pub table Treatment | title: Str {
+  move_cargo        | "move the cargo"
+  swap_wheels       | "swap the wheels"
+  adjustable        | "adjustable wagon"
+}
+
+// The treatment that the player has assigned to each kind of cargo.
+pub type Plan { treatments: [Treatment; 5] }
+
+pub fn Plan.new(treatment: Treatment) -> Plan { Plan { treatments: [treatment; 5] } }
+
+pub fn Plan.of(self, cargo: Cargo) -> Treatment { @treatments[Int(cargo)] }
+
+pub fn Plan.assign(edit self, cargo: Cargo, treatment: Treatment) {
+  @treatments[Int(cargo)] = treatment
+}
+
+test "a treatment is assigned to one kind of cargo" {
+  (chosen, asked) = (each(Cargo.all), each(Cargo.all))
+  var plan = Plan.new(:move_cargo)
+  plan.assign(chosen, :adjustable)
+  expect plan.of(asked) == if asked == chosen { :adjustable } else { :move_cargo }
+}

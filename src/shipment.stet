@@ -1,0 +1,67 @@
+// One wagonload on its way from one country to the other, and the record of what held it up.
+import ./cargo { Cargo }
+import ./clock { Minute }
+import ./gauge { Gauge }
+
+// What a shipment can be waiting for.
+pub table Need     | title: Str {
+  home_wagon       | "wagon to load"
+  adjustable_wagon | "adjustable wagon"
+  train            | "next train"
+  arrival_track    | "arrival track"
+  engine           | "engine"
+  siding_space     | "siding space"
+  crane            | "crane"
+  empty_wagon      | "empty wagon"
+  jacks            | "jacks"
+  spare_wheels     | "spare wheels"
+  changer          | "gauge changer"
+  departure_track  | "departure track"
+}
+
+// A need, and the side on which it isn't met. Cranes, jacks and the changer serve both sides.
+pub data Shortage { need: Need, side: Gauge? = none }
+
+pub fn Shortage.title(self) -> Text {
+  if @side is some(gauge) { "{gauge.side} {@need.title}" } else { @need.title }
+}
+
+pub data Wait { shortage: Shortage, minutes: Int }
+
+// The time spent waiting, by cause.
+pub type Waits { causes: List<Wait> = [] }
+
+pub fn Waits.new() -> Waits { Waits {} }
+
+pub fn Waits.add(edit self, shortage: Shortage, minutes: Int) {
+  if edit @causes.first_where(wait => wait.shortage == shortage) is some(wait) {
+    wait.minutes += minutes
+  } else {
+    @causes.push(Wait { shortage, minutes })
+  }
+}
+
+pub fn Waits.longest_first(self) -> List<Wait> { @causes.sorted_by(wait => -wait.minutes) }
+
+pub data Shipment {
+  number: Int,
+  cargo: Cargo,
+  origin: Gauge,
+  ordered: Minute,
+  waits: Waits = Waits.new(),
+}
+
+pub fn Shipment.due(self) -> Minute { @ordered + @cargo.hours_allowed * clock.hour }
+
+test "waits add up by cause and side, and the longest comes first" {
+  west = Shortage { need: :engine, side: :standard }
+  east = Shortage { need: :engine, side: :broad }
+  var waits = Waits.new()
+  waits.add(west, 15)
+  waits.add(east, 10)
+  waits.add(east, 10)
+  expect waits.longest_first().map(wait => "{wait.shortage.title()} {wait.minutes}")
+    == ["east engine 20", "west engine 15"]
+}
+
+expect Shipment { number: 1, cargo: :fruit, origin: :broad, ordered: 30 }.due() == 390
