@@ -18,3 +18,7 @@ pub fn both<T: Copy>(value: T) -> Sides<T> { Sides { standard: value, broad: val
 pub fn Sides.on(self, gauge: Gauge) -> edit T {
   if gauge is :standard { @standard } else { @broad }
 }
+
+pub fn per_side<T: Copy>(value: fn(Gauge) -> T) -> Sides<T> {
+  Sides { standard: value(:standard), broad: value(:broad) }
+}

@@ -1,0 +1,163 @@
+// The work of the yard: which jobs there are, what's free to do them, and starting them.
+import ./cargo { Cargo, Plan }
+import ./clock { Minute }
+import ./dispatch { Job, Supplies, Task }
+import ./equipment { Equipment, Machine, train_length, wagons_per_siding }
+import ./fleet { Fleet, Wagon, WagonId }
+import ./gauge { Gauge, Sides }
+
+const shunting_minutes = 15
+const fetching_minutes = 20
+pub const jacking_minutes = 90
+pub const adjusting_minutes = 10
+
+// A job in progress. Its wagon and load were moved to where they're going as it started, so the
+// space and the parts that it needs can't be taken by another.
+pub data Work {
+  job: Job,
+  unit: Size,  // Which of the machines of its kind is doing it.
+  cargo: Cargo?,
+  receiver: WagonId?,  // The wagon that a crane is loading.
+  started: Minute,
+  ends: Minute,
+}
+
+pub type Yard {
+  pub readonly equipment: Equipment = Equipment {},
+  pub readonly running: List<Work> = [],
+  pub plan: Plan = Plan.new(:move_cargo),
+}
+  // The yard never runs more jobs than it has machines for.
+  claim every machine: Machine { in_use(@running, machine) <= @equipment.count(machine) }
+
+pub fn Yard.new() -> Yard { Yard {} }
+
+pub fn Yard.add_machine(edit self, machine: Machine) { @equipment.add(machine) }
+
+pub fn Yard.add_siding(edit self, side: Gauge) { @equipment.sidings.on(side) += 1 }
+
+fn machine_for(job: Job) -> Machine {
+  match job.task {
+    :break_up | :fetch | :assemble => :engine(job.side)
+    :transship => :crane
+    :swap_wheels => :jacks
+    :adjust => :changer
+  }
+}
+
+fn in_use(running: [Work], machine: Machine) -> Size {
+  running.count(work => machine_for(work.job) == machine)
+}
+
+pub fn Yard.work_of(self, machine: Machine, unit: Size) -> Work? {
+  @running.first_where(work => machine_for(work.job) == machine and work.unit == unit)
+}
+
+pub fn Yard.is_working_on(self, id: WagonId) -> Bool {
+  @running.any(work => work.job.wagon == id or work.receiver == id)
+}
+
+// An ordinary wagon can't use the changer, so if its cargo was assigned to adjustable wagons after
+// it was loaded, it goes to the jacks.
+fn Yard.crossing_task(self, wagon: Wagon, cargo: Cargo) -> Task {
+  if wagon.kind is :adjustable { return :adjust }
+  if @plan.of(cargo) is :move_cargo { :transship } else { :swap_wheels }
+}
+
+fn Yard.next_task(self, wagon: Wagon) -> Task? {
+  if wagon.track.zone is :arrival { return :break_up }
+  if wagon.track.zone is not :sidings { return none }
+  load = try wagon.load
+  if load.origin == wagon.track.gauge { @crossing_task(wagon, load.cargo) } else { :assemble }
+}
+
+// Every job that's waiting to start, whether or not it can.
+pub fn Yard.jobs(self, fleet: Fleet) -> List<Job> {
+  var jobs = List<Job>()
+  for id, wagon in fleet.wagons {
+    if @next_task(wagon) is some(task) and not @is_working_on(id) {
+      jobs.push(Job { task, wagon: id, side: wagon.track.gauge, due: wagon.load?.due() })
+    }
+  }
+
+  jobs
+}
+
+// The wagons that a crane could load. Adjustable ones are kept for the cargo that's assigned to
+// them.
+fn Yard.empties_for_crane(self, fleet: Fleet, side: Gauge) -> List<WagonId> {
+  fleet.ids_on(side, :sidings).filter(id => {
+    fleet.wagons[id].kind is :ordinary and fleet.wagons[id].load is none and not @is_working_on(id)
+  })
+}
+
+fn Yard.idle(self, machine: Machine) -> Size {
+  @equipment.count(machine) - in_use(@running, machine)
+}
+
+fn Yard.siding_room(self, fleet: Fleet, side: Gauge) -> Size {
+  @equipment.sidings.on(side) * wagons_per_siding - fleet.count_on(side, :sidings)
+}
+
+pub fn Yard.supplies(self, fleet: Fleet) -> Supplies {
+  Supplies {
+    engines: Sides { standard: @idle(:engine(:standard)), broad: @idle(:engine(:broad)) },
+    cranes: @idle(:crane),
+    jacks: @idle(:jacks),
+    changers: @idle(:changer),
+    spare_wheels: fleet.spare_wheels,
+    empty_wagons: gauge.per_side(side => @empties_for_crane(fleet, side).size),
+    siding_room: gauge.per_side(side => @siding_room(fleet, side)),
+    departure_room: gauge.per_side(side => Size(train_length - fleet.count_on(side, :departure))),
+  }
+}
+
+fn duration(task: Task, cargo: Cargo?) -> Int {
+  match task {
+    :break_up | :assemble => shunting_minutes
+    :fetch => fetching_minutes
+    :transship => cargo?.crane_minutes else panic("a crane only works on a loaded wagon")
+    :swap_wheels => jacking_minutes
+    :adjust => adjusting_minutes
+  }
+}
+
+fn Yard.start(edit self, job: Job, edit fleet: Fleet, now: Minute) -> Work {
+  // A job only ever starts if it's the most urgent of those that have all they need.
+  proved require dispatch.is_right_choice(job, @jobs(fleet), @supplies(fleet))
+  proved require in_use(@running, machine_for(job)) < @equipment.count(machine_for(job))
+
+  cargo = fleet.wagons[job.wagon].load?.cargo
+  var receiver: WagonId? = none
+  match job.task {
+    :break_up | :fetch => fleet.shunt(job.wagon, :sidings, now)
+    :assemble => fleet.shunt(job.wagon, :departure, now)
+    :swap_wheels | :adjust => fleet.cross(job.wagon, now)
+    :transship => {
+      empty = @empties_for_crane(fleet, job.side.other())[0]
+      load = fleet.unload(job.wagon)
+      fleet.load(empty, load)
+      receiver = empty
+    }
+  }
+
+  var unit: Size = 0
+  while @work_of(machine_for(job), unit) is not none { unit += 1 }
+  work = Work { job, unit, cargo, receiver, started: now, ends: now + duration(job.task, cargo) }
+  @running.push(work)
+  work
+}
+
+// Starts jobs, most urgent first, until none that's left can start. Returns those that it started.
+pub fn Yard.start_jobs(edit self, edit fleet: Fleet, now: Minute) -> List<Work> {
+  claim every job in @jobs(fleet) { not dispatch.is_ready(job, @supplies(fleet)) }
+
+  var started = List<Work>()
+  while dispatch.next_job(@jobs(fleet), @supplies(fleet)) is some(job) {
+    started.push(@start(job, edit fleet, now))
+  }
+
+  started
+}
+
+pub fn Yard.finish_jobs(edit self, now: Minute) { @running.retain(work => work.ends > now) }

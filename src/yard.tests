@@ -1,0 +1,95 @@
+import ./fleet { Kind, Zone }
+import ./shipment { Shipment }
+
+data Scene { yard: Yard = Yard.new(), fleet: Fleet = Fleet.new(), now: Minute = 0 }
+
+fn Scene.add_empty(edit self, side: Gauge, zone: Zone, kind: Kind = :ordinary) -> WagonId {
+  id = @fleet.wagons.size
+  @fleet.buy_wagon(kind, side, @now)
+  @fleet.shunt(id, zone, @now)
+  id
+}
+
+fn Scene.add_eastbound(edit self, cargo: Cargo, zone: Zone, kind: Kind = :ordinary) -> WagonId {
+  id = @add_empty(:standard, zone, kind)
+  @fleet.load(id, Shipment { number: id, cargo, origin: :standard, ordered: @now })
+  id
+}
+
+// Returns when each job started, and what it was.
+fn Scene.run(edit self, minutes: Int) -> List<(Minute, Task, WagonId)> {
+  var log = List<(Minute, Task, WagonId)>()
+  for _ in 0..minutes by clock.step {
+    @yard.finish_jobs(@now)
+    for work in @yard.start_jobs(edit @fleet, @now) {
+      log.push((@now, work.job.task, work.job.wagon))
+    }
+
+    @now += clock.step
+  }
+
+  log
+}
+
+test "a crane moves the load into a wagon of the other width, and leaves an empty behind" {
+  var scene = Scene {}
+  loaded = scene.add_eastbound(:containers, :arrival)
+  empty = scene.add_empty(:broad, :sidings)
+  expect scene.run(120)
+    == [(0, :break_up, loaded), (15, :transship, loaded), (40, :assemble, empty)]
+  expect scene.fleet.wagons[loaded].is_on(:standard, :sidings)
+  expect scene.fleet.wagons[loaded].load is none
+  expect scene.fleet.wagons[empty].is_on(:broad, :departure)
+  expect scene.fleet.wagons[empty].load?.cargo == :containers
+}
+
+test "the jacks wait for a spare set of the other width" {
+  var scene = Scene {}
+  scene.yard.plan.assign(:oil, each(:swap_wheels, :adjustable))
+  scene.fleet.buy_wheel_set(:standard)
+  id = scene.add_eastbound(:oil, :sidings)
+  expect scene.run(60).is_empty()
+  scene.fleet.buy_wheel_set(:broad)
+  expect scene.run(120) == [(60, :swap_wheels, id), (150, :assemble, id)]
+  expect scene.fleet.spare_wheels == Sides { standard: 2, broad: 0 }
+}
+
+test "an adjustable wagon uses the changer, whatever its cargo is assigned to now" {
+  var scene = Scene {}
+  id = scene.add_eastbound(:fruit, :sidings, :adjustable)
+  expect scene.run(60) == [(0, :adjust, id), (10, :assemble, id)]
+}
+
+test "two cranes don't share one empty wagon, and the urgent load gets it" {
+  var scene = Scene {}
+  scene.yard.add_machine(:crane)
+  _ = scene.add_eastbound(:grain, :sidings)
+  fruit = scene.add_eastbound(:fruit, :sidings)
+  _ = scene.add_empty(:broad, :sidings)
+  expect scene.run(30) == [(0, :transship, fruit)]
+}
+
+test "two jacks don't share one spare set" {
+  var scene = Scene { yard: Yard { plan: Plan.new(:swap_wheels) } }
+  scene.yard.add_machine(:jacks)
+  scene.fleet.buy_wheel_set(:broad)
+  _ = scene.add_eastbound(:grain, :sidings)
+  oil = scene.add_eastbound(:oil, :sidings)
+  expect scene.run(60) == [(0, :swap_wheels, oil)]
+}
+
+test "a train that doesn't fit in the sidings waits for another to be built" {
+  var scene = Scene {}
+  for _ in 0..8 { _ = scene.add_eastbound(:grain, :arrival) }
+  expect scene.run(240).size == 6
+  scene.yard.add_siding(:standard)
+  expect scene.run(240).size == 2
+}
+
+test "each machine of a kind has its own number" {
+  var scene = Scene {}
+  scene.yard.add_machine(:engine(:standard))
+  for _ in 0..3 { _ = scene.add_eastbound(:grain, :arrival) }
+  _ = scene.run(5)
+  expect scene.yard.running.map(work => work.unit) == [0, 1]
+}
