@@ -67,6 +67,10 @@ pub fn Fleet.ids_on(self, gauge: Gauge, zone: Zone) -> List<WagonId> {
   ids
 }
 
+pub fn Fleet.idle_wagon(self, gauge: Gauge, kind: Kind) -> WagonId? {
+  @wagons.find_where(wagon => wagon.is_on(gauge, :depot) and wagon.kind == kind)
+}
+
 fn free_spot(wagons: [Wagon], track: Track) -> Size {
   taken = Set.of(wagons.filter_map(wagon => if wagon.track == track { wagon.spot } else { none }))
   var spot: Size = 0

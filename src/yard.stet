@@ -2,9 +2,10 @@
 import ./cargo { Cargo, Plan }
 import ./clock { Minute }
 import ./dispatch { Job, Supplies, Task }
+import ./empties { Empties }
 import ./equipment { Equipment, Machine, train_length, wagons_per_siding }
-import ./fleet { Fleet, Wagon, WagonId }
-import ./gauge { Gauge, Sides }
+import ./fleet { Fleet, Kind, Wagon, WagonId }
+import ./gauge { Gauge }
 
 const shunting_minutes = 15
 const fetching_minutes = 20
@@ -26,6 +27,7 @@ pub type Yard {
   pub readonly equipment: Equipment = Equipment {},
   pub readonly running: List<Work> = [],
   pub plan: Plan = Plan.new(:move_cargo),
+  pub empties: Empties = Empties.new(),
 }
   // The yard never runs more jobs than it has machines for.
   claim every machine: Machine { in_use(@running, machine) <= @equipment.count(machine) }
@@ -72,7 +74,7 @@ fn Yard.next_task(self, wagon: Wagon) -> Task? {
 }
 
 // Every job that's waiting to start, whether or not it can.
-pub fn Yard.jobs(self, fleet: Fleet) -> List<Job> {
+pub fn Yard.jobs(self, fleet: Fleet, now: Minute) -> List<Job> {
   var jobs = List<Job>()
   for id, wagon in fleet.wagons {
     if @next_task(wagon) is some(task) and not @is_working_on(id) {
@@ -80,15 +82,24 @@ pub fn Yard.jobs(self, fleet: Fleet) -> List<Job> {
     }
   }
 
+  for side in Gauge.all {
+    for kind in Kind.all {
+      free = @free_empties(fleet, side, kind)
+      coming = empties_in_sidings(fleet, side, kind).size - free.size
+      jobs.append(@empties.jobs(fleet, kind, side, free, coming, now))
+    }
+  }
+
   jobs
 }
 
-// The wagons that a crane could load. Adjustable ones are kept for the cargo that's assigned to
-// them.
-fn Yard.empties_for_crane(self, fleet: Fleet, side: Gauge) -> List<WagonId> {
-  fleet.ids_on(side, :sidings).filter(id => {
-    fleet.wagons[id].kind is :ordinary and fleet.wagons[id].load is none and not @is_working_on(id)
-  })
+fn empties_in_sidings(fleet: Fleet, side: Gauge, kind: Kind) -> List<WagonId> {
+  fleet.ids_on(side, :sidings)
+    .filter(id => fleet.wagons[id].kind == kind and fleet.wagons[id].load is none)
+}
+
+fn Yard.free_empties(self, fleet: Fleet, side: Gauge, kind: Kind) -> List<WagonId> {
+  empties_in_sidings(fleet, side, kind).filter(id => not @is_working_on(id))
 }
 
 fn Yard.idle(self, machine: Machine) -> Size {
@@ -101,12 +112,12 @@ fn Yard.siding_room(self, fleet: Fleet, side: Gauge) -> Size {
 
 pub fn Yard.supplies(self, fleet: Fleet) -> Supplies {
   Supplies {
-    engines: Sides { standard: @idle(:engine(:standard)), broad: @idle(:engine(:broad)) },
+    engines: gauge.per_side(side => @idle(:engine(side))),
     cranes: @idle(:crane),
     jacks: @idle(:jacks),
     changers: @idle(:changer),
     spare_wheels: fleet.spare_wheels,
-    empty_wagons: gauge.per_side(side => @empties_for_crane(fleet, side).size),
+    empty_wagons: gauge.per_side(side => @free_empties(fleet, side, :ordinary).size),
     siding_room: gauge.per_side(side => @siding_room(fleet, side)),
     departure_room: gauge.per_side(side => Size(train_length - fleet.count_on(side, :departure))),
   }
@@ -124,7 +135,7 @@ fn duration(task: Task, cargo: Cargo?) -> Int {
 
 fn Yard.start(edit self, job: Job, edit fleet: Fleet, now: Minute) -> Work {
   // A job only ever starts if it's the most urgent of those that have all they need.
-  proved require dispatch.is_right_choice(job, @jobs(fleet), @supplies(fleet))
+  proved require dispatch.is_right_choice(job, @jobs(fleet, now), @supplies(fleet))
   proved require in_use(@running, machine_for(job)) < @equipment.count(machine_for(job))
 
   cargo = fleet.wagons[job.wagon].load?.cargo
@@ -132,9 +143,14 @@ fn Yard.start(edit self, job: Job, edit fleet: Fleet, now: Minute) -> Work {
   match job.task {
     :break_up | :fetch => fleet.shunt(job.wagon, :sidings, now)
     :assemble => fleet.shunt(job.wagon, :departure, now)
-    :swap_wheels | :adjust => fleet.cross(job.wagon, now)
+    :swap_wheels | :adjust => {
+      fleet.cross(job.wagon, now)
+      if cargo is none {
+        @empties.note_crossing(fleet.wagons[job.wagon].kind, job.side)
+      }
+    }
     :transship => {
-      empty = @empties_for_crane(fleet, job.side.other())[0]
+      empty = @free_empties(fleet, job.side.other(), :ordinary)[0]
       load = fleet.unload(job.wagon)
       fleet.load(empty, load)
       receiver = empty
@@ -150,10 +166,10 @@ fn Yard.start(edit self, job: Job, edit fleet: Fleet, now: Minute) -> Work {
 
 // Starts jobs, most urgent first, until none that's left can start. Returns those that it started.
 pub fn Yard.start_jobs(edit self, edit fleet: Fleet, now: Minute) -> List<Work> {
-  claim every job in @jobs(fleet) { not dispatch.is_ready(job, @supplies(fleet)) }
+  claim every job in @jobs(fleet, now) { not dispatch.is_ready(job, @supplies(fleet)) }
 
   var started = List<Work>()
-  while dispatch.next_job(@jobs(fleet), @supplies(fleet)) is some(job) {
+  while dispatch.next_job(@jobs(fleet, now), @supplies(fleet)) is some(job) {
     started.push(@start(job, edit fleet, now))
   }
 

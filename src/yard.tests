@@ -1,4 +1,5 @@
 import ./fleet { Kind, Zone }
+import ./gauge { Sides }
 import ./shipment { Shipment }
 
 data Scene { yard: Yard = Yard.new(), fleet: Fleet = Fleet.new(), now: Minute = 0 }
@@ -92,4 +93,43 @@ test "each machine of a kind has its own number" {
   for _ in 0..3 { _ = scene.add_eastbound(:grain, :arrival) }
   _ = scene.run(5)
   expect scene.yard.running.map(work => work.unit) == [0, 1]
+}
+
+test "empties are fetched from the depot until there are enough" {
+  var scene = Scene {}
+  for _ in 0..5 { _ = scene.add_empty(:broad, :depot) }
+  expect scene.run(240) == [(0, :fetch, 0), (20, :fetch, 1)]
+}
+
+test "empties beyond twice the number to keep are sent home, as is every adjustable one" {
+  var scene = Scene {}
+  for _ in 0..5 { _ = scene.add_empty(:broad, :sidings) }
+  adjustable = scene.add_empty(:broad, :sidings, :adjustable)
+  expect scene.run(240) == [(0, :assemble, 4), (15, :assemble, adjustable)]
+}
+
+test "an order to send empties west is spread over the day, and brings broad wheels back" {
+  var scene = Scene {}
+  scene.yard.empties.keep = gauge.both(0)
+  scene.yard.empties.change_transfer(:ordinary, -2)
+  for _ in 0..5 {
+    _ = scene.add_empty(:broad, :depot)
+    scene.fleet.buy_wheel_set(:standard)
+  }
+
+  expect scene.run(clock.day).filter(entry => entry.1 is :swap_wheels).map(entry => entry.0)
+    == [20, 740]
+  expect scene.fleet.spare_wheels == Sides { standard: 3, broad: 2 }
+  expect scene.fleet.count_on(:standard, :departure) == 2
+
+  scene.yard.empties.start_day()
+  expect scene.run(clock.day).count(entry => entry.1 is :swap_wheels) == 2
+}
+
+test "adjustable empties are sent across through the changer" {
+  var scene = Scene {}
+  scene.yard.empties.change_transfer(:adjustable, 1)
+  id = scene.add_empty(:standard, :depot, :adjustable)
+  expect scene.run(120) == [(0, :fetch, id), (20, :adjust, id), (30, :assemble, id)]
+  expect scene.fleet.wagons[id].is_on(:broad, :departure)
 }

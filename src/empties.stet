@@ -1,0 +1,69 @@
+// The player's standing orders for empty wagons, and the jobs that follow from them.
+import ./clock { Minute }
+import ./dispatch { Job, Task }
+import ./fleet { Fleet, Kind, WagonId }
+import ./gauge { Gauge, Sides, both }
+
+// An order to send empty wagons across the border. `per_day` is positive for east, and negative for
+// west. `sent_today` is counted by the side that they left.
+data Transfer { per_day: Int = 0, sent_today: Sides<Size> = both(0) }
+
+pub type Empties {
+  // How many ordinary empties to keep in each side's sidings, for the cranes. If there are fewer,
+  // they're fetched from the depot. If there are over twice as many, the rest are sent home.
+  pub keep: Sides<Size> = both(2),
+  ordinary: Transfer = Transfer {},
+  adjustable: Transfer = Transfer {},
+}
+
+pub fn Empties.new() -> Empties { Empties {} }
+
+fn Empties.transfer(self, kind: Kind) -> edit Transfer {
+  if kind is :ordinary { @ordinary } else { @adjustable }
+}
+
+pub fn Empties.eastward_per_day(self, kind: Kind) -> Int { @transfer(kind).per_day }
+
+pub fn Empties.change_transfer(edit self, kind: Kind, eastward: Int) {
+  @transfer(kind).per_day += eastward
+}
+
+pub fn Empties.note_crossing(edit self, kind: Kind, from: Gauge) {
+  @transfer(kind).sent_today.on(from) += 1
+}
+
+pub fn Empties.start_day(edit self) {
+  for kind in Kind.all { @transfer(kind).sent_today = both(0) }
+}
+
+// A day's transfers are spread over the day, so that they don't all take the jacks at midnight.
+fn Transfer.is_due(self, from: Gauge, now: Minute) -> Bool {
+  quota = if from is :standard { @per_day } else { -@per_day }
+  @sent_today.on(from) * clock.day < quota * (now % clock.day + 1)
+}
+
+// Returns the jobs for one kind of wagon on one side. `free` are its empties in the sidings that no
+// job is using, and `coming` counts those that a job is about to leave there.
+pub fn Empties.jobs(
+  self,
+  fleet: Fleet,
+  kind: Kind,
+  side: Gauge,
+  free: [WagonId],
+  coming: Size,
+  now: Minute,
+) -> List<Job> {
+  keep = if kind is :ordinary { @keep.on(side) } else { 0 }
+  to_cross = if @transfer(kind).is_due(side, now) { 1 } else { 0 }
+  var wanted = List<(Task, WagonId)>()
+  if to_cross > 0 and free.first() is some(id) {
+    wanted.push((if kind is :ordinary { :swap_wheels } else { :adjust }, id))
+  }
+
+  if free.size > 2 * keep + to_cross { wanted.push((:assemble, free[free.size - 1])) }
+  if free.size + coming < keep + to_cross and fleet.idle_wagon(side, kind) is some(id) {
+    wanted.push((:fetch, id))
+  }
+
+  wanted.map(((task, wagon)) => Job { task, wagon, side, due: none })
+}
