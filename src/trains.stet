@@ -1,0 +1,77 @@
+// The trains between the two countries and the yard. Each side has one line in and one line out,
+// and a line carries one train at a time.
+import ./clock { Minute }
+import ./equipment { train_length }
+import ./fleet { Fleet, Wagon, Zone }
+import ./gauge { Gauge }
+import ./shipment { Shipment }
+import ./yard { Yard }
+
+pub const journey_minutes = clock.hour
+const timetable_interval = 2 * clock.hour
+const unloading_minutes = 4 * clock.hour
+
+// A train leaves on every even hour, or as soon as it's full.
+fn is_time_to_leave(wagons: Size, now: Minute) -> Bool {
+  now % timetable_interval == 0 or wagons >= train_length
+}
+
+pub fn has_finished_journey(wagon: Wagon, now: Minute) -> Bool {
+  now - wagon.since >= journey_minutes
+}
+
+// Whether a train is standing at this side's signal, because the arrival track isn't clear.
+pub fn is_held(fleet: Fleet, side: Gauge, now: Minute) -> Bool {
+  fleet.wagons.any(wagon => wagon.is_on(side, :inbound) and has_finished_journey(wagon, now))
+}
+
+fn send_train(edit fleet: Fleet, yard: Yard, side: Gauge, from: Zone, line: Zone, now: Minute) {
+  var ready = fleet.ids_on(side, from).filter(id => not yard.is_working_on(id))
+  if fleet.count_on(side, line) > 0 or not is_time_to_leave(ready.size, now) { return }
+
+  // When there are more wagons than fit, the most urgent go first. A departure track never has
+  // more.
+  if ready.size > train_length {
+    ready.sort_by(
+      id => fleet.wagons[id].load?.due()
+        else panic("only a loaded wagon waits for a train to the yard")
+    )
+  }
+
+  for id in ready.first_items(train_length) { fleet.shunt(id, line, now) }
+}
+
+fn deliver(edit fleet: Fleet, side: Gauge, now: Minute) -> List<Shipment> {
+  var delivered = List<Shipment>()
+  for id in fleet.ids_on(side, :outbound) {
+    if not has_finished_journey(fleet.wagons[id], now) { continue }
+    if fleet.wagons[id].load is none {
+      fleet.shunt(id, :depot, now)
+    } else {
+      delivered.push(fleet.unload(id))
+      fleet.shunt(id, :unloading, now)
+    }
+  }
+
+  delivered
+}
+
+// Moves every train that's due to move, and returns the shipments that reached their customers.
+pub fn run(edit fleet: Fleet, yard: Yard, now: Minute) -> List<Shipment> {
+  var delivered = List<Shipment>()
+  for side in Gauge.all {
+    for id in fleet.ids_on(side, :unloading) {
+      if now - fleet.wagons[id].since >= unloading_minutes { fleet.shunt(id, :depot, now) }
+    }
+
+    delivered.append(deliver(edit fleet, side, now))
+    send_train(edit fleet, yard, side, :departure, :outbound, now)
+    if is_held(fleet, side, now) and fleet.count_on(side, :arrival) == 0 {
+      for id in fleet.ids_on(side, :inbound) { fleet.shunt(id, :arrival, now) }
+    }
+
+    send_train(edit fleet, yard, side, :loading, :inbound, now)
+  }
+
+  delivered
+}

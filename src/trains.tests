@@ -1,0 +1,61 @@
+import ./cargo { Cargo }
+
+fn add_load(edit fleet: Fleet, zone: Zone, cargo: Cargo = :grain) {
+  id = fleet.wagons.size
+  fleet.buy_wagon(:ordinary, :standard, 0)
+  fleet.shunt(id, zone, 0)
+  fleet.load(id, Shipment { number: id, cargo, origin: :standard, ordered: 0 })
+}
+
+// Returns when the first wagon entered each zone, in the ten hours after 00:05.
+fn journey(edit fleet: Fleet) -> List<(Minute, Zone)> {
+  var stops = List<(Minute, Zone)>()
+  for now in 5..600 by clock.step {
+    _ = run(edit fleet, Yard.new(), now)
+    if fleet.wagons[0].since == now { stops.push((now, fleet.wagons[0].track.zone)) }
+  }
+
+  stops
+}
+
+test "a short train waits for the even hour, and takes an hour to arrive" {
+  var fleet = Fleet.new()
+  add_load(edit fleet, :loading)
+  expect journey(edit fleet) == [(120, :inbound), (180, :arrival)]
+}
+
+test "a full train leaves at once, with the most urgent loads" {
+  var fleet = Fleet.new()
+  for _ in 0..8 { add_load(edit fleet, :loading) }
+  add_load(edit fleet, :loading, :fruit)
+  _ = run(edit fleet, Yard.new(), 5)
+  expect fleet.ids_on(:standard, :loading) == [7]
+}
+
+test "a train is held at the signal until the arrival track is clear" {
+  var fleet = Fleet.new()
+  add_load(edit fleet, :loading)
+  add_load(edit fleet, :arrival)
+  expect journey(edit fleet) == [(120, :inbound)] and is_held(fleet, :standard, 600)
+  fleet.shunt(1, :sidings, 600)
+  _ = run(edit fleet, Yard.new(), 605)
+  expect fleet.wagons[0].track.zone == :arrival
+}
+
+test "a departure delivers its load, and the wagon is free four hours later" {
+  var fleet = Fleet.new()
+  add_load(edit fleet, :departure)
+  var same = copy fleet
+  expect journey(edit fleet) == [(120, :outbound), (180, :unloading), (420, :depot)]
+  expect run(edit same, Yard.new(), 120).is_empty()
+  expect run(edit same, Yard.new(), 180).map(delivered => delivered.number) == [0]
+}
+
+test "a train doesn't leave with a wagon that an engine is still bringing" {
+  var fleet = Fleet.new(), yard = Yard.new()
+  fleet.buy_wagon(:adjustable, :standard, 0)
+  fleet.shunt(0, :sidings, 0)
+  _ = yard.start_jobs(edit fleet, 115)
+  _ = run(edit fleet, yard, 120)
+  expect fleet.wagons[0].track.zone == :departure
+}
