@@ -1,0 +1,128 @@
+// The customers: they place orders, load wagons, and give up on shipments that are a day late.
+import ./cargo { Plan }
+import ./clock { Minute }
+import ./fleet { Fleet, Kind, WagonId }
+import ./gauge { Gauge }
+import ./shipment { Need, Shipment, Shortage }
+import ./trains
+import ./yard { Yard }
+
+// A shipment that's this late is taken away by road.
+const patience = clock.day
+
+pub type Shippers {
+  // The orders that haven't been placed yet, with the next one last.
+  future: List<Shipment>,
+  // The orders that have no wagon yet.
+  pub readonly backlog: List<Shipment> = [],
+}
+
+// `orders` has the earliest first.
+pub fn Shippers.new(orders: [Shipment]) -> Shippers { Shippers { future: orders.reversed() } }
+
+pub fn Shippers.place_orders(edit self, now: Minute) {
+  while @future.last() is some(next) and next.ordered <= now {
+    @backlog.push(@future.remove(@future.size - 1))
+  }
+}
+
+fn kind_needed(order: Shipment, plan: Plan) -> Kind {
+  if plan.of(order.cargo) is :adjustable { :adjustable } else { :ordinary }
+}
+
+// Gives each depot's wagons to the orders that are due first.
+pub fn Shippers.load_wagons(edit self, edit fleet: Fleet, plan: Plan, now: Minute) {
+  for order in replace(edit @backlog, []).sorted_by(waiting => waiting.due()) {
+    if fleet.idle_wagon(order.origin, kind_needed(order, plan)) is some(id) {
+      fleet.load(id, order)
+      fleet.shunt(id, :loading, now)
+    } else {
+      @backlog.push(order)
+    }
+  }
+}
+
+fn is_hopeless(order: Shipment, now: Minute) -> Bool { now >= order.due() + patience }
+
+// Removes and returns the shipments that go by road. One that a machine is working on is left until
+// that job ends, and one on its last train is left to arrive.
+pub fn Shippers.give_up(edit self, edit fleet: Fleet, yard: Yard, now: Minute) -> List<Shipment> {
+  var lost = @backlog.filter(order => is_hopeless(order, now))
+  @backlog.retain(order => not is_hopeless(order, now))
+  for id in 0..fleet.wagons.size {
+    zone = fleet.wagons[id].track.zone
+    if zone is :outbound or yard.is_working_on(id) { continue }
+    if fleet.wagons[id].load is some(load) and is_hopeless(load, now) {
+      lost.push(fleet.unload(id))
+      if zone is :loading { fleet.shunt(id, :depot, now) }
+    }
+  }
+
+  lost
+}
+
+fn missing_wagon(order: Shipment, plan: Plan) -> Shortage {
+  need: Need = if kind_needed(order, plan) is :ordinary { :home_wagon } else { :adjustable_wagon }
+  Shortage { need, side: order.origin }
+}
+
+// Returns what each loaded wagon that's standing still is waiting for.
+fn held_wagons(fleet: Fleet, yard: Yard, now: Minute) -> List<(WagonId, Shortage)> {
+  var held = List<(WagonId, Shortage)>()
+  supplies = yard.supplies(fleet)
+  for job in yard.jobs(fleet, now) {
+    if job.due is not none and supplies.shortage(job) is some(shortage) {
+      held.push((job.wagon, shortage))
+    }
+  }
+
+  for side in Gauge.all {
+    next_train = Shortage { need: :train, side }
+    for id in fleet.ids_on(side, :departure) {
+      if fleet.wagons[id].load is not none and not yard.is_working_on(id) {
+        held.push((id, next_train))
+      }
+    }
+
+    // A train at the signal also blocks the line for those behind it.
+    if trains.is_held(fleet, side, now) {
+      for id in fleet.ids_on(side, :inbound) + fleet.ids_on(side, :loading) {
+        if fleet.wagons[id].load is not none {
+          held.push((id, Shortage { need: :arrival_track, side }))
+        }
+      }
+    } else {
+      for id in fleet.ids_on(side, :loading) { held.push((id, next_train)) }
+    }
+  }
+
+  held
+}
+
+// Charges the next step of time to whatever each shipment is waiting for. Returns those shortages,
+// with one for each shipment.
+pub fn Shippers.record_waits(
+  edit self,
+  edit fleet: Fleet,
+  yard: Yard,
+  now: Minute,
+) -> List<Shortage> {
+  var shortages = List<Shortage>()
+  for edit order in @backlog {
+    shortage = missing_wagon(order, yard.plan)
+    order.waits.add(shortage, clock.step)
+    shortages.push(shortage)
+  }
+
+  for (id, shortage) in held_wagons(fleet, yard, now) {
+    fleet.record_wait(id, shortage, clock.step)
+    shortages.push(shortage)
+  }
+
+  shortages
+}
+
+// Every shipment that has been ordered, and not yet delivered or lost.
+pub fn Shippers.open_shipments(self, fleet: Fleet) -> List<Shipment> {
+  @backlog + fleet.wagons.filter_map(wagon => wagon.load)
+}
