@@ -1,0 +1,81 @@
+// The daily sheet: a day's money, and each late shipment with what it waited for.
+import ./clock { Minute }
+import ./shipment { Shipment, Wait, Waits }
+
+pub table Account | title: Str {
+  fees            | "Fees"
+  fines           | "Fines"
+  handling        | "Handling"
+  damage          | "Damage"
+  upkeep          | "Upkeep"
+  purchases       | "Purchases"
+}
+
+pub table Outcome | title: Str {
+  delivered       | "arrived"
+  lost            | "by road"
+  overdue         | "not yet"  // It was still on its way at midnight.
+}
+
+pub data Late { shipment: Shipment, outcome: Outcome, minutes_late: Int }
+
+// Cash isn't stored anywhere else, so no payment can miss the sheet.
+pub type Sheet {
+  pub readonly day: Int,
+  pub readonly opening_cash: Int,
+  amounts: [Int; 6] = [0; 6],
+  pub readonly on_time: Size = 0,
+  pub readonly late: List<Late> = [],
+}
+
+pub fn Sheet.new(day: Int, opening_cash: Int) -> Sheet { Sheet { day, opening_cash } }
+
+pub fn Sheet.amount(self, account: Account) -> Int { @amounts[Int(account)] }
+
+pub fn Sheet.cash(self) -> Int { @opening_cash + @amounts.sum() }
+
+pub fn Sheet.pay(edit self, account: Account, dollars: Int) { @amounts[Int(account)] -= dollars }
+
+fn Sheet.list_as_late(edit self, shipment: Shipment, outcome: Outcome, now: Minute) {
+  @late.push(Late { shipment, outcome, minutes_late: now - shipment.due() })
+}
+
+// A late delivery earns half of its fee.
+pub fn Sheet.settle_delivery(edit self, shipment: Shipment, now: Minute) {
+  @amounts[Int(Account.fees)] += shipment.cargo.fee
+  if now <= shipment.due() {
+    @on_time += 1
+  } else {
+    @pay(:fines, shipment.cargo.fee / 2)
+    @list_as_late(shipment, :delivered, now)
+  }
+}
+
+// A shipment that goes by road earns nothing, and costs half of its fee.
+pub fn Sheet.settle_loss(edit self, shipment: Shipment, now: Minute) {
+  @pay(:fines, shipment.cargo.fee / 2)
+  @list_as_late(shipment, :lost, now)
+}
+
+// Adds the open shipments that are already late, and puts the latest first.
+pub fn Sheet.close(edit self, open: [Shipment], now: Minute) {
+  for shipment in open {
+    if now > shipment.due() { @list_as_late(shipment, :overdue, now) }
+  }
+
+  @late.sort_by(entry => -entry.minutes_late)
+}
+
+pub fn Sheet.count(self, outcome: Outcome) -> Size {
+  @late.count(entry => entry.outcome == outcome)
+}
+
+// What the late shipments waited for, added up, with the longest first.
+pub fn Sheet.causes(self) -> List<Wait> {
+  var total = Waits.new()
+  for entry in @late {
+    for wait in entry.shipment.waits.longest_first() { total.add(wait.shortage, wait.minutes) }
+  }
+
+  total.longest_first()
+}
