@@ -1,0 +1,183 @@
+// One season at the border: the passing of time, the money, and all that the player can do.
+import ./cargo { Cargo, Treatment }
+import ./clock { Minute }
+import ./dispatch { Task }
+import ./fleet { Fleet, Kind }
+import ./gauge { Gauge }
+import ./sheet { Sheet }
+import ./shipment { Shortage }
+import ./shippers { Shippers }
+import ./trade
+import ./trains
+import ./yard { Yard }
+
+const starting_cash = 2000
+const starting_wagons = 14
+const starting_adjustables = 1
+const starting_spares = 4
+
+// The bank closes a yard that owes more than this at midnight.
+pub const overdraft = 1000
+
+// `upkeep` is paid each midnight. An item that isn't `for_one_side` stands on the border itself.
+pub table Item     | title: Str         | price: Int | upkeep: Int | for_one_side: Bool {
+  crane            | "Crane"            | 1200       | 80          | false
+  jacks            | "Jacks"            | 700        | 40          | false
+  engine           | "Shunting engine"  | 900        | 70          | true
+  siding           | "Siding"           | 400        | 10          | true
+  wheel_set        | "Spare wheel set"  | 60         | 0           | true
+  wagon            | "Wagon"            | 180        | 5           | true
+  adjustable_wagon | "Adjustable wagon" | 500        | 25          | true
+}
+
+pub table running_cost(task: Task) -> Int {
+  :break_up or :assemble => 1
+  :fetch                 => 6
+  :transship             => 4
+  :swap_wheels           => 10
+  :adjust                => 2
+}
+
+pub type Status = playing | season_over | bankrupt
+
+pub type Game {
+  pub readonly seed: Int,
+  pub readonly now: Minute = 0,
+  pub readonly status: Status = :playing,
+  pub readonly fleet: Fleet,
+  pub readonly yard: Yard = Yard.new(),
+  pub readonly shippers: Shippers,
+  pub readonly today: Sheet = Sheet.new(1, starting_cash),
+  pub readonly sheets: List<Sheet> = [],
+  // What the shipments that are standing still are waiting for, with one entry for each.
+  pub readonly shortages: List<Shortage> = [],
+}
+  // The number of wheel sets of each width changes only by purchase.
+  claim every method except [buy] { @fleet.wheel_sets() == (old @fleet).wheel_sets() }
+
+pub fn Game.new(seed: Int) -> Game {
+  var fleet = Fleet.new()
+  for side in Gauge.all {
+    for _ in 0..starting_wagons { fleet.buy_wagon(:ordinary, side, 0) }
+    for _ in 0..starting_adjustables { fleet.buy_wagon(:adjustable, side, 0) }
+    for _ in 0..starting_spares { fleet.buy_wheel_set(side) }
+  }
+
+  Game { seed, fleet, shippers: Shippers.new(trade.orders(seed)) }
+}
+
+pub fn Game.cash(self) -> Int { @today.cash() }
+
+// How many of an item there are on a side. For wheel sets, it counts the spares.
+pub fn Game.owned(self, item: Item, side: Gauge) -> Size {
+  match item {
+    :crane => @yard.equipment.cranes
+    :jacks => @yard.equipment.jacks
+    :engine => @yard.equipment.engines.on(side)
+    :siding => @yard.equipment.sidings.on(side)
+    :wheel_set => @fleet.spare_wheels.on(side)
+    :wagon => @fleet.wagons.count(wagon => wagon.kind is :ordinary and wagon.wheels == side)
+    :adjustable_wagon =>
+      @fleet.wagons.count(wagon => wagon.kind is :adjustable and wagon.wheels == side)
+  }
+}
+
+pub fn Game.upkeep(self) -> Int {
+  Item.all.sum(item => {
+    across = if item.for_one_side { @owned(item, :broad) } else { 0 }
+    item.upkeep * (@owned(item, :standard) + across)
+  })
+}
+
+// Returns false, and changes nothing, if there's too little cash or the game is over.
+pub fn Game.buy(edit self, item: Item, side: Gauge) -> Bool {
+  claim result == (old @status is :playing and (old self).cash() >= item.price)
+  claim if result {
+    @cash() == (old self).cash() - item.price and @cash() >= 0
+  } else {
+    identical(self, old self)
+  }
+
+  claim if result {
+    is_delivery(item, side, (old @fleet).wheel_sets(), @fleet.wheel_sets())
+  }
+
+  if @status is not :playing or @cash() < item.price { return false }
+  @today.pay(:purchases, item.price)
+  match item {
+    :crane => @yard.add_machine(:crane)
+    :jacks => @yard.add_machine(:jacks)
+    :engine => @yard.add_machine(:engine(side))
+    :siding => @yard.add_siding(side)
+    :wheel_set => @fleet.buy_wheel_set(side)
+    :wagon => @fleet.buy_wagon(:ordinary, side, @now)
+    :adjustable_wagon => @fleet.buy_wagon(:adjustable, side, @now)
+  }
+
+  true
+}
+
+// A wagon or a spare adds one wheel set of its own width, and nothing else adds any.
+spec fn is_delivery(
+  item: Item,
+  side: Gauge,
+  before: (Int, Int, Int),
+  after: (Int, Int, Int),
+) -> Bool {
+  has_fixed_set = item is :wheel_set | :wagon
+  after.0 - before.0 == (if has_fixed_set and side is :standard { 1 } else { 0 })
+    and after.1 - before.1 == (if has_fixed_set and side is :broad { 1 } else { 0 })
+    and after.2 - before.2 == (if item is :adjustable_wagon { 1 } else { 0 })
+}
+
+pub fn Game.assign(edit self, cargo: Cargo, treatment: Treatment) {
+  @yard.plan.assign(cargo, treatment)
+}
+
+pub fn Game.keep_empties(edit self, side: Gauge, count: Size) {
+  @yard.empties.keep.on(side) = count
+}
+
+pub fn Game.change_transfer(edit self, kind: Kind, eastward: Int) {
+  @yard.empties.change_transfer(kind, eastward)
+}
+
+// Runs the railway for one step of the clock.
+pub fn Game.tick(edit self) {
+  if @status is not :playing { return }
+
+  @yard.finish_jobs(@now)
+  @shippers.place_orders(@now)
+  for lost in @shippers.give_up(edit @fleet, @yard, @now) { @today.settle_loss(lost, @now) }
+  @shippers.load_wagons(edit @fleet, @yard.plan, @now)
+  for delivered in trains.run(edit @fleet, @yard, @now) { @today.settle_delivery(delivered, @now) }
+  for work in @yard.start_jobs(edit @fleet, @now) {
+    @today.pay(:handling, running_cost(work.job.task))
+    if work.job.task is :transship and work.cargo is some(load) {
+      @today.pay(:damage, load.crane_damage)
+    }
+  }
+
+  @shortages = @shippers.record_waits(edit @fleet, @yard, @now)
+  @now += clock.step
+  if @now % clock.day == 0 { @end_day() }
+}
+
+fn Game.end_day(edit self) {
+  @today.pay(:upkeep, @upkeep())
+  @today.close(@shippers.open_shipments(@fleet), @now)
+  @sheets.push(@today)
+  if @cash() < -overdraft {
+    @status = :bankrupt
+  } else if @today.day == trade.season_days {
+    @status = :season_over
+  }
+
+  @today = Sheet.new(@today.day + 1, @cash())
+  @yard.empties.start_day()
+}
+
+pub fn Game.finish_day(edit self) {
+  day = @today.day
+  while @status is :playing and @today.day == day { @tick() }
+}

@@ -1,0 +1,56 @@
+import ./sheet { Account }
+import ./shipment { Shipment }
+
+fn with_orders(orders: [Shipment]) -> Game {
+  Game { ..Game.new(0), shippers: Shippers.new(orders) }
+}
+
+fn at_midnight(cargo: Cargo) -> Shipment {
+  Shipment { number: 1, cargo, origin: :standard, ordered: 0 }
+}
+
+test "each treatment delivers a load, at its own cost" {
+  // The yard also fetches two empties to each side, and a crane's is replaced.
+  (treatment, handling, damage) = each(
+    (Treatment.move_cargo, 36, 50),
+    (Treatment.swap_wheels, 36, 0),
+    (Treatment.adjustable, 28, 0),
+  )
+  var game = with_orders([at_midnight(:machines)])
+  game.assign(:machines, treatment)
+  game.finish_day()
+  sheet = game.sheets[0]
+  expect sheet.on_time == 1 and sheet.late.is_empty()
+  expect Account.all.map(account => sheet.amount(account)) == [110, 0, -handling, -damage, -470, 0]
+  expect game.cash() == 2000 + 110 - handling - damage - 470
+}
+
+test "the sheet says that a late shipment waited for spare wheels, until they were bought" {
+  var game =
+    with_orders(List.filled_by(5, number => Shipment { ..at_midnight(:containers), number }))
+  game.assign(:containers, :swap_wheels)
+  game.finish_day()
+  expect game.buy(:wheel_set, :broad)
+  game.finish_day()
+  expect game.sheets.map(sheet => sheet.late.map(entry => entry.outcome))
+    == [[:overdue], [:delivered]]
+  expect game.sheets[1].causes()[0].shortage.title() == "east spare wheels"
+  expect game.fleet.spare_wheels.standard == 9 and game.fleet.spare_wheels.broad == 0
+}
+
+test "a purchase adds one item, on the side that was chosen" {
+  (item, side) = (each(Item.all), each(Gauge.all))
+  before = Game.new(0)
+  var game = copy before
+  expect game.buy(item, side)
+  expect game.owned(item, side) == before.owned(item, side) + 1
+  expect not item.for_one_side or game.owned(item, side.other()) == before.owned(item, side.other())
+  expect game.upkeep() == before.upkeep() + item.upkeep
+}
+
+test "a yard with no trade runs out of money, and then stops" {
+  var game = with_orders([])
+  for _ in 0..14 { game.finish_day() }
+  expect game.status == :bankrupt and game.sheets.size == 7
+  expect game.sheets[5].cash() >= -1000 and game.cash() < -1000
+}
