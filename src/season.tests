@@ -1,0 +1,146 @@
+// Plays whole days with a random player, and checks the rules in NOTES.md after every step. The
+// checks count things for themselves, and don't ask the yard or the dispatcher.
+import ./cargo { Cargo, Treatment }
+import ./clock
+import ./dispatch { Task }
+import ./fleet { Kind, Wagon, Zone }
+import ./game { Game, Item }
+import ./gauge { Gauge }
+import ./sheet { Account }
+import ./shipment { Shipment }
+import ./trade
+
+type Move = buy(Item, Gauge) | assign(Cargo, Treatment) | keep(Gauge, u8) | transfer(Kind, i8)
+
+fn Game.make(edit self, move: Move) {
+  match move {
+    :buy(item, side) => _ = @buy(item, side)
+    :assign(cargo, treatment) => @assign(cargo, treatment)
+    :keep(side, count) => @keep_empties(side, count)
+    :transfer(kind, eastward) => @change_transfer(kind, eastward)
+  }
+}
+
+fn is_busy(game: Game, id: Int) -> Bool {
+  game.yard.running.any(work => work.job.wagon == id or work.receiver == id)
+}
+
+fn room(game: Game, side: Gauge, zone: Zone) -> Int {
+  places = if zone is :sidings { 8 * game.yard.equipment.sidings.on(side) } else { 8 }
+  places - game.fleet.wagons.count(wagon => wagon.track.gauge == side and wagon.track.zone == zone)
+}
+
+fn doing(game: Game, task: Task) -> Int { game.yard.running.count(work => work.job.task == task) }
+
+fn idle_engines(game: Game, side: Gauge) -> Int {
+  game.yard.equipment.engines.on(side) - game.yard.running.count(
+    work => work.job.side == side and work.job.task is :break_up | :fetch | :assemble
+  )
+}
+
+fn has_empty_for_crane(game: Game, side: Gauge) -> Bool {
+  any id, wagon in game.fleet.wagons {
+    wagon.is_on(side, :sidings)
+      and wagon.kind is :ordinary
+      and wagon.load is none
+      and not is_busy(game, id)
+  }
+}
+
+fn could_move(game: Game, wagon: Wagon) -> Bool {
+  (here, there, built) = (wagon.wheels, wagon.wheels.other(), game.yard.equipment)
+  if wagon.track.zone is :arrival {
+    return idle_engines(game, here) > 0 and room(game, here, :sidings) > 2
+  }
+
+  load = wagon.load else return false
+  if wagon.track.zone is not :sidings { return false }
+  if load.origin != here {
+    return idle_engines(game, here) > 0 and room(game, here, :departure) > 0
+  }
+
+  if wagon.kind is :adjustable {
+    return doing(game, :adjust) == 0 and room(game, there, :sidings) > 0
+  }
+
+  if game.yard.plan.of(load.cargo) is :move_cargo {
+    return doing(game, :transship) < built.cranes and has_empty_for_crane(game, there)
+  }
+
+  doing(game, :swap_wheels) < built.jacks
+    and game.fleet.spare_wheels.on(there) > 0
+    and room(game, there, :sidings) > 0
+}
+
+fn check_yard(game: Game) {
+  for side in Gauge.all {
+    for zone in [Zone.inbound, :arrival, :sidings, :departure, :outbound] {
+      expect room(game, side, zone) >= 0
+    }
+  }
+
+  for id, wagon in game.fleet.wagons {
+    expect game.yard.running.count(work => work.job.wagon == id or work.receiver == id) <= 1
+    expect is_busy(game, id) or not could_move(game, wagon)
+    if wagon.track.zone is :departure | :outbound and wagon.load is some(load) {
+      expect load.origin != wagon.wheels
+    }
+  }
+}
+
+fn minutes_waited(shipment: Shipment) -> Int {
+  shipment.waits.longest_first().sum(wait => wait.minutes)
+}
+
+// All of a late delivery's time is either a named wait, or two journeys, two shunts and a
+// treatment.
+fn check_explained(shipment: Shipment, minutes_late: Int) {
+  moving = shipment.cargo.hours_allowed * 60 + minutes_late - minutes_waited(shipment)
+  expect minutes_waited(shipment) > 0
+  expect [shipment.cargo.crane_minutes, 90, 10].has(moving - 2 * 60 - 2 * 15)
+}
+
+fn check_sheets(game: Game) {
+  open = game.shippers.open_shipments(game.fleet)
+  closed_late =
+    game.sheets.flat_map(sheet => sheet.late.filter(entry => entry.outcome is not :overdue))
+  numbers = open.map(shipment => shipment.number) + closed_late.map(entry => entry.shipment.number)
+  expect Set.of(numbers).size == numbers.size
+  expect numbers.size + game.sheets.sum(sheet => sheet.on_time)
+    == trade.orders(game.seed).count(order => order.ordered < game.now)
+
+  last = game.sheets[game.sheets.size - 1]
+  for shipment in open {
+    expect last.late.any(entry => entry.shipment.number == shipment.number)
+      == (shipment.due() < game.now)
+    expect game.now <= shipment.due() + 30 * clock.hour
+  }
+
+  for entry in last.late {
+    if entry.outcome is :delivered { check_explained(entry.shipment, entry.minutes_late) }
+  }
+
+  expect game.cash()
+    == 2000 + game.sheets.sum(sheet => Account.all.sum(account => sheet.amount(account)))
+}
+
+// Makes a move every two hours, for as long as there are any.
+fn play(seed: Int, moves: [Move], days: Int) {
+  var game = Game.new(seed)
+  while game.status is :playing and game.sheets.size < days {
+    if game.now % 120 == 0 and moves.get(game.now / 120) is some(move) { game.make(move) }
+    game.tick()
+    check_yard(game)
+    if game.now % clock.day == 0 { check_sheets(game) }
+  }
+}
+
+test "the rules hold whatever the player does" (seed: Int, moves: List<Move>) {
+  set_time_limit(120s)
+  play(seed, moves, 4)
+}
+
+test "the rules hold through a whole season with one treatment for everything" {
+  treatment = each(Treatment.all)
+  play(each(1, 2), Cargo.all.map(cargo => Move.assign(cargo, treatment)), 14)
+}
