@@ -4,11 +4,11 @@
 // `crane_minutes` to move a load, and spills or breaks `crane_damage` dollars' worth.
 pub table Cargo | title: Str | fee: Int | hours_allowed: Int | crane_minutes: Int
     | crane_damage: Int {
-  containers | "Containers" | 60  | 12 | 25  | 0
-  grain      | "Grain"      | 50  | 20 | 50  | 4
-  oil        | "Oil"        | 80  | 16 | 120 | 15
-  machines   | "Machines"   | 110 | 12 | 60  | 50
-  fruit      | "Fruit"      | 150 | 6  | 60  | 45
+  containers | "Containers" | 70  | 12 | 25  | 0
+  grain      | "Grain"      | 60  | 20 | 50  | 4
+  oil        | "Oil"        | 90  | 16 | 120 | 15
+  machines   | "Machines"   | 120 | 12 | 60  | 50
+  fruit      | "Fruit"      | 160 | 6  | 60  | 45
 }
 
 pub table Treatment | title: Str {

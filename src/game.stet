@@ -11,23 +11,23 @@ import ./trade
 import ./trains
 import ./yard { Yard }
 
-const starting_cash = 2000
-const starting_wagons = 14
-const starting_adjustables = 1
-const starting_spares = 4
+const starting_cash = 3000
+const starting_wagons = 20
+const starting_adjustables = 2
+const starting_spares = 6
 
 // The bank closes a yard that owes more than this at midnight.
 pub const overdraft = 1000
 
 // `upkeep` is paid each midnight. An item that isn't `for_one_side` stands on the border itself.
 pub table Item     | title: Str         | price: Int | upkeep: Int | for_one_side: Bool {
-  crane            | "Crane"            | 1200       | 80          | false
-  jacks            | "Jacks"            | 700        | 40          | false
-  engine           | "Shunting engine"  | 900        | 70          | true
-  siding           | "Siding"           | 400        | 10          | true
-  wheel_set        | "Spare wheel set"  | 60         | 0           | true
-  wagon            | "Wagon"            | 180        | 5           | true
-  adjustable_wagon | "Adjustable wagon" | 500        | 25          | true
+  crane            | "Crane"            | 1000       | 60          | false
+  jacks            | "Jacks"            | 400        | 20          | false
+  engine           | "Shunting engine"  | 700        | 50          | true
+  siding           | "Siding"           | 300        | 10          | true
+  wheel_set        | "Spare wheel set"  | 40         | 0           | true
+  wagon            | "Wagon"            | 120        | 3           | true
+  adjustable_wagon | "Adjustable wagon" | 600        | 30          | true
 }
 
 pub table running_cost(task: Task) -> Int {
@@ -37,6 +37,9 @@ pub table running_cost(task: Task) -> Int {
   :swap_wheels           => 10
   :adjust                => 2
 }
+
+// A season earns a star for each of these that its cash reaches.
+pub const star_targets = [15_000, 35_000, 55_000]
 
 pub type Status = playing | season_over | bankrupt
 
@@ -67,6 +70,17 @@ pub fn Game.new(seed: Int) -> Game {
 }
 
 pub fn Game.cash(self) -> Int { @today.cash() }
+
+pub fn Game.stars(self) -> Size { star_targets.count(target => @cash() >= target) }
+
+// How many more wagons of a kind the day's forecast takes east than west, under the present plan.
+// Cranes take none across.
+pub fn Game.eastward_drift(self, kind: Kind, day: Int) -> Int {
+  treatment: Treatment = if kind is :ordinary { :swap_wheels } else { :adjustable }
+  Cargo.all
+    .filter(cargo => @yard.plan.of(cargo) == treatment)
+    .sum(cargo => trade.forecast(day, :standard, cargo) - trade.forecast(day, :broad, cargo))
+}
 
 // How many of an item there are on a side. For wheel sets, it counts the spares.
 pub fn Game.owned(self, item: Item, side: Gauge) -> Size {

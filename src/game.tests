@@ -21,21 +21,20 @@ test "each treatment delivers a load, at its own cost" {
   game.finish_day()
   sheet = game.sheets[0]
   expect sheet.on_time == 1 and sheet.late.is_empty()
-  expect Account.all.map(account => sheet.amount(account)) == [110, 0, -handling, -damage, -470, 0]
-  expect game.cash() == 2000 + 110 - handling - damage - 470
+  expect Account.all.map(account => sheet.amount(account)) == [120, 0, -handling, -damage, -440, 0]
+  expect game.cash() == 3000 + 120 - handling - damage - 440
 }
 
 test "the sheet says that a late shipment waited for spare wheels, until they were bought" {
-  var game =
-    with_orders(List.filled_by(5, number => Shipment { ..at_midnight(:containers), number }))
-  game.assign(:containers, :swap_wheels)
+  var game = with_orders(List.filled_by(7, number => Shipment { ..at_midnight(:oil), number }))
+  game.assign(:oil, :swap_wheels)
   game.finish_day()
   expect game.buy(:wheel_set, :broad)
   game.finish_day()
   expect game.sheets.map(sheet => sheet.late.map(entry => entry.outcome))
     == [[:overdue], [:delivered]]
   expect game.sheets[1].causes()[0].shortage.title() == "east spare wheels"
-  expect game.fleet.spare_wheels.standard == 9 and game.fleet.spare_wheels.broad == 0
+  expect game.fleet.spare_wheels.standard == 13 and game.fleet.spare_wheels.broad == 0
 }
 
 test "a purchase adds one item, on the side that was chosen" {
@@ -51,6 +50,6 @@ test "a purchase adds one item, on the side that was chosen" {
 test "a yard with no trade runs out of money, and then stops" {
   var game = with_orders([])
   for _ in 0..14 { game.finish_day() }
-  expect game.status == :bankrupt and game.sheets.size == 7
-  expect game.sheets[5].cash() >= -1000 and game.cash() < -1000
+  expect game.status == :bankrupt and game.sheets.size == 10
+  expect game.sheets[8].cash() >= -1000 and game.cash() < -1000
 }

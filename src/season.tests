@@ -97,7 +97,7 @@ fn minutes_waited(shipment: Shipment) -> Int {
 fn check_explained(shipment: Shipment, minutes_late: Int) {
   moving = shipment.cargo.hours_allowed * 60 + minutes_late - minutes_waited(shipment)
   expect minutes_waited(shipment) > 0
-  expect [shipment.cargo.crane_minutes, 90, 10].has(moving - 2 * 60 - 2 * 15)
+  expect [shipment.cargo.crane_minutes, 90, 10].has(moving - 2 * 60 - 2 * 10)
 }
 
 fn check_sheets(game: Game) {
@@ -121,7 +121,7 @@ fn check_sheets(game: Game) {
   }
 
   expect game.cash()
-    == 2000 + game.sheets.sum(sheet => Account.all.sum(account => sheet.amount(account)))
+    == 3000 + game.sheets.sum(sheet => Account.all.sum(account => sheet.amount(account)))
 }
 
 // Makes a move every two hours, for as long as there are any.

@@ -9,7 +9,7 @@ import ./yard { Yard }
 
 pub const journey_minutes = clock.hour
 const timetable_interval = 2 * clock.hour
-const unloading_minutes = 4 * clock.hour
+const unloading_minutes = 2 * clock.hour
 
 // A train leaves on every even hour, or as soon as it's full.
 fn is_time_to_leave(wagons: Size, now: Minute) -> Bool {

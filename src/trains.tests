@@ -42,11 +42,11 @@ test "a train is held at the signal until the arrival track is clear" {
   expect fleet.wagons[0].track.zone == :arrival
 }
 
-test "a departure delivers its load, and the wagon is free four hours later" {
+test "a departure delivers its load, and the wagon is free two hours later" {
   var fleet = Fleet.new()
   add_load(edit fleet, :departure)
   var same = copy fleet
-  expect journey(edit fleet) == [(120, :outbound), (180, :unloading), (420, :depot)]
+  expect journey(edit fleet) == [(120, :outbound), (180, :unloading), (300, :depot)]
   expect run(edit same, Yard.new(), 120).is_empty()
   expect run(edit same, Yard.new(), 180).map(delivered => delivered.number) == [0]
 }

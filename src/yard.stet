@@ -7,8 +7,8 @@ import ./equipment { Equipment, Machine, train_length, wagons_per_siding }
 import ./fleet { Fleet, Kind, Wagon, WagonId }
 import ./gauge { Gauge }
 
-const shunting_minutes = 15
-const fetching_minutes = 20
+const shunting_minutes = 10
+const fetching_minutes = 15
 pub const jacking_minutes = 90
 pub const adjusting_minutes = 10
 

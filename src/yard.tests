@@ -37,7 +37,7 @@ test "a crane moves the load into a wagon of the other width, and leaves an empt
   loaded = scene.add_eastbound(:containers, :arrival)
   empty = scene.add_empty(:broad, :sidings)
   expect scene.run(120)
-    == [(0, :break_up, loaded), (15, :transship, loaded), (40, :assemble, empty)]
+    == [(0, :break_up, loaded), (10, :transship, loaded), (35, :assemble, empty)]
   expect scene.fleet.wagons[loaded].is_on(:standard, :sidings)
   expect scene.fleet.wagons[loaded].load is none
   expect scene.fleet.wagons[empty].is_on(:broad, :departure)
@@ -98,14 +98,14 @@ test "each machine of a kind has its own number" {
 test "empties are fetched from the depot until there are enough" {
   var scene = Scene {}
   for _ in 0..5 { _ = scene.add_empty(:broad, :depot) }
-  expect scene.run(240) == [(0, :fetch, 0), (20, :fetch, 1)]
+  expect scene.run(240) == [(0, :fetch, 0), (15, :fetch, 1)]
 }
 
 test "empties beyond twice the number to keep are sent home, as is every adjustable one" {
   var scene = Scene {}
   for _ in 0..5 { _ = scene.add_empty(:broad, :sidings) }
   adjustable = scene.add_empty(:broad, :sidings, :adjustable)
-  expect scene.run(240) == [(0, :assemble, 4), (15, :assemble, adjustable)]
+  expect scene.run(240) == [(0, :assemble, 4), (10, :assemble, adjustable)]
 }
 
 test "an order to send empties west is spread over the day, and brings broad wheels back" {
@@ -118,7 +118,7 @@ test "an order to send empties west is spread over the day, and brings broad whe
   }
 
   expect scene.run(clock.day).filter(entry => entry.1 is :swap_wheels).map(entry => entry.0)
-    == [20, 740]
+    == [15, 735]
   expect scene.fleet.spare_wheels == Sides { standard: 3, broad: 2 }
   expect scene.fleet.count_on(:standard, :departure) == 2
 
@@ -130,6 +130,6 @@ test "adjustable empties are sent across through the changer" {
   var scene = Scene {}
   scene.yard.empties.change_transfer(:adjustable, 1)
   id = scene.add_empty(:standard, :depot, :adjustable)
-  expect scene.run(120) == [(0, :fetch, id), (20, :adjust, id), (30, :assemble, id)]
+  expect scene.run(120) == [(0, :fetch, id), (15, :adjust, id), (25, :assemble, id)]
   expect scene.fleet.wagons[id].is_on(:broad, :departure)
 }
