@@ -1,0 +1,282 @@
+// Draws the yard from above: Westmark's tracks, the machines on the border, and Ostland's tracks.
+import extra/tui { Color, Frame, Style }
+import ./cargo { Cargo }
+import ./equipment { Machine, train_length, wagons_per_siding }
+import ./fleet { Wagon, Zone }
+import ./game { Game }
+import ./gauge { Gauge }
+import ./trains
+import ./yard { Work }
+
+const label_width = 7
+const wagon_width = 3
+const track_width = train_length * wagon_width
+const border_width = 16
+const west_ladder = label_width + track_width
+const east_ladder = west_ladder + border_width + 1
+pub const width = east_ladder + 1 + track_width + label_width
+
+// The rows that each side has besides its sidings.
+const fixed_rows = 8
+pub const min_height = fixed_rows + 5
+
+const dim = Style { dim: true }
+
+pub table side_color(side: Gauge) -> Color {
+  :standard => :cyan
+  :broad    => :yellow
+}
+
+table cargo_color(cargo: Cargo) -> Color {
+  :containers => :numbered(75)
+  :grain      => :numbered(186)
+  :oil        => :numbered(248)
+  :machines   => :numbered(177)
+  :fruit      => :numbered(114)
+}
+
+pub fn cargo_style(cargo: Cargo) -> Style {
+  Style { color: :black, background: cargo_color(cargo) }
+}
+
+fn rails(side: Gauge, length: Size) -> Text {
+  (if side is :standard { "─" } else { "═" }).repeat(length)
+}
+
+fn rail_style(side: Gauge) -> Style { Style { color: side_color(side), dim: true } }
+
+// A load shows its cargo's letter and points to where it's going. An adjustable wagon has round
+// ends.
+fn picture(game: Game, wagon: Wagon) -> tui.Run {
+  (left, right) = if wagon.kind is :ordinary { ("[", "]") } else { ("(", ")") }
+  load = wagon.load
+    else return tui.Run { text: "{left} {right}", style: Style { color: side_color(wagon.wheels) } }
+  letter = load.cargo.title.first_bytes(1)
+  tui.Run {
+    text: if load.origin is :standard { "{left}{letter}>" } else { "<{letter}{right}" },
+    style: if game.now > load.due() {
+      Style { color: :white, background: :red, bold: true }
+    } else {
+      cargo_style(load.cargo)
+    },
+  }
+}
+
+// One row of one side. Positions on it count from the border outward, so both sides are drawn
+// alike.
+type Strip { side: Gauge, label: Text, cells: Frame }
+
+fn Strip.blank(side: Gauge, label: Str) -> Strip {
+  Strip { side, label, cells: Frame.new((track_width, 1)) }
+}
+
+fn Strip.track(side: Gauge, label: Str) -> Strip {
+  var strip = Strip.blank(side, label)
+  strip.put(0, rails(side, track_width), rail_style(side))
+  strip
+}
+
+fn Strip.put(edit self, position: Int, text: Str, style: Style) {
+  column = if @side is :standard { track_width - position - text.char_count() } else { position }
+  @cells.put(column, 0, text, style)
+}
+
+fn Strip.put_wagon(edit self, position: Int, game: Game, wagon: Wagon) {
+  run = picture(game, wagon)
+  @put(position, run.text, run.style)
+}
+
+fn Strip.put_engine(edit self, position: Int, faces_border: Bool) {
+  faces_east = faces_border == (@side is :standard)
+  @put(position, if faces_east { "█▄" } else { "▄█" }, Style { color: side_color(@side) })
+}
+
+// Shows the wagons in eight spots of a zone. Dots mark a spot that's held for a wagon in a job.
+fn standing(game: Game, side: Gauge, label: Str, zone: Zone, first_spot: Int = 0) -> Strip {
+  var strip = Strip.track(side, label)
+  for id in game.fleet.ids_on(side, zone) {
+    wagon = game.fleet.wagons[id]
+    position = (wagon.spot - first_spot) * wagon_width
+    if game.yard.is_working_on(id) {
+      strip.put(position, "···", dim)
+    } else {
+      strip.put_wagon(position, game, wagon)
+    }
+  }
+
+  strip
+}
+
+fn main_line(game: Game, side: Gauge, label: Str, zone: Zone) -> Strip {
+  var strip = Strip.track(side, label)
+  train = game.fleet.ids_on(side, zone).map(id => game.fleet.wagons[id])
+  first = train.first() else return strip
+  covered =
+    min(game.now - first.since, trains.journey_minutes) * track_width / trains.journey_minutes
+  if zone is :inbound {
+    head = track_width - covered
+    strip.put_engine(head + 1, true)
+    for wagon in train {
+      strip.put_wagon(head + 3 + wagon.spot * wagon_width, game, wagon)
+    }
+
+    if trains.is_held(game.fleet, side, game.now) { strip.put(0, "●", Style { color: :red }) }
+  } else {
+    strip.put_engine(covered, false)
+    for wagon in train {
+      strip.put_wagon(covered - (wagon.spot + 1) * wagon_width, game, wagon)
+    }
+  }
+
+  strip
+}
+
+// How far a job has got, from 0 to `scale`.
+fn progress(game: Game, work: Work, scale: Int) -> Int {
+  (game.now - work.started) * scale / (work.ends - work.started)
+}
+
+// The engines share one track, and each runs up and down its own part of it.
+fn engines(game: Game, side: Gauge) -> Strip {
+  count = game.yard.equipment.engines.on(side)
+  shown = min(count, 4)
+  var strip = Strip.track(side, if count > shown { "{count} eng." } else { "Shunt" })
+  for unit in 0..shown {
+    (start, run) = (unit * track_width / shown, track_width / shown - 6)
+    if game.yard.work_of(:engine(side), unit) is some(work) {
+      is_leaving = work.job.task is :assemble
+      moved = progress(game, work, run)
+      position = start + if is_leaving { moved } else { run - moved }
+      strip.put_wagon(position, game, game.fleet.wagons[work.job.wagon])
+      strip.put_engine(position + wagon_width, true)
+    } else {
+      strip.put_engine(start + run / 2 + wagon_width, true)
+    }
+  }
+
+  strip
+}
+
+// A count and a heap, which is cut off at the strip's end.
+fn pile(side: Gauge, label: Str, count: Size, heap: Str) -> Strip {
+  var strip = Strip.blank(side, label)
+  strip.put(1, "{count}", if count == 0 { Style { color: :red, bold: true } } else { Style {} })
+  strip.put(5, heap, Style { color: side_color(side) })
+  strip
+}
+
+fn depot(game: Game, side: Gauge) -> Strip {
+  idle = game.fleet.ids_on(side, :depot)
+  adjustable = idle.count(id => game.fleet.wagons[id].kind is :adjustable)
+  (round, square) = ("◆".repeat(adjustable), "■".repeat(idle.size - adjustable))
+  pile(side, "Depot", idle.size, if side is :standard { square + round } else { round + square })
+}
+
+fn sidings(game: Game, side: Gauge, rows: Size) -> List<Strip> {
+  built = game.yard.equipment.sidings.on(side)
+  shown = if built > rows { rows - 1 } else { built }
+  var strips = List.filled_by(
+    shown,
+    index => standing(game, side, "Siding", :sidings, index * wagons_per_siding),
+  )
+  if built > shown {
+    hidden = game.fleet.ids_on(side, :sidings)
+      .count(id => game.fleet.wagons[id].spot >= shown * wagons_per_siding)
+    var rest = Strip.blank(side, "Siding")
+    rest.put(1, "{built - shown} more, {hidden.with_noun("wagon", "wagons")}", dim)
+    strips.push(rest)
+  }
+
+  while strips.size < rows { strips.push(Strip.blank(side, "")) }
+  strips
+}
+
+fn draw_side(edit frame: Frame, game: Game, side: Gauge) {
+  is_west = side is :standard
+  heading = "{side.country.upper_ascii()}  {side.name} gauge"
+  frame.put(if is_west { 0 } else { width - heading.size }, 0, heading, Style {
+    color: side_color(side),
+    bold: true,
+  })
+
+  spares = game.fleet.spare_wheels.on(side)
+  strips = [
+    depot(game, side),
+    main_line(game, side, "In", :inbound),
+    standing(game, side, "Arrive", :arrival),
+    engines(game, side),
+  ]
+    + sidings(game, side, frame.rows - fixed_rows)
+    + [
+      standing(game, side, "Depart", :departure),
+      main_line(game, side, "Out", :outbound),
+      pile(side, "Wheels", spares, "o".repeat(spares)),
+    ]
+  for index, strip in strips {
+    row = index + 1
+    frame.put(if is_west { 0 } else { width - strip.label.size }, row, strip.label, dim)
+    frame.put_frame(if is_west { label_width } else { east_ladder + 1 }, row, strip.cells)
+    frame.put(
+      if is_west { west_ladder } else { east_ladder },
+      row,
+      if is_west { "│" } else { "║" },
+      rail_style(side),
+    )
+  }
+}
+
+// A machine's name fills up as its job goes on, and the load changes ends half way through.
+fn draw_machine(edit frame: Frame, game: Game, row: Int, name: Str, job: Work?) {
+  frame.put(west_ladder, row, "├" + rails(:standard, border_width / 2), rail_style(:standard))
+  frame.append(rails(:broad, border_width / 2) + "╣", rail_style(:broad))
+  title = " {name} "
+  column = west_ladder + 1 + (border_width - title.size) / 2
+  work = job else return frame.put(column, row, title, dim)
+
+  done = progress(game, work, title.size)
+  from = if work.job.side is :standard { 0 } else { title.size - done }
+  frame.put(column, row, title, Style { bold: true })
+  frame.put(column + from, row, title[from..from + done], Style { reverse: true })
+
+  load_end = if progress(game, work, 2) == 0 { work.job.side } else { work.job.side.other() }
+  for side in Gauge.all {
+    if side != load_end and work.receiver is none { continue }
+    id = if side == load_end { work.receiver else work.job.wagon } else { work.job.wagon }
+    run = picture(game, Wagon { ..game.fleet.wagons[id], wheels: side })
+    frame.put(
+      if side is :standard { west_ladder + 1 } else { east_ladder - wagon_width },
+      row,
+      run.text,
+      run.style,
+    )
+  }
+}
+
+fn draw_border(edit frame: Frame, game: Game) {
+  var units = List<(Str, Machine, Size)>()
+  for (name, machine) in [
+    ("changer", Machine.changer),
+    ("crane", Machine.crane),
+    ("jacks", Machine.jacks),
+  ] {
+    for unit in 0..game.yard.equipment.count(machine) { units.push((name, machine, unit)) }
+  }
+
+  rows = frame.rows - 1
+  shown = if units.size > rows { rows - 1 } else { units.size }
+  top = 1 + max(min(3, rows - units.size), 0)
+  for index, (name, machine, unit) in units[..shown] {
+    draw_machine(edit frame, game, top + index, name, game.yard.work_of(machine, unit))
+  }
+
+  if units.size > shown {
+    frame.put(west_ladder + 4, rows, "and {units.size - shown} more", dim)
+  }
+}
+
+pub fn draw(edit frame: Frame, game: Game) {
+  require frame.rows >= min_height
+
+  for side in Gauge.all { draw_side(edit frame, game, side) }
+  draw_border(edit frame, game)
+}
