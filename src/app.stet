@@ -1,5 +1,9 @@
 // The state of the interface around a game. This module knows nothing about the screen.
-import ./game { Game }
+import ./cargo { Cargo, Treatment }
+import ./fleet { Kind }
+import ./format { dollars }
+import ./game { Game, Item }
+import ./gauge { Gauge }
 
 // `period` is the real time that one step of the game takes.
 pub table Speed | period: Duration {
@@ -8,10 +12,30 @@ pub table Speed | period: Duration {
   fast          | 30ms
 }
 
+pub table Tab | title: Str {
+  cargo       | "Cargo"
+  build       | "Build"
+  empties     | "Empties"
+}
+
+// The rows of the Empties tab.
+pub type StandingOrder = keep(Gauge) | transfer(Kind)
+
+pub const standing_orders: [StandingOrder; 4] = [
+  :keep(:standard),
+  :keep(:broad),
+  :transfer(:ordinary),
+  :transfer(:adjustable),
+]
+
 pub data App {
   game: Game,
   is_paused: Bool = true,
   speed: Speed = :normal,
+  tab: Tab = :cargo,
+  row: Size = 0,
+  side: Gauge = :standard,  // Where the next purchase goes.
+  notice: Text = "",        // What came of the last purchase.
   is_confirming_quit: Bool = false,
 }
 
@@ -23,4 +47,48 @@ pub fn App.is_running(self) -> Bool {
 
 pub fn App.change_speed(edit self, by: Int) {
   if Speed.all.get(Int(@speed) + by) is some(speed) { @speed = speed }
+}
+
+pub fn App.open_tab(edit self, tab: Tab) { (@tab, @row, @notice) = (tab, 0, "") }
+
+pub fn App.move_row(edit self, by: Int) {
+  rows = match @tab {
+    :cargo => Cargo.all.size
+    :build => Item.all.size
+    :empties => standing_orders.size
+  }
+
+  (@row, @notice) = ((@row + by).floor_mod(rows), "")
+}
+
+// Changes the selected row. `by` is -1 for the left arrow, and 1 for the right.
+pub fn App.change_row(edit self, by: Int) {
+  match @tab {
+    :cargo => {
+      cargo = Cargo.all[@row]
+      next = (Int(@game.yard.plan.of(cargo)) + by).floor_mod(Treatment.all.size)
+      @game.assign(cargo, Treatment.all[next])
+    }
+    :build => @side = if by < 0 { :standard } else { :broad }
+    :empties => match standing_orders[@row] {
+      :keep(side) => if Size.of(@game.yard.empties.keep.on(side) + by) is some(count) {
+        @game.keep_empties(side, count)
+      }
+      :transfer(kind) => @game.change_transfer(kind, by)
+    }
+  }
+}
+
+pub fn App.buy_selected(edit self) {
+  require @tab is :build
+
+  item = Item.all[@row]
+  place = if item.for_one_side { " ({@side.side})" } else { "" }
+  @notice = if @game.buy(item, @side) {
+    "Bought: {item.title.lower_ascii()}{place}"
+  } else if @game.status is :playing {
+    "You're {dollars(item.price - @game.cash())} short"
+  } else {
+    "The season is over"
+  }
 }

@@ -6,6 +6,7 @@ import ./clock
 import ./format { dollars }
 import ./game { Game }
 import ./map
+import ./panel
 import ./trade
 
 const min_rows = 24
@@ -37,6 +38,7 @@ fn yard_screen(edit app: App) {
   status_line(app)
   ui.canvas((edit frame) => map.draw(edit frame, app.game))
   waiting_line(app.game)
+  panel.show(edit app)
   ui.label("Space run/pause  +/- speed  q quit", style: Style { dim: true })
 
   if ui.is_pressed(:char(' ')) { app.is_paused = not app.is_paused }

@@ -1,4 +1,6 @@
 // A Session runs the view with no terminal.
+import ./cargo { Cargo }
+import ./gauge { Gauge }
 
 data Player { app: App, session: ui.Session }
 
@@ -49,4 +51,34 @@ test "a small window says what it needs, and the game waits" {
   _ = player.press(" ")
   player.session.resize(each((79, 24), (80, 23)))
   expect player.wait(600ms).contains("needs 80 columns") and player.app.game.now == 0
+}
+
+const up = "\x1b[A"
+const down = "\x1b[B"
+const right = "\x1b[C"
+const left = "\x1b[D"
+
+test "the arrows assign a treatment to the selected cargo" {
+  var player = Player.new()
+  expect player.press(up + left).contains("‹ adjustable wagon ›")
+  _ = player.press(up + right)
+  expect Cargo.all.map(cargo => player.app.game.yard.plan.of(cargo))
+    == [:move_cargo, :move_cargo, :move_cargo, :swap_wheels, :adjustable]
+}
+
+test "Enter buys on the chosen side, until the money runs out" {
+  var player = Player.new()
+  expect player.press("\r").contains("$3,000")
+  expect player.press("2" + down + down + right + "\r").contains("Bought: shunting engine (east)")
+  expect player.press("\r\r\r\r").contains("You're $500 short")
+  expect player.app.game.owned(:engine, :broad) == 5
+    and player.app.game.owned(:engine, :standard) == 1
+}
+
+test "standing orders point the way of the arrows, and no fewer than none are kept" {
+  var player = Player.new()
+  screen =
+    player.press("\t\t" + left.repeat(3) + down + right + down + left.repeat(2) + down + right)
+  expect screen.contains("2 a day west") and screen.contains("1 a day east")
+  expect Gauge.all.map(side => player.app.game.yard.empties.keep.on(side)) == [0, 3]
 }

@@ -1,0 +1,192 @@
+// The three tabs below the map, where the player gives orders.
+import extra/term_ui as ui
+import extra/tui { Run, Style }
+import ./app { App, StandingOrder, Tab }
+import ./cargo { Cargo }
+import ./clock
+import ./equipment
+import ./format { dollars }
+import ./game { Game, Item }
+import ./gauge { Gauge }
+import ./map
+import ./trade
+import ./yard
+
+const dim = Style { dim: true }
+
+pub fn show(edit state: App) {
+  tab_bar(state)
+  ui.column(height: :fixed(Item.all.size), () => match state.tab {
+    :cargo => cargo_tab(state)
+    :build => build_tab(state)
+    :empties => empties_tab(state)
+  })
+
+  for tab in Tab.all {
+    if ui.is_pressed(:char(['1', '2', '3'][Int(tab)])) { state.open_tab(tab) }
+  }
+
+  if ui.is_pressed(:tab) { state.open_tab(Tab.all[(Int(state.tab) + 1) % Tab.all.size]) }
+  if ui.is_pressed(:up) { state.move_row(-1) }
+  if ui.is_pressed(:down) { state.move_row(1) }
+  if ui.is_pressed(:left) { state.change_row(-1) }
+  if ui.is_pressed(:right) { state.change_row(1) }
+  if state.tab is :build and ui.is_pressed(:enter) { state.buy_selected() }
+}
+
+fn line(take runs: List<Run>) { ui.styled_text(runs, wraps: false) }
+
+table keys(tab: Tab) -> Str {
+  :cargo   => "↑↓ cargo  ←→ treatment"
+  :build   => "↑↓ item  ←→ side  Enter buy"
+  :empties => "↑↓ order  ←→ change"
+}
+
+fn tab_bar(state: App) {
+  titles = Tab.all.map(tab => Run {
+    text: " {Int(tab) + 1} {tab.title} ",
+    style: Style { reverse: tab == state.tab, bold: true },
+  })
+
+  hint = if state.notice.is_empty() {
+    Run { text: keys(state.tab), style: dim }
+  } else {
+    Run { text: state.notice, style: Style { bold: true } }
+  }
+
+  line(titles + [Run { text: "   " }, hint])
+}
+
+fn marker(is_selected: Bool) -> Run {
+  Run { text: if is_selected { "▸" } else { " " } }
+}
+
+// A value that the arrows change when it's selected.
+fn setting(value: Str, width: Size, is_selected: Bool) -> Run {
+  padded = value.pad_end(width)
+  Run {
+    text: if is_selected { "‹ {padded} ›" } else { "  {padded}  " },
+    style: Style { reverse: is_selected },
+  }
+}
+
+fn forecast(day: Int, cargo: Cargo) -> Text {
+  if day > trade.season_days { return " ".repeat(9) }
+  (east, west) = (trade.forecast(day, :standard, cargo), trade.forecast(day, :broad, cargo))
+  "{east}→".pad_start(5) + " ←{west}".pad_end(4)
+}
+
+fn cargo_tab(state: App) {
+  day = state.game.today.day
+  ui.label(
+    "                  Treatment           Fee Within   By crane      Today  Tomorrow",
+    style: dim,
+  )
+  for row, cargo in Cargo.all {
+    terms = dollars(cargo.fee).pad_start(5) + "{cargo.hours_allowed}h".pad_start(6)
+    crane = clock.span(cargo.crane_minutes).pad_start(6)
+      + (if cargo.crane_damage > 0 { " {dollars(-cargo.crane_damage)}" } else { "" }).pad_end(6)
+    line([
+      marker(row == state.row),
+      Run { text: " {cargo.title.first_bytes(1)} ", style: map.cargo_style(cargo) },
+      Run { text: " " + cargo.title.pad_end(11) },
+      setting(state.game.yard.plan.of(cargo).title, 16, row == state.row),
+      Run { text: "{terms} {crane} {forecast(day, cargo)} {forecast(day + 1, cargo)}" },
+    ])
+  }
+
+  ui.label(" {trade.period_of(day).news}", style: Style { italic: true })
+}
+
+fn purpose(item: Item) -> Text {
+  match item {
+    :crane => "moves a load to an empty"
+    :jacks => "swap wheels in {clock.span(yard.jacking_minutes)}"
+    :engine => "sorts and forms trains"
+    :siding => "holds {equipment.wagons_per_siding} wagons"
+    :wheel_set => "fits that side's track"
+    :wagon => "for cranes and jacks"
+    :adjustable_wagon => "changes width in {clock.span(yard.adjusting_minutes)}"
+  }
+}
+
+fn stock(state: App, item: Item, is_selected: Bool) -> List<Run> {
+  if not item.for_one_side {
+    return [
+      Run {
+        text: "      have {state.game.owned(item, :standard)}".pad_end(18),
+        style: Style { reverse: is_selected },
+      },
+    ]
+  }
+
+  Gauge.all.map(side => {
+    is_chosen = is_selected and side == state.side
+    Run {
+      text: "{if is_chosen { "▸" } else { " " }}{side.side} {state.game.owned(item, side)}".pad_end(
+        9
+      ),
+      style: Style { color: map.side_color(side), reverse: is_chosen },
+    }
+  })
+}
+
+fn build_tab(state: App) {
+  for row, item in Item.all {
+    upkeep = if item.upkeep > 0 { "+{dollars(item.upkeep)}/day" } else { "" }
+    offer = Run {
+      text: "{item.title.pad_end(17)}{dollars(item.price).pad_start(7)} {upkeep.pad_end(9)}",
+      style: Style { dim: item.price > state.game.cash() },
+    }
+
+    line(
+      [marker(row == state.row), offer]
+        + stock(state, item, row == state.row)
+        + [Run { text: "  " + purpose(item), style: dim }]
+    )
+  }
+}
+
+fn flow(eastward: Int) -> Text {
+  if eastward == 0 {
+    "none"
+  } else {
+    "{eastward.abs()} a day {if eastward > 0 { "east" } else { "west" }}"
+  }
+}
+
+// Returns an order's title, its value and a remark.
+fn describe(order: StandingOrder, game: Game) -> (Text, Text, Text) {
+  match order {
+    :keep(side) => {
+      keep = game.yard.empties.keep.on(side)
+      (
+        "Keep in the {side.side} sidings",
+        if keep == 0 { "none" } else { "{keep} to {2 * keep}" },
+        "for cranes to load",
+      )
+    }
+    :transfer(kind) => (
+      "Send {kind.name} empties over",
+      flow(game.yard.empties.eastward_per_day(kind)),
+      "net loads: {flow(game.eastward_drift(kind, game.today.day))}",
+    )
+  }
+}
+
+fn empties_tab(state: App) {
+  for row, order in app.standing_orders {
+    (title, value, remark) = describe(order, state.game)
+    line([
+      marker(row == state.row),
+      Run { text: title.pad_end(30) },
+      setting(value, 14, row == state.row),
+      Run { text: "  " + remark, style: dim },
+    ])
+  }
+
+  ui.text(
+    "\nLoads that cross take their wagons along, and leave their old wheels behind. Send empties the other way to bring wagons and spare wheels back into balance.",
+    style: dim,
+  )
+}
