@@ -34,8 +34,9 @@ pub data App {
   speed: Speed = :normal,
   tab: Tab = :cargo,
   row: Size = 0,
-  side: Gauge = :standard,  // Where the next purchase goes.
-  notice: Text = "",        // What came of the last purchase.
+  side: Gauge = :standard,   // Where the next purchase goes.
+  notice: Text = "",         // The answer to the last key, if it needs one.
+  open_sheet: Size? = none,  // The sheet that's being read, as a position in `game.sheets`.
   is_confirming_quit: Bool = false,
 }
 
@@ -43,6 +44,30 @@ pub fn App.new(seed: Int) -> App { App { game: Game.new(seed) } }
 
 pub fn App.is_running(self) -> Bool {
   not @is_paused and not @is_confirming_quit and @game.status is :playing
+}
+
+pub fn App.tick(edit self) {
+  day = @game.today.day
+  @game.tick()
+  if @game.today.day != day { @open_last_sheet() }
+}
+
+pub fn App.finish_day(edit self) {
+  @game.finish_day()
+  @open_last_sheet()
+}
+
+// The game stays paused afterward, so that the player can act on what the sheet says.
+pub fn App.open_last_sheet(edit self) {
+  if @game.sheets.is_empty() {
+    @notice = "The first sheet comes at midnight"
+  } else {
+    (@open_sheet, @is_paused, @notice) = (@game.sheets.size - 1, true, "")
+  }
+}
+
+pub fn App.turn_sheet(edit self, by: Int) {
+  if @open_sheet is some(open) and 0 <= open + by < @game.sheets.size { @open_sheet = open + by }
 }
 
 pub fn App.change_speed(edit self, by: Int) {

@@ -13,8 +13,8 @@ pub table Account | title: Str {
 
 pub table Outcome | title: Str {
   delivered       | "arrived"
-  lost            | "by road"
-  overdue         | "not yet"  // It was still on its way at midnight.
+  lost            | "lost"
+  overdue         | "overdue"  // It was still on its way at midnight.
 }
 
 pub data Late { shipment: Shipment, outcome: Outcome, minutes_late: Int }

@@ -7,6 +7,7 @@ import ./format { dollars }
 import ./game { Game }
 import ./map
 import ./panel
+import ./report
 import ./trade
 
 const min_rows = 24
@@ -18,9 +19,17 @@ pub fn show(edit app: App) {
     if columns < map.width or rows < min_rows { return too_small() }
     ui.row(height: :fill, () => {
       ui.spacer()
-      ui.column(width: :fixed(map.width), () => yard_screen(edit app))
+      ui.column(width: :fixed(map.width), () => if app.open_sheet is some(index) {
+        report.show(edit app, index)
+      } else {
+        yard_screen(edit app)
+      })
+
       ui.spacer()
     })
+
+    if ui.is_pressed(:char('q')) { app.is_confirming_quit = true }
+    if app.is_confirming_quit { quit_dialog(edit app) }
   })
 }
 
@@ -33,25 +42,33 @@ fn too_small() {
 }
 
 fn yard_screen(edit app: App) {
-  if app.is_running() and ui.every("clock", app.speed.period) { app.game.tick() }
+  if app.is_running() and ui.every("clock", app.speed.period) { app.tick() }
 
   status_line(app)
   ui.canvas((edit frame) => map.draw(edit frame, app.game))
   waiting_line(app.game)
   panel.show(edit app)
-  ui.label("Space run/pause  +/- speed  q quit", style: Style { dim: true })
+  ui.label("Space run/pause  +/- speed  m run to midnight  s daily sheet  q quit", style: Style {
+    dim: true,
+  })
 
   if ui.is_pressed(:char(' ')) { app.is_paused = not app.is_paused }
   if ui.is_pressed(:char('+')) or ui.is_pressed(:char('=')) { app.change_speed(1) }
   if ui.is_pressed(:char('-')) { app.change_speed(-1) }
-  if ui.is_pressed(:char('q')) { app.is_confirming_quit = true }
-  if app.is_confirming_quit { quit_dialog(edit app) }
+  if ui.is_pressed(:char('m')) { app.finish_day() }
+  if ui.is_pressed(:char('s')) { app.open_last_sheet() }
 }
 
 fn status_line(app: App) {
   game = app.game
   pace = if app.is_running() { "▶".repeat(Int(app.speed) + 1) } else { "PAUSED" }
-  left = " Day {game.today.day} of {trade.season_days}  {clock.time_of_day(game.now)}  {pace.pad_end(6)}  {dollars(game.cash())}"
+  time = if game.status is :playing {
+    "Day {game.today.day} of {trade.season_days}  {clock.time_of_day(game.now)}  {pace.pad_end(6)}"
+  } else {
+    "The season is over"
+  }
+
+  left = " {time}  {dollars(game.cash())}"
   right = "Today: {game.today.on_time} on time, {game.today.count(:delivered)} late, {game.today.count(:lost)} lost "
   ui.label(left + right.pad_start(map.width - left.char_count()), style: Style {
     reverse: true,

@@ -82,3 +82,46 @@ test "standing orders point the way of the arrows, and no fewer than none are ke
   expect screen.contains("2 a day west") and screen.contains("1 a day east")
   expect Gauge.all.map(side => player.app.game.yard.empties.keep.on(side)) == [0, 3]
 }
+
+test "midnight brings up the sheet, and the game waits after it's closed" {
+  var player = Player.new()
+  expect player.press("s").contains("The first sheet comes at midnight")
+  _ = player.press("+ ")
+  expect player.wait(9s).contains("Daily sheet for day 1")
+  _ = player.press(" ")
+  expect player.wait(300ms).contains("Day 2 of 14  00:00  PAUSED")
+}
+
+test "the sheet shows every late shipment, with all that it waited for" {
+  var player = Player.new((80, 200))
+  screen = player.press("m m m m")
+  late = player.app.game.sheets[3].late
+  expect late.size > 20
+  words = screen.words().list().join(" ")
+  for entry in late {
+    waits = entry.shipment.waits.longest_first()
+      .map(wait => "{wait.shortage.title()} {clock.span(wait.minutes)}")
+    expect words.contains("#{entry.shipment.number} ")
+    expect words.contains(
+      "{clock.span(entry.minutes_late)} {entry.outcome.title} {waits.join(", ")}"
+    )
+  }
+
+  expect player.press(left.repeat(5)).contains("Daily sheet for day 1")
+  expect player.press(right.repeat(5)).contains("Daily sheet for day 4")
+}
+
+test "a long sheet scrolls to its last shipment" {
+  var player = Player.new()
+  top = player.press("m m m m")
+  last = "#{player.app.game.sheets[3].late.last()?.shipment.number else 0} "
+  expect not top.contains(last) and player.press(down.repeat(200)).contains(last)
+}
+
+test "a bankrupt yard can only be looked at, or played again" {
+  var player = Player.new()
+  _ = player.press("m ".repeat(14))
+  expect player.press("2\r").contains("The season is over")
+  expect player.press("s").contains("The bank has closed your yard")
+  expect player.press("r").contains("Day 1 of 14  00:00  PAUSED  $3,000")
+}

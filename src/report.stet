@@ -1,0 +1,133 @@
+// The screen that shows a daily sheet.
+import extra/term_ui as ui
+import extra/tui { Run, Style }
+import ./app { App }
+import ./clock
+import ./format { dollars }
+import ./game { Game }
+import ./map
+import ./sheet { Account, Late, Sheet }
+import ./shipment { Need }
+import ./trade
+
+const dim = Style { dim: true }
+const bold = Style { bold: true }
+
+table advice(need: Need) -> Str {
+  :home_wagon       => "Send empties that way, or buy wagons."
+  :adjustable_wagon => "Send adjustable empties that way, or buy more."
+  :train            => "A quicker treatment catches an earlier train."
+  :arrival_track    => "Clear it with engines, sidings or machines."
+  :engine           => "Buy another engine for that side."
+  :siding_space     => "Build a siding, or clear those you have faster."
+  :crane            => "Build a crane, or treat slow cargo another way."
+  :empty_wagon      => "Keep more empties there, and its depot stocked."
+  :jacks            => "Build more jacks."
+  :spare_wheels     => "Send empties the other way, or buy wheel sets."
+  :changer          => "There's only one, so send less through it."
+  :departure_track  => "The line is full. Send fewer empties that way."
+}
+
+pub fn show(edit state: App, index: Size) {
+  page = state.game.sheets[index]
+  heading = " Daily sheet for day {page.day}"
+  tally = "{page.on_time} on time, {page.count(:delivered)} late, {page.count(:lost)} lost, {page.count(:overdue)} overdue "
+  ui.label(heading + tally.pad_start(map.width - heading.size), style: Style {
+    reverse: true,
+    bold: true,
+  })
+
+  money(page)
+  ui.separator()
+  if page.late.is_empty() {
+    ui.label("Nothing was late.", style: Style { color: :green })
+    ui.spacer()
+  } else {
+    causes(page)
+    ui.separator()
+    late_shipments(page)
+  }
+
+  ui.separator()
+  outlook(state.game)
+  is_over = state.game.status is not :playing
+  ui.label(
+    "Space back to the yard  ↑↓ scroll  ←→ other days  {if is_over { "r play again  " } else { "" }}q quit",
+    style: dim,
+  )
+
+  if is_over and ui.is_pressed(:char('r')) { state = App.new(state.game.seed) }
+  if ui.is_pressed(:left) { state.turn_sheet(-1) }
+  if ui.is_pressed(:right) { state.turn_sheet(1) }
+  if ui.is_pressed(:char(' ')) or ui.is_pressed(:escape) or ui.is_pressed(:char('s')) {
+    state.open_sheet = none
+  }
+}
+
+fn money(page: Sheet) {
+  columns = [("Opening", page.opening_cash)]
+    + Account.all.map(account => (account.title, page.amount(account)))
+    + [("Closing", page.cash())]
+  ui.label(columns.map(((title, _)) => title.pad_start(10)).join(""), style: dim)
+  ui.label(columns.map(((_, amount)) => dollars(amount).pad_start(10)).join(""))
+}
+
+fn causes(page: Sheet) {
+  ui.label("In all, the late shipments waited longest for:", style: dim)
+  for cause in page.causes().first_items(3) {
+    total = cause.shortage.title().pad_end(22) + clock.span(cause.minutes).pad_start(8)
+    ui.styled_text(
+      [Run { text: total, style: bold }, Run { text: "  " + advice(cause.shortage.need) }],
+      wraps: false,
+    )
+  }
+}
+
+fn late_shipments(page: Sheet) {
+  ui.label("Shipment              Late by  Outcome  Waited for", style: dim)
+  ui.scroll_list("day {page.day}", page.late.size, index => late_row(page.late[index]))
+}
+
+fn late_row(entry: Late) {
+  load = entry.shipment
+  direction = if load.origin is :standard { "→" } else { "←" }
+  waits =
+    load.waits.longest_first().map(wait => "{wait.shortage.title()} {clock.span(wait.minutes)}")
+  ui.row(() => {
+    ui.label("#{load.number}", width: :fixed(6))
+    ui.label(
+      "{direction} {load.cargo.title}",
+      style: map.cargo_style(load.cargo),
+      width: :fixed(13),
+    )
+    ui.label(
+      "{clock.span(entry.minutes_late).pad_start(10)}  {entry.outcome.title}",
+      width: :fixed(21),
+    )
+    ui.text(waits.join(", "), width: :fill)
+  })
+}
+
+fn outlook(season: Game) {
+  match season.status {
+    :playing =>
+      ui.label("Day {season.today.day}: {trade.period_of(season.today.day).news}", style: bold)
+    :bankrupt => ui.label(
+      "The bank has closed your yard, which owes {dollars(-season.cash())}. This was season {season.seed}.",
+      style: Style { color: :red, bold: true },
+    )
+    :season_over => {
+      stars = "★".repeat(season.stars()) + "☆".repeat(game.star_targets.size - season.stars())
+      next = if game.star_targets.get(season.stars()) is some(target) {
+        "The next star is at {dollars(target)}."
+      } else {
+        "No yard runs better."
+      }
+
+      ui.label(
+        "{stars}  You ended season {season.seed} with {dollars(season.cash())}. {next}",
+        style: Style { color: :yellow, bold: true },
+      )
+    }
+  }
+}
