@@ -9,6 +9,8 @@ pub const train_length = 8
 // An engine's wheels can't be changed, so each side has its own.
 pub type Machine = engine(Gauge) | crane | jacks | changer
 
+pub const machines: [Machine; 5] = [:engine(:standard), :changer, :crane, :jacks, :engine(:broad)]
+
 pub data Equipment {
   engines: Sides<Size> = both(1),
   cranes: Size = 1,

@@ -2,6 +2,7 @@
 import ./cargo { Cargo, Treatment }
 import ./clock { Minute }
 import ./dispatch { Task }
+import ./equipment
 import ./fleet { Fleet, Kind }
 import ./gauge { Gauge }
 import ./sheet { Sheet }
@@ -170,6 +171,11 @@ pub fn Game.tick(edit self) {
     if work.job.task is :transship and work.cargo is some(load) {
       @today.pay(:damage, load.crane_damage)
     }
+  }
+
+  for machine in equipment.machines {
+    idle = @yard.idle(machine)
+    @today.record_usage(machine, @yard.equipment.count(machine) - idle, idle)
   }
 
   @shortages = @shippers.record_waits(edit @fleet, @yard, @now)

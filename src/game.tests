@@ -53,3 +53,12 @@ test "a yard with no trade runs out of money, and then stops" {
   expect game.status == :bankrupt and game.sheets.size == 10
   expect game.sheets[8].cash() >= -1000 and game.cash() < -1000
 }
+
+test "the sheet says how much of the day each kind of machine worked" {
+  var game = with_orders([at_midnight(:oil)])
+  expect game.buy(:crane, :standard)
+  game.finish_day()
+
+  // Two hours, out of the two cranes' 48.
+  expect game.sheets[0].percent_busy(:crane) == 4 and game.sheets[0].percent_busy(:jacks) == 0
+}

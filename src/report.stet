@@ -3,6 +3,7 @@ import extra/term_ui as ui
 import extra/tui { Run, Style }
 import ./app { App }
 import ./clock
+import ./equipment { Machine }
 import ./format { dollars }
 import ./game { Game }
 import ./map
@@ -17,9 +18,9 @@ table advice(need: Need) -> Str {
   :home_wagon       => "Send empties that way, or buy wagons."
   :adjustable_wagon => "Send adjustable empties that way, or buy more."
   :train            => "A quicker treatment catches an earlier train."
-  :arrival_track    => "Clear it with engines, sidings or machines."
+  :arrival_track    => "Relieve the busiest machine, or add a siding."
   :engine           => "Buy another engine for that side."
-  :siding_space     => "Build a siding, or clear those you have faster."
+  :siding_space     => "Relieve the busiest machine, or add a siding."
   :crane            => "Build a crane, or treat slow cargo another way."
   :empty_wagon      => "Keep more empties there, and its depot stocked."
   :jacks            => "Build more jacks."
@@ -38,6 +39,7 @@ pub fn show(edit state: App, index: Size) {
   })
 
   money(page)
+  usage(page)
   ui.separator()
   if page.late.is_empty() {
     ui.label("Nothing was late.", style: Style { color: :green })
@@ -70,6 +72,27 @@ fn money(page: Sheet) {
     + [("Closing", page.cash())]
   ui.label(columns.map(((title, _)) => title.pad_start(10)).join(""), style: dim)
   ui.label(columns.map(((_, amount)) => dollars(amount).pad_start(10)).join(""))
+}
+
+fn plural(machine: Machine) -> Text {
+  match machine {
+    :engine(side) => "{side.side} engines"
+    :crane => "cranes"
+    :jacks => "jacks"
+    :changer => "changer"
+  }
+}
+
+fn usage(page: Sheet) {
+  figures = equipment.machines.map(machine => {
+    percent = page.percent_busy(machine)
+    Run {
+      text: "  {plural(machine)} {percent}%",
+      style: if percent >= 85 { Style { color: :red, bold: true } } else { Style {} },
+    }
+  })
+
+  ui.styled_text([Run { text: "Busy", style: dim }] + figures)
 }
 
 fn causes(page: Sheet) {

@@ -1,5 +1,6 @@
 // The daily sheet: a day's money, and each late shipment with what it waited for.
 import ./clock { Minute }
+import ./equipment { Machine }
 import ./shipment { Shipment, Wait, Waits }
 
 pub table Account | title: Str {
@@ -19,6 +20,9 @@ pub table Outcome | title: Str {
 
 pub data Late { shipment: Shipment, outcome: Outcome, minutes_late: Int }
 
+// Counts the steps of the clock, over all machines of one kind.
+data Usage { busy: Size = 0, idle: Size = 0 }
+
 // Cash isn't stored anywhere else, so no payment can miss the sheet.
 pub type Sheet {
   pub readonly day: Int,
@@ -26,6 +30,7 @@ pub type Sheet {
   amounts: [Int; 6] = [0; 6],
   pub readonly on_time: Size = 0,
   pub readonly late: List<Late> = [],
+  usage: Map<Machine, Usage> = Map(),
 }
 
 pub fn Sheet.new(day: Int, opening_cash: Int) -> Sheet { Sheet { day, opening_cash } }
@@ -35,6 +40,22 @@ pub fn Sheet.amount(self, account: Account) -> Int { @amounts[Int(account)] }
 pub fn Sheet.cash(self) -> Int { @opening_cash + @amounts.sum() }
 
 pub fn Sheet.pay(edit self, account: Account, dollars: Int) { @amounts[Int(account)] -= dollars }
+
+pub fn Sheet.record_usage(edit self, machine: Machine, busy: Size, idle: Size) {
+  edit usage = @usage.get_or_insert(machine, Usage {})
+  usage.busy += busy
+  usage.idle += idle
+}
+
+// A machine that can't keep up fills the sidings and then the arrival track, so it's often those
+// that a shipment waits for. This shows which machine is behind it.
+pub fn Sheet.percent_busy(self, machine: Machine) -> Int {
+  if @usage.get(machine) is some(usage) and usage.busy > 0 {
+    usage.busy * 100 / (usage.busy + usage.idle)
+  } else {
+    0
+  }
+}
 
 fn Sheet.list_as_late(edit self, shipment: Shipment, outcome: Outcome, now: Minute) {
   @late.push(Late { shipment, outcome, minutes_late: now - shipment.due() })

@@ -102,7 +102,7 @@ fn Yard.free_empties(self, fleet: Fleet, side: Gauge, kind: Kind) -> List<WagonI
   empties_in_sidings(fleet, side, kind).filter(id => not @is_working_on(id))
 }
 
-fn Yard.idle(self, machine: Machine) -> Size {
+pub fn Yard.idle(self, machine: Machine) -> Size {
   @equipment.count(machine) - in_use(@running, machine)
 }
 
