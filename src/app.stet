@@ -28,15 +28,18 @@ pub const standing_orders: [StandingOrder; 4] = [
   :transfer(:adjustable),
 ]
 
+// A sheet is named by its position in `game.sheets`.
+pub type Screen = help | yard | sheet(Size)
+
 pub data App {
   game: Game,
   is_paused: Bool = true,
   speed: Speed = :normal,
   tab: Tab = :cargo,
   row: Size = 0,
-  side: Gauge = :standard,   // Where the next purchase goes.
-  notice: Text = "",         // The answer to the last key, if it needs one.
-  open_sheet: Size? = none,  // The sheet that's being read, as a position in `game.sheets`.
+  side: Gauge = :standard,  // Where the next purchase goes.
+  notice: Text = "",
+  screen: Screen = :help,
   is_confirming_quit: Bool = false,
 }
 
@@ -62,12 +65,12 @@ pub fn App.open_last_sheet(edit self) {
   if @game.sheets.is_empty() {
     @notice = "The first sheet comes at midnight"
   } else {
-    (@open_sheet, @is_paused, @notice) = (@game.sheets.size - 1, true, "")
+    (@screen, @is_paused, @notice) = (:sheet(@game.sheets.size - 1), true, "")
   }
 }
 
 pub fn App.turn_sheet(edit self, by: Int) {
-  if @open_sheet is some(open) and 0 <= open + by < @game.sheets.size { @open_sheet = open + by }
+  if @screen is :sheet(open) and 0 <= open + by < @game.sheets.size { @screen = :sheet(open + by) }
 }
 
 pub fn App.change_speed(edit self, by: Int) {

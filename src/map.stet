@@ -21,6 +21,7 @@ const fixed_rows = 8
 pub const min_height = fixed_rows + 5
 
 const dim = Style { dim: true }
+pub const overdue_style = Style { color: :white, background: :red, bold: true }
 
 pub table side_color(side: Gauge) -> Color {
   :standard => :cyan
@@ -54,11 +55,7 @@ fn picture(game: Game, wagon: Wagon) -> tui.Run {
   letter = load.cargo.title.first_bytes(1)
   tui.Run {
     text: if load.origin is :standard { "{left}{letter}>" } else { "<{letter}{right}" },
-    style: if game.now > load.due() {
-      Style { color: :white, background: :red, bold: true }
-    } else {
-      cargo_style(load.cargo)
-    },
+    style: if game.now > load.due() { overdue_style } else { cargo_style(load.cargo) },
   }
 }
 

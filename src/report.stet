@@ -58,11 +58,14 @@ pub fn show(edit state: App, index: Size) {
     style: dim,
   )
 
-  if is_over and ui.is_pressed(:char('r')) { state = App.new(state.game.seed) }
+  if is_over and ui.is_pressed(:char('r')) {
+    state = App { ..App.new(state.game.seed), screen: :yard }
+  }
+
   if ui.is_pressed(:left) { state.turn_sheet(-1) }
   if ui.is_pressed(:right) { state.turn_sheet(1) }
   if ui.is_pressed(:char(' ')) or ui.is_pressed(:escape) or ui.is_pressed(:char('s')) {
-    state.open_sheet = none
+    state.screen = :yard
   }
 }
 

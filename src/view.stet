@@ -5,6 +5,7 @@ import ./app { App }
 import ./clock
 import ./format { dollars }
 import ./game { Game }
+import ./help
 import ./map
 import ./panel
 import ./report
@@ -19,10 +20,10 @@ pub fn show(edit app: App) {
     if columns < map.width or rows < min_rows { return too_small() }
     ui.row(height: :fill, () => {
       ui.spacer()
-      ui.column(width: :fixed(map.width), () => if app.open_sheet is some(index) {
-        report.show(edit app, index)
-      } else {
-        yard_screen(edit app)
+      ui.column(width: :fixed(map.width), () => match app.screen {
+        :help => help_screen(edit app)
+        :yard => yard_screen(edit app)
+        :sheet(index) => report.show(edit app, index)
       })
 
       ui.spacer()
@@ -41,6 +42,13 @@ fn too_small() {
   if ui.is_pressed(:char('q')) { ui.quit() }
 }
 
+fn help_screen(edit app: App) {
+  help.show()
+  if ui.is_pressed(:char(' ')) or ui.is_pressed(:escape) or ui.is_pressed(:char('?')) {
+    app.screen = :yard
+  }
+}
+
 fn yard_screen(edit app: App) {
   if app.is_running() and ui.every("clock", app.speed.period) { app.tick() }
 
@@ -48,13 +56,15 @@ fn yard_screen(edit app: App) {
   ui.canvas((edit frame) => map.draw(edit frame, app.game))
   waiting_line(app.game)
   panel.show(edit app)
-  ui.label("Space run/pause  +/- speed  m run to midnight  s daily sheet  q quit", style: Style {
-    dim: true,
-  })
+  ui.label(
+    "Space run/pause  +/- speed  m run to midnight  s daily sheet  ? help  q quit",
+    style: Style { dim: true },
+  )
 
   if ui.is_pressed(:char(' ')) { app.is_paused = not app.is_paused }
   if ui.is_pressed(:char('+')) or ui.is_pressed(:char('=')) { app.change_speed(1) }
   if ui.is_pressed(:char('-')) { app.change_speed(-1) }
+  if ui.is_pressed(:char('?')) { app.screen = :help }
   if ui.is_pressed(:char('m')) { app.finish_day() }
   if ui.is_pressed(:char('s')) { app.open_last_sheet() }
 }

@@ -6,7 +6,7 @@ data Player { app: App, session: ui.Session }
 
 fn Player.new(size: (Int, Int) = (80, 24)) -> Player {
   var player = Player { app: App.new(1), session: ui.Session.new(size) }
-  _ = player.screen()
+  _ = player.press(" ")  // Past the help page.
   player
 }
 
@@ -124,4 +124,23 @@ test "a bankrupt yard can only be looked at, or played again" {
   expect player.press("2\r").contains("The season is over")
   expect player.press("s").contains("The bank has closed your yard")
   expect player.press("r").contains("Day 1 of 14  00:00  PAUSED  $3,000")
+}
+
+test "the help page fits on the screen, and the game waits behind it" {
+  var player = Player.new()
+  _ = player.press(" ?")
+  screen = player.wait(600ms)
+  expect screen.contains("closes the yard.") and screen.contains("Space go to the yard")
+  expect player.press("?").contains("00:00")
+}
+
+test "any keys at any size leave a screen that can be drawn" (choices: List<u8>, extra: (u8, u8)) {
+  var player = Player.new((80 + Int(extra.0) / 8, 24 + Int(extra.1) / 8))
+  for choice in choices.first_items(60) {
+    events = player.session.active_events()
+    player.session.send_event(events[choice % events.size])
+    screen = player.wait(120ms)
+    if player.session.has_quit() { return }
+    expect screen.contains("q quit")
+  }
 }
