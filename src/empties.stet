@@ -42,8 +42,15 @@ fn Transfer.is_due(self, from: Gauge, now: Minute) -> Bool {
   @sent_today.on(from) * clock.day < quota * (now % clock.day + 1)
 }
 
+// The fewest and the most empties to hold. They get half of the sidings at most, or they could keep
+// every load out.
+pub fn limits(keep: Size, to_cross: Size, places: Size) -> (Int, Int) {
+  (min(keep + to_cross, places / 2), min(2 * keep + to_cross, places / 2))
+}
+
 // Returns the jobs for one kind of wagon on one side. `free` are its empties in the sidings that no
-// job is using, and `coming` counts those that a job is about to leave there.
+// job is using, and `coming` counts those that a job is about to leave there. The sidings have
+// `places` for wagons in all.
 pub fn Empties.jobs(
   self,
   fleet: Fleet,
@@ -51,17 +58,18 @@ pub fn Empties.jobs(
   side: Gauge,
   free: [WagonId],
   coming: Size,
+  places: Size,
   now: Minute,
 ) -> List<Job> {
-  keep = if kind is :ordinary { @keep.on(side) } else { 0 }
   to_cross = if @transfer(kind).is_due(side, now) { 1 } else { 0 }
+  (fewest, most) = limits(if kind is :ordinary { @keep.on(side) } else { 0 }, to_cross, places)
   var wanted = List<(Task, WagonId)>()
   if to_cross > 0 and free.first() is some(id) {
     wanted.push((if kind is :ordinary { :swap_wheels } else { :adjust }, id))
   }
 
-  if free.size > 2 * keep + to_cross { wanted.push((:assemble, free[free.size - 1])) }
-  if free.size + coming < keep + to_cross and fleet.idle_wagon(side, kind) is some(id) {
+  if free.size > most { wanted.push((:assemble, free[free.size - 1])) }
+  if free.size + coming < fewest and fleet.idle_wagon(side, kind) is some(id) {
     wanted.push((:fetch, id))
   }
 

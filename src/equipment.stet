@@ -28,6 +28,8 @@ pub fn Equipment.count(self, machine: Machine) -> Size {
   }
 }
 
+pub fn Equipment.siding_places(self, side: Gauge) -> Size { @sidings.on(side) * wagons_per_siding }
+
 pub fn Equipment.add(edit self, machine: Machine) {
   match machine {
     :engine(gauge) => @engines.on(gauge) += 1

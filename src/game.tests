@@ -62,3 +62,13 @@ test "the sheet says how much of the day each kind of machine worked" {
   // Two hours, out of the two cranes' 48.
   expect game.sheets[0].percent_busy(:crane) == 4 and game.sheets[0].percent_busy(:jacks) == 0
 }
+
+test "no standing order for empties can shut loads out of the sidings" {
+  var game = with_orders([Shipment { ..at_midnight(:machines), ordered: 12 * 60 }])
+  game.assign(:machines, :swap_wheels)
+  keep = each(0, 3, 6, 50)
+  for side in Gauge.all { game.keep_empties(side, keep) }
+  game.change_transfer(:adjustable, each(0, 9))
+  game.finish_day()
+  expect game.sheets[0].on_time == 1
+}

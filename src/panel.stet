@@ -4,6 +4,7 @@ import extra/tui { Run, Style }
 import ./app { App, StandingOrder, Tab }
 import ./cargo { Cargo }
 import ./clock
+import ./empties
 import ./equipment
 import ./format { dollars }
 import ./game { Game, Item }
@@ -160,10 +161,15 @@ fn describe(order: StandingOrder, game: Game) -> (Text, Text, Text) {
   match order {
     :keep(side) => {
       keep = game.yard.empties.keep.on(side)
+      (fewest, most) = empties.limits(keep, 0, game.yard.equipment.siding_places(side))
       (
         "Keep in the {side.side} sidings",
         if keep == 0 { "none" } else { "{keep} to {2 * keep}" },
-        "for cranes to load",
+        if most < 2 * keep {
+          "only room for {if fewest < most { "{fewest} to " } else { "" }}{most}"
+        } else {
+          "for cranes to load"
+        },
       )
     }
     :transfer(kind) => (

@@ -79,6 +79,7 @@ test "standing orders point the way of the arrows, and no fewer than none are ke
   var player = Player.new()
   screen =
     player.press("\t\t" + left.repeat(3) + down + right + down + left.repeat(2) + down + right)
+  expect screen.contains("only room for 3 to 4")
   expect screen.contains("2 a day west") and screen.contains("1 a day east")
   expect Gauge.all.map(side => player.app.game.yard.empties.keep.on(side)) == [0, 3]
 }

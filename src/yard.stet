@@ -3,7 +3,7 @@ import ./cargo { Cargo, Plan }
 import ./clock { Minute }
 import ./dispatch { Job, Supplies, Task }
 import ./empties { Empties }
-import ./equipment { Equipment, Machine, train_length, wagons_per_siding }
+import ./equipment { Equipment, Machine, train_length }
 import ./fleet { Fleet, Kind, Wagon, WagonId }
 import ./gauge { Gauge }
 
@@ -86,7 +86,9 @@ pub fn Yard.jobs(self, fleet: Fleet, now: Minute) -> List<Job> {
     for kind in Kind.all {
       free = @free_empties(fleet, side, kind)
       coming = empties_in_sidings(fleet, side, kind).size - free.size
-      jobs.append(@empties.jobs(fleet, kind, side, free, coming, now))
+      jobs.append(
+        @empties.jobs(fleet, kind, side, free, coming, @equipment.siding_places(side), now)
+      )
     }
   }
 
@@ -107,7 +109,7 @@ pub fn Yard.idle(self, machine: Machine) -> Size {
 }
 
 fn Yard.siding_room(self, fleet: Fleet, side: Gauge) -> Size {
-  @equipment.sidings.on(side) * wagons_per_siding - fleet.count_on(side, :sidings)
+  @equipment.siding_places(side) - fleet.count_on(side, :sidings)
 }
 
 pub fn Yard.supplies(self, fleet: Fleet) -> Supplies {
