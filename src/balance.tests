@@ -6,7 +6,7 @@ import ./game { Game, Item }
 import ./gauge { Gauge }
 import ./trade
 
-const mixed_plan: [Treatment; 5] = [
+pub const mixed_plan: [Treatment; 5] = [
   :move_cargo,
   :move_cargo,
   :swap_wheels,
@@ -45,7 +45,7 @@ fn Game.build_for_forecast(edit self) {
   }
 }
 
-fn season(seed: Int, plan: [Treatment; 5], returns_empties: Bool) -> Game {
+pub fn season(seed: Int, plan: [Treatment; 5], returns_empties: Bool) -> Game {
   var game = Game.new(seed)
   for cargo in Cargo.all { game.assign(cargo, plan[Int(cargo)]) }
   while game.status is :playing {

@@ -36,3 +36,11 @@ test "it says so if there's no terminal" {
   Terminal.attached = false
   expect main() == 1 and Log.lines.any(line => line.contains("can't use the terminal"))
 }
+
+test "--seed chooses the season" {
+  run_as_written()
+  Env.arguments = ["--seed", "7"]
+  Stdin.after(1s, " " + "m ".repeat(14) + "s")
+  Stdin.after(2s, "qy")
+  expect main() == 0 and Stdout.out.contains("season 7.")
+}

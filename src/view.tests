@@ -1,4 +1,5 @@
 // A Session runs the view with no terminal.
+import ./balance
 import ./cargo { Cargo }
 import ./gauge { Gauge }
 
@@ -144,4 +145,10 @@ test "any keys at any size leave a screen that can be drawn" (choices: List<u8>,
     if player.session.has_quit() { return }
     expect screen.contains("q quit")
   }
+}
+
+test "a season that's played to its end gets its stars" {
+  var player = Player.new()
+  player.app.game = balance.season(1, balance.mixed_plan, true)
+  expect player.press("s").contains("★★★  You ended season 1 with")
 }

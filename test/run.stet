@@ -1,6 +1,5 @@
 // Types into the built program, PROGRAM, on a terminal of its own, and checks what it draws.
-//
-// Keep this to starting, a key or two and quitting. Test whole screens with a ui.Session.
+// It runs the clock, and then leaves the yard to itself until the season ends.
 import exec
 import net
 import settings
@@ -25,7 +24,6 @@ fn main() {
     input_permit: exec.any_input(),
   }
 
-  // To pass arguments, write "{program} ARG" in place of `program`.
   :started(child) = exec.start(program, options) else panic("it didn't start")
   terminal = Exec.stream(child, :input) else panic("it has no terminal")
   var screen = tui.Pane.new(80, 24, 0)
@@ -34,6 +32,10 @@ fn main() {
   wait_for(terminal, edit screen, "PAUSED")
   terminal.add(" ".bytes)
   wait_for(terminal, edit screen, "▶▶")
+  terminal.add("m ".repeat(14).bytes)
+  wait_for(terminal, edit screen, "The season is over")
+  terminal.add("s".bytes)
+  wait_for(terminal, edit screen, "r play again")
   terminal.add("qy".bytes)
 
   // Read to the end, since it can't end while the terminal's buffer is full.
