@@ -5,6 +5,10 @@ fn with_orders(orders: [Shipment]) -> Game {
   Game { ..Game.new(0), shippers: Shippers.new(orders) }
 }
 
+pub fn with_cash(seed: Int, cash: Int) -> Game {
+  Game { ..Game.new(seed), today: Sheet.new(1, cash) }
+}
+
 fn at_midnight(cargo: Cargo) -> Shipment {
   Shipment { number: 1, cargo, origin: :standard, ordered: 0 }
 }

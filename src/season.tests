@@ -1,5 +1,6 @@
-// Plays whole days with a random player, and checks the rules in NOTES.md after every step. The
+// Plays whole seasons with a random player, and checks the rules in NOTES.md after every step. The
 // checks count things for themselves, and don't ask the yard or the dispatcher.
+import random
 import ./cargo { Cargo, Treatment }
 import ./clock
 import ./dispatch { Task }
@@ -7,7 +8,7 @@ import ./fleet { Kind, Wagon, Zone }
 import ./game { Game, Item }
 import ./gauge { Gauge }
 import ./sheet { Account }
-import ./shipment { Shipment }
+import ./shipment { Need, Shipment }
 import ./trade
 
 type Move = buy(Item, Gauge) | assign(Cargo, Treatment) | keep(Gauge, u8) | transfer(Kind, i8)
@@ -100,7 +101,7 @@ fn check_explained(shipment: Shipment, minutes_late: Int) {
   expect [shipment.cargo.crane_minutes, 90, 10].has(moving - 2 * 60 - 2 * 10)
 }
 
-fn check_sheets(game: Game) {
+fn check_sheets(game: Game, starting_cash: Int) {
   open = game.shippers.open_shipments(game.fleet)
   closed_late =
     game.sheets.flat_map(sheet => sheet.late.filter(entry => entry.outcome is not :overdue))
@@ -121,26 +122,70 @@ fn check_sheets(game: Game) {
   }
 
   expect game.cash()
-    == 3000 + game.sheets.sum(sheet => Account.all.sum(account => sheet.amount(account)))
+    == starting_cash + game.sheets.sum(sheet => Account.all.sum(account => sheet.amount(account)))
 }
 
-// Makes a move every two hours, for as long as there are any.
-fn play(seed: Int, moves: [Move], days: Int) {
-  var game = Game.new(seed)
-  while game.status is :playing and game.sheets.size < days {
-    if game.now % 120 == 0 and moves.get(game.now / 120) is some(move) { game.make(move) }
-    game.tick()
-    check_yard(game)
-    if game.now % clock.day == 0 { check_sheets(game) }
+// Plays a season to its end, and makes a move every two hours for as long as there are any.
+fn play(take start: Game, moves: [Move]) -> Game {
+  starting_cash = start.cash()
+  var season = start
+  while season.status is :playing {
+    if season.now % 120 == 0 and moves.get(season.now / 120) is some(move) { season.make(move) }
+    season.tick()
+    check_yard(season)
+    if season.now % clock.day == 0 { check_sheets(season, starting_cash) }
   }
+
+  season
 }
+
+fn pick<T: Copy>(edit rng: random.Rng, choices: [T]) -> T { choices[rng.below(choices.size)] }
+
+// Enough moves for a season. Each player has its own taste for buying, and buys only some kinds of
+// item, so that different things run short in different seasons.
+fn random_moves(seed: Int) -> List<Move> {
+  var rng = random.new(seed), moves = List<Move>()
+  items = rng.sample(Item.all, rng.between(1, Item.all.size))
+  percent_buying = rng.below(60)
+  for _ in 0..trade.season_days * 12 {
+    side = pick(edit rng, Gauge.all)
+    moves.push(
+      if rng.below(100) < percent_buying {
+        :buy(pick(edit rng, items), side)
+      } else {
+        match rng.below(3) {
+          0 => :assign(pick(edit rng, Cargo.all), pick(edit rng, Treatment.all))
+          1 => :keep(side, u8(rng.below(7)))
+          else => :transfer(pick(edit rng, Kind.all), i8(rng.between(-4, 4)))
+        }
+      }
+    )
+  }
+
+  moves
+}
+
+// The player starts with too much money to go bankrupt, and so meets the heaviest trade.
+fn random_season(seed: Int) -> Game { play(game.with_cash(seed, 1_000_000), random_moves(seed)) }
 
 test "the rules hold whatever the player does" (seed: Int, moves: List<Move>) {
   set_time_limit(120s)
-  play(seed, moves, 4)
+  _ = play(Game.new(seed), moves)
+}
+
+test "the rules hold through a whole season of random moves" (seed: Int) {
+  set_time_limit(120s)
+  expect random_season(seed).status == :season_over
+}
+
+test "the random seasons make late shipments wait for every kind of thing" {
+  set_time_limit(120s)
+  sheets = [1, 2, 3, 4].flat_map(seed => random_season(seed).sheets)
+  needs = sheets.flat_map(sheet => sheet.causes().map(wait => wait.shortage.need))
+  expect Need.all.filter(need => not needs.has(need)) == []
 }
 
 test "the rules hold through a whole season with one treatment for everything" {
   treatment = each(Treatment.all)
-  play(each(1, 2), Cargo.all.map(cargo => Move.assign(cargo, treatment)), 14)
+  _ = play(Game.new(each(1, 2)), Cargo.all.map(cargo => Move.assign(cargo, treatment)))
 }
