@@ -1,5 +1,6 @@
 // Plays whole seasons with a random player, and checks the rules in NOTES.md after every step. The
-// checks count things for themselves, and don't ask the yard or the dispatcher.
+// checks count things for themselves, and don't ask the yard or the dispatcher. Each step also has
+// to do just what it does in model.tests.
 import random
 import ./cargo { Cargo, Treatment }
 import ./clock
@@ -7,18 +8,28 @@ import ./dispatch { Task }
 import ./fleet { Kind, Wagon, Zone }
 import ./game { Game, Item }
 import ./gauge { Gauge }
+import ./model { Model }
 import ./sheet { Account }
 import ./shipment { Need, Shipment }
 import ./trade
 
 type Move = buy(Item, Gauge) | assign(Cargo, Treatment) | keep(Gauge, u8) | transfer(Kind, i8)
 
-fn Game.make(edit self, move: Move) {
+fn make(move: Move, edit season: Game, edit plain: Model) {
   match move {
-    :buy(item, side) => _ = @buy(item, side)
-    :assign(cargo, treatment) => @assign(cargo, treatment)
-    :keep(side, count) => @keep_empties(side, count)
-    :transfer(kind, eastward) => @change_transfer(kind, eastward)
+    :buy(item, side) => if season.buy(item, side) { plain.add(item, side) }
+    :assign(cargo, treatment) => {
+      season.assign(cargo, treatment)
+      plain.plan[cargo] = treatment
+    }
+    :keep(side, count) => {
+      season.keep_empties(side, count)
+      plain.keep[side] = count
+    }
+    :transfer(kind, eastward) => {
+      season.change_transfer(kind, eastward)
+      plain.eastward_per_day.get_or_insert(kind, 0) += eastward
+    }
   }
 }
 
@@ -89,6 +100,26 @@ fn check_yard(game: Game) {
   }
 }
 
+// The same jobs have started in the same order, and every wagon, load and spare is in its place.
+fn compare_yard(season: Game, plain: Model) {
+  expect season.yard.running.map(work => model.Job {
+    task: work.job.task,
+    wagon: work.job.wagon,
+    side: work.job.side,
+    receiver: work.receiver,
+    ends: work.ends,
+  }) == plain.running
+
+  expect season.fleet.wagons.map(
+    wagon => (wagon.kind, wagon.wheels, wagon.track.zone, wagon.load?.number)
+  ) == plain.wagons.map(wagon => (wagon.kind, wagon.side, wagon.zone, wagon.load?.number))
+  expect season.shippers.backlog.map(order => order.number)
+    == plain.backlog.map(load => load.number)
+  for side in Gauge.all {
+    expect season.fleet.spare_wheels.on(side) == plain.owned(:wheel_set, side)
+  }
+}
+
 fn minutes_waited(shipment: Shipment) -> Int {
   shipment.waits.longest_first().sum(wait => wait.minutes)
 }
@@ -128,11 +159,16 @@ fn check_sheets(game: Game, starting_cash: Int) {
 // Plays a season to its end, and makes a move every two hours for as long as there are any.
 fn play(take start: Game, moves: [Move]) -> Game {
   starting_cash = start.cash()
-  var season = start
+  var plain = Model.new(start.seed), season = start
   while season.status is :playing {
-    if season.now % 120 == 0 and moves.get(season.now / 120) is some(move) { season.make(move) }
+    if season.now % 120 == 0 and moves.get(season.now / 120) is some(move) {
+      make(move, edit season, edit plain)
+    }
+
     season.tick()
+    plain.tick()
     check_yard(season)
+    compare_yard(season, plain)
     if season.now % clock.day == 0 { check_sheets(season, starting_cash) }
   }
 

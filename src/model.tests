@@ -1,0 +1,277 @@
+// A slow, plain railway, written from NOTES.md, for season.tests to run beside the real one. It
+// shares the game's orders and its tables of prices, and none of its logic.
+import ./cargo { Cargo, Treatment }
+import ./clock { Minute }
+import ./dispatch { Task }
+import ./fleet { Kind, Zone }
+import ./game { Item }
+import ./gauge { Gauge }
+import ./shipment { Need, Shortage }
+import ./trade
+
+pub data Load { number: Int, cargo: Cargo, origin: Gauge, ordered: Minute, due: Minute }
+pub data Wagon { kind: Kind, side: Gauge, zone: Zone, since: Minute, load: Load? = none }
+pub data Job { task: Task, wagon: Int, side: Gauge, receiver: Int? = none, ends: Minute = 0 }
+
+pub data Model {
+  now: Minute = 0,
+  orders: List<Load>,
+  backlog: List<Load> = [],
+  wagons: List<Wagon> = [],
+  running: List<Job> = [],
+  // Machines, sidings and spare wheel sets. Cranes and jacks are kept under the west.
+  stock: Map<(Item, Gauge), Int> = Map(),
+  plan: Map<Cargo, Treatment> = Map(),
+  keep: Map<Gauge, Int> = Map(),
+  eastward_per_day: Map<Kind, Int> = Map(),
+  sent_today: Map<(Kind, Gauge), Int> = Map(),
+}
+
+fn across(side: Gauge) -> Gauge {
+  if side is :standard { :broad } else { :standard }
+}
+
+pub fn Model.new(seed: Int) -> Model {
+  var model = Model {
+    orders: trade.orders(seed).map(order => Load {
+      number: order.number,
+      cargo: order.cargo,
+      origin: order.origin,
+      ordered: order.ordered,
+      due: order.ordered + 60 * order.cargo.hours_allowed,
+    }),
+  }
+
+  for item in [Item.crane, :jacks] { model.add(item, :standard) }
+  for side in Gauge.all {
+    for item in [Item.engine, :siding] { model.add(item, side) }
+    for _ in 0..20 { model.add(:wagon, side) }
+    for _ in 0..2 { model.add(:adjustable_wagon, side) }
+    for _ in 0..6 { model.add(:wheel_set, side) }
+  }
+
+  model
+}
+
+pub fn Model.add(edit self, item: Item, side: Gauge) {
+  match item {
+    :wagon => @wagons.push(Wagon { kind: :ordinary, side, zone: :depot, since: @now })
+    :adjustable_wagon => @wagons.push(Wagon { kind: :adjustable, side, zone: :depot, since: @now })
+    :crane | :jacks => @stock.increment((item, :standard))
+    :engine | :siding | :wheel_set => @stock.increment((item, side))
+  }
+}
+
+pub fn Model.owned(self, item: Item, side: Gauge = :standard) -> Int {
+  @stock.get((item, side)) else 0
+}
+
+fn Model.treatment(self, load: Load) -> Treatment { @plan.get(load.cargo) else :move_cargo }
+
+// The wagons on a track, oldest first.
+fn Model.on(self, side: Gauge, zone: Zone) -> List<Int> {
+  var ids = List<Int>()
+  for id, wagon in @wagons {
+    if wagon.side == side and wagon.zone == zone { ids.push(id) }
+  }
+
+  ids
+}
+
+fn Model.empties(self, side: Gauge, zone: Zone, kind: Kind) -> List<Int> {
+  @on(side, zone).filter(id => @wagons[id].kind == kind and @wagons[id].load is none)
+}
+
+fn Model.not_in_jobs(self, ids: [Int]) -> List<Int> { ids.filter(id => not @is_in_job(id)) }
+
+fn Model.is_in_job(self, id: Int) -> Bool {
+  @running.any(job => job.wagon == id or job.receiver == id)
+}
+
+// An empty wagon comes after every shipment.
+fn Model.deadline(self, id: Int) -> Minute { @wagons[id].load?.due else Int.max_value() }
+
+fn Model.move(edit self, id: Int, zone: Zone) {
+  (@wagons[id].zone, @wagons[id].since) = (zone, @now)
+}
+
+fn Model.lose_to_the_road(edit self) {
+  now = @now
+  @backlog.retain(load => now - load.due < 1440)
+  for id in 0..@wagons.size {
+    if now - @deadline(id) >= 1440 and @wagons[id].zone is not :outbound and not @is_in_job(id) {
+      @wagons[id].load = none
+      if @wagons[id].zone is :loading { @move(id, :depot) }
+    }
+  }
+}
+
+fn Model.load_wagons(edit self) {
+  for load in replace(edit @backlog, []).sorted_by(order => (order.due, order.number)) {
+    kind: Kind = if @treatment(load) is :adjustable { :adjustable } else { :ordinary }
+    if @empties(load.origin, :depot, kind).first() is some(id) {
+      @wagons[id].load = load
+      @move(id, :loading)
+    } else {
+      @backlog.push(load)
+    }
+  }
+}
+
+fn Model.there_for(self, minutes: Int, side: Gauge, zone: Zone) -> List<Int> {
+  @on(side, zone).filter(id => @now - @wagons[id].since >= minutes)
+}
+
+fn Model.send_train(edit self, side: Gauge, from: Zone, line: Zone) {
+  ready = @not_in_jobs(@on(side, from)).sorted_by(id => @deadline(id))
+  if @on(side, line).is_empty() and (ready.size >= 8 or @now % 120 == 0) {
+    for id in ready.first_items(8) { @move(id, line) }
+  }
+}
+
+fn Model.run_trains(edit self, side: Gauge) {
+  for id in @there_for(120, side, :unloading) { @move(id, :depot) }
+  for id in @there_for(60, side, :outbound) {
+    @move(id, if @wagons[id].load is none { :depot } else { :unloading })
+    @wagons[id].load = none
+  }
+
+  if @on(side, :arrival).is_empty() {
+    for id in @there_for(60, side, :inbound) { @move(id, :arrival) }
+  }
+
+  @send_train(side, :departure, :outbound)
+  @send_train(side, :loading, :inbound)
+}
+
+// The job that a wagon needs next, apart from those that the standing orders give to empties.
+fn Model.next_job(self, id: Int) -> Job? {
+  wagon = @wagons[id]
+  task: Task = match (wagon.zone, wagon.load) {
+    (:arrival, _) => :break_up
+    (:sidings, some(load)) if load.origin != wagon.side => :assemble
+    (:sidings, some(_)) if wagon.kind is :adjustable => :adjust
+    (:sidings, some(load)) if @treatment(load) is :move_cargo => :transship
+    (:sidings, some(_)) => :swap_wheels
+    else => return none
+  }
+
+  if @is_in_job(id) { none } else { Job { task, wagon: id, side: wagon.side } }
+}
+
+fn Model.jobs_for_empties(self, side: Gauge, kind: Kind) -> List<Job> {
+  quota = (@eastward_per_day.get(kind) else 0) * if side is :standard { 1 } else { -1 }
+  sent = @sent_today.get((kind, side)) else 0
+  extra = if quota > 0 and @now % 1440 >= sent * 1440 / quota { 1 } else { 0 }
+  keep = if kind is :ordinary { @keep.get(side) else 2 } else { 0 }
+  half = 4 * @owned(:siding, side)
+  all = @empties(side, :sidings, kind)
+  free = @not_in_jobs(all)
+  var jobs = List<Job>()
+  if extra == 1 and free.first() is some(wagon) {
+    jobs.push(Job { task: if kind is :ordinary { :swap_wheels } else { :adjust }, wagon, side })
+  }
+
+  if (free.size > 2 * keep + extra or free.size > half) and free.last() is some(wagon) {
+    jobs.push(Job { task: :assemble, wagon, side })
+  }
+
+  if all.size < keep + extra
+      and all.size < half
+      and @empties(side, :depot, kind).first() is some(wagon) {
+    jobs.push(Job { task: :fetch, wagon, side })
+  }
+
+  jobs
+}
+
+fn Model.empty_for_crane(self, side: Gauge) -> Int? {
+  @not_in_jobs(@empties(side, :sidings, :ordinary)).first()
+}
+
+// All that a job lacks, with parts and space before machines.
+fn Model.lacks(self, job: Job) -> List<Shortage> {
+  (here, there) = (job.side, across(job.side))
+  doing = @running.count(other => other.task == job.task)
+  shunting =
+    @running.count(other => other.side == here and other.task is :break_up | :fetch | :assemble)
+  has_engine = shunting < @owned(:engine, here)
+  goes_to = if job.task is :swap_wheels | :adjust { there } else { here }
+  kept = if job.task is :break_up { 2 } else if @wagons[job.wagon].load is none { 1 } else { 0 }
+  has_place = @on(goes_to, :sidings).size + kept < 8 * @owned(:siding, goes_to)
+  needs: List<(Bool, Need, Gauge?)> = match job.task {
+    :break_up | :fetch => [(has_place, :siding_space, here), (has_engine, :engine, here)]
+    :assemble => [
+      (@on(here, :departure).size < 8, :departure_track, here),
+      (has_engine, :engine, here),
+    ]
+    :transship => [
+      (@empty_for_crane(there) is not none, :empty_wagon, there),
+      (doing < @owned(:crane), :crane, none),
+    ]
+    :swap_wheels => [
+      (@owned(:wheel_set, there) > 0, :spare_wheels, there),
+      (has_place, :siding_space, there),
+      (doing < @owned(:jacks), :jacks, none),
+    ]
+    :adjust => [(has_place, :siding_space, there), (doing == 0, :changer, none)]
+  }
+
+  needs.filter(need => not need.0).map(((_, need, side)) => Shortage { need, side })
+}
+
+fn Model.most_urgent_job(self) -> Job? {
+  var jobs = List<Job>()
+  for id in 0..@wagons.size {
+    if @next_job(id) is some(job) { jobs.push(job) }
+  }
+
+  for side in [Gauge.standard, :broad] {
+    for kind in [Kind.ordinary, :adjustable] { jobs.append(@jobs_for_empties(side, kind)) }
+  }
+
+  jobs.sorted_by(job => @deadline(job.wagon)).first_where(job => @lacks(job).is_empty())
+}
+
+fn Model.start(edit self, job: Job) {
+  (wagon, there) = (@wagons[job.wagon], across(job.side))
+  var receiver: Int? = none
+  minutes = match job.task {
+    :break_up | :assemble | :adjust => 10
+    :fetch => 15
+    :swap_wheels => 90
+    :transship => wagon.load?.cargo.crane_minutes else panic("a crane needs a load")
+  }
+
+  match job.task {
+    :break_up | :fetch => @move(job.wagon, :sidings)
+    :assemble => @move(job.wagon, :departure)
+    :transship => {
+      empty = @empty_for_crane(there) else panic("a crane needs an empty wagon")
+      (@wagons[job.wagon].load, @wagons[empty].load, receiver) = (none, wagon.load, empty)
+    }
+    :swap_wheels | :adjust => {
+      @wagons[job.wagon].side = there
+      if wagon.load is none { @sent_today.increment((wagon.kind, job.side)) }
+    }
+  }
+
+  if job.task is :swap_wheels {
+    @stock[(:wheel_set, there)] = @owned(:wheel_set, there) - 1
+    @stock.increment((:wheel_set, job.side))
+  }
+
+  @running.push(Job { ..job, receiver, ends: @now + minutes })
+}
+
+pub fn Model.tick(edit self) {
+  now = @now
+  @running.retain(job => job.ends > now)
+  while @orders.first()?.ordered == now { @backlog.push(@orders.remove(0)) }
+  @lose_to_the_road()
+  @load_wagons()
+  for side in Gauge.all { @run_trains(side) }
+  while @most_urgent_job() is some(job) { @start(job) }
+  @now += 5
+  if @now % 1440 == 0 { @sent_today.clear() }
+}
