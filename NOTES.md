@@ -16,15 +16,19 @@ SPEC.md is a short brief, so these were decided here.
 7. I can't spend money that I don't have, and the sheet accounts for every change in my cash.
 
 ## Other rules
-- Equally urgent jobs start in the order that their wagons were bought. A job that has started is never interrupted.
+- Jobs for shipments that are due at the same time start in the order that their wagons were bought. A job that has started is never interrupted.
+- Of the jobs for empties, taking them off an arrived train comes first, oldest wagon first. Then the west's go before the east's, and on each side those for ordinary wagons go before those for adjustable ones, whatever their age. For one kind on one side, sending a wagon across comes before sending one home or fetching one.
+- The newest empty is the one that's sent home. The oldest is the one that's loaded, fetched or sent across.
+- A job takes its parts and its new place as it starts, and gives up the old ones at once. So a swap's old wheel set is available from the minute that the swap starts, even to other jacks. Its machine and its wagons aren't available until it ends.
 - A job that lacks several things is blamed on parts or space before machines.
-- The last free place in a side's sidings is kept for a load that has crossed, and the one before it for an empty wagon, so that the two sides can't lock each other up.
+- The last free place in a side's sidings is kept for a load that has crossed, and the one before it for such a load or for an empty that's fetched or sent across, so that the two sides can't lock each other up.
 - A train has at most 8 wagons, and leaves on an even hour or when it's full, if its line is clear. The journey takes an hour. An arriving train waits at the signal until the arrival track is empty.
 - A shipment is delivered when its train reaches the other country. Its wagon stays there, and is free two hours later.
+- A depot's wagons go to the orders that are due first. One that has just come back from a journey can't be loaded for five minutes, but the yard can fetch it at once, even if an order is waiting.
 - A late delivery pays half of its fee. A shipment that's a day late is lost to the road, which earns nothing and costs half of its fee, unless it's on its last train. If a machine is working on it, that job ends first.
 - The sheet also lists shipments that are overdue and still on their way. Those that are open when the season ends are neither paid nor fined.
 - A new treatment applies at once to ordinary wagons that are waiting to cross. If it's "adjustable wagon", they go to the jacks. A loaded adjustable wagon always uses the changer, and cranes never load one.
-- Each side keeps the ordered number of ordinary empties, fetching them from its depot for a fee, and sends home any beyond twice that. They get half of its sidings at most.
+- Each side keeps the ordered number of ordinary empties, fetching them from its depot for a fee, and sends home any beyond twice that. While one is due to be sent across, both numbers are one higher. They get half of its sidings at most. Adjustable empties are sent home unless they're due to be sent across.
 - An order to send empties across is spread over the day. What isn't sent by midnight isn't carried over.
 - Purchases arrive at once, and can't be sold. There's one gauge changer, and no more can be built.
 - Upkeep is paid at midnight. A yard that then owes more than $1,000 is closed.

@@ -79,6 +79,49 @@ test "two jacks don't share one spare set" {
   expect scene.run(60) == [(0, :swap_wheels, oil)]
 }
 
+test "a swap's old wheel set can go to other jacks in the minute that it starts" {
+  var scene = Scene { yard: Yard { plan: Plan.new(:swap_wheels) } }
+  scene.yard.add_machine(:jacks)
+  scene.fleet.buy_wheel_set(:broad)
+  westbound = scene.add_empty(:broad, :sidings)
+  scene.fleet.load(westbound, Shipment { number: 9, cargo: :fruit, origin: :broad, ordered: 0 })
+  eastbound = scene.add_eastbound(:grain, :sidings)
+
+  // The fruit is more urgent, but there's no standard set until the grain's comes off.
+  expect scene.run(5) == [(0, :swap_wheels, eastbound), (0, :swap_wheels, westbound)]
+  expect scene.fleet.spare_wheels == Sides { standard: 0, broad: 1 }
+}
+
+test "a train is broken up by when its loads are due, and a tie goes to the older wagon" {
+  var scene = Scene {}
+  empty = scene.add_empty(:standard, :arrival)
+  grain = scene.add_eastbound(:grain, :arrival)
+  scene.now = 60
+  older = scene.add_eastbound(:fruit, :arrival)
+  newer = scene.add_eastbound(:fruit, :arrival)
+  expect scene.run(60).map(entry => entry.2) == [older, newer, grain, empty]
+}
+
+test "empties leave a train first, and then an ordinary one is fetched before an older adjustable" {
+  var scene = Scene {}
+  scene.yard.empties.change_transfer(:adjustable, 1)
+  adjustable = scene.add_empty(:standard, :depot, :adjustable)
+  ordinary = scene.add_empty(:standard, :depot)
+  arrived = scene.add_empty(:standard, :arrival)
+  expect scene.run(30)
+    == [(0, :break_up, arrived), (10, :fetch, ordinary), (25, :fetch, adjustable)]
+}
+
+test "the west's jobs for empties go before the east's, and crossing before fetching" {
+  var scene = Scene {}
+  scene.yard.empties.change_transfer(:ordinary, 1)
+  scene.fleet.buy_wheel_set(:broad)
+  east = scene.add_empty(:broad, :depot)
+  west = scene.add_empty(:standard, :depot)
+  crossing = scene.add_empty(:standard, :sidings)
+  expect scene.run(5) == [(0, :swap_wheels, crossing), (0, :fetch, west), (0, :fetch, east)]
+}
+
 test "a train that doesn't fit in the sidings waits for another to be built" {
   var scene = Scene {}
   for _ in 0..8 { _ = scene.add_eastbound(:grain, :arrival) }
