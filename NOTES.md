@@ -20,7 +20,8 @@ SPEC.md is a short brief, so these were decided here.
 - Of the jobs for empties, taking them off an arrived train comes first, oldest wagon first. Then the west's go before the east's, and on each side those for ordinary wagons go before those for adjustable ones, whatever their age. For one kind on one side, sending a wagon across comes before sending one home or fetching one.
 - The newest empty is the one that's sent home. The oldest is the one that's loaded, fetched or sent across.
 - A job takes its parts and its new place as it starts, and gives up the old ones at once. So a swap's old wheel set is available from the minute that the swap starts, even to other jacks. Its machine and its wagons aren't available until it ends.
-- A job that lacks several things is blamed on parts or space before machines.
+- A job that lacks several things is blamed on parts first, then space, and then machines.
+- A load that's ready to leave its country or the yard waits for the next train on that side. While a train is held at the signal, its loads and those waiting to follow it are blamed on the arrival track.
 - The last free place in a side's sidings is kept for a load that has crossed, and the one before it for such a load or for an empty that's fetched or sent across, so that the two sides can't lock each other up.
 - A train has at most 8 wagons, and leaves on an even hour or when it's full, if its line is clear. The journey takes an hour. An arriving train waits at the signal until the arrival track is empty.
 - A shipment is delivered when its train reaches the other country. Its wagon stays there, and is free two hours later.

@@ -41,6 +41,18 @@ test "the sheet says that a late shipment waited for spare wheels, until they we
   expect game.fleet.spare_wheels.standard == 13 and game.fleet.spare_wheels.broad == 0
 }
 
+test "a lost shipment is on the sheet with all that it waited for" {
+  var game = with_orders([Shipment { ..at_midnight(:fruit), ordered: 30 }])
+  game.keep_empties(:broad, 0)
+  for _ in 0..2 { game.finish_day() }
+  [entry] = game.sheets[1].late else panic("just one shipment is late")
+  expect entry.outcome == :lost and entry.minutes_late == 24 * 60
+
+  // It left at 02:00, was in the sidings at 03:10, and was lost at 06:30 the next day.
+  expect entry.shipment.waits.longest_first().map(wait => (wait.shortage.title(), wait.minutes))
+    == [("east empty wagon", 27 * 60 + 20), ("west next train", 90)]
+}
+
 test "a purchase adds one item, on the side that was chosen" {
   (item, side) = (each(Item.all), each(Gauge.all))
   before = Game.new(0)

@@ -6,12 +6,16 @@ import ./dispatch { Task }
 import ./fleet { Kind, Zone }
 import ./game { Item }
 import ./gauge { Gauge }
+import ./sheet { Outcome }
 import ./shipment { Need, Shortage }
 import ./trade
 
 pub data Load { number: Int, cargo: Cargo, origin: Gauge, ordered: Minute, due: Minute }
 pub data Wagon { kind: Kind, side: Gauge, zone: Zone, since: Minute, load: Load? = none }
 pub data Job { task: Task, wagon: Int, side: Gauge, receiver: Int? = none, ends: Minute = 0 }
+
+pub data Late { number: Int, outcome: Outcome, minutes_late: Int, waited: Map<Shortage, Int> }
+pub data Day { on_time: Int = 0, late: List<Late> = [] }
 
 pub data Model {
   now: Minute = 0,
@@ -25,6 +29,12 @@ pub data Model {
   keep: Map<Gauge, Int> = Map(),
   eastward_per_day: Map<Kind, Int> = Map(),
   sent_today: Map<(Kind, Gauge), Int> = Map(),
+  // The minutes that each shipment has waited, by its number and the cause.
+  waited: Map<Int, Map<Shortage, Int>> = Map(),
+  // The causes that were charged in the last step, with one for each shipment.
+  shortages: List<Shortage> = [],
+  today: Day = Day {},
+  yesterday: Day = Day {},
 }
 
 fn across(side: Gauge) -> Gauge {
@@ -95,11 +105,23 @@ fn Model.move(edit self, id: Int, zone: Zone) {
   (@wagons[id].zone, @wagons[id].since) = (zone, @now)
 }
 
+fn Model.list_as_late(edit self, load: Load, outcome: Outcome) {
+  waited = @waited.get(load.number) else Map()
+  @today.late.push(Late { number: load.number, outcome, minutes_late: @now - load.due, waited })
+}
+
+fn Model.deliver(edit self, load: Load) {
+  if @now > load.due { @list_as_late(load, :delivered) } else { @today.on_time += 1 }
+}
+
 fn Model.lose_to_the_road(edit self) {
   now = @now
+  for load in @backlog.filter(order => now - order.due >= 1440) { @list_as_late(load, :lost) }
   @backlog.retain(load => now - load.due < 1440)
   for id in 0..@wagons.size {
-    if now - @deadline(id) >= 1440 and @wagons[id].zone is not :outbound and not @is_in_job(id) {
+    load = @wagons[id].load else continue
+    if now - load.due >= 1440 and @wagons[id].zone is not :outbound and not @is_in_job(id) {
+      @list_as_late(load, :lost)
       @wagons[id].load = none
       if @wagons[id].zone is :loading { @move(id, :depot) }
     }
@@ -133,7 +155,7 @@ fn Model.run_trains(edit self, side: Gauge) {
   for id in @there_for(120, side, :unloading) { @move(id, :depot) }
   for id in @there_for(60, side, :outbound) {
     @move(id, if @wagons[id].load is none { :depot } else { :unloading })
-    @wagons[id].load = none
+    if @wagons[id].load.take() is some(load) { @deliver(load) }
   }
 
   if @on(side, :arrival).is_empty() {
@@ -264,6 +286,43 @@ fn Model.start(edit self, job: Job) {
   @running.push(Job { ..job, receiver, ends: @now + minutes })
 }
 
+// What a loaded wagon is waiting for. It's none while a machine or a train is moving it.
+fn Model.cause_of_wait(self, id: Int) -> Shortage? {
+  side = @wagons[id].side
+  is_line_blocked = not @there_for(60, side, :inbound).is_empty()
+  match @wagons[id].zone {
+    :loading | :inbound if is_line_blocked => Shortage { need: :arrival_track, side }
+    :loading | :departure if not @is_in_job(id) => Shortage { need: :train, side }
+    else => @lacks(try @next_job(id))[0]
+  }
+}
+
+fn Model.wait(edit self, load: Load, cause: Shortage) {
+  @waited.get_or_insert(load.number, Map()).get_or_insert(cause, 0) += 5
+  @shortages.push(cause)
+}
+
+fn Model.record_waits(edit self) {
+  @shortages = []
+  for load in copy @backlog {
+    need: Need = if @treatment(load) is :adjustable { :adjustable_wagon } else { :home_wagon }
+    @wait(load, Shortage { need, side: load.origin })
+  }
+
+  for id in 0..@wagons.size {
+    if @wagons[id].load is some(load) and @cause_of_wait(id) is some(cause) { @wait(load, cause) }
+  }
+}
+
+fn Model.end_day(edit self) {
+  for load in @backlog + @wagons.filter_map(wagon => wagon.load) {
+    if load.due < @now { @list_as_late(load, :overdue) }
+  }
+
+  @yesterday = replace(edit @today, Day {})
+  @sent_today.clear()
+}
+
 pub fn Model.tick(edit self) {
   now = @now
   @running.retain(job => job.ends > now)
@@ -272,6 +331,7 @@ pub fn Model.tick(edit self) {
   @load_wagons()
   for side in Gauge.all { @run_trains(side) }
   while @most_urgent_job() is some(job) { @start(job) }
+  @record_waits()
   @now += 5
-  if @now % 1440 == 0 { @sent_today.clear() }
+  if @now % 1440 == 0 { @end_day() }
 }

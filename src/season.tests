@@ -8,8 +8,8 @@ import ./dispatch { Task }
 import ./fleet { Kind, Wagon, Zone }
 import ./game { Game, Item }
 import ./gauge { Gauge }
-import ./model { Model }
-import ./sheet { Account }
+import ./model { Day, Model }
+import ./sheet { Account, Late, Sheet }
 import ./shipment { Need, Shipment }
 import ./trade
 
@@ -120,16 +120,45 @@ fn compare_yard(season: Game, plain: Model) {
   }
 }
 
+fn compare_shortages(season: Game, plain: Model) {
+  expect season.shortages.size == plain.shortages.size
+  for cause in Set.of(plain.shortages) {
+    expect (cause, season.shortages.count(other => other == cause))
+      == (cause, plain.shortages.count(other => other == cause))
+  }
+}
+
+// The same shipments are late, and each has waited just as long for each cause, on each side.
+fn compare_sheet(page: Sheet, plain: Day) {
+  expect (page.on_time, page.late.size) == (plain.on_time, plain.late.size)
+  expect page.late.map(entry => -entry.minutes_late).is_sorted()
+  expected = plain.late.sorted_by(entry => entry.number)
+  for index, entry in page.late.sorted_by(listed => listed.shipment.number) {
+    expect model.Late {
+      number: entry.shipment.number,
+      outcome: entry.outcome,
+      minutes_late: entry.minutes_late,
+      waited: Map.of(entry.shipment.waits.longest_first(), wait => (wait.shortage, wait.minutes)),
+    } == expected[index]
+  }
+}
+
 fn minutes_waited(shipment: Shipment) -> Int {
   shipment.waits.longest_first().sum(wait => wait.minutes)
 }
 
 // All of a late delivery's time is either a named wait, or two journeys, two shunts and a
-// treatment.
-fn check_explained(shipment: Shipment, minutes_late: Int) {
-  moving = shipment.cargo.hours_allowed * 60 + minutes_late - minutes_waited(shipment)
-  expect minutes_waited(shipment) > 0
-  expect [shipment.cargo.crane_minutes, 90, 10].has(moving - 2 * 60 - 2 * 10)
+// treatment. A shipment that hasn't arrived has been through only some of those.
+fn check_explained(entry: Late) {
+  load = entry.shipment
+  moving = load.cargo.hours_allowed * 60 + entry.minutes_late - minutes_waited(load)
+  whole_trips = [load.cargo.crane_minutes, 90, 10].map(treatment => 2 * 60 + 2 * 10 + treatment)
+  expect minutes_waited(load) > 0
+  expect whole_trips.any(trip => if entry.outcome is :delivered {
+    moving == trip
+  } else {
+    0 <= moving <= trip
+  })
 }
 
 fn check_sheets(game: Game, starting_cash: Int) {
@@ -148,9 +177,7 @@ fn check_sheets(game: Game, starting_cash: Int) {
     expect game.now <= shipment.due() + 30 * clock.hour
   }
 
-  for entry in last.late {
-    if entry.outcome is :delivered { check_explained(entry.shipment, entry.minutes_late) }
-  }
+  for entry in last.late { check_explained(entry) }
 
   expect game.cash()
     == starting_cash + game.sheets.sum(sheet => Account.all.sum(account => sheet.amount(account)))
@@ -169,7 +196,11 @@ fn play(take start: Game, moves: [Move]) -> Game {
     plain.tick()
     check_yard(season)
     compare_yard(season, plain)
-    if season.now % clock.day == 0 { check_sheets(season, starting_cash) }
+    compare_shortages(season, plain)
+    if season.now % clock.day == 0 {
+      check_sheets(season, starting_cash)
+      compare_sheet(season.sheets[season.sheets.size - 1], plain.yesterday)
+    }
   }
 
   season

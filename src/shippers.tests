@@ -1,4 +1,4 @@
-import ./cargo { Cargo }
+import ./cargo { Cargo, Treatment }
 import ./fleet { Zone }
 
 fn order(number: Int, cargo: Cargo, ordered: Minute = 0) -> Shipment {
@@ -44,6 +44,36 @@ test "a held train blames the arrival track, and so do the loads behind it" {
   expect shippers.record_waits(edit fleet, Yard.new(), 55).map(wait => wait.need) == [:train]
   expect shippers.record_waits(edit fleet, Yard.new(), 60).map(wait => wait.need)
     == [:arrival_track, :arrival_track]
+}
+
+test "a load that's ready to leave waits for the next train on the side where it stands" {
+  var shippers = Shippers.new([]), fleet = Fleet.new()
+  (side, zone) = (each(Gauge.all), each(Zone.loading, Zone.departure))
+  fleet.buy_wagon(:ordinary, side, 0)
+  fleet.shunt(0, zone, 0)
+  fleet.load(0, Shipment {
+    ..order(1, :fruit),
+    origin: if zone is :loading { side } else { side.other() },
+  })
+
+  expect shippers.record_waits(edit fleet, Yard.new(), 5) == [Shortage { need: :train, side }]
+}
+
+test "a shipment isn't lost to the road until the machine that's working on it has finished" {
+  var shippers = Shippers.new([]), fleet = Fleet.new(), yard = Yard.new()
+  (treatment, minutes) = each((Treatment.move_cargo, 60), (Treatment.swap_wheels, 90))
+  yard.plan.assign(:fruit, treatment)
+  add_load(edit fleet, :sidings)
+  fleet.buy_wheel_set(:broad)
+  fleet.buy_wagon(:ordinary, :broad, 0)
+  fleet.shunt(1, :sidings, 0)
+  started = 30 * 60 - 5
+  expect yard.start_jobs(edit fleet, started).size == 1
+  for now in started..=started + minutes by clock.step {
+    yard.finish_jobs(now)
+    expect shippers.give_up(edit fleet, yard, now).size
+      == if now < started + minutes { 0 } else { 1 }
+  }
 }
 
 test "a shipment goes by road a day after it was due, unless it's on its last train" {
