@@ -5,6 +5,7 @@ SPEC.md is a short brief, so these were decided here.
 - It doesn't say how a game ends. It's a season of 14 days, judged by the cash that's left. Nothing is saved.
 - It doesn't say what makes a job urgent. The most urgent is the one whose shipment is due first. Moving an empty wagon has no deadline, so it comes after every shipment.
 - It counts wheel sets "of each width". Each wagon stands on one set. Adjustable sets have no one width, so they're counted as a third kind, which also changes only by purchase.
+- It doesn't mention debt. Rule 7 is taken to limit what I buy. Handling, damage, fines and upkeep are charged even when I have no cash, and can overdraw me.
 
 ## Rules that must always hold
 1. A wagon never enters track that its wheels don't fit.
@@ -32,5 +33,5 @@ SPEC.md is a short brief, so these were decided here.
 - Each side keeps the ordered number of ordinary empties, fetching them from its depot for a fee, and sends home any beyond twice that. While one is due to be sent across, both numbers are one higher. They get half of its sidings at most. Adjustable empties are sent home unless they're due to be sent across.
 - An order to send empties across is spread over the day. What isn't sent by midnight isn't carried over.
 - Purchases arrive at once, and can't be sold. There's one gauge changer, and no more can be built.
-- Upkeep is paid at midnight. A yard that then owes more than $1,000 is closed.
+- A job's handling and a crane's damage are paid as the job starts. Upkeep is paid at midnight, in full even for what was bought that day. A yard that then owes more than $1,000 is closed.
 - The game pauses at midnight, and waits while a page or the quit question is open, or the window is too small.

@@ -4,9 +4,9 @@ import ./cargo { Cargo, Treatment }
 import ./clock { Minute }
 import ./dispatch { Task }
 import ./fleet { Kind, Zone }
-import ./game { Item }
+import ./game { Item, Status }
 import ./gauge { Gauge }
-import ./sheet { Outcome }
+import ./sheet { Account, Outcome }
 import ./shipment { Need, Shortage }
 import ./trade
 
@@ -15,10 +15,12 @@ pub data Wagon { kind: Kind, side: Gauge, zone: Zone, since: Minute, load: Load?
 pub data Job { task: Task, wagon: Int, side: Gauge, receiver: Int? = none, ends: Minute = 0 }
 
 pub data Late { number: Int, outcome: Outcome, minutes_late: Int, waited: Map<Shortage, Int> }
-pub data Day { on_time: Int = 0, late: List<Late> = [] }
+pub data Day { amounts: Map<Account, Int> = Map(), on_time: Int = 0, late: List<Late> = [] }
 
 pub data Model {
   now: Minute = 0,
+  status: Status = :playing,
+  cash: Int,
   orders: List<Load>,
   backlog: List<Load> = [],
   wagons: List<Wagon> = [],
@@ -41,8 +43,9 @@ fn across(side: Gauge) -> Gauge {
   if side is :standard { :broad } else { :standard }
 }
 
-pub fn Model.new(seed: Int) -> Model {
+pub fn Model.new(seed: Int, cash: Int) -> Model {
   var model = Model {
+    cash,
     orders: trade.orders(seed).map(order => Load {
       number: order.number,
       cargo: order.cargo,
@@ -63,13 +66,26 @@ pub fn Model.new(seed: Int) -> Model {
   model
 }
 
-pub fn Model.add(edit self, item: Item, side: Gauge) {
+fn Model.add(edit self, item: Item, side: Gauge) {
   match item {
     :wagon => @wagons.push(Wagon { kind: :ordinary, side, zone: :depot, since: @now })
     :adjustable_wagon => @wagons.push(Wagon { kind: :adjustable, side, zone: :depot, since: @now })
     :crane | :jacks => @stock.increment((item, :standard))
     :engine | :siding | :wheel_set => @stock.increment((item, side))
   }
+}
+
+// `dollars` is negative for a payment.
+fn Model.book(edit self, account: Account, dollars: Int) {
+  @cash += dollars
+  @today.amounts.get_or_insert(account, 0) += dollars
+}
+
+pub fn Model.buy(edit self, item: Item, side: Gauge) -> Bool {
+  if @cash < item.price { return false }
+  @book(:purchases, -item.price)
+  @add(item, side)
+  true
 }
 
 pub fn Model.owned(self, item: Item, side: Gauge = :standard) -> Int {
@@ -106,11 +122,13 @@ fn Model.move(edit self, id: Int, zone: Zone) {
 }
 
 fn Model.list_as_late(edit self, load: Load, outcome: Outcome) {
+  if outcome is not :overdue { @book(:fines, -load.cargo.fee / 2) }
   waited = @waited.get(load.number) else Map()
   @today.late.push(Late { number: load.number, outcome, minutes_late: @now - load.due, waited })
 }
 
 fn Model.deliver(edit self, load: Load) {
+  @book(:fees, load.cargo.fee)
   if @now > load.due { @list_as_late(load, :delivered) } else { @today.on_time += 1 }
 }
 
@@ -278,6 +296,11 @@ fn Model.start(edit self, job: Job) {
     }
   }
 
+  @book(:handling, -game.running_cost(job.task))
+  if job.task is :transship and wagon.load is some(load) {
+    @book(:damage, -load.cargo.crane_damage)
+  }
+
   if job.task is :swap_wheels {
     @stock[(:wheel_set, there)] = @owned(:wheel_set, there) - 1
     @stock.increment((:wheel_set, job.side))
@@ -319,6 +342,16 @@ fn Model.end_day(edit self) {
     if load.due < @now { @list_as_late(load, :overdue) }
   }
 
+  for (item, _), count in copy @stock { @book(:upkeep, -count * item.upkeep) }
+  for wagon in copy @wagons {
+    @book(
+      :upkeep,
+      -(if wagon.kind is :ordinary { Item.wagon } else { Item.adjustable_wagon }).upkeep,
+    )
+  }
+
+  if @now == 14 * 1440 { @status = :season_over }
+  if @cash < -1000 { @status = :bankrupt }
   @yesterday = replace(edit @today, Day {})
   @sent_today.clear()
 }

@@ -17,7 +17,7 @@ type Move = buy(Item, Gauge) | assign(Cargo, Treatment) | keep(Gauge, u8) | tran
 
 fn make(move: Move, edit season: Game, edit plain: Model) {
   match move {
-    :buy(item, side) => if season.buy(item, side) { plain.add(item, side) }
+    :buy(item, side) => expect season.buy(item, side) == plain.buy(item, side)
     :assign(cargo, treatment) => {
       season.assign(cargo, treatment)
       plain.plan[cargo] = treatment
@@ -128,8 +128,15 @@ fn compare_shortages(season: Game, plain: Model) {
   }
 }
 
+fn compare_accounts(page: Sheet, plain: Day) {
+  for account in Account.all {
+    expect (account, page.amount(account)) == (account, plain.amounts.get(account) else 0)
+  }
+}
+
 // The same shipments are late, and each has waited just as long for each cause, on each side.
 fn compare_sheet(page: Sheet, plain: Day) {
+  compare_accounts(page, plain)
   expect (page.on_time, page.late.size) == (plain.on_time, plain.late.size)
   expect page.late.map(entry => -entry.minutes_late).is_sorted()
   expected = plain.late.sorted_by(entry => entry.number)
@@ -186,7 +193,7 @@ fn check_sheets(game: Game, starting_cash: Int) {
 // Plays a season to its end, and makes a move every two hours for as long as there are any.
 fn play(take start: Game, moves: [Move]) -> Game {
   starting_cash = start.cash()
-  var plain = Model.new(start.seed), season = start
+  var plain = Model.new(start.seed, starting_cash), season = start
   while season.status is :playing {
     if season.now % 120 == 0 and moves.get(season.now / 120) is some(move) {
       make(move, edit season, edit plain)
@@ -197,6 +204,8 @@ fn play(take start: Game, moves: [Move]) -> Game {
     check_yard(season)
     compare_yard(season, plain)
     compare_shortages(season, plain)
+    compare_accounts(season.today, plain.today)
+    expect (season.cash(), season.status) == (plain.cash, plain.status)
     if season.now % clock.day == 0 {
       check_sheets(season, starting_cash)
       compare_sheet(season.sheets[season.sheets.size - 1], plain.yesterday)
