@@ -40,6 +40,11 @@ pub fn Supplies.shortage(self, job: Job) -> Shortage? {
   claim (result is none) == is_ready(job, self)
   claim if result is some(named) { is_lacking(named, job, self) }
 
+  // If a machine is blamed, one more would really let the job start.
+  claim if result?.need is some(:engine | :crane | :jacks | :changer) {
+    is_ready(job, Supplies { ..self, engines: gauge.both(1), cranes: 1, jacks: 1, changers: 1 })
+  }
+
   (here, there) = (job.side, job.side.other())
   match job.task {
     :break_up | :fetch if @siding_room.on(here) < room_needed(job) => Shortage {
@@ -72,6 +77,7 @@ fn Job.is_more_urgent_than(self, other: Job) -> Bool {
 // Returns the job to start next. Of equally urgent jobs, it takes the first in the list.
 pub fn next_job(jobs: [Job], supplies: Supplies) -> Job? {
   claim if result is some(chosen) { is_right_choice(chosen, jobs, supplies) }
+  claim if result is some(chosen) { is_first_of_equals(chosen, jobs, supplies) }
   claim if result is none {
     every job in jobs { not is_ready(job, supplies) }
   }
@@ -95,15 +101,27 @@ pub spec fn is_right_choice(chosen: Job, jobs: [Job], supplies: Supplies) -> Boo
   }
 }
 
+// No ready job that's just as urgent comes before it in the list.
+pub spec fn is_first_of_equals(chosen: Job, jobs: [Job], supplies: Supplies) -> Bool {
+  jobs.first_where(job => is_ready(job, supplies) and job.due == chosen.due) == chosen
+}
+
+// How many of the sidings' last free places this job may not take.
+spec fn places_kept_from(job: Job) -> Int {
+  match (job.task, job.due) {
+    (:break_up, _) => 2
+    (_, none) => 1
+    (_, some(_)) => 0
+  }
+}
+
 // The job's equipment, parts and space are all available.
 pub spec fn is_ready(job: Job, free: Supplies) -> Bool {
   (here, there) = (job.side, job.side.other())
   has_engine = free.engines.on(here) > 0
-  places_kept = if job.due is none { 1 } else { 0 }
-  has_room_across = free.siding_room.on(there) > places_kept
+  has_room_across = free.siding_room.on(there) > places_kept_from(job)
   match job.task {
-    :break_up => has_engine and free.siding_room.on(here) > 2
-    :fetch => has_engine and free.siding_room.on(here) > places_kept
+    :break_up | :fetch => has_engine and free.siding_room.on(here) > places_kept_from(job)
     :assemble => has_engine and free.departure_room.on(here) > 0
     :transship => free.cranes > 0 and free.empty_wagons.on(there) > 0
     :swap_wheels => free.jacks > 0 and free.spare_wheels.on(there) > 0 and has_room_across
@@ -123,7 +141,7 @@ spec fn is_lacking(named: Shortage, job: Job, free: Supplies) -> Bool {
       side = if is_shunting { here } else { there }
       job.task is not :assemble | :transship
         and named.side == side
-        and free.siding_room.on(side) <= 2
+        and free.siding_room.on(side) <= places_kept_from(job)
     }
     :crane => job.task is :transship and free.cranes == 0
     :empty_wagon =>
