@@ -61,6 +61,14 @@ pub fn Empties.jobs(
   places: Size,
   now: Minute,
 ) -> List<Job> {
+  claim every job in result {
+    job.side == side and job.due is none and match job.task {
+      :fetch => fleet.idle_wagon(side, kind) == job.wagon
+      :assemble | :swap_wheels | :adjust => free.has(job.wagon)
+      :break_up | :transship => false
+    }
+  }
+
   to_cross = if @transfer(kind).is_due(side, now) { 1 } else { 0 }
   (fewest, most) = limits(if kind is :ordinary { @keep.on(side) } else { 0 }, to_cross, places)
   var wanted = List<(Task, WagonId)>()

@@ -1,6 +1,7 @@
 // Every wagon and wheel set on both railways. Nothing outside this module can move a wagon or touch
 // a wheel set, so the claims on Fleet hold for the whole game.
 import ./clock { Minute }
+import ./equipment { train_length }
 import ./gauge { Gauge, Sides, both }
 import ./shipment { Shipment, Shortage }
 
@@ -9,6 +10,12 @@ pub type Kind = ordinary | adjustable
 // The kinds of track that each side has, in the order that a wagon meets them. A wagon that's at a
 // crane, the jacks or the changer counts as being in the sidings that it will come back to.
 pub type Zone = depot | loading | inbound | arrival | sidings | departure | outbound | unloading
+
+// The lines and the arrival and departure tracks each hold one train. The sidings hold as many
+// wagons as the yard has built for, and the countries' own tracks have no limit.
+pub spec fn holds_one_train(zone: Zone) -> Bool {
+  zone is :inbound | :arrival | :departure | :outbound
+}
 
 pub data Track { gauge: Gauge, zone: Zone }
 
@@ -38,6 +45,14 @@ pub type Fleet {
   claim fixed_sets(@wagons, :standard) + @spare_wheels.standard == @wheels_bought.standard
   claim fixed_sets(@wagons, :broad) + @spare_wheels.broad == @wheels_bought.broad
   claim @wagons.count(wagon => wagon.kind == :adjustable) == @adjustables_bought
+  // A track that holds one train never has more wagons than that.
+  claim every gauge: Gauge {
+    every zone: Zone {
+      if holds_one_train(zone) {
+        @wagons.count(wagon => wagon.is_on(gauge, zone)) <= train_length
+      }
+    }
+  }
 
 spec fn fixed_sets(wagons: [Wagon], gauge: Gauge) -> Int {
   wagons.count(wagon => wagon.kind == :ordinary and wagon.wheels == gauge)
@@ -52,6 +67,11 @@ pub spec fn Fleet.wheel_sets(self) -> (Int, Int, Int) {
   )
 }
 
+// Counts the wagons in the west's sidings and in the east's.
+pub spec fn Fleet.in_sidings(self) -> (Int, Int) {
+  (@count_on(:standard, :sidings), @count_on(:broad, :sidings))
+}
+
 pub fn Fleet.new() -> Fleet { Fleet {} }
 
 pub fn Fleet.count_on(self, gauge: Gauge, zone: Zone) -> Size {
@@ -59,6 +79,16 @@ pub fn Fleet.count_on(self, gauge: Gauge, zone: Zone) -> Size {
 }
 
 pub fn Fleet.ids_on(self, gauge: Gauge, zone: Zone) -> List<WagonId> {
+  claim result.size == @count_on(gauge, zone)
+  claim every id in result { id < @wagons.size and @wagons[id].is_on(gauge, zone) }
+  claim every id, wagon in @wagons {
+    if wagon.is_on(gauge, zone) { result.has(id) }
+  }
+
+  claim every i in 0..result.size {
+    every j in i + 1..result.size { result[i] < result[j] }
+  }
+
   var ids = List<WagonId>()
   for id, wagon in @wagons {
     if wagon.is_on(gauge, zone) { ids.push(id) }
@@ -95,6 +125,18 @@ pub fn Fleet.buy_wheel_set(edit self, gauge: Gauge) {
 
 // Moves a wagon to another track on the side where it already is.
 pub fn Fleet.shunt(edit self, id: WagonId, zone: Zone, now: Minute) {
+  proved require id < @wagons.size
+  proved require if holds_one_train(zone) {
+    @count_on(@wagons[id].track.gauge, zone) < train_length
+  }
+
+  claim @wagons == (old @wagons).with_item_at(id, Wagon {
+    ..(old @wagons)[id],
+    track: Track { gauge: (old @wagons)[id].track.gauge, zone },
+    spot: @wagons[id].spot,
+    since: now,
+  })
+
   track = Track { gauge: @wagons[id].track.gauge, zone }
   spot = free_spot(@wagons, track)
   edit wagon = @wagons[id]

@@ -58,6 +58,8 @@ pub type Game {
 }
   // The number of wheel sets of each width changes only by purchase.
   claim every method except [buy] { @fleet.wheel_sets() == (old @fleet).wheel_sets() }
+  // No sidings are overfull. Fleet has the same rule for the other tracks.
+  claim @yard.has_room_for(@fleet)
 
 pub fn Game.new(seed: Int) -> Game {
   var fleet = Fleet.new()

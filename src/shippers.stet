@@ -32,6 +32,8 @@ fn kind_needed(order: Shipment, plan: Plan) -> Kind {
 
 // Gives each depot's wagons to the orders that are due first.
 pub fn Shippers.load_wagons(edit self, edit fleet: Fleet, plan: Plan, now: Minute) {
+  claim fleet.in_sidings() == (old fleet).in_sidings()
+
   for order in replace(edit @backlog, []).sorted_by(waiting => waiting.due()) {
     if fleet.idle_wagon(order.origin, kind_needed(order, plan)) is some(id) {
       fleet.load(id, order)
@@ -47,6 +49,8 @@ fn is_hopeless(order: Shipment, now: Minute) -> Bool { now >= order.due() + pati
 // Removes and returns the shipments that go by road. One that a machine is working on is left until
 // that job ends, and one on its last train is left to arrive.
 pub fn Shippers.give_up(edit self, edit fleet: Fleet, yard: Yard, now: Minute) -> List<Shipment> {
+  claim fleet.in_sidings() == (old fleet).in_sidings()
+
   var lost = @backlog.filter(order => is_hopeless(order, now))
   @backlog.retain(order => not is_hopeless(order, now))
   for id in 0..fleet.wagons.size {
@@ -107,6 +111,8 @@ pub fn Shippers.record_waits(
   yard: Yard,
   now: Minute,
 ) -> List<Shortage> {
+  claim fleet.in_sidings() == (old fleet).in_sidings()
+
   var shortages = List<Shortage>()
   for edit order in @backlog {
     shortage = missing_wagon(order, yard.plan)

@@ -2,7 +2,7 @@
 // and a line carries one train at a time.
 import ./clock { Minute }
 import ./equipment { train_length }
-import ./fleet { Fleet, Wagon, Zone }
+import ./fleet { Fleet, Wagon, WagonId, Zone }
 import ./gauge { Gauge }
 import ./shipment { Shipment }
 import ./yard { Yard }
@@ -26,6 +26,9 @@ pub fn is_held(fleet: Fleet, side: Gauge, now: Minute) -> Bool {
 }
 
 fn send_train(edit fleet: Fleet, yard: Yard, side: Gauge, from: Zone, line: Zone, now: Minute) {
+  proved require from is not :sidings and line is not :sidings
+  claim fleet.in_sidings() == (old fleet).in_sidings()
+
   var ready = fleet.ids_on(side, from).filter(id => not yard.is_working_on(id))
   if fleet.count_on(side, line) > 0 or not is_time_to_leave(ready.size, now) { return }
 
@@ -38,12 +41,37 @@ fn send_train(edit fleet: Fleet, yard: Yard, side: Gauge, from: Zone, line: Zone
     )
   }
 
-  for id in ready.first_items(train_length) { fleet.shunt(id, line, now) }
+  move_train(edit fleet, ready.first_items(train_length), side, line, now)
+}
+
+fn move_train(edit fleet: Fleet, train: [WagonId], side: Gauge, zone: Zone, now: Minute) {
+  proved require train.size <= train_length and fleet.count_on(side, zone) == 0
+  proved require zone is not :sidings and are_out_of_sidings(train, fleet, side)
+  claim fleet.in_sidings() == (old fleet).in_sidings()
+
+  for moved, id in train {
+    invariant fleet.count_on(side, zone) <= moved and are_out_of_sidings(train, fleet, side)
+
+    fleet.shunt(id, zone, now)
+  }
+}
+
+spec fn are_out_of_sidings(ids: [WagonId], fleet: Fleet, side: Gauge) -> Bool {
+  every id in ids {
+    fleet.wagons.get(id) is some(wagon)
+      and wagon.track.gauge == side
+      and wagon.track.zone is not :sidings
+  }
 }
 
 fn deliver(edit fleet: Fleet, side: Gauge, now: Minute) -> List<Shipment> {
+  claim fleet.in_sidings() == (old fleet).in_sidings()
+
   var delivered = List<Shipment>()
-  for id in fleet.ids_on(side, :outbound) {
+  train = fleet.ids_on(side, :outbound)
+  for id in train {
+    invariant are_out_of_sidings(train, fleet, side)
+
     if not has_finished_journey(fleet.wagons[id], now) { continue }
     if fleet.wagons[id].load is none {
       fleet.shunt(id, :depot, now)
@@ -56,18 +84,28 @@ fn deliver(edit fleet: Fleet, side: Gauge, now: Minute) -> List<Shipment> {
   delivered
 }
 
+fn finish_unloading(edit fleet: Fleet, side: Gauge, now: Minute) {
+  claim fleet.in_sidings() == (old fleet).in_sidings()
+
+  unloading = fleet.ids_on(side, :unloading)
+  for id in unloading {
+    invariant are_out_of_sidings(unloading, fleet, side)
+
+    if now - fleet.wagons[id].since >= unloading_minutes { fleet.shunt(id, :depot, now) }
+  }
+}
+
 // Moves every train that's due to move, and returns the shipments that reached their customers.
 pub fn run(edit fleet: Fleet, yard: Yard, now: Minute) -> List<Shipment> {
+  claim fleet.in_sidings() == (old fleet).in_sidings()
+
   var delivered = List<Shipment>()
   for side in Gauge.all {
-    for id in fleet.ids_on(side, :unloading) {
-      if now - fleet.wagons[id].since >= unloading_minutes { fleet.shunt(id, :depot, now) }
-    }
-
+    finish_unloading(edit fleet, side, now)
     delivered.append(deliver(edit fleet, side, now))
     send_train(edit fleet, yard, side, :departure, :outbound, now)
     if is_held(fleet, side, now) and fleet.count_on(side, :arrival) == 0 {
-      for id in fleet.ids_on(side, :inbound) { fleet.shunt(id, :arrival, now) }
+      move_train(edit fleet, fleet.ids_on(side, :inbound), side, :arrival, now)
     }
 
     send_train(edit fleet, yard, side, :loading, :inbound, now)

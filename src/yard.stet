@@ -36,6 +36,15 @@ pub fn Yard.new() -> Yard { Yard {} }
 
 pub fn Yard.add_machine(edit self, machine: Machine) { @equipment.add(machine) }
 
+// Both sides' sidings have room for the wagons that are in them.
+pub spec fn Yard.has_room_for(self, fleet: Fleet) -> Bool {
+  every side: Gauge { fleet.count_on(side, :sidings) <= @places(side) }
+}
+
+spec fn Yard.places(self, side: Gauge) -> Int {
+  @equipment.sidings.on(side) * equipment.wagons_per_siding
+}
+
 pub fn Yard.add_siding(edit self, side: Gauge) { @equipment.sidings.on(side) += 1 }
 
 fn machine_for(job: Job) -> Machine {
@@ -75,6 +84,8 @@ fn Yard.next_task(self, wagon: Wagon) -> Task? {
 
 // Every job that's waiting to start, whether or not it can.
 pub fn Yard.jobs(self, fleet: Fleet, now: Minute) -> List<Job> {
+  claim every job in result { @is_real(job, fleet) }
+
   var jobs = List<Job>()
   for id, wagon in fleet.wagons {
     if @next_task(wagon) is some(task) and not @is_working_on(id) {
@@ -95,13 +106,36 @@ pub fn Yard.jobs(self, fleet: Fleet, now: Minute) -> List<Job> {
   jobs
 }
 
+// The job's wagon stands where such a job begins.
+spec fn Yard.is_real(self, job: Job, fleet: Fleet) -> Bool {
+  wagon = fleet.wagons.get(job.wagon) else return false
+  match job.task {
+    :fetch => wagon.is_on(job.side, :depot)
+    :break_up => wagon.is_on(job.side, :arrival) and not @is_working_on(job.wagon)
+    else => wagon.is_on(job.side, :sidings) and not @is_working_on(job.wagon)
+  }
+}
+
 fn empties_in_sidings(fleet: Fleet, side: Gauge, kind: Kind) -> List<WagonId> {
   fleet.ids_on(side, :sidings)
     .filter(id => fleet.wagons[id].kind == kind and fleet.wagons[id].load is none)
 }
 
 fn Yard.free_empties(self, fleet: Fleet, side: Gauge, kind: Kind) -> List<WagonId> {
+  claim every id in result { @is_free_empty(id, fleet, side, kind) }
+  claim every id in 0..fleet.wagons.size {
+    if @is_free_empty(id, fleet, side, kind) { result.has(id) }
+  }
+
   empties_in_sidings(fleet, side, kind).filter(id => not @is_working_on(id))
+}
+
+spec fn Yard.is_free_empty(self, id: WagonId, fleet: Fleet, side: Gauge, kind: Kind) -> Bool {
+  fleet.wagons.get(id) is some(wagon)
+    and wagon.is_on(side, :sidings)
+    and wagon.kind == kind
+    and wagon.load is none
+    and not @is_working_on(id)
 }
 
 pub fn Yard.idle(self, machine: Machine) -> Size {
@@ -135,10 +169,23 @@ fn duration(task: Task, cargo: Cargo?) -> Int {
   }
 }
 
+// There's a free place on the track that the job takes its wagon to.
+spec fn Yard.has_place_for(self, job: Job, fleet: Fleet) -> Bool {
+  (here, there) = (job.side, job.side.other())
+  match job.task {
+    :break_up | :fetch => fleet.count_on(here, :sidings) < @places(here)
+    :swap_wheels | :adjust => fleet.count_on(there, :sidings) < @places(there)
+    :assemble => fleet.count_on(here, :departure) < train_length
+    :transship => true
+  }
+}
+
 fn Yard.start(edit self, job: Job, edit fleet: Fleet, now: Minute) -> Work {
   // A job only ever starts if it's the most urgent of those that have all they need.
   proved require dispatch.is_right_choice(job, @jobs(fleet, now), @supplies(fleet))
   proved require in_use(@running, machine_for(job)) < @equipment.count(machine_for(job))
+  proved require @is_real(job, fleet) and @has_place_for(job, fleet)
+  claim if (old self).has_room_for(old fleet) { @has_room_for(fleet) }
 
   cargo = fleet.wagons[job.wagon].load?.cargo
   var receiver: WagonId? = none
@@ -169,6 +216,7 @@ fn Yard.start(edit self, job: Job, edit fleet: Fleet, now: Minute) -> Work {
 // Starts jobs, most urgent first, until none that's left can start. Returns those that it started.
 pub fn Yard.start_jobs(edit self, edit fleet: Fleet, now: Minute) -> List<Work> {
   claim every job in @jobs(fleet, now) { not dispatch.is_ready(job, @supplies(fleet)) }
+  claim if (old self).has_room_for(old fleet) { @has_room_for(fleet) }
 
   var started = List<Work>()
   while dispatch.next_job(@jobs(fleet, now), @supplies(fleet)) is some(job) {
