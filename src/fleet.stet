@@ -72,6 +72,12 @@ pub spec fn Fleet.in_sidings(self) -> (Int, Int) {
   (@count_on(:standard, :sidings), @count_on(:broad, :sidings))
 }
 
+// Every wagon that isn't one of `ids` is just as it was.
+pub spec fn Fleet.differs_only_in(self, ids: [WagonId], before: Fleet) -> Bool {
+  @wagons.size == before.wagons.size
+    and every id, wagon in before.wagons { ids.has(id) or @wagons[id] == wagon }
+}
+
 pub fn Fleet.new() -> Fleet { Fleet {} }
 
 pub fn Fleet.count_on(self, gauge: Gauge, zone: Zone) -> Size {

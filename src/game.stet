@@ -60,6 +60,8 @@ pub type Game {
   claim every method except [buy] { @fleet.wheel_sets() == (old @fleet).wheel_sets() }
   // No sidings are overfull. Fleet has the same rule for the other tracks.
   claim @yard.has_room_for(@fleet)
+  // No wagon leaves the yard while a machine is working on it.
+  claim @yard.holds_busy_wagons(@fleet)
 
 pub fn Game.new(seed: Int) -> Game {
   var fleet = Fleet.new()

@@ -33,6 +33,10 @@ fn kind_needed(order: Shipment, plan: Plan) -> Kind {
 // Gives each depot's wagons to the orders that are due first.
 pub fn Shippers.load_wagons(edit self, edit fleet: Fleet, plan: Plan, now: Minute) {
   claim fleet.in_sidings() == (old fleet).in_sidings()
+  claim fleet.wagons.size == (old fleet).wagons.size
+  claim every id, wagon in (old fleet).wagons {
+    if wagon.track.zone is not :depot { fleet.wagons[id] == wagon }
+  }
 
   for order in replace(edit @backlog, []).sorted_by(waiting => waiting.due()) {
     if fleet.idle_wagon(order.origin, kind_needed(order, plan)) is some(id) {
@@ -50,6 +54,7 @@ fn is_hopeless(order: Shipment, now: Minute) -> Bool { now >= order.due() + pati
 // that job ends, and one on its last train is left to arrive.
 pub fn Shippers.give_up(edit self, edit fleet: Fleet, yard: Yard, now: Minute) -> List<Shipment> {
   claim fleet.in_sidings() == (old fleet).in_sidings()
+  claim if yard.holds_busy_wagons(old fleet) { yard.holds_busy_wagons(fleet) }
 
   var lost = @backlog.filter(order => is_hopeless(order, now))
   @backlog.retain(order => not is_hopeless(order, now))
@@ -112,6 +117,7 @@ pub fn Shippers.record_waits(
   now: Minute,
 ) -> List<Shortage> {
   claim fleet.in_sidings() == (old fleet).in_sidings()
+  claim if yard.holds_busy_wagons(old fleet) { yard.holds_busy_wagons(fleet) }
 
   var shortages = List<Shortage>()
   for edit order in @backlog {

@@ -28,6 +28,7 @@ pub fn is_held(fleet: Fleet, side: Gauge, now: Minute) -> Bool {
 fn send_train(edit fleet: Fleet, yard: Yard, side: Gauge, from: Zone, line: Zone, now: Minute) {
   proved require from is not :sidings and line is not :sidings
   claim fleet.in_sidings() == (old fleet).in_sidings()
+  claim if yard.holds_busy_wagons(old fleet) { yard.holds_busy_wagons(fleet) }
 
   var ready = fleet.ids_on(side, from).filter(id => not yard.is_working_on(id))
   if fleet.count_on(side, line) > 0 or not is_time_to_leave(ready.size, now) { return }
@@ -48,6 +49,7 @@ fn move_train(edit fleet: Fleet, train: [WagonId], side: Gauge, zone: Zone, now:
   proved require train.size <= train_length and fleet.count_on(side, zone) == 0
   proved require zone is not :sidings and are_out_of_sidings(train, fleet, side)
   claim fleet.in_sidings() == (old fleet).in_sidings()
+  claim fleet.differs_only_in(train, old fleet)
 
   for moved, id in train {
     invariant fleet.count_on(side, zone) <= moved and are_out_of_sidings(train, fleet, side)
@@ -66,6 +68,7 @@ spec fn are_out_of_sidings(ids: [WagonId], fleet: Fleet, side: Gauge) -> Bool {
 
 fn deliver(edit fleet: Fleet, side: Gauge, now: Minute) -> List<Shipment> {
   claim fleet.in_sidings() == (old fleet).in_sidings()
+  claim fleet.differs_only_in((old fleet).ids_on(side, :outbound), old fleet)
 
   var delivered = List<Shipment>()
   train = fleet.ids_on(side, :outbound)
@@ -86,6 +89,7 @@ fn deliver(edit fleet: Fleet, side: Gauge, now: Minute) -> List<Shipment> {
 
 fn finish_unloading(edit fleet: Fleet, side: Gauge, now: Minute) {
   claim fleet.in_sidings() == (old fleet).in_sidings()
+  claim fleet.differs_only_in((old fleet).ids_on(side, :unloading), old fleet)
 
   unloading = fleet.ids_on(side, :unloading)
   for id in unloading {
@@ -98,6 +102,7 @@ fn finish_unloading(edit fleet: Fleet, side: Gauge, now: Minute) {
 // Moves every train that's due to move, and returns the shipments that reached their customers.
 pub fn run(edit fleet: Fleet, yard: Yard, now: Minute) -> List<Shipment> {
   claim fleet.in_sidings() == (old fleet).in_sidings()
+  claim if yard.holds_busy_wagons(old fleet) { yard.holds_busy_wagons(fleet) }
 
   var delivered = List<Shipment>()
   for side in Gauge.all {

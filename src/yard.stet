@@ -31,6 +31,10 @@ pub type Yard {
 }
   // The yard never runs more jobs than it has machines for.
   claim every machine: Machine { in_use(@running, machine) <= @equipment.count(machine) }
+  // No wagon is in two jobs, counting one that a crane is loading.
+  claim every id: WagonId {
+    @running.count(work => work.job.wagon == id or work.receiver == id) <= 1
+  }
 
 pub fn Yard.new() -> Yard { Yard {} }
 
@@ -39,6 +43,16 @@ pub fn Yard.add_machine(edit self, machine: Machine) { @equipment.add(machine) }
 // Both sides' sidings have room for the wagons that are in them.
 pub spec fn Yard.has_room_for(self, fleet: Fleet) -> Bool {
   every side: Gauge { fleet.count_on(side, :sidings) <= @places(side) }
+}
+
+// Every wagon that's in a job is in the sidings or on a departure track, so none is on a train or
+// in a depot.
+pub spec fn Yard.holds_busy_wagons(self, fleet: Fleet) -> Bool {
+  every id: WagonId {
+    if @is_working_on(id) {
+      fleet.wagons.get(id) is some(wagon) and wagon.track.zone is :sidings | :departure
+    }
+  }
 }
 
 spec fn Yard.places(self, side: Gauge) -> Int {
@@ -185,7 +199,9 @@ fn Yard.start(edit self, job: Job, edit fleet: Fleet, now: Minute) -> Work {
   proved require dispatch.is_right_choice(job, @jobs(fleet, now), @supplies(fleet))
   proved require in_use(@running, machine_for(job)) < @equipment.count(machine_for(job))
   proved require @is_real(job, fleet) and @has_place_for(job, fleet)
+  proved require @holds_busy_wagons(fleet)
   claim if (old self).has_room_for(old fleet) { @has_room_for(fleet) }
+  claim @holds_busy_wagons(fleet)
 
   cargo = fleet.wagons[job.wagon].load?.cargo
   var receiver: WagonId? = none
@@ -215,6 +231,8 @@ fn Yard.start(edit self, job: Job, edit fleet: Fleet, now: Minute) -> Work {
 
 // Starts jobs, most urgent first, until none that's left can start. Returns those that it started.
 pub fn Yard.start_jobs(edit self, edit fleet: Fleet, now: Minute) -> List<Work> {
+  proved require @holds_busy_wagons(fleet)
+  claim @holds_busy_wagons(fleet)
   claim every job in @jobs(fleet, now) { not dispatch.is_ready(job, @supplies(fleet)) }
   claim if (old self).has_room_for(old fleet) { @has_room_for(fleet) }
 
