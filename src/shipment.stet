@@ -51,7 +51,14 @@ pub data Shipment {
   waits: Waits = Waits.new(),
 }
 
-pub fn Shipment.due(self) -> Minute { @ordered + @cargo.hours_allowed * clock.hour }
+pub fn Shipment.due(self) -> Minute {
+  claim result == @deadline()
+
+  @ordered + @cargo.hours_allowed * clock.hour
+}
+
+// The time due, as claims say it. Unlike `due`, it can't overflow.
+pub spec fn Shipment.deadline(self) -> Int { @ordered + @cargo.hours_allowed * 60 }
 
 test "waits add up by cause and side, and the longest comes first" {
   west = Shortage { need: :engine, side: :standard }

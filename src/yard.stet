@@ -100,6 +100,26 @@ fn Yard.next_task(self, wagon: Wagon) -> Task? {
 pub fn Yard.jobs(self, fleet: Fleet, now: Minute) -> List<Job> {
   claim every job in result { @is_real(job, fleet) }
 
+  // Each load that's waiting in the yard has its job, and no other job has a deadline.
+  claim every id in 0..fleet.wagons.size {
+    if @has_waiting_load(id, fleet) {
+      any job in result { job.wagon == id and job.due is not none }
+    }
+  }
+
+  claim every job in result {
+    if job.due is not none { @is_next_for_load(job, fleet) }
+  }
+
+  // Those jobs are in the order that their wagons were bought, which breaks ties.
+  claim every i in 0..result.size {
+    every j in i + 1..result.size {
+      if result[i].due is not none and result[j].due is not none {
+        result[i].wagon < result[j].wagon
+      }
+    }
+  }
+
   var jobs = List<Job>()
   for id, wagon in fleet.wagons {
     if @next_task(wagon) is some(task) and not @is_working_on(id) {
@@ -118,6 +138,27 @@ pub fn Yard.jobs(self, fleet: Fleet, now: Minute) -> List<Job> {
   }
 
   jobs
+}
+
+spec fn Yard.has_waiting_load(self, id: WagonId, fleet: Fleet) -> Bool {
+  wagon = fleet.wagons.get(id) else return false
+  wagon.load is not none and wagon.track.zone is :arrival | :sidings and not @is_working_on(id)
+}
+
+// The job is what its wagon's load needs next, and is due when that load is.
+spec fn Yard.is_next_for_load(self, job: Job, fleet: Fleet) -> Bool {
+  wagon = fleet.wagons.get(job.wagon) else return false
+  load = wagon.load else return false
+  job.due is some(due)
+    and due == load.deadline()
+    and match (wagon.track.zone, wagon.kind, @plan.of(load.cargo)) {
+      (:arrival, _, _) => job.task is :break_up
+      (:sidings, _, _) if wagon.wheels != load.origin => job.task is :assemble
+      (:sidings, :adjustable, _) => job.task is :adjust
+      (:sidings, :ordinary, :move_cargo) => job.task is :transship
+      (:sidings, :ordinary, _) => job.task is :swap_wheels
+      else => false
+    }
 }
 
 // The job's wagon stands where such a job begins.
@@ -160,7 +201,28 @@ fn Yard.siding_room(self, fleet: Fleet, side: Gauge) -> Size {
   @equipment.siding_places(side) - fleet.count_on(side, :sidings)
 }
 
+spec fn Yard.doing(self, task: Task) -> Int { @running.count(work => work.job.task == task) }
+
+spec fn Yard.shunting(self, side: Gauge) -> Int {
+  @running.count(work => work.job.side == side and work.job.task is :break_up | :fetch | :assemble)
+}
+
 pub fn Yard.supplies(self, fleet: Fleet) -> Supplies {
+  claim result.cranes == @equipment.cranes - @doing(:transship)
+  claim result.jacks == @equipment.jacks - @doing(:swap_wheels)
+  claim result.changers == @equipment.changers - @doing(:adjust)
+  claim result.spare_wheels == fleet.spare_wheels
+  claim every side: Gauge {
+    result.engines.on(side) == @equipment.engines.on(side) - @shunting(side)
+      and result.siding_room.on(side) == @places(side) - fleet.count_on(side, :sidings)
+      and result.departure_room.on(side) == train_length - fleet.count_on(side, :departure)
+  }
+
+  claim every side: Gauge {
+    (result.empty_wagons.on(side) > 0)
+      == any id in 0..fleet.wagons.size { @is_free_empty(id, fleet, side, :ordinary) }
+  }
+
   Supplies {
     engines: gauge.per_side(side => @idle(:engine(side))),
     cranes: @idle(:crane),
@@ -197,6 +259,7 @@ spec fn Yard.has_place_for(self, job: Job, fleet: Fleet) -> Bool {
 fn Yard.start(edit self, job: Job, edit fleet: Fleet, now: Minute) -> Work {
   // A job only ever starts if it's the most urgent of those that have all they need.
   proved require dispatch.is_right_choice(job, @jobs(fleet, now), @supplies(fleet))
+  proved require dispatch.is_first_of_equals(job, @jobs(fleet, now), @supplies(fleet))
   proved require in_use(@running, machine_for(job)) < @equipment.count(machine_for(job))
   proved require @is_real(job, fleet) and @has_place_for(job, fleet)
   proved require @holds_busy_wagons(fleet)
