@@ -1,7 +1,7 @@
 // The customers: they place orders, load wagons, and give up on shipments that are a day late.
 import ./cargo { Plan }
 import ./clock { Minute }
-import ./fleet { Fleet, Kind, WagonId }
+import ./fleet { Fleet, Kind, Wagon, WagonId }
 import ./gauge { Gauge }
 import ./shipment { Need, Shipment, Shortage }
 import ./trains
@@ -53,6 +53,17 @@ fn is_hopeless(order: Shipment, now: Minute) -> Bool { now >= order.due() + pati
 // Removes and returns the shipments that go by road. One that a machine is working on is left until
 // that job ends, and one on its last train is left to arrive.
 pub fn Shippers.give_up(edit self, edit fleet: Fleet, yard: Yard, now: Minute) -> List<Shipment> {
+  claim every order in result { is_a_day_late(order, now) }
+  claim every order in @backlog { not is_a_day_late(order, now) }
+  claim fleet.wagons.size == (old fleet).wagons.size
+  claim every id, wagon in (old fleet).wagons {
+    if goes_by_road(wagon, yard.is_working_on(id), now) {
+      fleet.wagons[id].load is none
+    } else {
+      fleet.wagons[id] == wagon
+    }
+  }
+
   claim fleet.in_sidings() == (old fleet).in_sidings()
   claim if yard.holds_busy_wagons(old fleet) { yard.holds_busy_wagons(fleet) }
 
@@ -68,6 +79,13 @@ pub fn Shippers.give_up(edit self, edit fleet: Fleet, yard: Yard, now: Minute) -
   }
 
   lost
+}
+
+spec fn is_a_day_late(order: Shipment, now: Minute) -> Bool { now - order.deadline() >= 24 * 60 }
+
+spec fn goes_by_road(wagon: Wagon, is_in_job: Bool, now: Minute) -> Bool {
+  load = wagon.load else return false
+  is_a_day_late(load, now) and not is_in_job and wagon.track.zone is not :outbound
 }
 
 fn missing_wagon(order: Shipment, plan: Plan) -> Shortage {
