@@ -78,6 +78,15 @@ pub spec fn Fleet.differs_only_in(self, ids: [WagonId], before: Fleet) -> Bool {
     and every id, wagon in before.wagons { ids.has(id) or @wagons[id] == wagon }
 }
 
+// Counts the wagons that carry the shipment with this number.
+pub spec fn Fleet.carrying(self, number: Int) -> Int {
+  @wagons.count(wagon => wagon.load?.number == number)
+}
+
+pub spec fn Fleet.has_same_loads_as(self, before: Fleet) -> Bool {
+  every number: Int { @carrying(number) == before.carrying(number) }
+}
+
 pub fn Fleet.new() -> Fleet { Fleet {} }
 
 pub fn Fleet.count_on(self, gauge: Gauge, zone: Zone) -> Size {

@@ -10,7 +10,7 @@ import ./shipment { Shortage }
 import ./shippers { Shippers }
 import ./trade
 import ./trains
-import ./yard { Yard }
+import ./yard { Work, Yard }
 
 const starting_cash = 3000
 const starting_wagons = 20
@@ -58,12 +58,26 @@ pub type Game {
 }
   // The number of wheel sets of each width changes only by purchase.
   claim every method except [buy] { @fleet.wheel_sets() == (old @fleet).wheel_sets() }
+  // No shipment vanishes, is copied or is settled twice.
+  claim every method {
+    every number: Int { @copies(number) == (old self).copies(number) }
+  }
   // No sidings are overfull. Fleet has the same rule for the other tracks.
   claim @yard.has_room_for(@fleet)
   // No wagon leaves the yard while a machine is working on it.
   claim @yard.holds_busy_wagons(@fleet)
 
+// Counts the places where a shipment is: with its shipper, on a wagon, or settled on a sheet.
+spec fn Game.copies(self, number: Int) -> Int {
+  @shippers.holding(number)
+    + @fleet.carrying(number)
+    + @today.settlements(number)
+    + @sheets.sum(page => page.settlements(number))
+}
+
 pub fn Game.new(seed: Int) -> Game {
+  claim every number: Int { result.copies(number) <= 1 }
+
   var fleet = Fleet.new()
   for side in Gauge.all {
     for _ in 0..starting_wagons { fleet.buy_wagon(:ordinary, side, 0) }
@@ -167,24 +181,36 @@ pub fn Game.tick(edit self) {
 
   @yard.finish_jobs(@now)
   @shippers.place_orders(@now)
-  for lost in @shippers.give_up(edit @fleet, @yard, @now) { @today.settle_loss(lost, @now) }
+  lost = @shippers.give_up(edit @fleet, @yard, @now)
   @shippers.load_wagons(edit @fleet, @yard.plan, @now)
-  for delivered in trains.run(edit @fleet, @yard, @now) { @today.settle_delivery(delivered, @now) }
-  for work in @yard.start_jobs(edit @fleet, @now) {
-    @today.pay(:handling, running_cost(work.job.task))
-    if work.job.task is :transship and work.cargo is some(load) {
-      @today.pay(:damage, load.crane_damage)
-    }
-  }
-
-  for machine in equipment.machines {
-    idle = @yard.idle(machine)
-    @today.record_usage(machine, @yard.equipment.count(machine) - idle, idle)
-  }
-
+  delivered = trains.run(edit @fleet, @yard, @now)
+  @today.settle(lost, delivered, @now)
+  started = @yard.start_jobs(edit @fleet, @now)
+  pay_for_jobs(edit @today, started)
+  record_usage(edit @today, @yard)
   @shortages = @shippers.record_waits(edit @fleet, @yard, @now)
   @now += clock.step
   if @now % clock.day == 0 { @end_day() }
+}
+
+fn pay_for_jobs(edit today: Sheet, started: [Work]) {
+  claim every number: Int { today.settlements(number) == (old today).settlements(number) }
+
+  for work in started {
+    today.pay(:handling, running_cost(work.job.task))
+    if work.job.task is :transship and work.cargo is some(load) {
+      today.pay(:damage, load.crane_damage)
+    }
+  }
+}
+
+fn record_usage(edit today: Sheet, yard: Yard) {
+  claim every number: Int { today.settlements(number) == (old today).settlements(number) }
+
+  for machine in equipment.machines {
+    idle = yard.idle(machine)
+    today.record_usage(machine, yard.equipment.count(machine) - idle, idle)
+  }
 }
 
 fn Game.end_day(edit self) {

@@ -1,7 +1,7 @@
 // The daily sheet: a day's money, and each late shipment with what it waited for.
 import ./clock { Minute }
 import ./equipment { Machine }
-import ./shipment { Shipment, Wait, Waits }
+import ./shipment { Shipment, Wait, Waits, copies_in }
 
 pub table Account | title: Str {
   fees            | "Fees"
@@ -29,8 +29,16 @@ pub type Sheet {
   pub readonly opening_cash: Int,
   amounts: [Int; 6] = [0; 6],
   pub readonly on_time: Size = 0,
+  on_time_numbers: ProofOnly<List<Int>> = proof_only([]),
   pub readonly late: List<Late> = [],
   usage: Map<Machine, Usage> = Map(),
+}
+  claim @on_time == @on_time_numbers.size
+
+// Counts the times that this sheet has the shipment with this number as delivered or lost.
+pub spec fn Sheet.settlements(self, number: Int) -> Int {
+  @on_time_numbers.count_of(number)
+    + @late.count(entry => entry.shipment.number == number and entry.outcome is not :overdue)
 }
 
 pub fn Sheet.new(day: Int, opening_cash: Int) -> Sheet { Sheet { day, opening_cash } }
@@ -62,10 +70,13 @@ fn Sheet.list_as_late(edit self, shipment: Shipment, outcome: Outcome, now: Minu
 }
 
 // A late delivery earns half of its fee.
-pub fn Sheet.settle_delivery(edit self, shipment: Shipment, now: Minute) {
+fn Sheet.settle_delivery(edit self, shipment: Shipment, now: Minute) {
+  claim @settles(shipment, old self)
+
   @amounts[Int(Account.fees)] += shipment.cargo.fee
   if now <= shipment.due() {
     @on_time += 1
+    @on_time_numbers = proof_only(@on_time_numbers + [shipment.number])
   } else {
     @pay(:fines, shipment.cargo.fee / 2)
     @list_as_late(shipment, :delivered, now)
@@ -73,13 +84,33 @@ pub fn Sheet.settle_delivery(edit self, shipment: Shipment, now: Minute) {
 }
 
 // A shipment that goes by road earns nothing, and costs half of its fee.
-pub fn Sheet.settle_loss(edit self, shipment: Shipment, now: Minute) {
+fn Sheet.settle_loss(edit self, shipment: Shipment, now: Minute) {
+  claim @settles(shipment, old self)
+
   @pay(:fines, shipment.cargo.fee / 2)
   @list_as_late(shipment, :lost, now)
 }
 
+spec fn Sheet.settles(self, shipment: Shipment, before: Sheet) -> Bool {
+  every number: Int {
+    @settlements(number) == before.settlements(number) + Int(number == shipment.number)
+  }
+}
+
+pub fn Sheet.settle(edit self, lost: [Shipment], delivered: [Shipment], now: Minute) {
+  claim every number: Int {
+    @settlements(number)
+      == (old self).settlements(number) + copies_in(lost, number) + copies_in(delivered, number)
+  }
+
+  for shipment in lost { @settle_loss(shipment, now) }
+  for shipment in delivered { @settle_delivery(shipment, now) }
+}
+
 // Adds the open shipments that are already late, and puts the latest first.
 pub fn Sheet.close(edit self, open: [Shipment], now: Minute) {
+  claim every number: Int { @settlements(number) == (old self).settlements(number) }
+
   for shipment in open {
     if now > shipment.due() { @list_as_late(shipment, :overdue, now) }
   }

@@ -60,6 +60,10 @@ pub fn Shipment.due(self) -> Minute {
 // The time due, as claims say it. Unlike `due`, it can't overflow.
 pub spec fn Shipment.deadline(self) -> Int { @ordered + @cargo.hours_allowed * 60 }
 
+pub spec fn copies_in(shipments: [Shipment], number: Int) -> Int {
+  shipments.count(shipment => shipment.number == number)
+}
+
 test "waits add up by cause and side, and the longest comes first" {
   west = Shortage { need: :engine, side: :standard }
   east = Shortage { need: :engine, side: :broad }

@@ -3,7 +3,7 @@ import ./cargo { Plan }
 import ./clock { Minute }
 import ./fleet { Fleet, Kind, Wagon, WagonId }
 import ./gauge { Gauge }
-import ./shipment { Need, Shipment, Shortage }
+import ./shipment { Need, Shipment, Shortage, copies_in }
 import ./trains
 import ./yard { Yard }
 
@@ -17,10 +17,21 @@ pub type Shippers {
   pub readonly backlog: List<Shipment> = [],
 }
 
+// Counts the orders with this number that aren't on a wagon yet.
+pub spec fn Shippers.holding(self, number: Int) -> Int {
+  copies_in(@future, number) + copies_in(@backlog, number)
+}
+
 // `orders` has the earliest first.
-pub fn Shippers.new(orders: [Shipment]) -> Shippers { Shippers { future: orders.reversed() } }
+pub fn Shippers.new(orders: [Shipment]) -> Shippers {
+  claim every number: Int { result.holding(number) == copies_in(orders, number) }
+
+  Shippers { future: orders.reversed() }
+}
 
 pub fn Shippers.place_orders(edit self, now: Minute) {
+  claim every number: Int { @holding(number) == (old self).holding(number) }
+
   while @future.last() is some(next) and next.ordered <= now {
     @backlog.push(@future.remove(@future.size - 1))
   }
@@ -32,13 +43,24 @@ fn kind_needed(order: Shipment, plan: Plan) -> Kind {
 
 // Gives each depot's wagons to the orders that are due first.
 pub fn Shippers.load_wagons(edit self, edit fleet: Fleet, plan: Plan, now: Minute) {
+  claim every number: Int {
+    @holding(number) + fleet.carrying(number)
+      == (old self).holding(number) + (old fleet).carrying(number)
+  }
+
   claim fleet.in_sidings() == (old fleet).in_sidings()
   claim fleet.wagons.size == (old fleet).wagons.size
   claim every id, wagon in (old fleet).wagons {
     if wagon.track.zone is not :depot { fleet.wagons[id] == wagon }
   }
 
-  for order in replace(edit @backlog, []).sorted_by(waiting => waiting.due()) {
+  orders = replace(edit @backlog, []).sorted_by(waiting => waiting.due())
+  for done, order in orders {
+    invariant every number: Int {
+      copies_in(@backlog, number) + fleet.carrying(number)
+        == copies_in(orders[..done], number) + (old fleet).carrying(number)
+    }
+
     if fleet.idle_wagon(order.origin, kind_needed(order, plan)) is some(id) {
       fleet.load(id, order)
       fleet.shunt(id, :loading, now)
@@ -53,6 +75,11 @@ fn is_hopeless(order: Shipment, now: Minute) -> Bool { now >= order.due() + pati
 // Removes and returns the shipments that go by road. One that a machine is working on is left until
 // that job ends, and one on its last train is left to arrive.
 pub fn Shippers.give_up(edit self, edit fleet: Fleet, yard: Yard, now: Minute) -> List<Shipment> {
+  claim every number: Int {
+    @holding(number) + fleet.carrying(number) + copies_in(result, number)
+      == (old self).holding(number) + (old fleet).carrying(number)
+  }
+
   claim every order in result { is_a_day_late(order, now) }
   claim every order in @backlog { not is_a_day_late(order, now) }
   claim fleet.wagons.size == (old fleet).wagons.size
@@ -134,6 +161,8 @@ pub fn Shippers.record_waits(
   yard: Yard,
   now: Minute,
 ) -> List<Shortage> {
+  claim every number: Int { @holding(number) == (old self).holding(number) }
+  claim fleet.has_same_loads_as(old fleet)
   claim fleet.in_sidings() == (old fleet).in_sidings()
   claim if yard.holds_busy_wagons(old fleet) { yard.holds_busy_wagons(fleet) }
 

@@ -53,6 +53,8 @@ pub fn forecast(day: Int, origin: Gauge, cargo: Cargo) -> Int {
 
 // Returns the season's orders, earliest first. Each day's are within a quarter of its forecast.
 pub fn orders(seed: Int) -> List<Shipment> {
+  claim every number: Int { shipment.copies_in(result, number) <= 1 }
+
   var rng = random.new(seed), all = List<Shipment>()
   for day in 1..=season_days {
     for origin in Gauge.all {

@@ -4,7 +4,7 @@ import ./clock { Minute }
 import ./equipment { train_length }
 import ./fleet { Fleet, Wagon, WagonId, Zone }
 import ./gauge { Gauge }
-import ./shipment { Shipment }
+import ./shipment { Shipment, copies_in }
 import ./yard { Yard }
 
 pub const journey_minutes = clock.hour
@@ -27,6 +27,7 @@ pub fn is_held(fleet: Fleet, side: Gauge, now: Minute) -> Bool {
 
 fn send_train(edit fleet: Fleet, yard: Yard, side: Gauge, from: Zone, line: Zone, now: Minute) {
   proved require from is not :sidings and line is not :sidings
+  claim fleet.has_same_loads_as(old fleet)
   claim fleet.in_sidings() == (old fleet).in_sidings()
   claim if yard.holds_busy_wagons(old fleet) { yard.holds_busy_wagons(fleet) }
 
@@ -48,6 +49,7 @@ fn send_train(edit fleet: Fleet, yard: Yard, side: Gauge, from: Zone, line: Zone
 fn move_train(edit fleet: Fleet, train: [WagonId], side: Gauge, zone: Zone, now: Minute) {
   proved require train.size <= train_length and fleet.count_on(side, zone) == 0
   proved require zone is not :sidings and are_out_of_sidings(train, fleet, side)
+  claim fleet.has_same_loads_as(old fleet)
   claim fleet.in_sidings() == (old fleet).in_sidings()
   claim fleet.differs_only_in(train, old fleet)
 
@@ -67,6 +69,10 @@ spec fn are_out_of_sidings(ids: [WagonId], fleet: Fleet, side: Gauge) -> Bool {
 }
 
 fn deliver(edit fleet: Fleet, side: Gauge, now: Minute) -> List<Shipment> {
+  claim every number: Int {
+    fleet.carrying(number) + copies_in(result, number) == (old fleet).carrying(number)
+  }
+
   claim fleet.in_sidings() == (old fleet).in_sidings()
   claim fleet.differs_only_in((old fleet).ids_on(side, :outbound), old fleet)
 
@@ -88,6 +94,7 @@ fn deliver(edit fleet: Fleet, side: Gauge, now: Minute) -> List<Shipment> {
 }
 
 fn finish_unloading(edit fleet: Fleet, side: Gauge, now: Minute) {
+  claim fleet.has_same_loads_as(old fleet)
   claim fleet.in_sidings() == (old fleet).in_sidings()
   claim fleet.differs_only_in((old fleet).ids_on(side, :unloading), old fleet)
 
@@ -101,6 +108,10 @@ fn finish_unloading(edit fleet: Fleet, side: Gauge, now: Minute) {
 
 // Moves every train that's due to move, and returns the shipments that reached their customers.
 pub fn run(edit fleet: Fleet, yard: Yard, now: Minute) -> List<Shipment> {
+  claim every number: Int {
+    fleet.carrying(number) + copies_in(result, number) == (old fleet).carrying(number)
+  }
+
   claim fleet.in_sidings() == (old fleet).in_sidings()
   claim if yard.holds_busy_wagons(old fleet) { yard.holds_busy_wagons(fleet) }
 
