@@ -214,6 +214,18 @@ fn record_usage(edit today: Sheet, yard: Yard) {
 }
 
 fn Game.end_day(edit self) {
+  claim @sheets.size == (old @sheets).size + 1
+  claim @sheets.last() is some(page) and every entry in (old @today).late { page.late.has(entry) }
+
+  // Every shipment that's overdue is listed, wherever it is.
+  claim @sheets.last() is some(page) and every order in @shippers.backlog {
+    if @now > order.deadline() { page.lists(order, :overdue, @now) }
+  }
+
+  claim @sheets.last() is some(page) and every wagon in @fleet.wagons {
+    if wagon.load is some(load) and @now > load.deadline() { page.lists(load, :overdue, @now) }
+  }
+
   @today.pay(:upkeep, @upkeep())
   @today.close(@shippers.open_shipments(@fleet), @now)
   @sheets.push(@today)

@@ -41,6 +41,15 @@ pub spec fn Sheet.settlements(self, number: Int) -> Int {
     + @late.count(entry => entry.shipment.number == number and entry.outcome is not :overdue)
 }
 
+// The sheet has this shipment as late, with the whole of its record of waits.
+pub spec fn Sheet.lists(self, shipment: Shipment, outcome: Outcome, now: Minute) -> Bool {
+  any entry in @late {
+    entry.shipment == shipment
+      and entry.outcome == outcome
+      and entry.minutes_late == now - shipment.deadline()
+  }
+}
+
 pub fn Sheet.new(day: Int, opening_cash: Int) -> Sheet { Sheet { day, opening_cash } }
 
 pub fn Sheet.amount(self, account: Account) -> Int { @amounts[Int(account)] }
@@ -103,6 +112,14 @@ pub fn Sheet.settle(edit self, lost: [Shipment], delivered: [Shipment], now: Min
       == (old self).settlements(number) + copies_in(lost, number) + copies_in(delivered, number)
   }
 
+  claim every shipment in lost { @lists(shipment, :lost, now) }
+  claim every shipment in delivered {
+    if now > shipment.deadline() { @lists(shipment, :delivered, now) }
+  }
+
+  claim (old @late).is_prefix_of(@late)
+  claim @on_time == old @on_time + delivered.count(shipment => now <= shipment.deadline())
+
   for shipment in lost { @settle_loss(shipment, now) }
   for shipment in delivered { @settle_delivery(shipment, now) }
 }
@@ -110,6 +127,11 @@ pub fn Sheet.settle(edit self, lost: [Shipment], delivered: [Shipment], now: Min
 // Adds the open shipments that are already late, and puts the latest first.
 pub fn Sheet.close(edit self, open: [Shipment], now: Minute) {
   claim every number: Int { @settlements(number) == (old self).settlements(number) }
+  claim every shipment in open {
+    if now > shipment.deadline() { @lists(shipment, :overdue, now) }
+  }
+
+  claim every entry in old @late { @late.has(entry) }
 
   for shipment in open {
     if now > shipment.due() { @list_as_late(shipment, :overdue, now) }
