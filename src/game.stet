@@ -62,6 +62,9 @@ pub type Game {
   claim every method {
     every number: Int { @copies(number) == (old self).copies(number) }
   }
+  // Each day opens with the cash that the day before closed with.
+  claim every day in 1..@sheets.size { @sheets[day].opening_cash == @sheets[day - 1].balance() }
+  claim if @sheets.last() is some(yesterday) { @today.opening_cash == yesterday.balance() }
   // No sidings are overfull. Fleet has the same rule for the other tracks.
   claim @yard.has_room_for(@fleet)
   // No wagon leaves the yard while a machine is working on it.
@@ -126,7 +129,13 @@ pub fn Game.upkeep(self) -> Int {
 pub fn Game.buy(edit self, item: Item, side: Gauge) -> Bool {
   claim result == (old @status is :playing and (old self).cash() >= item.price)
   claim if result {
-    @cash() == (old self).cash() - item.price and @cash() >= 0
+    @cash() == (old self).cash() - item.price
+      and @cash() >= 0
+      and @today.has_booked(old @today, account => if account is :purchases {
+        -item.price
+      } else {
+        0
+      })
   } else {
     identical(self, old self)
   }
@@ -194,6 +203,16 @@ pub fn Game.tick(edit self) {
 }
 
 fn pay_for_jobs(edit today: Sheet, started: [Work]) {
+  claim today.has_booked(old today, account => match account {
+    :handling => -started.sum(work => running_cost(work.job.task))
+    :damage => -started.sum(work => if work.job.task is :transship {
+      work.cargo?.crane_damage else 0
+    } else {
+      0
+    })
+    else => 0
+  })
+
   claim every number: Int { today.settlements(number) == (old today).settlements(number) }
 
   for work in started {
@@ -205,6 +224,7 @@ fn pay_for_jobs(edit today: Sheet, started: [Work]) {
 }
 
 fn record_usage(edit today: Sheet, yard: Yard) {
+  claim today.has_booked(old today, _ => 0)
   claim every number: Int { today.settlements(number) == (old today).settlements(number) }
 
   for machine in equipment.machines {
@@ -216,6 +236,12 @@ fn record_usage(edit today: Sheet, yard: Yard) {
 fn Game.end_day(edit self) {
   claim @sheets.size == (old @sheets).size + 1
   claim @sheets.last() is some(page) and every entry in (old @today).late { page.late.has(entry) }
+  claim @sheets.last() is some(page)
+    and page.has_booked(old @today, account => if account is :upkeep {
+      -(old self).upkeep()
+    } else {
+      0
+    })
 
   // Every shipment that's overdue is listed, wherever it is.
   claim @sheets.last() is some(page) and every order in @shippers.backlog {
@@ -229,13 +255,14 @@ fn Game.end_day(edit self) {
   @today.pay(:upkeep, @upkeep())
   @today.close(@shippers.open_shipments(@fleet), @now)
   @sheets.push(@today)
-  if @cash() < -overdraft {
+  closing_cash = @today.cash()
+  if closing_cash < -overdraft {
     @status = :bankrupt
   } else if @today.day == trade.season_days {
     @status = :season_over
   }
 
-  @today = Sheet.new(@today.day + 1, @cash())
+  @today = Sheet.new(@today.day + 1, closing_cash)
   @yard.empties.start_day()
 }
 

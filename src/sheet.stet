@@ -54,7 +54,28 @@ pub fn Sheet.new(day: Int, opening_cash: Int) -> Sheet { Sheet { day, opening_ca
 
 pub fn Sheet.amount(self, account: Account) -> Int { @amounts[Int(account)] }
 
-pub fn Sheet.cash(self) -> Int { @opening_cash + @amounts.sum() }
+pub fn Sheet.cash(self) -> Int {
+  claim result == @balance()
+
+  @opening_cash + @amounts.sum()
+}
+
+// The opening cash and each account, added up as a reader of the sheet would.
+pub spec fn Sheet.balance(self) -> Int {
+  @opening_cash
+    + @amount(:fees)
+    + @amount(:fines)
+    + @amount(:handling)
+    + @amount(:damage)
+    + @amount(:upkeep)
+    + @amount(:purchases)
+}
+
+// Since `before`, each account has gone up by just what `change` says.
+pub spec fn Sheet.has_booked(self, before: Sheet, change: fn(Account) -> Int) -> Bool {
+  @opening_cash == before.opening_cash
+    and every account: Account { @amount(account) == before.amount(account) + change(account) }
+}
 
 pub fn Sheet.pay(edit self, account: Account, dollars: Int) { @amounts[Int(account)] -= dollars }
 
@@ -120,6 +141,17 @@ pub fn Sheet.settle(edit self, lost: [Shipment], delivered: [Shipment], now: Min
   claim (old @late).is_prefix_of(@late)
   claim @on_time == old @on_time + delivered.count(shipment => now <= shipment.deadline())
 
+  claim @has_booked(old self, account => match account {
+    :fees => delivered.sum(shipment => shipment.cargo.fee)
+    :fines => -lost.sum(shipment => shipment.cargo.fee / 2)
+      - delivered.sum(shipment => if now > shipment.deadline() {
+        shipment.cargo.fee / 2
+      } else {
+        0
+      })
+    else => 0
+  })
+
   for shipment in lost { @settle_loss(shipment, now) }
   for shipment in delivered { @settle_delivery(shipment, now) }
 }
@@ -132,6 +164,7 @@ pub fn Sheet.close(edit self, open: [Shipment], now: Minute) {
   }
 
   claim every entry in old @late { @late.has(entry) }
+  claim @has_booked(old self, _ => 0)
 
   for shipment in open {
     if now > shipment.due() { @list_as_late(shipment, :overdue, now) }
