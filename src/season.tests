@@ -5,6 +5,7 @@ import random
 import ./cargo { Cargo, Treatment }
 import ./clock
 import ./dispatch { Task }
+import ./equipment { Machine }
 import ./fleet { Kind, Wagon, Zone }
 import ./game { Game, Item }
 import ./gauge { Gauge }
@@ -82,6 +83,22 @@ fn could_move(game: Game, wagon: Wagon) -> Bool {
   doing(game, :swap_wheels) < built.jacks
     and game.fleet.spare_wheels.on(there) > 0
     and room(game, there, :sidings) > 0
+}
+
+// Each job has a machine of its own, which is one of those that have been built.
+fn check_machines(game: Game) {
+  var used = Set<(Machine, Size)>()
+  for work in game.yard.running {
+    machine: Machine = match work.job.task {
+      :break_up | :fetch | :assemble => :engine(work.job.side)
+      :transship => :crane
+      :swap_wheels => :jacks
+      :adjust => :changer
+    }
+
+    expect work.unit < game.yard.equipment.count(machine) and not used.has((machine, work.unit))
+    used.add((machine, work.unit))
+  }
 }
 
 fn check_yard(game: Game) {
@@ -202,6 +219,7 @@ fn play(take start: Game, moves: [Move]) -> Game {
     season.tick()
     plain.tick()
     check_yard(season)
+    check_machines(season)
     compare_yard(season, plain)
     compare_shortages(season, plain)
     compare_accounts(season.today, plain.today)

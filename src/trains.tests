@@ -1,4 +1,6 @@
-import ./cargo { Cargo }
+import ./cargo { Cargo, Treatment }
+import ./fleet { Kind }
+import ./gauge { Sides }
 
 fn add_load(edit fleet: Fleet, zone: Zone, cargo: Cargo = :grain) {
   id = fleet.wagons.size
@@ -58,4 +60,44 @@ test "a train doesn't leave with a wagon that an engine is still bringing" {
   _ = yard.start_jobs(edit fleet, 115)
   _ = run(edit fleet, yard, 120)
   expect fleet.wagons[0].track.zone == :departure
+}
+
+type Keep = Int where 1 <= it <= 9
+type PerDay = Int where -12 <= it <= 12
+
+// Nothing is lost to the road here, so a deadlock would last for good.
+test "with parts to spare, two full yards never lock each other up" (
+  loads: [(Cargo, Kind); 32],
+  treatments: [Treatment; 5],
+  keep: Sides<Keep>,
+  transfers: [PerDay; 2],
+) {
+  var fleet = Fleet.new(), yard = Yard.new(), delivered = 0
+  for cargo in Cargo.all { yard.plan.assign(cargo, treatments[Int(cargo)]) }
+  for kind in Kind.all { yard.empties.change_transfer(kind, transfers[Int(kind)]) }
+  for number, (cargo, kind) in loads {
+    origin = Gauge.all[number % 2]
+    fleet.buy_wagon(kind, origin, 0)
+    fleet.shunt(number, :loading, 0)
+    fleet.load(number, Shipment { number, cargo, origin, ordered: 0 })
+  }
+
+  for side in Gauge.all {
+    yard.empties.keep.on(side) = keep.on(side)
+
+    // Enough for every load, and for four days of the largest order to send empties across.
+    for _ in 0..16 + 4 * 12 {
+      for kind in Kind.all { fleet.buy_wagon(kind, side, 0) }
+      fleet.buy_wheel_set(side)
+    }
+  }
+
+  for now in 0..4 * clock.day by clock.step {
+    yard.finish_jobs(now)
+    delivered += run(edit fleet, yard, now).size
+    if delivered == loads.size { break }
+    _ = yard.start_jobs(edit fleet, now)
+  }
+
+  expect delivered == loads.size
 }
