@@ -1,7 +1,7 @@
 import ./sheet { Account }
 import ./shipment { Shipment }
 
-fn with_orders(orders: [Shipment]) -> Game {
+pub fn with_orders(orders: [Shipment]) -> Game {
   Game { ..Game.new(0), shippers: Shippers.new(orders) }
 }
 
@@ -70,6 +70,15 @@ test "a yard with no trade runs out of money, and then stops" {
   expect game.sheets[8].cash() >= -1000 and game.cash() < -1000
 }
 
+test "a yard that owes exactly $1,000 stays open" {
+  owed = each(1000, 1001)
+
+  // With no trade, the first day costs $24 for four empties, and $440 in upkeep.
+  var game = Game { ..with_orders([]), today: Sheet.new(1, 464 - owed) }
+  game.finish_day()
+  expect game.cash() == -owed and (game.status is :bankrupt) == (owed == 1001)
+}
+
 test "the sheet says how much of the day each kind of machine worked" {
   var game = with_orders([at_midnight(:oil)])
   expect game.buy(:crane, :standard)
@@ -77,6 +86,13 @@ test "the sheet says how much of the day each kind of machine worked" {
 
   // Two hours, out of the two cranes' 48.
   expect game.sheets[0].percent_busy(:crane) == 4 and game.sheets[0].percent_busy(:jacks) == 0
+}
+
+test "machines that work at the same time all count as busy" {
+  var game = with_orders(List.filled_by(2, number => Shipment { ..at_midnight(:oil), number }))
+  expect game.buy(:crane, :standard)
+  game.finish_day()
+  expect game.sheets[0].percent_busy(:crane) == 8
 }
 
 test "no standing order for empties can shut loads out of the sidings" {

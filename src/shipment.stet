@@ -75,4 +75,14 @@ test "waits add up by cause and side, and the longest comes first" {
     == ["east engine 20", "west engine 15"]
 }
 
+test "each cause is shown under its own name" {
+  need = each(Need.all)
+  expect need.title == match need {
+    :home_wagon => "wagon to load"
+    :train => "next train"
+    :changer => "gauge changer"
+    else => need.name.replace("_", " ")
+  }
+}
+
 expect Shipment { number: 1, cargo: :fruit, origin: :broad, ordered: 30 }.due() == 390

@@ -2,6 +2,8 @@
 import ./balance
 import ./cargo { Cargo }
 import ./gauge { Gauge }
+import ./sheet { Account }
+import ./shipment { Shipment }
 
 data Player { app: App, session: ui.Session }
 
@@ -99,7 +101,7 @@ test "the sheet shows every late shipment, with all that it waited for" {
   screen = player.press("m m m m")
   late = player.app.game.sheets[3].late
   expect late.size > 20
-  words = screen.words().list().join(" ")
+  words = single_spaced(screen)
   for entry in late {
     waits = entry.shipment.waits.longest_first()
       .map(wait => "{wait.shortage.title()} {clock.span(wait.minutes)}")
@@ -111,6 +113,49 @@ test "the sheet shows every late shipment, with all that it waited for" {
 
   expect player.press(left.repeat(5)).contains("Daily sheet for day 1")
   expect player.press(right.repeat(5)).contains("Daily sheet for day 4")
+}
+
+fn single_spaced(text: Str) -> Text { text.words().list().join(" ") }
+
+test "each day's screen shows its sheet's counts, its money and its three longest waits" {
+  var player = Player.new()
+  _ = player.press("2" + down + "\r")
+  while player.app.game.status is :playing {
+    words = single_spaced(player.press("m"))
+    page = player.app.game.sheets.last() else panic("midnight has passed")
+    expect words.contains(
+      "day {page.day} {page.on_time} on time, {page.count(:delivered)} late, {page.count(:lost)} lost, {page.count(:overdue)} overdue"
+    )
+
+    accounts = [Account.fees, :fines, :handling, :damage, :upkeep, :purchases]
+    row = [page.opening_cash]
+      + accounts.map(account => page.amount(account))
+      + [player.app.game.cash()]
+    figures = row.map(amount => dollars(amount)).join(" ")
+    expect words.contains("Opening Fees Fines Handling Damage Upkeep Purchases Closing {figures} ")
+    for cause in page.causes().first_items(3) {
+      expect words.contains("{cause.shortage.title()} {clock.span(cause.minutes)} ")
+    }
+
+    _ = player.press(" ")
+  }
+
+  expect player.app.game.sheets.any(page => page.count(:lost) > 0)
+}
+
+test "the yard's screen counts the shipments that are held up, by cause" {
+  var player = Player.new()
+  player.app.game = game.with_orders(List.filled_by(23, number => Shipment {
+    number,
+    cargo: :oil,
+    origin: :broad,
+    ordered: 0,
+  }))
+
+  player.app.game.tick()
+
+  // Twenty are loaded, and those only wait for a train.
+  expect player.screen().contains("Waiting for: east wagon to load ×3\n")
 }
 
 test "a long sheet scrolls to its last shipment" {
