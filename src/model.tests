@@ -1,5 +1,5 @@
-// A slow, plain railway, written from NOTES.md, for season.tests to run beside the real one. It
-// shares the game's orders and its tables of prices, and none of its logic.
+// A slow, plain railway, for season.tests to run beside the real one. It shares the game's orders
+// and its tables of prices and cargo, and none of its logic.
 import ./cargo { Cargo, Treatment }
 import ./clock { Minute }
 import ./dispatch { Task }

@@ -127,6 +127,7 @@ spec fn Sheet.settles(self, shipment: Shipment, before: Sheet) -> Bool {
   }
 }
 
+// Books one step's losses and deliveries, and lists those that are late.
 pub fn Sheet.settle(edit self, lost: [Shipment], delivered: [Shipment], now: Minute) {
   claim every number: Int {
     @settlements(number)
