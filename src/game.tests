@@ -104,3 +104,12 @@ test "no standing order for empties can shut loads out of the sidings" {
   game.finish_day()
   expect game.sheets[0].on_time == 1
 }
+
+test "a wagon that comes back to a depot goes to the order that's waiting there" {
+  // The west's twenty wagons leave with oil, and one more order waits for the wagon from the east.
+  oil = List.filled_by(21, number => Shipment { ..at_midnight(:oil), number })
+  var game = with_orders(oil + [Shipment { ..at_midnight(:machines), number: 21, origin: :broad }])
+  for cargo in Cargo.all { game.assign(cargo, :swap_wheels) }
+  game.finish_day()
+  expect game.shippers.backlog.map(order => order.number) == []
+}
