@@ -194,6 +194,9 @@ pub fn Game.tick(edit self) {
   @shippers.load_wagons(edit @fleet, @yard.plan, @now)
   delivered = trains.run(edit @fleet, @yard, @now)
   @today.settle(lost, delivered, @now)
+
+  // The yard can only fetch a wagon that no order is waiting for.
+  prove @shippers.has_loaded_all_it_can(@fleet, @yard.plan)
   started = @yard.start_jobs(edit @fleet, @now)
   pay_for_jobs(edit @today, started)
   record_usage(edit @today, @yard)

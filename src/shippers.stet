@@ -41,8 +41,21 @@ fn kind_needed(order: Shipment, plan: Plan) -> Kind {
   if plan.of(order.cargo) is :adjustable { :adjustable } else { :ordinary }
 }
 
+// No order is waiting for a wagon while one that would do stands in its depot.
+pub spec fn Shippers.has_loaded_all_it_can(self, fleet: Fleet, plan: Plan) -> Bool {
+  every order in @backlog {
+    every wagon in fleet.wagons { not could_load(wagon, order, plan) }
+  }
+}
+
+spec fn could_load(wagon: Wagon, order: Shipment, plan: Plan) -> Bool {
+  wagon.is_on(order.origin, :depot)
+    and (wagon.kind is :adjustable) == (plan.of(order.cargo) is :adjustable)
+}
+
 // Gives each depot's wagons to the orders that are due first.
 pub fn Shippers.load_wagons(edit self, edit fleet: Fleet, plan: Plan, now: Minute) {
+  claim @has_loaded_all_it_can(fleet, plan)
   claim every number: Int {
     @holding(number) + fleet.carrying(number)
       == (old self).holding(number) + (old fleet).carrying(number)
@@ -161,6 +174,8 @@ pub fn Shippers.record_waits(
   yard: Yard,
   now: Minute,
 ) -> List<Shortage> {
+  // A missing wagon is never blamed while there's one in the depot.
+  proved require @has_loaded_all_it_can(fleet, yard.plan)
   claim every number: Int { @holding(number) == (old self).holding(number) }
   claim fleet.has_same_loads_as(old fleet)
   claim fleet.in_sidings() == (old fleet).in_sidings()
