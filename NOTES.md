@@ -26,7 +26,7 @@ SPEC.md is a short brief, so these were decided here.
 - The last free place in a side's sidings is kept for a load that has crossed, and the one before it for such a load or for an empty that's fetched or sent across, so that the two sides can't lock each other up.
 - A train has at most 8 wagons, and leaves on an even hour or when it's full, if its line is clear. The journey takes an hour. An arriving train waits at the signal until the arrival track is empty.
 - A shipment is delivered when its train reaches the other country. Its wagon stays there, and is free two hours later.
-- A depot's wagons go to the orders that are due first. One that has just come back from a journey can't be loaded for five minutes, but the yard can fetch it at once, even if an order is waiting.
+- A depot's wagons go to the orders that are due first. The yard fetches only those that no order is waiting for.
 - A late delivery pays half of its fee. A shipment that's a day late is lost to the road, which earns nothing and costs half of its fee, unless it's on its last train. If a machine is working on it, that job ends first.
 - The sheet also lists shipments that are overdue and still on their way. Those that are open when the season ends are neither paid nor fined.
 - A new treatment applies at once to ordinary wagons that are waiting to cross. If it's "adjustable wagon", they go to the jacks. A loaded adjustable wagon always uses the changer, and cranes never load one.

@@ -78,6 +78,13 @@ pub spec fn Fleet.differs_only_in(self, ids: [WagonId], before: Fleet) -> Bool {
     and every id, wagon in before.wagons { ids.has(id) or @wagons[id] == wagon }
 }
 
+// Every wagon that's in a depot was there already.
+pub spec fn Fleet.adds_nothing_to_depots(self, before: Fleet) -> Bool {
+  every id, wagon in @wagons {
+    if wagon.track.zone is :depot { before.wagons.get(id) == wagon }
+  }
+}
+
 // Counts the wagons that carry the shipment with this number.
 pub spec fn Fleet.carrying(self, number: Int) -> Int {
   @wagons.count(wagon => wagon.load?.number == number)

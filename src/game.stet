@@ -191,9 +191,10 @@ pub fn Game.tick(edit self) {
   @yard.finish_jobs(@now)
   @shippers.place_orders(@now)
   lost = @shippers.give_up(edit @fleet, @yard, @now)
-  @shippers.load_wagons(edit @fleet, @yard.plan, @now)
-  delivered = trains.run(edit @fleet, @yard, @now)
+  delivered = trains.arrive(edit @fleet, @now)
   @today.settle(lost, delivered, @now)
+  @shippers.load_wagons(edit @fleet, @yard.plan, @now)
+  trains.depart(edit @fleet, @yard, @now)
 
   // The yard can only fetch a wagon that no order is waiting for.
   prove @shippers.has_loaded_all_it_can(@fleet, @yard.plan)

@@ -169,7 +169,7 @@ fn Model.send_train(edit self, side: Gauge, from: Zone, line: Zone) {
   }
 }
 
-fn Model.run_trains(edit self, side: Gauge) {
+fn Model.end_journeys(edit self, side: Gauge) {
   for id in @there_for(120, side, :unloading) { @move(id, :depot) }
   for id in @there_for(60, side, :outbound) {
     @move(id, if @wagons[id].load is none { :depot } else { :unloading })
@@ -179,9 +179,6 @@ fn Model.run_trains(edit self, side: Gauge) {
   if @on(side, :arrival).is_empty() {
     for id in @there_for(60, side, :inbound) { @move(id, :arrival) }
   }
-
-  @send_train(side, :departure, :outbound)
-  @send_train(side, :loading, :inbound)
 }
 
 // The job that a wagon needs next, apart from those that the standing orders give to empties.
@@ -361,8 +358,13 @@ pub fn Model.tick(edit self) {
   @running.retain(job => job.ends > now)
   while @orders.first()?.ordered == now { @backlog.push(@orders.remove(0)) }
   @lose_to_the_road()
+  for side in Gauge.all { @end_journeys(side) }
   @load_wagons()
-  for side in Gauge.all { @run_trains(side) }
+  for side in Gauge.all {
+    @send_train(side, :departure, :outbound)
+    @send_train(side, :loading, :inbound)
+  }
+
   while @most_urgent_job() is some(job) { @start(job) }
   @record_waits()
   @now += 5

@@ -30,6 +30,7 @@ fn send_train(edit fleet: Fleet, yard: Yard, side: Gauge, from: Zone, line: Zone
   claim fleet.has_same_loads_as(old fleet)
   claim fleet.in_sidings() == (old fleet).in_sidings()
   claim if yard.holds_busy_wagons(old fleet) { yard.holds_busy_wagons(fleet) }
+  claim if line is not :depot { fleet.adds_nothing_to_depots(old fleet) }
 
   var ready = fleet.ids_on(side, from).filter(id => not yard.is_working_on(id))
   if fleet.count_on(side, line) > 0 or not is_time_to_leave(ready.size, now) { return }
@@ -52,6 +53,7 @@ fn move_train(edit fleet: Fleet, train: [WagonId], side: Gauge, zone: Zone, now:
   claim fleet.has_same_loads_as(old fleet)
   claim fleet.in_sidings() == (old fleet).in_sidings()
   claim fleet.differs_only_in(train, old fleet)
+  claim if zone is not :depot { fleet.adds_nothing_to_depots(old fleet) }
 
   for moved, id in train {
     invariant fleet.count_on(side, zone) <= moved and are_out_of_sidings(train, fleet, side)
@@ -106,26 +108,39 @@ fn finish_unloading(edit fleet: Fleet, side: Gauge, now: Minute) {
   }
 }
 
-// Moves every train that's due to move, and returns the shipments that reached their customers.
-pub fn run(edit fleet: Fleet, yard: Yard, now: Minute) -> List<Shipment> {
+// Brings in every train that can end its journey, and returns the shipments that reached their
+// customers. Wagons that are free again go to their depots.
+pub fn arrive(edit fleet: Fleet, now: Minute) -> List<Shipment> {
   claim every number: Int {
     fleet.carrying(number) + copies_in(result, number) == (old fleet).carrying(number)
   }
 
   claim fleet.in_sidings() == (old fleet).in_sidings()
-  claim if yard.holds_busy_wagons(old fleet) { yard.holds_busy_wagons(fleet) }
+  claim every yard: Yard {
+    if yard.holds_busy_wagons(old fleet) { yard.holds_busy_wagons(fleet) }
+  }
 
   var delivered = List<Shipment>()
   for side in Gauge.all {
     finish_unloading(edit fleet, side, now)
     delivered.append(deliver(edit fleet, side, now))
-    send_train(edit fleet, yard, side, :departure, :outbound, now)
     if is_held(fleet, side, now) and fleet.count_on(side, :arrival) == 0 {
       move_train(edit fleet, fleet.ids_on(side, :inbound), side, :arrival, now)
     }
-
-    send_train(edit fleet, yard, side, :loading, :inbound, now)
   }
 
   delivered
+}
+
+// Sends off every train that's due to leave.
+pub fn depart(edit fleet: Fleet, yard: Yard, now: Minute) {
+  claim fleet.has_same_loads_as(old fleet)
+  claim fleet.in_sidings() == (old fleet).in_sidings()
+  claim if yard.holds_busy_wagons(old fleet) { yard.holds_busy_wagons(fleet) }
+  claim fleet.adds_nothing_to_depots(old fleet)
+
+  for side in Gauge.all {
+    send_train(edit fleet, yard, side, :departure, :outbound, now)
+    send_train(edit fleet, yard, side, :loading, :inbound, now)
+  }
 }

@@ -9,6 +9,12 @@ fn add_load(edit fleet: Fleet, zone: Zone, cargo: Cargo = :grain) {
   fleet.load(id, Shipment { number: id, cargo, origin: :standard, ordered: 0 })
 }
 
+fn run(edit fleet: Fleet, yard: Yard, now: Minute) -> List<Shipment> {
+  delivered = arrive(edit fleet, now)
+  depart(edit fleet, yard, now)
+  delivered
+}
+
 // Returns when the first wagon entered each zone, in the ten hours after 00:05.
 fn journey(edit fleet: Fleet) -> List<(Minute, Zone)> {
   var stops = List<(Minute, Zone)>()

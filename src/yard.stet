@@ -266,6 +266,7 @@ fn Yard.start(edit self, job: Job, edit fleet: Fleet, now: Minute) -> Work {
   claim if (old self).has_room_for(old fleet) { @has_room_for(fleet) }
   claim @holds_busy_wagons(fleet)
   claim fleet.has_same_loads_as(old fleet)
+  claim fleet.adds_nothing_to_depots(old fleet)
 
   cargo = fleet.wagons[job.wagon].load?.cargo
   var receiver: WagonId? = none
@@ -298,6 +299,7 @@ pub fn Yard.start_jobs(edit self, edit fleet: Fleet, now: Minute) -> List<Work> 
   proved require @holds_busy_wagons(fleet)
   claim @holds_busy_wagons(fleet)
   claim fleet.has_same_loads_as(old fleet)
+  claim fleet.adds_nothing_to_depots(old fleet)
   claim every job in @jobs(fleet, now) { not dispatch.is_ready(job, @supplies(fleet)) }
   claim if (old self).has_room_for(old fleet) { @has_room_for(fleet) }
 
