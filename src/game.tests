@@ -113,3 +113,18 @@ test "a wagon that comes back to a depot goes to the order that's waiting there"
   game.finish_day()
   expect game.shippers.backlog.map(order => order.number) == []
 }
+
+test "empties that are sent across get in, though loads and kept empties crowd the sidings" {
+  // Six loads use up the east's spares, and the rest are stuck in the west.
+  var game = with_orders(List.filled_by(12, number => Shipment { ..at_midnight(:oil), number }))
+  game.assign(:oil, :swap_wheels)
+  game.finish_day()
+  expect game.fleet.spare_wheels.broad == 0 and game.fleet.count_on(:standard, :sidings) == 6
+
+  // A third empty leaves one free place there. Sending empties west is what the sheet advises.
+  game.keep_empties(:standard, 3)
+  game.change_transfer(:ordinary, -12)
+  expect game.buy(:jacks, :standard)
+  game.finish_day()
+  expect (game.sheets[1].count(:delivered), game.sheets[1].count(:lost)) == (6, 0)
+}
