@@ -107,3 +107,50 @@ test "with parts to spare, two full yards never lock each other up" (
 
   expect delivered == loads.size
 }
+
+type Quota = Int where 8 <= it <= 24
+type Hour = Int where 0 <= it <= 24
+
+// The side that's `short` starts with no spare wheels, and gets them from the empties that it sends
+// across. The player's orders for empties come late, when the sidings may already be crowded.
+test "sending empties across frees the loads that wait for their wheels, however full the yard" (
+  loads: [(Cargo, Kind, Gauge); 32],
+  treatments: [Treatment; 5],
+  short: Gauge,
+  keep: [Sides<Keep>; 2],
+  per_day: Quota,
+  adjustables_per_day: PerDay,
+  hour: Hour,
+) {
+  var fleet = Fleet.new(), yard = Yard.new(), delivered = 0
+  for cargo in Cargo.all { yard.plan.assign(cargo, treatments[Int(cargo)]) }
+  for number, (cargo, kind, origin) in loads {
+    fleet.buy_wagon(kind, origin, 0)
+    fleet.shunt(number, :loading, 0)
+    fleet.load(number, Shipment { number, cargo, origin, ordered: 0 })
+  }
+
+  // Enough for every load, and for six days of the largest order to send empties across.
+  for _ in 0..32 + 6 * 24 { fleet.buy_wheel_set(short.other()) }
+  for side in Gauge.all {
+    yard.empties.keep.on(side) = keep[0].on(side)
+    for _ in 0..32 + 6 * 24 { fleet.buy_wagon(:ordinary, side, 0) }
+    for _ in 0..12 { fleet.buy_wagon(:adjustable, side, 0) }
+  }
+
+  for now in 0..6 * clock.day by clock.step {
+    if now % clock.day == 0 { yard.empties.start_day() }
+    if now == hour * clock.hour {
+      for side in Gauge.all { yard.empties.keep.on(side) = keep[1].on(side) }
+      yard.empties.change_transfer(:ordinary, if short is :standard { per_day } else { -per_day })
+      yard.empties.change_transfer(:adjustable, adjustables_per_day)
+    }
+
+    yard.finish_jobs(now)
+    delivered += run(edit fleet, yard, now).size
+    if delivered == loads.size { break }
+    _ = yard.start_jobs(edit fleet, now)
+  }
+
+  expect delivered == loads.size
+}
