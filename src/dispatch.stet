@@ -28,10 +28,12 @@ pub data Supplies {
 }
 
 // How many places must be free in the sidings that a job puts its wagon in. If both sides filled up
-// with wagons that are waiting to cross, none ever could. So the last place is kept for a load that
-// has crossed, and the one before it for an empty wagon, which a crane may be waiting for.
-fn room_needed(job: Job) -> Size {
-  if job.task is :break_up { 3 } else if job.due is none { 2 } else { 1 }
+// with wagons that are waiting to cross, none ever could. So the last place is kept for a wagon
+// that has crossed, and the one before it for a fetched empty, which a crane may be waiting for.
+table room_needed(task: Task) -> Size {
+  :break_up => 3
+  :fetch    => 2
+  else      => 1
 }
 
 // Returns what stops this job from starting, if anything. Parts and space are named before
@@ -47,7 +49,7 @@ pub fn Supplies.shortage(self, job: Job) -> Shortage? {
 
   (here, there) = (job.side, job.side.other())
   match job.task {
-    :break_up | :fetch if @siding_room.on(here) < room_needed(job) => Shortage {
+    :break_up | :fetch if @siding_room.on(here) < room_needed(job.task) => Shortage {
       need: :siding_space,
       side: here,
     }
@@ -59,7 +61,7 @@ pub fn Supplies.shortage(self, job: Job) -> Shortage? {
     :transship if @empty_wagons.on(there) == 0 => Shortage { need: :empty_wagon, side: there }
     :transship if @cranes == 0 => Shortage { need: :crane }
     :swap_wheels if @spare_wheels.on(there) == 0 => Shortage { need: :spare_wheels, side: there }
-    :swap_wheels | :adjust if @siding_room.on(there) < room_needed(job) => Shortage {
+    :swap_wheels | :adjust if @siding_room.on(there) < room_needed(job.task) => Shortage {
       need: :siding_space,
       side: there,
     }
@@ -108,10 +110,10 @@ pub spec fn is_first_of_equals(chosen: Job, jobs: [Job], supplies: Supplies) -> 
 
 // How many of the sidings' last free places this job may not take.
 spec fn places_kept_from(job: Job) -> Int {
-  match (job.task, job.due) {
-    (:break_up, _) => 2
-    (_, none) => 1
-    (_, some(_)) => 0
+  match job.task {
+    :break_up => 2
+    :fetch => 1
+    :assemble | :transship | :swap_wheels | :adjust => 0
   }
 }
 

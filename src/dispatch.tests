@@ -39,10 +39,11 @@ test "a missing part is blamed before a busy machine" {
   expect supplies.shortage(eastbound(:swap_wheels, 0, 100))?.title() == "east spare wheels"
 }
 
-test "the last two places in the sidings are kept for empties and loads that have crossed" {
+test "the last two places in the sidings are kept for fetched empties and wagons that have crossed" {
   room = each(0..4)
   supplies = Supplies { ..plenty, siding_room: both(room) }
   expect (supplies.shortage(eastbound(:break_up, 0, 100)) is none) == (room >= 3)
   expect (supplies.shortage(eastbound(:fetch, 0, none)) is none) == (room >= 2)
-  expect (supplies.shortage(eastbound(:adjust, 0, 100)) is none) == (room >= 1)
+  crossing = eastbound(each(Task.adjust, Task.swap_wheels), 0, each(none, some(100)))
+  expect (supplies.shortage(crossing) is none) == (room >= 1)
 }

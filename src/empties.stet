@@ -50,7 +50,7 @@ pub fn limits(keep: Size, to_cross: Size, places: Size) -> (Int, Int) {
 
 // Returns the jobs for one kind of wagon on one side. `free` are its empties in the sidings that no
 // job is using, and `coming` counts those that a job is about to leave there. The sidings have
-// `places` for wagons in all.
+// `places` for wagons in all. If they're `is_blocked`, an empty goes home to let others cross.
 pub fn Empties.jobs(
   self,
   fleet: Fleet,
@@ -59,6 +59,7 @@ pub fn Empties.jobs(
   free: [WagonId],
   coming: Size,
   places: Size,
+  is_blocked: Bool,
   now: Minute,
 ) -> List<Job> {
   claim every job in result {
@@ -76,7 +77,7 @@ pub fn Empties.jobs(
     wanted.push((if kind is :ordinary { :swap_wheels } else { :adjust }, id))
   }
 
-  if free.size > most { wanted.push((:assemble, free[free.size - 1])) }
+  if (free.size > most or is_blocked) and free.last() is some(id) { wanted.push((:assemble, id)) }
   if free.size + coming < fewest and fleet.idle_wagon(side, kind) is some(id) {
     wanted.push((:fetch, id))
   }

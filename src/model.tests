@@ -209,7 +209,9 @@ fn Model.jobs_for_empties(self, side: Gauge, kind: Kind) -> List<Job> {
     jobs.push(Job { task: if kind is :ordinary { :swap_wheels } else { :adjust }, wagon, side })
   }
 
-  if (free.size > 2 * keep + extra or free.size > half) and free.last() is some(wagon) {
+  staying = @on(side, :sidings).count(id => @wagons[id].load?.origin != across(side))
+  if (free.size > 2 * keep + extra or free.size > half or staying == 2 * half)
+      and free.last() is some(wagon) {
     jobs.push(Job { task: :assemble, wagon, side })
   }
 
@@ -234,7 +236,7 @@ fn Model.lacks(self, job: Job) -> List<Shortage> {
     @running.count(other => other.side == here and other.task is :break_up | :fetch | :assemble)
   has_engine = shunting < @owned(:engine, here)
   goes_to = if job.task is :swap_wheels | :adjust { there } else { here }
-  kept = if job.task is :break_up { 2 } else if @wagons[job.wagon].load is none { 1 } else { 0 }
+  kept = if job.task is :break_up { 2 } else if job.task is :fetch { 1 } else { 0 }
   has_place = @on(goes_to, :sidings).size + kept < 8 * @owned(:siding, goes_to)
   needs: List<(Bool, Need, Gauge?)> = match job.task {
     :break_up | :fetch => [(has_place, :siding_space, here), (has_engine, :engine, here)]

@@ -128,16 +128,23 @@ pub fn Yard.jobs(self, fleet: Fleet, now: Minute) -> List<Job> {
   }
 
   for side in Gauge.all {
+    (places, is_blocked) = (@equipment.siding_places(side), @is_blocked(fleet, side))
     for kind in Kind.all {
       free = @free_empties(fleet, side, kind)
       coming = empties_in_sidings(fleet, side, kind).size - free.size
-      jobs.append(
-        @empties.jobs(fleet, kind, side, free, coming, @equipment.siding_places(side), now)
-      )
+      jobs.append(@empties.jobs(fleet, kind, side, free, coming, places, is_blocked, now))
     }
   }
 
   jobs
+}
+
+// A side's sidings are full, and none of the wagons there has a load that's on its way out.
+fn Yard.is_blocked(self, fleet: Fleet, side: Gauge) -> Bool {
+  @siding_room(fleet, side) == 0
+    and not fleet.wagons.any(
+      wagon => wagon.is_on(side, :sidings) and wagon.load?.origin == side.other()
+    )
 }
 
 spec fn Yard.has_waiting_load(self, id: WagonId, fleet: Fleet) -> Bool {

@@ -176,3 +176,18 @@ test "adjustable empties are sent across through the changer" {
   expect scene.run(120) == [(0, :fetch, id), (15, :adjust, id), (25, :assemble, id)]
   expect scene.fleet.wagons[id].is_on(:broad, :departure)
 }
+
+test "an empty that crosses into the last place sends a kept one home, and a load doesn't" {
+  var scene = Scene { yard: Yard { plan: Plan.new(:swap_wheels) } }
+  for _ in 0..5 { _ = scene.add_eastbound(:grain, :sidings) }
+  kept = [0, 1].map(_ => scene.add_empty(:standard, :sidings))
+  scene.fleet.buy_wheel_set(:standard)
+  crossing = scene.add_empty(:broad, :sidings)
+  if each(true, false) {
+    scene.yard.empties.change_transfer(:ordinary, -1)
+    expect scene.run(60) == [(0, :swap_wheels, crossing), (0, :assemble, kept[1])]
+  } else {
+    scene.fleet.load(crossing, Shipment { number: 9, cargo: :oil, origin: :broad, ordered: 0 })
+    expect scene.run(60) == [(0, :swap_wheels, crossing)]
+  }
+}
