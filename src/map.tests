@@ -37,3 +37,11 @@ test "what doesn't fit on the screen is counted" {
   for _ in 0..6 { expect game.buy(:siding, :broad) }
   expect drawn(game).contains("3 more, 0 wagons")
 }
+
+test "the signal doesn't turn red for a train that has a clear arrival track" {
+  var game = Game.new(1)
+  while game.now < 3 * 60 { game.tick() }
+  expect game.fleet.count_on(:standard, :inbound) > 0
+  expect Gauge.all.all(side => game.fleet.count_on(side, :arrival) == 0)
+  expect not drawn(game).contains("●")
+}
