@@ -45,3 +45,25 @@ test "the signal doesn't turn red for a train that has a clear arrival track" {
   expect Gauge.all.all(side => game.fleet.count_on(side, :arrival) == 0)
   expect not drawn(game).contains("●")
 }
+
+// A yard that's left alone holds trains within a few days.
+test "a side's signal is red exactly when its train can't come in" (seed: Int) {
+  var game = Game.new(seed), reds = 0
+  while game.today.day <= 5 {
+    signals = drawn(game).lines()[2].char_list()
+    standing_there = Gauge.all.map(
+      side => game.fleet.ids_on(side, :inbound)
+        .filter(id => game.now - game.fleet.wagons[id].since >= 60)
+    )
+
+    game.tick()
+    for side in Gauge.all {
+      is_red = signals[if side is :standard { west_ladder - 1 } else { east_ladder + 1 }] == '●'
+      expect is_red
+        == standing_there[Int(side)].any(id => game.fleet.wagons[id].is_on(side, :inbound))
+      if is_red { reds += 1 }
+    }
+  }
+
+  expect reds > 0
+}
