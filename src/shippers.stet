@@ -152,7 +152,7 @@ fn held_wagons(fleet: Fleet, yard: Yard, now: Minute) -> List<(WagonId, Shortage
     }
 
     // A train at the signal also blocks the line for those behind it.
-    if trains.is_held(fleet, side, now) {
+    if trains.is_at_signal(fleet, side, now) {
       for id in fleet.ids_on(side, :inbound) + fleet.ids_on(side, :loading) {
         if fleet.wagons[id].load is not none {
           held.push((id, Shortage { need: :arrival_track, side }))

@@ -20,9 +20,14 @@ pub fn has_finished_journey(wagon: Wagon, now: Minute) -> Bool {
   now - wagon.since >= journey_minutes
 }
 
-// Whether a train is standing at this side's signal, because the arrival track isn't clear.
-pub fn is_held(fleet: Fleet, side: Gauge, now: Minute) -> Bool {
+// Whether a train has reached this side's signal, and hasn't come in yet.
+pub fn is_at_signal(fleet: Fleet, side: Gauge, now: Minute) -> Bool {
   fleet.wagons.any(wagon => wagon.is_on(side, :inbound) and has_finished_journey(wagon, now))
+}
+
+// Whether a train has to stand at the signal, because the arrival track isn't clear.
+pub fn is_held(fleet: Fleet, side: Gauge, now: Minute) -> Bool {
+  is_at_signal(fleet, side, now) and fleet.count_on(side, :arrival) > 0
 }
 
 fn send_train(edit fleet: Fleet, yard: Yard, side: Gauge, from: Zone, line: Zone, now: Minute) {
@@ -124,7 +129,7 @@ pub fn arrive(edit fleet: Fleet, now: Minute) -> List<Shipment> {
   for side in Gauge.all {
     finish_unloading(edit fleet, side, now)
     delivered.append(deliver(edit fleet, side, now))
-    if is_held(fleet, side, now) and fleet.count_on(side, :arrival) == 0 {
+    if is_at_signal(fleet, side, now) and fleet.count_on(side, :arrival) == 0 {
       move_train(edit fleet, fleet.ids_on(side, :inbound), side, :arrival, now)
     }
   }
