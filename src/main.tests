@@ -44,3 +44,10 @@ test "--seed chooses the season" {
   Stdin.after(2s, "qy")
   expect main() == 0 and Stdout.out.contains("season 7.")
 }
+
+test "Esc and a key right behind it are two keys" {
+  run_as_written()
+  Stdin.after(1s, "\x1b2")  // Closes the help page, and opens Build.
+  Stdin.after(2s, "qy")
+  expect main() == 0 and Stdout.out.contains("Shunting engine")
+}
