@@ -186,6 +186,14 @@ pub fn Game.change_transfer(edit self, kind: Kind, eastward: Int) {
 
 // Runs the railway for one step of the clock.
 pub fn Game.tick(edit self) {
+  // The shippers and the yard take their turns in every step, at the right time, and the yard has
+  // the use of every machine whose job has ended.
+  claim if old @status is :playing {
+    Shippers.give_up(now: old @now) returned _ and Yard.start_jobs(now: old @now) returned _
+  }
+
+  claim before Yard.start_jobs(_, _, time) { Yard.finish_jobs(now: time) returned _ }
+
   if @status is not :playing { return }
 
   @yard.finish_jobs(@now)

@@ -164,6 +164,7 @@ pub fn Sheet.close(edit self, open: [Shipment], now: Minute) {
     if now > shipment.deadline() { @lists(shipment, :overdue, now) }
   }
 
+  claim @late.size == (old @late).size + open.count(shipment => now > shipment.deadline())
   claim every entry in old @late { @late.has(entry) }
   claim @has_booked(old self, _ => 0)
 

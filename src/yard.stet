@@ -275,6 +275,9 @@ fn Yard.start(edit self, job: Job, edit fleet: Fleet, now: Minute) -> Work {
   claim fleet.has_same_loads_as(old fleet)
   claim fleet.adds_nothing_to_depots(old fleet)
 
+  // The job's load keeps its cargo, its deadline and its record of waits.
+  claim fleet.wagons[result.receiver else job.wagon].load == (old fleet).wagons[job.wagon].load
+
   cargo = fleet.wagons[job.wagon].load?.cargo
   var receiver: WagonId? = none
   match job.task {
@@ -318,4 +321,9 @@ pub fn Yard.start_jobs(edit self, edit fleet: Fleet, now: Minute) -> List<Work> 
   started
 }
 
-pub fn Yard.finish_jobs(edit self, now: Minute) { @running.retain(work => work.ends > now) }
+pub fn Yard.finish_jobs(edit self, now: Minute) {
+  claim every work in old @running { @running.has(work) == (now < work.ends) }
+  claim every work in @running { (old @running).has(work) }
+
+  @running.retain(work => work.ends > now)
+}
