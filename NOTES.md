@@ -6,6 +6,9 @@ SPEC.md is a short brief, so these were decided here.
 - It doesn't say what makes a job urgent. The most urgent is the one whose shipment is due first. Moving an empty wagon has no deadline, so it comes after every shipment.
 - It counts wheel sets "of each width". Each wagon stands on one set. Adjustable sets have no one width, so they're counted as a third kind, which also changes only by purchase.
 - It doesn't mention debt. Rule 7 is taken to limit what I buy. Handling, damage, fines and upkeep are charged even when I have no cash, and can overdraw me.
+- It doesn't say when siding space is "available". A side's last two places are kept for certain jobs, as below, so a train can wait for "siding space" with two places free on the map. Without that, both sides could fill up for good.
+- It doesn't say when a swap's old wheel set is available. It's from the minute that the swap starts, even to other jacks. Holding it until the swap ends would make spares scarcer.
+- It doesn't say what becomes of shipments that are open when the season ends. They're neither paid nor fined, even if they're overdue.
 
 ## Rules that must always hold
 1. A wagon never enters track that its wheels don't fit.
@@ -20,7 +23,7 @@ SPEC.md is a short brief, so these were decided here.
 - Jobs for shipments that are due at the same time start in the order that their wagons were bought. A job that has started is never interrupted.
 - Of the jobs for empties, taking them off an arrived train comes first, oldest wagon first. Then the west's go before the east's, and on each side those for ordinary wagons go before those for adjustable ones, whatever their age. For one kind on one side, sending a wagon across comes before sending one home or fetching one.
 - The newest empty is the one that's sent home. The oldest is the one that's loaded, fetched or sent across.
-- A job takes its parts and its new place as it starts, and gives up the old ones at once. So a swap's old wheel set is available from the minute that the swap starts, even to other jacks. Its machine and its wagons aren't available until it ends.
+- A job takes its parts and its new place as it starts, and gives up the old ones at once. Its machine and its wagons aren't available until it ends.
 - A job that lacks several things is blamed on parts first, then space, and then machines.
 - A load that's ready to leave its country or the yard waits for the next train on that side. While a train is held at the signal, its loads and those waiting to follow it are blamed on the arrival track.
 - The last free place in a side's sidings is kept for a wagon that has crossed, loaded or empty, and the one before it for such a wagon or for an empty that's fetched. If the sidings are full, and no load in them has crossed, an empty is sent home, whatever the number to keep. So the two sides can't lock each other up.
@@ -28,7 +31,7 @@ SPEC.md is a short brief, so these were decided here.
 - A shipment is delivered when its train reaches the other country. Its wagon stays there, and is free two hours later.
 - A depot's wagons go to the orders that are due first. The yard fetches only those that no order is waiting for.
 - A late delivery pays half of its fee. A shipment that's a day late is lost to the road, which earns nothing and costs half of its fee, unless it's on its last train. If a machine is working on it, that job ends first.
-- The sheet also lists shipments that are overdue and still on their way. Those that are open when the season ends are neither paid nor fined.
+- The sheet also lists shipments that are overdue and still on their way.
 - A new treatment applies at once to ordinary wagons that are waiting to cross. If it's "adjustable wagon", they go to the jacks. A loaded adjustable wagon always uses the changer, and cranes never load one.
 - Each side keeps the ordered number of ordinary empties, fetching them from its depot for a fee, and sends home any beyond twice that. While one is due to be sent across, both numbers are one higher. They get half of its sidings at most. Adjustable empties are sent home unless they're due to be sent across.
 - An order to send empties across is spread over the day. What isn't sent by midnight isn't carried over.
