@@ -115,6 +115,12 @@ test "the sheet shows every late shipment, with all that it waited for" {
   expect player.press(right.repeat(5)).contains("Daily sheet for day 4")
 }
 
+test "an earlier day's sheet keeps its own hold-up" {
+  var player = Player.new()
+  expect single_spaced(player.press("m m m m")).contains("backed up behind: crane 108h30 ")
+  expect single_spaced(player.press(left)).contains("backed up behind: crane 72h35 ")
+}
+
 fn single_spaced(text: Str) -> Text { text.words().list().join(" ") }
 
 test "each day's screen shows its sheet's counts, its money and its three longest waits" {

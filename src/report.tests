@@ -1,0 +1,73 @@
+import ./cargo { Cargo, Treatment }
+import ./view
+
+// The rows of a day's sheet, on the smallest screen.
+pub fn screen(season: Game, day: Int) -> List<Text> {
+  var state = App { game: season, screen: :sheet(day - 1) }, session = ui.Session.new((80, 24))
+  frame = session.render((edit provider) => with ui.View = edit provider { view.show(edit state) })
+  frame.text().lines().map(line => "{line}")
+}
+
+// The rows between the sheet's first two rules, which have the waits and the advice.
+pub fn advice_rows(season: Game, day: Int) -> List<Text> {
+  copy screen(season, day).split_where(row => row.starts_with("─")).list()[1]
+}
+
+fn left_alone(seed: Int, days: Int, plan: [Treatment; 5] = [:move_cargo; 5]) -> Game {
+  var season = Game.new(seed)
+  for cargo in Cargo.all { season.assign(cargo, plan[Int(cargo)]) }
+  for _ in 0..days { season.finish_day() }
+  season
+}
+
+test "a backed-up sheet points to the crane, and not to the wagons that queue behind it" {
+  season = left_alone(1, 4)
+  expect season.sheets[3].cash() == 6474
+  expect advice_rows(season, 4) == [
+    "The yard backed up behind:",
+    "crane                   108h30  Build a crane, or treat slow cargo another way.",
+    "In all, the late shipments waited longest for:",
+    "east wagon to load        252h  Clear the hold-up above first.",
+    "east arrival track      210h05  Clear the hold-up above first.",
+    "east siding space       120h25  Clear the hold-up above first.",
+  ]
+}
+
+test "a crane saves a yard that has backed up behind one, and more wagons ruin it" {
+  var with_crane = left_alone(1, 4), with_wagons = left_alone(1, 4)
+  expect with_crane.buy(:crane, :standard)
+  for _ in 0..8 { expect with_wagons.buy(:wagon, :broad) }
+  for _ in 5..=8 {
+    with_crane.finish_day()
+    with_wagons.finish_day()
+  }
+
+  expect with_crane.cash() == 7623
+  expect with_wagons.status == :bankrupt and with_wagons.sheets.size == 8
+}
+
+test "the hold-up can be missing from the three causes, and other causes keep their advice" {
+  plan: [Treatment; 5] = [:move_cargo, :swap_wheels, :adjustable, :swap_wheels, :swap_wheels]
+  rows = advice_rows(left_alone(54, 4, plan), 4)
+  expect rows[1] == "west spare wheels       141h40  Send empties the other way, or buy wheel sets."
+  expect rows[4].starts_with("east adjustable wagon ")
+  expect rows[4].ends_with("  Send adjustable empties that way, or buy more.")
+}
+
+test "a sheet that isn't backed up names no hold-up" {
+  rows = advice_rows(left_alone(1, 2), 2)
+  expect rows.size == 3 and rows[0] == "In all, the late shipments waited longest for:"
+  for row in rows[1..] {
+    expect row.contains(" next train ")
+    expect row.ends_with("  A quicker treatment catches an earlier train.")
+  }
+}
+
+test "the hold-up counts loads that weren't late" {
+  expect advice_rows(left_alone(1, 1, [:swap_wheels; 5]), 1)[..4] == [
+    "The yard backed up behind:",
+    "jacks                     122h  Build more jacks.",
+    "In all, the late shipments waited longest for:",
+    "jacks                    52h20  Build more jacks.",
+  ]
+}
