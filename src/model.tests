@@ -15,7 +15,26 @@ pub data Wagon { kind: Kind, side: Gauge, zone: Zone, since: Minute, load: Load?
 pub data Job { task: Task, wagon: Int, side: Gauge, receiver: Int? = none, ends: Minute = 0 }
 
 pub data Late { number: Int, outcome: Outcome, minutes_late: Int, waited: Map<Shortage, Int> }
-pub data Day { amounts: Map<Account, Int> = Map(), on_time: Int = 0, late: List<Late> = [] }
+
+pub data Day {
+  amounts: Map<Account, Int> = Map(),
+  on_time: Int = 0,
+  late: List<Late> = [],
+  // The minutes that loads waited on an arrival track or in the sidings, by cause.
+  waited_in_yard: Map<Shortage, Int> = Map(),
+}
+
+pub fn Day.hold_up(self) -> (Shortage, Int)? {
+  var longest: (Shortage, Int)? = none
+  for cause in @waited_in_yard.keys().sorted_by(key => key.title()) {
+    minutes = @waited_in_yard.get(cause) else panic("it's one of the keys")
+    if cause.need is not :siding_space and minutes > (longest?.1 else 0) {
+      longest = (cause, minutes)
+    }
+  }
+
+  longest
+}
 
 pub data Model {
   now: Minute = 0,
@@ -332,7 +351,12 @@ fn Model.record_waits(edit self) {
   }
 
   for id in 0..@wagons.size {
-    if @wagons[id].load is some(load) and @cause_of_wait(id) is some(cause) { @wait(load, cause) }
+    if @wagons[id].load is some(load) and @cause_of_wait(id) is some(cause) {
+      @wait(load, cause)
+      if @wagons[id].zone is :arrival | :sidings {
+        @today.waited_in_yard.get_or_insert(cause, 0) += 5
+      }
+    }
   }
 }
 

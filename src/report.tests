@@ -13,6 +13,8 @@ pub fn advice_rows(season: Game, day: Int) -> List<Text> {
   copy screen(season, day).split_where(row => row.starts_with("─")).list()[1]
 }
 
+pub fn usual_advice(need: Need) -> Str { advice(need) }
+
 fn left_alone(seed: Int, days: Int, plan: [Treatment; 5] = [:move_cargo; 5]) -> Game {
   var season = Game.new(seed)
   for cargo in Cargo.all { season.assign(cargo, plan[Int(cargo)]) }

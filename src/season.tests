@@ -10,6 +10,7 @@ import ./fleet { Kind, Wagon, Zone }
 import ./game { Game, Item }
 import ./gauge { Gauge }
 import ./model { Day, Model }
+import ./report
 import ./sheet { Account, Late, Sheet }
 import ./shipment { Need, Shipment }
 import ./trade
@@ -167,6 +168,41 @@ fn compare_sheet(page: Sheet, plain: Day) {
   }
 }
 
+// The screen names the model's hold-up exactly when the sheet is backed up, and then gives no
+// advice to spend money on the queue behind it.
+fn compare_advice(season: Game, page: Sheet, plain: Day) {
+  causes = page.causes().first_items(3)
+  is_backed_up = causes.any(cause => cause.shortage.need is :arrival_track | :siding_space)
+  hold_up = if is_backed_up { plain.hold_up() } else { none }
+  var expected = List<Text>()
+  if hold_up is some((cause, minutes)) {
+    expected.push("The yard backed up behind:")
+    expected.push("{cause.title()} {clock.span(minutes)} {report.usual_advice(cause.need)}")
+  }
+
+  expected.push(
+    if plain.late.is_empty() {
+      "Nothing was late."
+    } else {
+      "In all, the late shipments waited longest for:"
+    }
+  )
+  for cause in causes {
+    need = cause.shortage.need
+    advice = if hold_up is not none and need is :arrival_track | :siding_space | :home_wagon {
+      "Clear the hold-up above first."
+    } else {
+      report.usual_advice(need)
+    }
+
+    expected.push("{cause.shortage.title()} {clock.span(cause.minutes)} {advice}")
+  }
+
+  rows = report.advice_rows(season, page.day).filter(row => not row.is_blank())
+  expect rows.map(row => row.words().list().join(" ")) == expected
+  expect report.screen(season, page.day)[23].ends_with("q quit")
+}
+
 fn minutes_waited(shipment: Shipment) -> Int {
   shipment.waits.longest_first().sum(wait => wait.minutes)
 }
@@ -226,7 +262,9 @@ fn play(take start: Game, moves: [Move]) -> Game {
     expect (season.cash(), season.status) == (plain.cash, plain.status)
     if season.now % clock.day == 0 {
       check_sheets(season, starting_cash)
-      compare_sheet(season.sheets[season.sheets.size - 1], plain.yesterday)
+      page = season.sheets[season.sheets.size - 1]
+      compare_sheet(page, plain.yesterday)
+      compare_advice(season, page, plain.yesterday)
     }
   }
 
