@@ -18,6 +18,7 @@ SPEC.md is a short brief, so these were decided here.
 5. Every shipment is either delivered or lost to the road, and is settled just once.
 6. Every late shipment is on the daily sheet, with what it was really waiting for.
 7. I can't spend money that I don't have, and the sheet accounts for every change in my cash.
+8. A hold-up on the sheet is something that loads really waited for that day, for just the time shown, and nothing else that counts was waited for longer.
 
 ## Other rules
 - Jobs for shipments that are due at the same time start in the order that their wagons were bought. A job that has started is never interrupted.
@@ -32,6 +33,8 @@ SPEC.md is a short brief, so these were decided here.
 - A depot's wagons go to the orders that are due first. The yard fetches only those that no order is waiting for.
 - A late delivery pays half of its fee. A shipment that's a day late is lost to the road, which earns nothing and costs half of its fee, unless it's on its last train. If a machine is working on it, that job ends first.
 - The sheet also lists shipments that are overdue and still on their way.
+- A sheet is backed up if any of the three causes that it lists is an arrival track or siding space. Its hold-up is the cause that loads waited longest for during that day alone, added up over every load on an arrival track or in the sidings, late or not. Waits for siding space are left out, sides count separately, and a tie goes to the name that's first in the alphabet, as it's shown, with its side.
+- A backed-up sheet gives its hold-up, with its time and its usual advice, above the three causes. The advice beside "arrival track", "siding space" and "wagon to load" is then "Clear the hold-up above first." A sheet that isn't backed up, or whose day had no waits that count, names no hold-up and gives the usual advice.
 - A new treatment applies at once to ordinary wagons that are waiting to cross. If it's "adjustable wagon", they go to the jacks. A loaded adjustable wagon always uses the changer, and cranes never load one.
 - Each side keeps the ordered number of ordinary empties, fetching them from its depot for a fee, and sends home any beyond twice that. While one is due to be sent across, both numbers are one higher. They get half of its sidings at most. Adjustable empties are sent home unless they're due to be sent across.
 - An order to send empties across is spread over the day. What isn't sent by midnight isn't carried over.

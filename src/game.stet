@@ -210,6 +210,7 @@ pub fn Game.tick(edit self) {
   pay_for_jobs(edit @today, started)
   record_usage(edit @today, @yard)
   @shortages = @shippers.record_waits(edit @fleet, @yard, @now)
+  @today.record_waits(@shortages)
   @now += clock.step
   if @now % clock.day == 0 { @end_day() }
 }

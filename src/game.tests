@@ -9,6 +9,10 @@ pub fn with_cash(seed: Int, cash: Int) -> Game {
   Game { ..Game.new(seed), today: Sheet.new(1, cash) }
 }
 
+pub fn with_sheet(page: Sheet) -> Game {
+  Game { ..Game.new(0), sheets: [page], today: Sheet.new(2, page.cash()) }
+}
+
 fn at_midnight(cargo: Cargo) -> Shipment {
   Shipment { number: 1, cargo, origin: :standard, ordered: 0 }
 }

@@ -8,7 +8,7 @@ import ./format { dollars }
 import ./game { Game }
 import ./map
 import ./sheet { Account, Late, Sheet }
-import ./shipment { Need }
+import ./shipment { Need, Wait }
 import ./trade
 
 const dim = Style { dim: true }
@@ -99,14 +99,23 @@ fn usage(page: Sheet) {
 }
 
 fn causes(page: Sheet) {
-  ui.label("In all, the late shipments waited longest for:", style: dim)
-  for cause in page.causes().first_items(3) {
-    total = cause.shortage.title().pad_end(22) + clock.span(cause.minutes).pad_start(8)
-    ui.styled_text(
-      [Run { text: total, style: bold }, Run { text: "  " + advice(cause.shortage.need) }],
-      wraps: false,
-    )
+  hold_up = page.hold_up()
+  if hold_up is some(wait) {
+    ui.label("The yard backed up behind:", style: dim)
+    cause_row(wait, advice(wait.shortage.need))
   }
+
+  ui.label("In all, the late shipments waited longest for:", style: dim)
+  for cause in page.listed_causes() {
+    need = cause.shortage.need
+    is_knock_on = hold_up is not none and need is :arrival_track | :siding_space | :home_wagon
+    cause_row(cause, if is_knock_on { "Clear the hold-up above first." } else { advice(need) })
+  }
+}
+
+fn cause_row(cause: Wait, remedy: Str) {
+  total = cause.shortage.title().pad_end(22) + clock.span(cause.minutes).pad_start(8)
+  ui.styled_text([Run { text: total, style: bold }, Run { text: "  " + remedy }], wraps: false)
 }
 
 fn late_shipments(page: Sheet) {

@@ -73,3 +73,14 @@ test "the hold-up counts loads that weren't late" {
     "jacks                    52h20  Build more jacks.",
   ]
 }
+
+test "a backed-up sheet keeps its usual advice if its day had no wait that counts" {
+  var page = sheet.with_causes([:arrival_track, :siding_space, :home_wagon])
+  page.record_waits(page.causes().map(cause => cause.shortage))
+  expect advice_rows(game.with_sheet(page), 1) == [
+    "In all, the late shipments waited longest for:",
+    "east arrival track          1h  Relieve the busiest machine, or add a siding.",
+    "east siding space          55m  Relieve the busiest machine, or add a siding.",
+    "east wagon to load         50m  Send empties that way, or buy wagons.",
+  ]
+}

@@ -1,7 +1,8 @@
-// The daily sheet: a day's money, and each late shipment with what it waited for.
+// The daily sheet: a day's money, each late shipment with what it waited for, and what held up the
+// yard.
 import ./clock { Minute }
 import ./equipment { Machine }
-import ./shipment { Shipment, Wait, Waits, copies_in }
+import ./shipment { Need, Shipment, Shortage, Wait, Waits, copies_in }
 
 pub table Account | title: Str {
   fees            | "Fees"
@@ -32,6 +33,8 @@ pub type Sheet {
   on_time_numbers: ProofOnly<List<Int>> = proof_only([]),
   pub readonly late: List<Late> = [],
   usage: Map<Machine, Usage> = Map(),
+  // The minutes that loads have waited on this day alone, for each cause that could be its hold-up.
+  yard_waits: Map<Shortage, Int> = Map(),
 }
   claim @on_time == @on_time_numbers.size
 
@@ -92,6 +95,22 @@ pub fn Sheet.percent_busy(self, machine: Machine) -> Int {
     usage.busy * 100 / (usage.busy + usage.idle)
   } else {
     0
+  }
+}
+
+table can_be_hold_up(need: Need) -> Bool {
+  // Loads wait for these on an arrival track or in the sidings, and nowhere else.
+  :engine or :crane or :jacks or :changer           => true
+  :empty_wagon or :spare_wheels or :departure_track => true
+  // They wait there for this too, but the sidings only fill up behind something else.
+  :siding_space                                     => false
+  :home_wagon or :adjustable_wagon or :train or :arrival_track => false
+}
+
+// Adds one step's waits. `shortages` has one entry for each shipment that's standing still.
+pub fn Sheet.record_waits(edit self, shortages: [Shortage]) {
+  for shortage in shortages {
+    if can_be_hold_up(shortage.need) { @yard_waits.get_or_insert(shortage, 0) += clock.step }
   }
 }
 
@@ -187,4 +206,19 @@ pub fn Sheet.causes(self) -> List<Wait> {
   }
 
   total.longest_first()
+}
+
+pub fn Sheet.listed_causes(self) -> List<Wait> { copy @causes().first_items(3) }
+
+fn Sheet.is_backed_up(self) -> Bool {
+  @listed_causes().any(cause => cause.shortage.need is :arrival_track | :siding_space)
+}
+
+// What a backed-up yard's loads waited longest for on this day, whether or not they were late.
+pub fn Sheet.hold_up(self) -> Wait? {
+  if not @is_backed_up() { return none }
+  @yard_waits
+    .map((shortage, minutes) => Wait { shortage, minutes })
+    .sorted_by(wait => wait.shortage.title())
+    .max_by(wait => wait.minutes)
 }

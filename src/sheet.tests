@@ -1,5 +1,3 @@
-import ./shipment { Shortage }
-
 // It's worth $160, and is due at 06:00.
 const fruit = Shipment { number: 1, cargo: :fruit, origin: :broad, ordered: 0 }
 
@@ -26,4 +24,41 @@ test "causes are added up over the late shipments alone" {
   held.waits.add(Shortage { need: :crane }, 90)
   for now in [300, 400, 500] { sheet.settle_delivery(held, now) }
   expect sheet.causes() == [Wait { shortage: Shortage { need: :crane }, minutes: 180 }]
+}
+
+// A sheet whose one late shipment waited for these needs, with the longest wait first.
+pub fn with_causes(needs: [Need]) -> Sheet {
+  var held = fruit, sheet = Sheet.new(1, 0)
+  for rank, need in needs {
+    held.waits.add(Shortage { need, side: :broad }, 60 - 5 * rank)
+  }
+
+  sheet.settle_delivery(held, 400)
+  sheet
+}
+
+test "a sheet is backed up only by an arrival track or siding space among its three causes" {
+  (need, rank) = (each(Need.arrival_track, Need.siding_space, Need.home_wagon), each(0..4))
+  var needs: List<Need> = [:train, :engine, :spare_wheels]
+  needs.insert(rank, need)
+  var sheet = with_causes(needs)
+  sheet.record_waits([Shortage { need: :crane }])
+  expect (sheet.hold_up() is not none) == (rank < 3 and need is not :home_wagon)
+}
+
+test "sides count separately, and a tie goes to the name that's first in the alphabet" {
+  alphabetical = [
+    Shortage { need: :crane },
+    Shortage { need: :engine, side: :broad },
+    Shortage { need: :spare_wheels, side: :broad },
+    Shortage { need: :changer },
+    Shortage { need: :jacks },
+    Shortage { need: :departure_track, side: :standard },
+    Shortage { need: :empty_wagon, side: :standard },
+    Shortage { need: :engine, side: :standard },
+  ]
+  tied = alphabetical[each(0..alphabetical.size)..]
+  var sheet = with_causes([:siding_space])
+  sheet.record_waits(if each(true, false) { tied.reversed() } else { copy tied })
+  expect sheet.hold_up() == Wait { shortage: tied[0], minutes: 5 }
 }
