@@ -67,3 +67,14 @@ test "a side's signal is red exactly when its train can't come in" (seed: Int) {
 
   expect reds > 0
 }
+
+fn after_three_days() -> Game {
+  var game = Game.new(1)
+  for _ in 0..3 { game.finish_day() }
+  game
+}
+
+test "a full train at the signal shows all eight wagons" {
+  expect drawn(after_three_days()).lines()[2]
+    == "In     ────────────────────────│                ║●▄█<F]<C]<O]<G]<G]<G]<F]<G]  In"
+}
