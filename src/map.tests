@@ -1,3 +1,6 @@
+import ./game { with_orders }
+import ./shipment { Shipment }
+
 fn drawn(game: Game) -> Text {
   var frame = Frame.new((width, min_height))
   draw(edit frame, game)
@@ -77,4 +80,45 @@ fn after_three_days() -> Game {
 test "a full train at the signal shows all eight wagons" {
   expect drawn(after_three_days()).lines()[2]
     == "In     ────────────────────────│                ║●▄█<F]<C]<O]<G]<G]<G]<F]<G]  In"
+}
+
+// One side of a row, in pieces as wide as a wagon, from the border outward.
+fn places(row: Str, side: Gauge, count: Size) -> List<Text> {
+  cells = row.pad_end(80).char_list().map(cell => "{cell}")
+  List.filled_by(count, index => {
+    start = if side is :standard {
+      west_ladder - 3 - 3 * index
+    } else {
+      east_ladder + 1 + 3 * index
+    }
+
+    cells[start..start + 3].join("")
+  })
+}
+
+test "a train of any length at either signal shows its engine and every wagon" {
+  (side, length, is_held) = (each(Gauge.all), each(1..=8), each(false, true))
+
+  // A train of oil that has no empties to go into blocks the arrival track.
+  oil = Shipment { number: 0, cargo: :oil, origin: side, ordered: 0 }
+  ahead = List.filled_by(if is_held { 8 } else { 0 }, number => Shipment { ..oil, number })
+  train = List.filled_by(length, at => Shipment {
+    ..oil,
+    number: 8 + at,
+    cargo: Cargo.all[at % 5],
+    ordered: 120,
+  })
+
+  var season = with_orders(ahead + train)
+  season.keep_empties(side.other(), 0)
+  while season.now < (if is_held { 240 } else { 180 }) { season.tick() }
+
+  is_west = side is :standard
+  signal = if is_held { "●" } else if is_west { "─" } else { "═" }
+  letters = train.sorted_by(load => load.due()).map(load => "{load.cargo.title.first_bytes(1)}")
+  row = "{drawn(season).lines()[2]}"
+  expect places(row, side, 1) == [if is_west { "█▄{signal}" } else { "{signal}▄█" }]
+  expect places(row, side, 1 + length)[1..]
+    == letters.map(letter => if is_west { "[{letter}>" } else { "<{letter}]" })
+  expect row.starts_with("In ") and row.ends_with(" In")
 }
