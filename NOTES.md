@@ -29,6 +29,7 @@ SPEC.md is a short brief, so these were decided here.
 - A load that's ready to leave its country or the yard waits for the next train on that side. While a train is held at the signal, its loads and those waiting to follow it are blamed on the arrival track.
 - The last free place in a side's sidings is kept for a wagon that has crossed, loaded or empty, and the one before it for such a wagon or for an empty that's fetched. If the sidings are full, and no load in them has crossed, an empty is sent home, whatever the number to keep. So the two sides can't lock each other up.
 - A train has at most 8 wagons, and leaves on an even hour or when it's full, if its line is clear. The journey takes an hour. An arriving train waits at the signal until the arrival track is empty.
+- A train that has reached the signal shows all of its wagons, and the signal is red if it's held.
 - A shipment is delivered when its train reaches the other country. Its wagon stays there, and is free two hours later.
 - A depot's wagons go to the orders that are due first. The yard fetches only those that no order is waiting for.
 - A late delivery pays half of its fee. A shipment that's a day late is lost to the road, which earns nothing and costs half of its fee, unless it's on its last train. If a machine is working on it, that job ends first.

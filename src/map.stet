@@ -11,6 +11,7 @@ import ./yard { Work }
 const label_width = 7
 const wagon_width = 3
 const track_width = train_length * wagon_width
+const signal_and_engine_width = 3
 const border_width = 16
 const west_ladder = label_width + track_width
 const east_ladder = west_ladder + border_width + 1
@@ -63,18 +64,19 @@ fn picture(game: Game, wagon: Wagon) -> tui.Run {
 // alike.
 type Strip { side: Gauge, label: Text, cells: Frame }
 
-fn Strip.blank(side: Gauge, label: Str) -> Strip {
-  Strip { side, label, cells: Frame.new((track_width, 1)) }
+// `overhang` adds columns at the far end, which are taken from the margin beside the label.
+fn Strip.blank(side: Gauge, label: Str, overhang: Size = 0) -> Strip {
+  Strip { side, label, cells: Frame.new((track_width + overhang, 1)) }
 }
 
-fn Strip.track(side: Gauge, label: Str) -> Strip {
-  var strip = Strip.blank(side, label)
+fn Strip.track(side: Gauge, label: Str, overhang: Size = 0) -> Strip {
+  var strip = Strip.blank(side, label, overhang)
   strip.put(0, rails(side, track_width), rail_style(side))
   strip
 }
 
 fn Strip.put(edit self, position: Int, text: Str, style: Style) {
-  column = if @side is :standard { track_width - position - text.char_count() } else { position }
+  column = if @side is :standard { @cells.columns - position - text.char_count() } else { position }
   @cells.put(column, 0, text, style)
 }
 
@@ -105,7 +107,9 @@ fn standing(game: Game, side: Gauge, label: Str, zone: Zone, first_spot: Int = 0
 }
 
 fn main_line(game: Game, side: Gauge, label: Str, zone: Zone) -> Strip {
-  var strip = Strip.track(side, label)
+  // Behind the signal and its engine, a full train is longer than the track that's drawn.
+  is_at_signal = zone is :inbound and trains.is_at_signal(game.fleet, side, game.now)
+  var strip = Strip.track(side, label, if is_at_signal { signal_and_engine_width } else { 0 })
   train = game.fleet.ids_on(side, zone).map(id => game.fleet.wagons[id])
   first = train.first() else return strip
   covered =
@@ -114,7 +118,7 @@ fn main_line(game: Game, side: Gauge, label: Str, zone: Zone) -> Strip {
     head = track_width - covered
     strip.put_engine(head + 1, true)
     for wagon in train {
-      strip.put_wagon(head + 3 + wagon.spot * wagon_width, game, wagon)
+      strip.put_wagon(head + signal_and_engine_width + wagon.spot * wagon_width, game, wagon)
     }
 
     if trains.is_held(game.fleet, side, game.now) { strip.put(0, "●", Style { color: :red }) }
@@ -212,7 +216,11 @@ fn draw_side(edit frame: Frame, game: Game, side: Gauge) {
   for index, strip in strips {
     row = index + 1
     frame.put(if is_west { 0 } else { width - strip.label.size }, row, strip.label, dim)
-    frame.put_frame(if is_west { label_width } else { east_ladder + 1 }, row, strip.cells)
+    frame.put_frame(
+      if is_west { west_ladder - strip.cells.columns } else { east_ladder + 1 },
+      row,
+      strip.cells,
+    )
     frame.put(
       if is_west { west_ladder } else { east_ladder },
       row,
