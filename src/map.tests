@@ -122,3 +122,9 @@ test "a train of any length at either signal shows its engine and every wagon" {
     == letters.map(letter => if is_west { "[{letter}>" } else { "<{letter}]" })
   expect row.starts_with("In ") and row.ends_with(" In")
 }
+
+test "a side's last two places are marked as kept" {
+  expect drawn(after_three_days()).lines()[5]
+    == "Siding -x-[ ]-x-[M>···[ ][ ][ ]├[M>─ crane ══[ ]╣[ ]<G]···<G]<G]<F]-x--x- Siding"
+  expect not drawn(Game.new(1)).contains("-x-")
+}

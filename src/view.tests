@@ -187,6 +187,15 @@ test "the help page fits on the screen, and the game waits behind it" {
   expect player.press("?").contains("00:00")
 }
 
+test "the help page explains the marks on places that have no wagon" {
+  var player = Player.new()
+  words = single_spaced(player.press("?"))
+  expect words.contains("··· a place that's held for a wagon in a job")
+  expect words.contains(
+    "-x- one of a side's last two free places, kept for crossings or fetched empties"
+  )
+}
+
 test "any keys at any size leave a screen that can be drawn" (choices: List<u8>, extra: (u8, u8)) {
   var player = Player.new((80 + Int(extra.0) / 8, 24 + Int(extra.1) / 8))
   for choice in choices.first_items(60) {
