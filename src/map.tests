@@ -1,5 +1,5 @@
-import ./game { with_orders }
-import ./shipment { Shipment }
+import ./game { with_cash, with_orders }
+import ./shipment { Shipment, Shortage }
 
 fn drawn(game: Game) -> Text {
   var frame = Frame.new((width, min_height))
@@ -127,4 +127,60 @@ test "a side's last two places are marked as kept" {
   expect drawn(after_three_days()).lines()[5]
     == "Siding -x-[ ]-x-[M>···[ ][ ][ ]├[M>─ crane ══[ ]╣[ ]<G]···<G]<G]<F]-x--x- Siding"
   expect not drawn(Game.new(1)).contains("-x-")
+}
+
+// Returns how many kept places are on the screen, and how many are in sidings that don't fit on it.
+fn check_kept_places(season: Game, side: Gauge) -> (Int, Int) {
+  built = season.yard.equipment.sidings.on(side)
+  rows = if built <= 5 { built } else { 4 }
+  shown = drawn(season).lines()[5..5 + rows].flat_map(row => places(row, side, 8))
+  taken = season.fleet.wagons.filter(wagon => wagon.is_on(side, :sidings)).map(wagon => wagon.spot)
+  free = 8 * built - taken.size
+  bare = if side is :standard { "───" } else { "═══" }
+  for spot, place in shown {
+    if taken.has(spot) {
+      expect place != "-x-" and place != bare
+    } else {
+      expect place == if free <= 2 { "-x-" } else { bare }
+    }
+  }
+
+  // No load waits for siding space beside track that looks free.
+  expect not (season.shortages.has(Shortage { need: :siding_space, side }) and shown.has(bare))
+
+  marks = shown.count(place => place == "-x-")
+  (marks, if free <= 2 { free - marks } else { 0 })
+}
+
+// The yard has wagons enough to fill its sidings, and one crane, so it soon does.
+fn check_crowded_yard(seed: Int, built: Size) -> Set<(Int, Int)> {
+  var season = with_cash(seed, 1_000_000), seen = Set<(Int, Int)>()
+  for side in Gauge.all {
+    for _ in 1..built {
+      expect season.buy(:siding, side)
+      for _ in 0..12 { expect season.buy(:wagon, side) }
+    }
+  }
+
+  while season.today.day <= 7 {
+    season.tick()
+    for side in Gauge.all { seen.add(check_kept_places(season, side)) }
+  }
+
+  seen
+}
+
+type SidingCount = Int where 1 <= it <= 7
+
+test "free places are marked exactly when a side has only one or two" (
+  seed: Int,
+  built: SidingCount,
+) {
+  set_time_limit(120s)
+  _ = check_crowded_yard(seed, built)
+}
+
+test "sidings that don't fit on the screen count toward a side's free places" {
+  seen = check_crowded_yard(1, 6)
+  expect seen.has((2, 0)) and seen.has((1, 1)) and seen.has((0, 2))
 }
