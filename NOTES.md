@@ -28,6 +28,7 @@ SPEC.md is a short brief, so these were decided here.
 - A job that lacks several things is blamed on parts first, then space, and then machines.
 - A load that's ready to leave its country or the yard waits for the next train on that side. While a train is held at the signal, its loads and those waiting to follow it are blamed on the arrival track.
 - The last free place in a side's sidings is kept for a wagon that has crossed, loaded or empty, and the one before it for such a wagon or for an empty that's fetched. If the sidings are full, and no load in them has crossed, an empty is sent home, whatever the number to keep. So the two sides can't lock each other up.
+- When a side has only one or two free places, counting any sidings that don't fit on the screen, each one that's on the screen is drawn as "-x-". A place that's held for a job is drawn as "···". The help page explains both.
 - A train has at most 8 wagons, and leaves on an even hour or when it's full, if its line is clear. The journey takes an hour. An arriving train waits at the signal until the arrival track is empty.
 - A train that has reached the signal shows all of its wagons, and the signal is red if it's held.
 - A shipment is delivered when its train reaches the other country. Its wagon stays there, and is free two hours later.

@@ -36,6 +36,9 @@ table room_needed(task: Task) -> Size {
   else      => 1
 }
 
+// Whether a side's free places are all kept, so that no wagon can come off an arrived train.
+pub fn are_all_kept(free_places: Size) -> Bool { free_places < room_needed(:break_up) }
+
 // Returns what stops this job from starting, if anything. Parts and space are named before
 // machines, since another machine wouldn't help a job that lacks both.
 pub fn Supplies.shortage(self, job: Job) -> Shortage? {

@@ -59,6 +59,14 @@ pub fn show() {
       + sample("[O>", map.overdue_style, "overdue")
       + sample("[ ]", Style {}, "empty")
   )
+  ui.styled_text(sample(map.held_mark, Style {}, "a place that's held for a wagon in a job"))
+  ui.styled_text(
+    sample(
+      map.kept_mark,
+      Style {},
+      "one of a side's last two free places, kept for crossings or fetched empties so that the sidings can't jam. A train that has arrived can't use it.",
+    )
+  )
   paragraph(
     "You have {trade.season_days} days. End with {game.star_targets.map(target => dollars(target)).join(" / ")} for one, two or three stars. Owe more than {dollars(game.overdraft)} at midnight, and the bank closes the yard."
   )

@@ -1,6 +1,7 @@
 // Draws the yard from above: Westmark's tracks, the machines on the border, and Ostland's tracks.
 import extra/tui { Color, Frame, Style }
 import ./cargo { Cargo }
+import ./dispatch
 import ./equipment { Machine, train_length, wagons_per_siding }
 import ./fleet { Wagon, Zone }
 import ./game { Game }
@@ -23,6 +24,10 @@ pub const min_height = fixed_rows + 5
 
 const dim = Style { dim: true }
 pub const overdue_style = Style { color: :white, background: :red, bold: true }
+
+// The marks for a place that has no wagon in it, but isn't free to every job.
+pub const held_mark = "···"
+pub const kept_mark = "-x-"
 
 pub table side_color(side: Gauge) -> Color {
   :standard => :cyan
@@ -93,11 +98,16 @@ fn Strip.put_engine(edit self, position: Int, faces_border: Bool) {
 // Shows the wagons in eight spots of a zone. Dots mark a spot that's held for a wagon in a job.
 fn standing(game: Game, side: Gauge, label: Str, zone: Zone, first_spot: Int = 0) -> Strip {
   var strip = Strip.track(side, label)
+  if zone is :sidings and dispatch.are_all_kept(game.yard.siding_room(game.fleet, side)) {
+    // The wagons are drawn over these, which leaves a mark on each free place.
+    strip.put(0, kept_mark.repeat(wagons_per_siding), rail_style(side))
+  }
+
   for id in game.fleet.ids_on(side, zone) {
     wagon = game.fleet.wagons[id]
     position = (wagon.spot - first_spot) * wagon_width
     if game.yard.is_working_on(id) {
-      strip.put(position, "···", dim)
+      strip.put(position, held_mark, dim)
     } else {
       strip.put_wagon(position, game, wagon)
     }

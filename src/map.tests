@@ -24,7 +24,7 @@ test "the map shows each wagon where it is" {
     "In     ───[M>[M>█▄─────────────│                ║═════════════▄█<O]<C]═══     In",
     "Arrive ────────────────────────│                ║══════<G]═══════════════ Arrive",
     "Shunt  ─█▄[ ]──────────────────├─── changer ════╣══════════════════[C>▄█═  Shunt",
-    "Siding ──────[ ][ ][ ]───[ ]───├──── crane ═════╣<G][ ]<G]<G]<G]═══[ ]··· Siding",
+    "Siding ──────[ ][ ][ ]───[ ]───├──── crane ═════╣<G][ ]<G]<G]<G]-x-[ ]··· Siding",
     "                               ├[M>─ jacks ═════╣",
     "                               │                ║",
     "                               │                ║",
@@ -181,6 +181,7 @@ test "free places are marked exactly when a side has only one or two" (
 }
 
 test "sidings that don't fit on the screen count toward a side's free places" {
-  seen = check_crowded_yard(1, 6)
-  expect seen.has((2, 0)) and seen.has((1, 1)) and seen.has((0, 2))
+  expect check_crowded_yard(3, 5).has((2, 0))
+  seen = check_crowded_yard(3, 6)
+  expect seen.has((1, 1)) and seen.has((0, 2))
 }

@@ -187,6 +187,11 @@ test "the help page fits on the screen, and the game waits behind it" {
   expect player.press("?").contains("00:00")
 }
 
+test "the smallest screen shows as much of the help page as a tall one" {
+  var small = Player.new(), tall = Player.new((80, 60))
+  expect single_spaced(small.press("?")) == single_spaced(tall.press("?"))
+}
+
 test "the help page explains the marks on places that have no wagon" {
   var player = Player.new()
   words = single_spaced(player.press("?"))

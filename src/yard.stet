@@ -204,7 +204,7 @@ pub fn Yard.idle(self, machine: Machine) -> Size {
   @equipment.count(machine) - in_use(@running, machine)
 }
 
-fn Yard.siding_room(self, fleet: Fleet, side: Gauge) -> Size {
+pub fn Yard.siding_room(self, fleet: Fleet, side: Gauge) -> Size {
   @equipment.siding_places(side) - fleet.count_on(side, :sidings)
 }
 
