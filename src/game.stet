@@ -194,6 +194,11 @@ pub fn Game.tick(edit self) {
 
   claim before Yard.start_jobs(_, _, time) { Yard.finish_jobs(now: time) returned _ }
 
+  // The step's waits are added just once, to the sheet of the day that the step belongs to.
+  claim if old @status is :playing {
+    (@sheets.get((old @sheets).size) else @today).has_added_waits(old @today, @shortages)
+  }
+
   if @status is not :playing { return }
 
   @yard.finish_jobs(@now)
@@ -255,6 +260,10 @@ fn Game.end_day(edit self) {
     } else {
       0
     })
+
+  // The day's waits stay on its own sheet, and the next day starts with none.
+  claim @sheets.last() is some(page) and page.has_added_waits(old @today, [])
+  claim every cause: Shortage { @today.minutes_held_up(cause) == 0 }
 
   // Every shipment that's overdue is listed, wherever it is.
   claim @sheets.last() is some(page) and every order in @shippers.backlog {

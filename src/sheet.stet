@@ -37,6 +37,16 @@ pub type Sheet {
   yard_waits: Map<Shortage, Int> = Map(),
 }
   claim @on_time == @on_time_numbers.size
+  claim every shortage, minutes in @yard_waits { minutes > 0 and counts_toward_hold_up(shortage) }
+
+// The cause isn't siding space, or one that's met outside the arrival tracks and the sidings.
+spec fn counts_toward_hold_up(shortage: Shortage) -> Bool {
+  shortage.need is not :siding_space | :home_wagon | :adjustable_wagon | :train | :arrival_track
+}
+
+pub spec fn Sheet.minutes_held_up(self, shortage: Shortage) -> Int {
+  @yard_waits.get(shortage) else 0
+}
 
 // Counts the times that this sheet has the shipment with this number as delivered or lost.
 pub spec fn Sheet.settlements(self, number: Int) -> Int {
@@ -109,8 +119,19 @@ table can_be_hold_up(need: Need) -> Bool {
 
 // Adds one step's waits. `shortages` has one entry for each shipment that's standing still.
 pub fn Sheet.record_waits(edit self, shortages: [Shortage]) {
+  claim @has_added_waits(old self, shortages)
+
   for shortage in shortages {
     if can_be_hold_up(shortage.need) { @yard_waits.get_or_insert(shortage, 0) += clock.step }
+  }
+}
+
+// Since `before`, each cause that counts has gained five minutes for each load that waited for it.
+pub spec fn Sheet.has_added_waits(self, before: Sheet, shortages: [Shortage]) -> Bool {
+  every cause: Shortage {
+    @minutes_held_up(cause)
+      == before.minutes_held_up(cause)
+        + if counts_toward_hold_up(cause) { 5 * shortages.count_of(cause) } else { 0 }
   }
 }
 
@@ -216,6 +237,18 @@ fn Sheet.is_backed_up(self) -> Bool {
 
 // What a backed-up yard's loads waited longest for on this day, whether or not they were late.
 pub fn Sheet.hold_up(self) -> Wait? {
+  claim if result is some(named) {
+    @is_backed_up()
+      and counts_toward_hold_up(named.shortage)
+      and named.minutes > 0
+      and named.minutes == @minutes_held_up(named.shortage)
+  }
+
+  // Nothing was waited for longer, so a backed-up sheet names none only if nothing was waited for.
+  claim if @is_backed_up() {
+    every cause: Shortage { @minutes_held_up(cause) <= (result?.minutes else 0) }
+  }
+
   if not @is_backed_up() { return none }
   @yard_waits
     .map((shortage, minutes) => Wait { shortage, minutes })
