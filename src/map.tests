@@ -130,10 +130,10 @@ test "a side's last two places are marked as kept" {
 }
 
 // Returns how many kept places are on the screen, and how many are in sidings that don't fit on it.
-fn check_kept_places(season: Game, side: Gauge) -> (Int, Int) {
+fn check_kept_places(season: Game, lines: [Str], side: Gauge) -> (Int, Int) {
   built = season.yard.equipment.sidings.on(side)
   rows = if built <= 5 { built } else { 4 }
-  shown = drawn(season).lines()[5..5 + rows].flat_map(row => places(row, side, 8))
+  shown = lines[5..5 + rows].flat_map(row => places(row, side, 8))
   taken = season.fleet.wagons.filter(wagon => wagon.is_on(side, :sidings)).map(wagon => wagon.spot)
   free = 8 * built - taken.size
   bare = if side is :standard { "───" } else { "═══" }
@@ -164,7 +164,8 @@ fn check_crowded_yard(seed: Int, built: Size) -> Set<(Int, Int)> {
 
   while season.today.day <= 7 {
     season.tick()
-    for side in Gauge.all { seen.add(check_kept_places(season, side)) }
+    screen = drawn(season)
+    for side in Gauge.all { seen.add(check_kept_places(season, screen.lines(), side)) }
   }
 
   seen
