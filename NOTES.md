@@ -1,10 +1,10 @@
 # Notes
 
 ## Open questions
-SPEC.md is a short brief, so these were decided here.
-- It doesn't say how a game ends. It's a season of 14 days, judged by the cash that's left. Nothing is saved.
-- It doesn't say what makes a job urgent. The most urgent is the one whose shipment is due first. Moving an empty wagon has no deadline, so it comes after every shipment.
-- It counts wheel sets "of each width". Each wagon stands on one set. Adjustable sets have no one width, so they're counted as a third kind, which also changes only by purchase.
+The ticket for contracts left these open, so they were decided here.
+- It doesn't say what becomes of a contract that's still open when the bank closes the yard. It's never settled, and its bond doesn't count toward the cash that the bank looks at.
+- It doesn't say which reason is given when several stop me from signing. It's the first of these: the season is over, there's no offer, I've signed it, two contracts are open, I lack the cash.
+- It doesn't say whose offer an earlier day's sheet names. Like the news beside it, it's the present day's.
 
 ## Rules that must always hold
 1. A wagon never enters track that its wheels don't fit.
@@ -13,10 +13,16 @@ SPEC.md is a short brief, so these were decided here.
 4. No machine does two jobs at once, no wagon is in two jobs, and no track holds more wagons than it has room for.
 5. Every shipment is either delivered or lost to the road, and is settled just once.
 6. Every late shipment is on the daily sheet, with what it was really waiting for.
-7. I can't buy anything with money that I don't have, and the sheet accounts for every change in my cash. This limits purchases only: handling, damage, fines and upkeep may overdraw me.
+7. I can't buy anything or post a bond with money that I don't have, and the sheet accounts for every change in my cash. This limits purchases and bonds only: handling, damage, fines and upkeep may overdraw me.
 8. A hold-up on the sheet is something that loads really waited for that day, for just the time shown, and nothing else that counts was waited for longer.
+9. A contract is settled at most once. It pays just its bond and bonus, and only if no more of its loads missed than it allows.
+10. If I sign nothing, contracts change no shipment, wait or dollar.
+11. Every screen fits 80 by 24, with no figure cut off or run into the next.
 
 ## Other rules
+- A game is a season of 14 days, judged by the cash that's left. $15,000, $35,000, $55,000 and $75,000 each earn a star.
+- The most urgent job is the one whose shipment is due first. Moving an empty wagon has no deadline, so it comes after every shipment.
+- Each wagon stands on one wheel set. Adjustable sets have no one width, so they're counted as a third kind, which also changes only by purchase.
 - Jobs for shipments that are due at the same time start in the order that their wagons were bought. A job that has started is never interrupted.
 - Of the jobs for empties, taking them off an arrived train comes first, oldest wagon first. Then the west's go before the east's, and on each side those for ordinary wagons go before those for adjustable ones, whatever their age. For one kind on one side, sending a wagon across comes before sending one home or fetching one.
 - The newest empty is the one that's sent home. The oldest is the one that's loaded, fetched or sent across.
@@ -41,3 +47,25 @@ SPEC.md is a short brief, so these were decided here.
 - Purchases arrive at once, and can't be sold. There's one gauge changer, and no more can be built.
 - A job's handling and a crane's damage are paid as the job starts. Upkeep is paid at midnight, in full even for what was bought that day. A yard that then owes more than $1,000 is closed.
 - The game pauses at midnight, and waits while a page or the quit question is open, or the window is too small.
+
+### Contracts
+- Days 1 to 10 each have one offer, open until midnight. Each customer comes twice a season, once each way. Day 1's is the eastbound Grocer, and the season's number draws the order of the rest.
+
+  | Customer | Cargo | Loads a day | Within | Misses allowed | Bond | Bonus |
+  |-|-|-|-|-|-|-|
+  | Grocer | Fruit | 4 | 4h | 1 | $1,000 | $3,000 |
+  | Car plant | Machines | 8 | 4h | 2 | $3,000 | $6,000 |
+  | Port | Containers | 24 | 5h | 6 | $2,000 | $4,000 |
+  | Refinery | Oil | 12 | 7h | 2 | $2,000 | $3,000 |
+  | Mill | Grain | 36 | 10h | 4 | $2,000 | $4,000 |
+
+- Signing today's offer takes its bond, and can't be canceled. It's refused, with the reason, if I lack the cash, have signed it already, have two contracts open, or the season is over.
+- A contract orders its loads on the three days after signing, evenly spaced from 00:00, on top of the usual trade. They're due within its hours. Fees, damage, fines, urgency and the road apply as to any shipment.
+- Of loads that are ordered and due together, the earlier contract's gets a wagon first.
+- Each contract has its own treatment, which begins as its cargo's. From then on only the arrows on its row change it, at once. Loads that outlast their contract keep its last treatment.
+- A miss is a load that arrived late, was lost or is overdue, and each counts once. A load that's due at midnight isn't overdue on that night's sheet.
+- At midnight, before the bank looks at my cash, every open contract is judged. With more misses than allowed, it's broken: the bond is gone and it orders no more, but loads that it has ordered still travel, and are paid or fined. Otherwise, if all its loads have arrived or missed, it's kept, and pays the bond and the bonus. Otherwise it stays open.
+- The Contracts tab shows today's and tomorrow's offers, and each open contract with its days, treatment, loads on time and misses, counting those that are overdue now. The cursor skips tomorrow's offer, and goes back to today's when its contract is settled.
+- The map draws a contract's loads with a small letter, as "[f>". The sheet numbers them by day of signing and order, as #1/7.
+- "Net loads" in Empties counts the day's contract loads under their own treatment. The Cargo forecast leaves them out.
+- The sheet's Contracts account has the bonds and bonuses. The sheet has a line for each contract judged that night, with its outcome, loads on time and misses as they were then. Its outlook names the new day's offer.
