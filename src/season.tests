@@ -321,3 +321,29 @@ test "the rules hold through a whole season with one treatment for everything" {
   treatment = each(Treatment.all)
   _ = play(Game.new(each(1, 2)), Cargo.all.map(cargo => Move.assign(cargo, treatment)))
 }
+
+// A checksum of each day's first six accounts, and of each late shipment with all of its waits.
+fn checksum(season: Game) -> u64 {
+  var record = ""
+  for page in season.sheets {
+    record.add("{Account.all[..6].map(account => page.amount(account))} {page.on_time} ")
+    for entry in page.late {
+      record.add("{entry.shipment.number} {entry.outcome} {entry.minutes_late} ")
+      for wait in entry.shipment.waits.longest_first() {
+        record.add("{wait.shortage.title()} {wait.minutes} ")
+      }
+    }
+  }
+
+  var sum: u64 = 0
+  for byte in record.bytes { sum = sum *% 31 +% u64(byte) }
+  sum
+}
+
+// These figures were recorded before there were contracts.
+test "with nothing signed, every shipment, wait and dollar is as it was" {
+  set_time_limit(120s)
+  seasons = [random_season(1), random_season(2), play(Game.new(3), [])]
+  expect seasons.map(season => (season.cash(), checksum(season)))
+    == [(985274, 13017529034898077498), (968092, 8319652130364099899), (-3079, 9596987950085950438)]
+}
