@@ -16,6 +16,7 @@ pub table Tab | title: Str {
   cargo       | "Cargo"
   build       | "Build"
   empties     | "Empties"
+  contracts   | "Contracts"
 }
 
 // The rows of the Empties tab.
@@ -84,6 +85,7 @@ pub fn App.move_row(edit self, by: Int) {
     :cargo => Cargo.all.size
     :build => Item.all.size
     :empties => standing_orders.size
+    :contracts => 1
   }
 
   (@row, @notice) = ((@row + by).floor_mod(rows), "")
@@ -104,6 +106,7 @@ pub fn App.change_row(edit self, by: Int) {
       }
       :transfer(kind) => @game.change_transfer(kind, by)
     }
+    :contracts => {}
   }
 }
 

@@ -1,10 +1,12 @@
 // One season at the border: the passing of time, the money, and all that the player can do.
 import ./cargo { Cargo, Treatment }
 import ./clock { Minute }
+import ./contracts { Contracts }
 import ./dispatch { Task }
 import ./equipment
 import ./fleet { Fleet, Kind }
 import ./gauge { Gauge }
+import ./offers
 import ./sheet { Sheet }
 import ./shipment { Shortage }
 import ./shippers { Shippers }
@@ -51,6 +53,7 @@ pub type Game {
   pub readonly fleet: Fleet,
   pub readonly yard: Yard = Yard.new(),
   pub readonly shippers: Shippers,
+  pub readonly contracts: Contracts,
   pub readonly today: Sheet = Sheet.new(1, starting_cash),
   pub readonly sheets: List<Sheet> = [],
   // What the shipments that are standing still are waiting for, with one entry for each.
@@ -88,7 +91,12 @@ pub fn Game.new(seed: Int) -> Game {
     for _ in 0..starting_spares { fleet.buy_wheel_set(side) }
   }
 
-  Game { seed, fleet, shippers: Shippers.new(trade.orders(seed)) }
+  Game {
+    seed,
+    fleet,
+    shippers: Shippers.new(trade.orders(seed)),
+    contracts: Contracts.new(offers.draw(seed)),
+  }
 }
 
 pub fn Game.cash(self) -> Int { @today.cash() }

@@ -1,9 +1,10 @@
-// The three tabs below the map, where the player gives orders.
+// The four tabs below the map, where the player gives orders.
 import extra/term_ui as ui
 import extra/tui { Run, Style }
 import ./app { App, StandingOrder, Tab }
 import ./cargo { Cargo }
 import ./clock
+import ./contracts { Contract }
 import ./empties
 import ./equipment
 import ./format { dollars }
@@ -21,10 +22,11 @@ pub fn show(edit state: App) {
     :cargo => cargo_tab(state)
     :build => build_tab(state)
     :empties => empties_tab(state)
+    :contracts => contracts_tab(state)
   })
 
   for tab in Tab.all {
-    if ui.is_pressed(:char(['1', '2', '3'][Int(tab)])) { state.open_tab(tab) }
+    if ui.is_pressed(:char(['1', '2', '3', '4'][Int(tab)])) { state.open_tab(tab) }
   }
 
   if ui.is_pressed(:tab) { state.open_tab(Tab.all[(Int(state.tab) + 1) % Tab.all.size]) }
@@ -38,9 +40,10 @@ pub fn show(edit state: App) {
 fn line(take runs: List<Run>) { ui.styled_text(runs, wraps: false) }
 
 table keys(tab: Tab) -> Str {
-  :cargo   => "↑↓ cargo  ←→ treatment"
-  :build   => "↑↓ item  ←→ side  Enter buy"
-  :empties => "↑↓ order  ←→ change"
+  :cargo     => "↑↓ cargo  ←→ treatment"
+  :build     => "↑↓ item  ←→ side  Enter buy"
+  :empties   => "↑↓ order  ←→ change"
+  :contracts => ""
 }
 
 fn tab_bar(state: App) {
@@ -195,4 +198,26 @@ fn empties_tab(state: App) {
     "\nLoads that cross take their wagons along, and leave their old wheels behind. Send empties the other way to bring wagons and spare wheels back into balance.",
     style: dim,
   )
+}
+
+fn offer_row(label: Str, contract: Contract?, is_selected: Bool) {
+  heading = [marker(is_selected), Run { text: label.pad_end(9) }]
+  some(Contract { offer }) =
+    contract else return line(heading + [Run { text: "No offer", style: dim }])
+  customer = offer.customer
+  terms = customer.title.pad_end(10)
+    + customer.cargo.title.pad_end(11)
+    + "{customer.loads_a_day} {offer.origin.other().side}".pad_start(11)
+    + "{customer.hours_allowed}h".pad_start(7)
+    + "{customer.misses_allowed}".pad_start(9)
+    + dollars(customer.bond).pad_start(7)
+    + dollars(customer.bonus).pad_start(7)
+  line(heading + [Run { text: terms }])
+}
+
+fn contracts_tab(state: App) {
+  (season, day) = (state.game, state.game.today.day)
+  ui.label("          Customer  Cargo      Loads a day Within May miss   Bond  Bonus", style: dim)
+  offer_row("Today", season.contracts.offered_on(day), true)
+  offer_row("Tomorrow", season.contracts.offered_on(day + 1), false)
 }

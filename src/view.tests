@@ -2,6 +2,7 @@
 import ./balance
 import ./cargo { Cargo }
 import ./gauge { Gauge }
+import ./offers { Customer }
 import ./sheet { Account }
 import ./shipment { Shipment }
 
@@ -216,4 +217,26 @@ test "a season that's played to its end gets its stars" {
   var player = Player.new()
   player.app.game = balance.season(1, balance.mixed_plan, true)
   expect player.press("s").contains("★★★  You ended season 1 with")
+}
+
+test "the Contracts tab shows today's and tomorrow's offers with their terms, up to day 10" {
+  terms = Map.of_pairs([
+    (Customer.grocer, "Grocer Fruit 4 WAY 4h 1 $1,000 $3,000"),
+    (Customer.car_plant, "Car plant Machines 8 WAY 4h 2 $3,000 $6,000"),
+    (Customer.port, "Port Containers 24 WAY 5h 6 $2,000 $4,000"),
+    (Customer.refinery, "Refinery Oil 12 WAY 7h 2 $2,000 $3,000"),
+    (Customer.mill, "Mill Grain 36 WAY 10h 4 $2,000 $4,000"),
+  ])
+  rows = offers.draw(1).map(offer => {
+    row = terms.get(offer.customer) else panic("every customer has terms")
+    row.replace("WAY", if offer.origin is :standard { "east" } else { "west" })
+  }) + List.filled(5, Text("No offer"))
+
+  var player = Player.new()
+  player.app.game = game.with_cash(1, 90_000)
+  _ = player.press(each("4", "\t\t\t"))
+  for day in 1..=14 {
+    expect single_spaced(player.screen()).contains("▸Today {rows[day - 1]} Tomorrow {rows[day]} ")
+    _ = player.press("m ")
+  }
 }

@@ -1,0 +1,49 @@
+// The contracts that are offered over a season, and their terms.
+import random
+import ./cargo { Cargo }
+import ./gauge { Gauge }
+
+// Each of a season's first ten days has one offer, so a day also names its offer and its contract.
+pub const offer_days = 10
+pub type OfferDay = Int where 1 <= it <= offer_days
+
+pub table Customer | title: Str | cargo: Cargo | loads_a_day: Int | hours_allowed: Int
+    | misses_allowed: Int | bond: Int | bonus: Int {
+  grocer    | "Grocer"    | :fruit      | 4  | 4  | 1 | 1000 | 3000
+  car_plant | "Car plant" | :machines   | 8  | 4  | 2 | 3000 | 6000
+  port      | "Port"      | :containers | 24 | 5  | 6 | 2000 | 4000
+  refinery  | "Refinery"  | :oil        | 12 | 7  | 2 | 2000 | 3000
+  mill      | "Mill"      | :grain      | 36 | 10 | 4 | 2000 | 4000
+}
+
+pub data Offer { day: OfferDay, customer: Customer, origin: Gauge }
+
+pub fn Offer.title(self) -> Text { "{@origin.other().side}bound {@customer.title}" }
+
+// Returns the season's offers by day. Each customer comes once each way, and the first is always
+// the eastbound Grocer.
+pub fn draw(seed: Int) -> List<Offer> {
+  var comers = Customer.all.flat_map(customer => Gauge.all.map(origin => (customer, origin)))
+
+  // The usual trade is drawn from a generator of its own.
+  var rng = random.stream(seed, 1)
+  rng.shuffle(edit comers[1..])
+  List.filled_by(offer_days, index => Offer {
+    day: index + 1,
+    customer: comers[index].0,
+    origin: comers[index].1,
+  })
+}
+
+test "days 1 to 10 offer each customer once each way, beginning with the Grocer" (seed: Int) {
+  season = draw(seed)
+  expect season.map(offer => Int(offer.day)) == [1, 2, 3, 4, 5, 6, 7, 8, 9, 10]
+  expect Set.of(season.map(offer => (offer.customer, offer.origin))).size == 10
+  expect season[0] == Offer { day: 1, customer: :grocer, origin: :standard }
+  expect season[0].title() == "eastbound Grocer"
+}
+
+test "a seed always gives the same order, and seeds 1 to 10 don't all share one" {
+  expect draw(1) == draw(1)
+  expect any seed in 2..=10 { draw(seed) != draw(1) }
+}
