@@ -1,4 +1,5 @@
 // What the two countries trade, and the ways to get it across the border.
+import ./offers { OfferDay, offer_days }
 
 // `fee` is paid for a wagonload that's delivered within `hours_allowed` of its order. A crane takes
 // `crane_minutes` to move a load, and spills or breaks `crane_damage` dollars' worth.
@@ -17,15 +18,23 @@ pub table Treatment | title: Str {
   adjustable        | "adjustable wagon"
 }
 
-// The treatment that the player has assigned to each kind of cargo.
-pub type Plan { treatments: [Treatment; 5] }
+// The treatment that the player has assigned to each kind of cargo, and to each contract.
+pub type Plan { treatments: [Treatment; 5], contracts: [Treatment; offer_days] }
 
-pub fn Plan.new(treatment: Treatment) -> Plan { Plan { treatments: [treatment; 5] } }
+pub fn Plan.new(treatment: Treatment) -> Plan {
+  Plan { treatments: [treatment; 5], contracts: [treatment; offer_days] }
+}
 
 pub fn Plan.of(self, cargo: Cargo) -> Treatment { @treatments[Int(cargo)] }
 
 pub fn Plan.assign(edit self, cargo: Cargo, treatment: Treatment) {
   @treatments[Int(cargo)] = treatment
+}
+
+pub fn Plan.of_contract(self, day: OfferDay) -> Treatment { @contracts[day - 1] }
+
+pub fn Plan.assign_contract(edit self, day: OfferDay, treatment: Treatment) {
+  @contracts[day - 1] = treatment
 }
 
 test "a treatment is assigned to one kind of cargo" {

@@ -3,7 +3,7 @@
 import ./clock { Minute }
 import ./equipment { train_length }
 import ./gauge { Gauge, Sides, both }
-import ./shipment { Shipment, Shortage }
+import ./shipment { LoadKey, Shipment, Shortage }
 
 pub type Kind = ordinary | adjustable
 
@@ -85,13 +85,13 @@ pub spec fn Fleet.adds_nothing_to_depots(self, before: Fleet) -> Bool {
   }
 }
 
-// Counts the wagons that carry the shipment with this number.
-pub spec fn Fleet.carrying(self, number: Int) -> Int {
-  @wagons.count(wagon => wagon.load?.number == number)
+// Counts the wagons that carry the shipment with this key.
+pub spec fn Fleet.carrying(self, key: LoadKey) -> Int {
+  @wagons.count(wagon => wagon.load?.key() == key)
 }
 
 pub spec fn Fleet.has_same_loads_as(self, before: Fleet) -> Bool {
-  every number: Int { @carrying(number) == before.carrying(number) }
+  every key: LoadKey { @carrying(key) == before.carrying(key) }
 }
 
 pub fn Fleet.new() -> Fleet { Fleet {} }

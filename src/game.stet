@@ -8,7 +8,7 @@ import ./fleet { Fleet, Kind }
 import ./gauge { Gauge }
 import ./offers
 import ./sheet { Sheet }
-import ./shipment { Shortage }
+import ./shipment { LoadKey, Shortage }
 import ./shippers { Shippers }
 import ./trade
 import ./trains
@@ -63,7 +63,7 @@ pub type Game {
   claim every method except [buy] { @fleet.wheel_sets() == (old @fleet).wheel_sets() }
   // No shipment vanishes, is copied or is settled twice.
   claim every method {
-    every number: Int { @copies(number) == (old self).copies(number) }
+    every key: LoadKey { @copies(key) == (old self).copies(key) }
   }
   // Each day opens with the cash that the day before closed with.
   claim every day in 1..@sheets.size { @sheets[day].opening_cash == @sheets[day - 1].balance() }
@@ -74,15 +74,15 @@ pub type Game {
   claim @yard.holds_busy_wagons(@fleet)
 
 // Counts the places where a shipment is: with its shipper, on a wagon, or settled on a sheet.
-spec fn Game.copies(self, number: Int) -> Int {
-  @shippers.holding(number)
-    + @fleet.carrying(number)
-    + @today.settlements(number)
-    + @sheets.sum(page => page.settlements(number))
+spec fn Game.copies(self, key: LoadKey) -> Int {
+  @shippers.holding(key)
+    + @fleet.carrying(key)
+    + @today.settlements(key)
+    + @sheets.sum(page => page.settlements(key))
 }
 
 pub fn Game.new(seed: Int) -> Game {
-  claim every number: Int { result.copies(number) <= 1 }
+  claim every key: LoadKey { result.copies(key) <= 1 }
 
   var fleet = Fleet.new()
   for side in Gauge.all {
@@ -239,7 +239,7 @@ fn pay_for_jobs(edit today: Sheet, started: [Work]) {
     else => 0
   })
 
-  claim every number: Int { today.settlements(number) == (old today).settlements(number) }
+  claim every key: LoadKey { today.settlements(key) == (old today).settlements(key) }
 
   for work in started {
     today.pay(:handling, running_cost(work.job.task))
@@ -251,7 +251,7 @@ fn pay_for_jobs(edit today: Sheet, started: [Work]) {
 
 fn record_usage(edit today: Sheet, yard: Yard) {
   claim today.has_booked(old today, _ => 0)
-  claim every number: Int { today.settlements(number) == (old today).settlements(number) }
+  claim every key: LoadKey { today.settlements(key) == (old today).settlements(key) }
 
   for machine in equipment.machines {
     idle = yard.idle(machine)

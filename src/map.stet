@@ -53,12 +53,13 @@ fn rails(side: Gauge, length: Size) -> Text {
 fn rail_style(side: Gauge) -> Style { Style { color: side_color(side), dim: true } }
 
 // A load shows its cargo's letter and points to where it's going. An adjustable wagon has round
-// ends.
+// ends, and a contract's load has a small letter.
 fn picture(game: Game, wagon: Wagon) -> tui.Run {
   (left, right) = if wagon.kind is :ordinary { ("[", "]") } else { ("(", ")") }
   load = wagon.load
     else return tui.Run { text: "{left} {right}", style: Style { color: side_color(wagon.wheels) } }
-  letter = load.cargo.title.first_bytes(1)
+  initial = load.cargo.title.first_bytes(1)
+  letter: Text = if load.contract is none { initial } else { initial.lower_ascii() }
   tui.Run {
     text: if load.origin is :standard { "{left}{letter}>" } else { "<{letter}{right}" },
     style: if game.now > load.due() { overdue_style } else { cargo_style(load.cargo) },

@@ -1,4 +1,5 @@
 import ./game { with_cash, with_orders }
+import ./offers { Offer }
 import ./shipment { Shipment, Shortage }
 
 fn drawn(game: Game) -> Text {
@@ -185,4 +186,12 @@ test "sidings that don't fit on the screen count toward a side's free places" {
   expect check_crowded_yard(3, 5).has((2, 0))
   seen = check_crowded_yard(3, 6)
   expect seen.has((1, 1)) and seen.has((0, 2))
+}
+
+test "a contract's load is drawn with a small letter" {
+  usual = Shipment { number: 1, cargo: :fruit, origin: :standard, ordered: 0 }
+  contract = Offer { day: 1, customer: :grocer, origin: :standard }
+  var season = with_orders([usual, Shipment { ..usual, contract }])
+  while season.now < 60 { season.tick() }
+  expect drawn(season).contains("[F>[f>")
 }

@@ -129,15 +129,15 @@ fn late_row(entry: Late) {
   waits =
     load.waits.longest_first().map(wait => "{wait.shortage.title()} {clock.span(wait.minutes)}")
   ui.row(() => {
-    ui.label("#{load.number}", width: :fixed(6))
+    ui.label(load.label(), width: :fixed(8))
     ui.label(
       "{direction} {load.cargo.title}",
       style: map.cargo_style(load.cargo),
       width: :fixed(13),
     )
     ui.label(
-      "{clock.span(entry.minutes_late).pad_start(10)}  {entry.outcome.title}",
-      width: :fixed(21),
+      "{clock.span(entry.minutes_late).pad_start(8)}  {entry.outcome.title}",
+      width: :fixed(19),
     )
     ui.text(waits.join(", "), width: :fill)
   })

@@ -1,4 +1,6 @@
 import ./cargo { Cargo, Treatment }
+import ./offers { Offer }
+import ./shipment { Shipment }
 import ./view
 
 // The rows of a day's sheet, on the smallest screen.
@@ -83,4 +85,17 @@ test "a backed-up sheet keeps its usual advice if its day had no wait that count
     "east siding space          55m  Relieve the busiest machine, or add a siding.",
     "east wagon to load         50m  Send empties that way, or buy wagons.",
   ]
+}
+
+test "the longest number of a contract's load fits beside its cargo" {
+  contract = Offer { day: 10, customer: :mill, origin: :broad }
+  var page = Sheet.new(1, 0)
+  page.settle(
+    [Shipment { number: 108, cargo: :grain, origin: :broad, ordered: 0, contract }],
+    [],
+    2045,
+  )
+  rows = screen(game.with_sheet(page), 1)
+  expect rows.has("Shipment              Late by  Outcome  Waited for")
+  expect rows.has("#10/108 ← Grain         24h05  lost")
 }

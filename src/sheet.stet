@@ -2,7 +2,7 @@
 // yard.
 import ./clock { Minute }
 import ./equipment { Machine }
-import ./shipment { Need, Shipment, Shortage, Wait, Waits, copies_in }
+import ./shipment { LoadKey, Need, Shipment, Shortage, Wait, Waits, copies_in }
 
 pub table Account | title: Str {
   fees            | "Fees"
@@ -30,13 +30,13 @@ pub type Sheet {
   pub readonly opening_cash: Int,
   amounts: [Int; 6] = [0; 6],
   pub readonly on_time: Size = 0,
-  on_time_numbers: ProofOnly<List<Int>> = proof_only([]),
+  on_time_keys: ProofOnly<List<LoadKey>> = proof_only([]),
   pub readonly late: List<Late> = [],
   usage: Map<Machine, Usage> = Map(),
   // The minutes that loads have waited on this day alone, for each cause that could be its hold-up.
   yard_waits: Map<Shortage, Int> = Map(),
 }
-  claim @on_time == @on_time_numbers.size
+  claim @on_time == @on_time_keys.size
   claim every shortage, minutes in @yard_waits { minutes > 0 and counts_toward_hold_up(shortage) }
 
 // The cause isn't siding space, or one that's met outside the arrival tracks and the sidings.
@@ -48,10 +48,10 @@ pub spec fn Sheet.minutes_held_up(self, shortage: Shortage) -> Int {
   @yard_waits.get(shortage) else 0
 }
 
-// Counts the times that this sheet has the shipment with this number as delivered or lost.
-pub spec fn Sheet.settlements(self, number: Int) -> Int {
-  @on_time_numbers.count_of(number)
-    + @late.count(entry => entry.shipment.number == number and entry.outcome is not :overdue)
+// Counts the times that this sheet has the shipment with this key as delivered or lost.
+pub spec fn Sheet.settlements(self, key: LoadKey) -> Int {
+  @on_time_keys.count_of(key)
+    + @late.count(entry => entry.shipment.key() == key and entry.outcome is not :overdue)
 }
 
 // The sheet has this shipment as late, with the whole of its record of waits.
@@ -146,7 +146,7 @@ fn Sheet.settle_delivery(edit self, shipment: Shipment, now: Minute) {
   @amounts[Int(Account.fees)] += shipment.cargo.fee
   if now <= shipment.due() {
     @on_time += 1
-    @on_time_numbers = proof_only(@on_time_numbers + [shipment.number])
+    @on_time_keys = proof_only(@on_time_keys + [shipment.key()])
   } else {
     @pay(:fines, shipment.cargo.fee / 2)
     @list_as_late(shipment, :delivered, now)
@@ -162,16 +162,16 @@ fn Sheet.settle_loss(edit self, shipment: Shipment, now: Minute) {
 }
 
 spec fn Sheet.settles(self, shipment: Shipment, before: Sheet) -> Bool {
-  every number: Int {
-    @settlements(number) == before.settlements(number) + Int(number == shipment.number)
+  every key: LoadKey {
+    @settlements(key) == before.settlements(key) + Int(key == shipment.key())
   }
 }
 
 // Books one step's losses and deliveries, and lists those that are late.
 pub fn Sheet.settle(edit self, lost: [Shipment], delivered: [Shipment], now: Minute) {
-  claim every number: Int {
-    @settlements(number)
-      == (old self).settlements(number) + copies_in(lost, number) + copies_in(delivered, number)
+  claim every key: LoadKey {
+    @settlements(key)
+      == (old self).settlements(key) + copies_in(lost, key) + copies_in(delivered, key)
   }
 
   claim every shipment in lost { @lists(shipment, :lost, now) }
@@ -199,7 +199,7 @@ pub fn Sheet.settle(edit self, lost: [Shipment], delivered: [Shipment], now: Min
 
 // Adds the open shipments that are already late, and puts the latest first.
 pub fn Sheet.close(edit self, open: [Shipment], now: Minute) {
-  claim every number: Int { @settlements(number) == (old self).settlements(number) }
+  claim every key: LoadKey { @settlements(key) == (old self).settlements(key) }
   claim every shipment in open {
     if now > shipment.deadline() { @lists(shipment, :overdue, now) }
   }

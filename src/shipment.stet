@@ -1,7 +1,8 @@
 // One wagonload on its way from one country to the other, and the record of what held it up.
-import ./cargo { Cargo }
+import ./cargo { Cargo, Plan, Treatment }
 import ./clock { Minute }
 import ./gauge { Gauge }
+import ./offers { Offer, OfferDay }
 
 // What a shipment can be waiting for.
 pub table Need     | title: Str {
@@ -44,24 +45,42 @@ pub fn Waits.add(edit self, shortage: Shortage, minutes: Int) {
 pub fn Waits.longest_first(self) -> List<Wait> { @causes.sorted_by(wait => -wait.minutes) }
 
 pub data Shipment {
-  number: Int,
+  number: Int,  // The usual trade is numbered from 1, and so are each contract's loads.
   cargo: Cargo,
   origin: Gauge,
   ordered: Minute,
+  contract: Offer? = none,
   waits: Waits = Waits.new(),
+}
+
+// What tells a shipment from every other in the season.
+pub data LoadKey { contract: OfferDay?, number: Int }
+
+pub spec fn Shipment.key(self) -> LoadKey { LoadKey { contract: @contract?.day, number: @number } }
+
+pub fn Shipment.label(self) -> Text {
+  if @contract is some(offer) { "#{offer.day}/{@number}" } else { "#{@number}" }
+}
+
+pub fn Shipment.treatment(self, plan: Plan) -> Treatment {
+  if @contract is some(offer) { plan.of_contract(offer.day) } else { plan.of(@cargo) }
+}
+
+pub fn Shipment.hours_allowed(self) -> Int {
+  @contract?.customer.hours_allowed else @cargo.hours_allowed
 }
 
 pub fn Shipment.due(self) -> Minute {
   claim result == @deadline()
 
-  @ordered + @cargo.hours_allowed * clock.hour
+  @ordered + @hours_allowed() * clock.hour
 }
 
 // The time due, as claims say it. Unlike `due`, it can't overflow.
-pub spec fn Shipment.deadline(self) -> Int { @ordered + @cargo.hours_allowed * 60 }
+pub spec fn Shipment.deadline(self) -> Int { @ordered + @hours_allowed() * 60 }
 
-pub spec fn copies_in(shipments: [Shipment], number: Int) -> Int {
-  shipments.count(shipment => shipment.number == number)
+pub spec fn copies_in(shipments: [Shipment], key: LoadKey) -> Int {
+  shipments.count(shipment => shipment.key() == key)
 }
 
 test "waits add up by cause and side, and the longest comes first" {
@@ -86,3 +105,16 @@ test "each cause is shown under its own name" {
 }
 
 expect Shipment { number: 1, cargo: :fruit, origin: :broad, ordered: 30 }.due() == 390
+
+test "a contract's load has its contract's hours, number and treatment" {
+  usual = Shipment { number: 7, cargo: :fruit, origin: :standard, ordered: 30 }
+  load = Shipment { ..usual, contract: Offer { day: 3, customer: :grocer, origin: :standard } }
+  expect (load.due(), load.label(), usual.label()) == (270, "#3/7", "#7")
+
+  var plan = Plan.new(:move_cargo)
+  plan.assign_contract(3, :adjustable)
+  plan.assign_contract(2, :swap_wheels)
+  expect load.treatment(plan) == :adjustable and usual.treatment(plan) == :move_cargo
+  plan.assign(:fruit, :swap_wheels)
+  expect load.treatment(plan) == :adjustable and usual.treatment(plan) == :swap_wheels
+}

@@ -3,7 +3,7 @@ import ./cargo { Plan }
 import ./clock { Minute }
 import ./fleet { Fleet, Kind, Wagon, WagonId }
 import ./gauge { Gauge }
-import ./shipment { Need, Shipment, Shortage, copies_in }
+import ./shipment { LoadKey, Need, Shipment, Shortage, copies_in }
 import ./trains
 import ./yard { Yard }
 
@@ -17,20 +17,20 @@ pub type Shippers {
   pub readonly backlog: List<Shipment> = [],
 }
 
-// Counts the orders with this number that aren't on a wagon yet.
-pub spec fn Shippers.holding(self, number: Int) -> Int {
-  copies_in(@future, number) + copies_in(@backlog, number)
+// Counts the orders with this key that aren't on a wagon yet.
+pub spec fn Shippers.holding(self, key: LoadKey) -> Int {
+  copies_in(@future, key) + copies_in(@backlog, key)
 }
 
 // `orders` has the earliest first.
 pub fn Shippers.new(orders: [Shipment]) -> Shippers {
-  claim every number: Int { result.holding(number) == copies_in(orders, number) }
+  claim every key: LoadKey { result.holding(key) == copies_in(orders, key) }
 
   Shippers { future: orders.reversed() }
 }
 
 pub fn Shippers.place_orders(edit self, now: Minute) {
-  claim every number: Int { @holding(number) == (old self).holding(number) }
+  claim every key: LoadKey { @holding(key) == (old self).holding(key) }
 
   while @future.last() is some(next) and next.ordered <= now {
     @backlog.push(@future.remove(@future.size - 1))
@@ -38,7 +38,7 @@ pub fn Shippers.place_orders(edit self, now: Minute) {
 }
 
 fn kind_needed(order: Shipment, plan: Plan) -> Kind {
-  if plan.of(order.cargo) is :adjustable { :adjustable } else { :ordinary }
+  if order.treatment(plan) is :adjustable { :adjustable } else { :ordinary }
 }
 
 // No order is waiting for a wagon while one that would do stands in its depot.
@@ -50,15 +50,14 @@ pub spec fn Shippers.has_loaded_all_it_can(self, fleet: Fleet, plan: Plan) -> Bo
 
 spec fn could_load(wagon: Wagon, order: Shipment, plan: Plan) -> Bool {
   wagon.is_on(order.origin, :depot)
-    and (wagon.kind is :adjustable) == (plan.of(order.cargo) is :adjustable)
+    and (wagon.kind is :adjustable) == (order.treatment(plan) is :adjustable)
 }
 
 // Gives each depot's wagons to the orders that are due first.
 pub fn Shippers.load_wagons(edit self, edit fleet: Fleet, plan: Plan, now: Minute) {
   claim @has_loaded_all_it_can(fleet, plan)
-  claim every number: Int {
-    @holding(number) + fleet.carrying(number)
-      == (old self).holding(number) + (old fleet).carrying(number)
+  claim every key: LoadKey {
+    @holding(key) + fleet.carrying(key) == (old self).holding(key) + (old fleet).carrying(key)
   }
 
   claim fleet.in_sidings() == (old fleet).in_sidings()
@@ -69,9 +68,9 @@ pub fn Shippers.load_wagons(edit self, edit fleet: Fleet, plan: Plan, now: Minut
 
   orders = replace(edit @backlog, []).sorted_by(waiting => waiting.due())
   for done, order in orders {
-    invariant every number: Int {
-      copies_in(@backlog, number) + fleet.carrying(number)
-        == copies_in(orders[..done], number) + (old fleet).carrying(number)
+    invariant every key: LoadKey {
+      copies_in(@backlog, key) + fleet.carrying(key)
+        == copies_in(orders[..done], key) + (old fleet).carrying(key)
     }
 
     if fleet.idle_wagon(order.origin, kind_needed(order, plan)) is some(id) {
@@ -88,9 +87,9 @@ fn is_hopeless(order: Shipment, now: Minute) -> Bool { now >= order.due() + pati
 // Removes and returns the shipments that go by road. One that a machine is working on is left until
 // that job ends, and one on its last train is left to arrive.
 pub fn Shippers.give_up(edit self, edit fleet: Fleet, yard: Yard, now: Minute) -> List<Shipment> {
-  claim every number: Int {
-    @holding(number) + fleet.carrying(number) + copies_in(result, number)
-      == (old self).holding(number) + (old fleet).carrying(number)
+  claim every key: LoadKey {
+    @holding(key) + fleet.carrying(key) + copies_in(result, key)
+      == (old self).holding(key) + (old fleet).carrying(key)
   }
 
   claim every order in result { is_a_day_late(order, now) }
@@ -176,7 +175,7 @@ pub fn Shippers.record_waits(
 ) -> List<Shortage> {
   // A missing wagon is never blamed while there's one in the depot.
   proved require @has_loaded_all_it_can(fleet, yard.plan)
-  claim every number: Int { @holding(number) == (old self).holding(number) }
+  claim every key: LoadKey { @holding(key) == (old self).holding(key) }
   claim fleet.has_same_loads_as(old fleet)
   claim fleet.in_sidings() == (old fleet).in_sidings()
   claim if yard.holds_busy_wagons(old fleet) { yard.holds_busy_wagons(fleet) }

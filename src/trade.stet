@@ -3,7 +3,7 @@ import random
 import ./cargo { Cargo }
 import ./clock
 import ./gauge { Gauge }
-import ./shipment { Shipment }
+import ./shipment { LoadKey, Shipment }
 
 pub const season_days = 14
 
@@ -53,7 +53,7 @@ pub fn forecast(day: Int, origin: Gauge, cargo: Cargo) -> Int {
 
 // Returns the season's orders, earliest first. Each day's are within a quarter of its forecast.
 pub fn orders(seed: Int) -> List<Shipment> {
-  claim every number: Int { shipment.copies_in(result, number) <= 1 }
+  claim every key: LoadKey { shipment.copies_in(result, key) <= 1 }
 
   var rng = random.new(seed), all = List<Shipment>()
   for day in 1..=season_days {

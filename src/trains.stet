@@ -4,7 +4,7 @@ import ./clock { Minute }
 import ./equipment { train_length }
 import ./fleet { Fleet, Wagon, WagonId, Zone }
 import ./gauge { Gauge }
-import ./shipment { Shipment, copies_in }
+import ./shipment { LoadKey, Shipment, copies_in }
 import ./yard { Yard }
 
 pub const journey_minutes = clock.hour
@@ -76,8 +76,8 @@ spec fn are_out_of_sidings(ids: [WagonId], fleet: Fleet, side: Gauge) -> Bool {
 }
 
 fn deliver(edit fleet: Fleet, side: Gauge, now: Minute) -> List<Shipment> {
-  claim every number: Int {
-    fleet.carrying(number) + copies_in(result, number) == (old fleet).carrying(number)
+  claim every key: LoadKey {
+    fleet.carrying(key) + copies_in(result, key) == (old fleet).carrying(key)
   }
 
   claim fleet.in_sidings() == (old fleet).in_sidings()
@@ -116,8 +116,8 @@ fn finish_unloading(edit fleet: Fleet, side: Gauge, now: Minute) {
 // Brings in every train that can end its journey, and returns the shipments that reached their
 // customers. Wagons that are free again go to their depots.
 pub fn arrive(edit fleet: Fleet, now: Minute) -> List<Shipment> {
-  claim every number: Int {
-    fleet.carrying(number) + copies_in(result, number) == (old fleet).carrying(number)
+  claim every key: LoadKey {
+    fleet.carrying(key) + copies_in(result, key) == (old fleet).carrying(key)
   }
 
   claim fleet.in_sidings() == (old fleet).in_sidings()

@@ -6,6 +6,7 @@ import ./empties { Empties }
 import ./equipment { Equipment, Machine, train_length }
 import ./fleet { Fleet, Kind, Wagon, WagonId }
 import ./gauge { Gauge }
+import ./shipment { Shipment }
 
 const shunting_minutes = 10
 const fetching_minutes = 15
@@ -84,16 +85,16 @@ pub fn Yard.is_working_on(self, id: WagonId) -> Bool {
 
 // An ordinary wagon can't use the changer, so if its cargo was assigned to adjustable wagons after
 // it was loaded, it goes to the jacks.
-fn Yard.crossing_task(self, wagon: Wagon, cargo: Cargo) -> Task {
+fn Yard.crossing_task(self, wagon: Wagon, load: Shipment) -> Task {
   if wagon.kind is :adjustable { return :adjust }
-  if @plan.of(cargo) is :move_cargo { :transship } else { :swap_wheels }
+  if load.treatment(@plan) is :move_cargo { :transship } else { :swap_wheels }
 }
 
 fn Yard.next_task(self, wagon: Wagon) -> Task? {
   if wagon.track.zone is :arrival { return :break_up }
   if wagon.track.zone is not :sidings { return none }
   load = try wagon.load
-  if load.origin == wagon.track.gauge { @crossing_task(wagon, load.cargo) } else { :assemble }
+  if load.origin == wagon.track.gauge { @crossing_task(wagon, load) } else { :assemble }
 }
 
 // Every job that's waiting to start, whether or not it can.
@@ -158,7 +159,7 @@ spec fn Yard.is_next_for_load(self, job: Job, fleet: Fleet) -> Bool {
   load = wagon.load else return false
   job.due is some(due)
     and due == load.deadline()
-    and match (wagon.track.zone, wagon.kind, @plan.of(load.cargo)) {
+    and match (wagon.track.zone, wagon.kind, load.treatment(@plan)) {
       (:arrival, _, _) => job.task is :break_up
       (:sidings, _, _) if wagon.wheels != load.origin => job.task is :assemble
       (:sidings, :adjustable, _) => job.task is :adjust

@@ -1,6 +1,6 @@
 import ./fleet { Kind, Zone }
 import ./gauge { Sides }
-import ./shipment { Shipment }
+import ./offers { Offer }
 
 data Scene { yard: Yard = Yard.new(), fleet: Fleet = Fleet.new(), now: Minute = 0 }
 
@@ -190,4 +190,28 @@ test "an empty that crosses into the last place sends a kept one home, and a loa
     scene.fleet.load(crossing, Shipment { number: 9, cargo: :oil, origin: :broad, ordered: 0 })
     expect scene.run(60) == [(0, :swap_wheels, crossing)]
   }
+}
+
+test "a contract's load crosses by its own treatment, and is urgent by its own hours" {
+  var scene = Scene {}
+  scene.yard.plan.assign_contract(2, :swap_wheels)
+  scene.fleet.buy_wheel_set(:broad)
+  _ = scene.add_empty(:broad, :sidings)
+  usual = scene.add_eastbound(:grain, :arrival)
+  signed = scene.add_empty(:standard, :arrival)
+  contract = Offer { day: 2, customer: :mill, origin: :standard }
+  scene.fleet.load(signed, Shipment {
+    number: 1,
+    cargo: :grain,
+    origin: :standard,
+    ordered: 60,
+    contract,
+  })
+
+  expect scene.run(30) == [
+    (0, :break_up, signed),
+    (10, :swap_wheels, signed),
+    (10, :break_up, usual),
+    (20, :transship, usual),
+  ]
 }
