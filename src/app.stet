@@ -123,3 +123,19 @@ pub fn App.buy_selected(edit self) {
     "The season is over"
   }
 }
+
+pub fn App.sign_offer(edit self) {
+  @game.sign() catch refusal {
+    @notice = match refusal {
+      :season_over => "The season is over"
+      :no_offer => "There's no offer today"
+      :already_signed => "You've already signed this offer"
+      :too_many_open => "Two contracts are open already"
+      :short(missing) => "You're {dollars(missing)} short"
+    }
+
+    return
+  }
+
+  @notice = "Signed, and the bond is paid"
+}

@@ -184,6 +184,23 @@ pub fn Game.assign(edit self, cargo: Cargo, treatment: Treatment) {
   @yard.plan.assign(cargo, treatment)
 }
 
+// Why today's offer can't be signed. `short` has the dollars that are missing.
+pub type Refusal = season_over | no_offer | already_signed | too_many_open | short(Int)
+
+// Signs today's offer, and takes its bond. If it fails, it changes nothing.
+pub fn Game.sign(edit self) {
+  if @status is not :playing { fail Refusal.season_over }
+  contract = @contracts.offered_on(@today.day) else fail Refusal.no_offer
+  (day, customer) = (contract.offer.day, contract.offer.customer)
+  if contract.stage is not :unsigned { fail Refusal.already_signed }
+  if @contracts.open().size >= contracts.max_open { fail Refusal.too_many_open }
+  if @cash() < customer.bond { fail Refusal.short(customer.bond - @cash()) }
+
+  @today.pay(:contracts, customer.bond)
+  @contracts.sign(day)
+  @yard.plan.assign_contract(day, @yard.plan.of(customer.cargo))
+}
+
 pub fn Game.keep_empties(edit self, side: Gauge, count: Size) {
   @yard.empties.keep.on(side) = count
 }

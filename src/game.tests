@@ -13,6 +13,22 @@ pub fn with_sheet(page: Sheet) -> Game {
   Game { ..Game.new(0), sheets: [page], today: Sheet.new(2, page.cash()) }
 }
 
+// It's day 3, and the first two offers are open. The yard is built to keep the first.
+pub fn with_two_contracts(seed: Int, cash: Int) -> Game {
+  var game = with_cash(seed, 90_000)
+  for item in [Item.crane, :crane, :crane, :engine] {
+    for side in Gauge.all { expect game.buy(item, side) }
+  }
+
+  for _ in 0..2 {
+    game.sign() catch refusal { panic("it was refused: {refusal}") }
+    game.finish_day()
+  }
+
+  expect game.contracts.open().size == 2
+  Game { ..game, sheets: [], today: Sheet.new(3, cash) }
+}
+
 fn at_midnight(cargo: Cargo) -> Shipment {
   Shipment { number: 1, cargo, origin: :standard, ordered: 0 }
 }
@@ -29,7 +45,8 @@ test "each treatment delivers a load, at its own cost" {
   game.finish_day()
   sheet = game.sheets[0]
   expect sheet.on_time == 1 and sheet.late.is_empty()
-  expect Account.all.map(account => sheet.amount(account)) == [120, 0, -handling, -damage, -440, 0]
+  expect Account.all.map(account => sheet.amount(account))
+    == [120, 0, -handling, -damage, -440, 0, 0]
   expect game.cash() == 3000 + 120 - handling - damage - 440
 }
 
@@ -131,4 +148,38 @@ test "empties that are sent across get in, though loads and kept empties crowd t
   expect game.buy(:jacks, :standard)
   game.finish_day()
   expect (game.sheets[1].count(:delivered), game.sheets[1].count(:lost)) == (6, 0)
+}
+
+test "a bond takes cash that I have, down to the last dollar" (seed: Int) {
+  var game = Game.new(seed)
+  expect game.buy(:crane, :standard) and game.buy(:crane, :standard)
+  var poorer = copy game
+  expect poorer.buy(:siding, :standard)
+  expect poorer.sign() fails :short(300)
+  expect poorer.cash() == 700 and poorer.contracts.open().is_empty()
+
+  game.sign()
+  expect game.cash() == 0 and game.contracts.open().size == 1
+}
+
+test "a third contract is refused whatever my cash" {
+  cash = each(-500, 0, 90_000)
+  var game = with_two_contracts(1, cash)
+  expect game.sign() fails :too_many_open
+  expect game.cash() == cash and game.contracts.open().size == 2
+}
+
+test "a bankrupt yard can't sign the next day's offer" {
+  var game = with_cash(1, -5000)
+  game.finish_day()
+  expect game.sign() fails :season_over
+}
+
+test "a contract's treatment begins as its cargo's, and doesn't follow it" {
+  var game = Game.new(1)
+  treatment = each(Treatment.all)
+  game.assign(:fruit, treatment)
+  game.sign()
+  game.assign(:fruit, each(Treatment.all))
+  expect game.yard.plan.of_contract(1) == treatment
 }

@@ -35,6 +35,7 @@ pub fn show(edit state: App) {
   if ui.is_pressed(:left) { state.change_row(-1) }
   if ui.is_pressed(:right) { state.change_row(1) }
   if state.tab is :build and ui.is_pressed(:enter) { state.buy_selected() }
+  if state.tab is :contracts and ui.is_pressed(:enter) { state.sign_offer() }
 }
 
 fn line(take runs: List<Run>) { ui.styled_text(runs, wraps: false) }
@@ -43,7 +44,7 @@ table keys(tab: Tab) -> Str {
   :cargo     => "↑↓ cargo  ←→ treatment"
   :build     => "↑↓ item  ←→ side  Enter buy"
   :empties   => "↑↓ order  ←→ change"
-  :contracts => ""
+  :contracts => "Enter sign"
 }
 
 fn tab_bar(state: App) {
@@ -202,7 +203,7 @@ fn empties_tab(state: App) {
 
 fn offer_row(label: Str, contract: Contract?, is_selected: Bool) {
   heading = [marker(is_selected), Run { text: label.pad_end(9) }]
-  some(Contract { offer }) =
+  some(Contract { offer, stage, .. }) =
     contract else return line(heading + [Run { text: "No offer", style: dim }])
   customer = offer.customer
   terms = customer.title.pad_end(10)
@@ -212,7 +213,12 @@ fn offer_row(label: Str, contract: Contract?, is_selected: Bool) {
     + "{customer.misses_allowed}".pad_start(9)
     + dollars(customer.bond).pad_start(7)
     + dollars(customer.bonus).pad_start(7)
-  line(heading + [Run { text: terms }])
+  line(
+    heading + [
+      Run { text: terms },
+      Run { text: if stage is :unsigned { "" } else { "  signed" }, style: Style { bold: true } },
+    ]
+  )
 }
 
 fn contracts_tab(state: App) {

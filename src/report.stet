@@ -73,8 +73,17 @@ fn money(page: Sheet) {
   columns = [("Opening", page.opening_cash)]
     + Account.all.map(account => (account.title, page.amount(account)))
     + [("Closing", page.cash())]
-  ui.label(columns.map(((title, _)) => title.pad_start(10)).join(""), style: dim)
-  ui.label(columns.map(((_, amount)) => dollars(amount).pad_start(10)).join(""))
+
+  // Nine equal columns wouldn't fit, so only a long title or a long figure gets a wider one.
+  var titles = "", figures = ""
+  for (title, amount) in columns {
+    width = 1 + max(7, max(title.size, dollars(amount).size))
+    titles.add(title.pad_start(width))
+    figures.add(dollars(amount).pad_start(width))
+  }
+
+  ui.label(titles, style: dim)
+  ui.label(figures)
 }
 
 fn plural(machine: Machine) -> Text {
@@ -145,8 +154,14 @@ fn late_row(entry: Late) {
 
 fn outlook(season: Game) {
   match season.status {
-    :playing =>
+    :playing => {
       ui.label("Day {season.today.day}: {trade.period_of(season.today.day).news}", style: bold)
+      if season.contracts.offered_on(season.today.day)?.offer is some(offer) {
+        ui.label(
+          "Today's offer is the {offer.title()}, with a bonus of {dollars(offer.customer.bonus)}."
+        )
+      }
+    }
     :bankrupt => ui.label(
       "The bank has closed your yard, which owes {dollars(-season.cash())}. This was season {season.seed}.",
       style: Style { color: :red, bold: true },

@@ -99,3 +99,16 @@ test "the longest number of a contract's load fits beside its cargo" {
   expect rows.has("Shipment              Late by  Outcome  Waited for")
   expect rows.has("#10/108 ← Grain         24h05  lost")
 }
+
+// These are well beyond what a season's whole trade and all of its contracts could bring.
+test "the largest figures all fit in the row of accounts, with a space between them" {
+  var page = Sheet.new(1, 250_000)
+  for index, payment in [-99_999, 19_999, 19_999, 9_999, 9_999, 100_000, -16_000] {
+    page.pay(Account.all[index], payment)
+  }
+
+  expect screen(game.with_sheet(page), 1)[1..3] == [
+    "  Opening    Fees    Fines Handling  Damage  Upkeep Purchases Contracts  Closing",
+    " $250,000 $99,999 -$19,999 -$19,999 -$9,999 -$9,999 -$100,000   $16,000 $206,003",
+  ]
+}

@@ -11,6 +11,7 @@ pub table Account | title: Str {
   damage          | "Damage"
   upkeep          | "Upkeep"
   purchases       | "Purchases"
+  contracts       | "Contracts"
 }
 
 pub table Outcome | title: Str {
@@ -28,7 +29,7 @@ data Usage { busy: Size = 0, idle: Size = 0 }
 pub type Sheet {
   pub readonly day: Int,
   pub readonly opening_cash: Int,
-  amounts: [Int; 6] = [0; 6],
+  amounts: [Int; 7] = [0; 7],
   pub readonly on_time: Size = 0,
   on_time_keys: ProofOnly<List<LoadKey>> = proof_only([]),
   pub readonly late: List<Late> = [],
@@ -82,6 +83,7 @@ pub spec fn Sheet.balance(self) -> Int {
     + @amount(:damage)
     + @amount(:upkeep)
     + @amount(:purchases)
+    + @amount(:contracts)
 }
 
 // Since `before`, each account has gone up by just what `change` says.

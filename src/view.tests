@@ -134,12 +134,14 @@ test "each day's screen shows its sheet's counts, its money and its three longes
       "day {page.day} {page.on_time} on time, {page.count(:delivered)} late, {page.count(:lost)} lost, {page.count(:overdue)} overdue"
     )
 
-    accounts = [Account.fees, :fines, :handling, :damage, :upkeep, :purchases]
+    accounts = [Account.fees, :fines, :handling, :damage, :upkeep, :purchases, :contracts]
     row = [page.opening_cash]
       + accounts.map(account => page.amount(account))
       + [player.app.game.cash()]
     figures = row.map(amount => dollars(amount)).join(" ")
-    expect words.contains("Opening Fees Fines Handling Damage Upkeep Purchases Closing {figures} ")
+    expect words.contains(
+      "Opening Fees Fines Handling Damage Upkeep Purchases Contracts Closing {figures} "
+    )
     for cause in page.causes().first_items(3) {
       expect words.contains("{cause.shortage.title()} {clock.span(cause.minutes)} ")
     }
@@ -239,4 +241,38 @@ test "the Contracts tab shows today's and tomorrow's offers with their terms, up
     expect single_spaced(player.screen()).contains("▸Today {rows[day - 1]} Tomorrow {rows[day]} ")
     _ = player.press("m ")
   }
+}
+
+test "Enter signs today's offer and takes its bond, just once" {
+  var player = Player.new()
+  expect player.press("4\r").contains("PAUSED  $2,000")
+  expect player.screen().contains("$1,000 $3,000  signed")
+  expect player.press("\r").contains("You've already signed this offer")
+  expect player.app.game.cash() == 2000
+  expect player.app.game.today.amount(:contracts) == -1000
+}
+
+test "signing is refused with its reason" {
+  var player = Player.new()
+  expect player.press("2\r\r" + down.repeat(3) + "\r4\r").contains("You're $300 short")
+
+  player.app.game = game.with_cash(1, 90_000)
+  expect player.press("\rm \r").contains("Signed")
+  player.app.game = game.with_two_contracts(1, 90_000)
+  expect player.press("\r").contains("Two contracts are open already")
+
+  player.app.game = game.with_cash(1, 90_000)
+  expect player.press("m ".repeat(10) + "\r").contains("There's no offer today")
+  expect player.press("m ".repeat(4) + "\r").contains("Contracts    The season is over")
+}
+
+test "a sheet's outlook names the new day's offer, for as long as there is one" {
+  var player = Player.new()
+  player.app.game = game.with_cash(1, 90_000)
+  for offer in offers.draw(1)[1..] {
+    expect player.press("m").contains("Today's offer is the {offer.title()}, ")
+    _ = player.press(" ")
+  }
+
+  expect not player.press("m").contains("offer")
 }
