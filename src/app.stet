@@ -4,6 +4,7 @@ import ./fleet { Kind }
 import ./format { dollars }
 import ./game { Game, Item }
 import ./gauge { Gauge }
+import ./offers { OfferDay }
 
 // `period` is the real time that one step of the game takes.
 pub table Speed | period: Duration {
@@ -38,7 +39,8 @@ pub data App {
   speed: Speed = :normal,
   tab: Tab = :cargo,
   row: Size = 0,
-  side: Gauge = :standard,  // Where the next purchase goes.
+  contract: OfferDay? = none,  // The Contracts tab's rows come and go, so it's chosen by its day.
+  side: Gauge = :standard,     // Where the next purchase goes.
   notice: Text = "",
   screen: Screen = :help,
   is_confirming_quit: Bool = false,
@@ -78,17 +80,33 @@ pub fn App.change_speed(edit self, by: Int) {
   if Speed.all.get(Int(@speed) + by) is some(speed) { @speed = speed }
 }
 
-pub fn App.open_tab(edit self, tab: Tab) { (@tab, @row, @notice) = (tab, 0, "") }
+pub fn App.open_tab(edit self, tab: Tab) { (@tab, @row, @contract, @notice) = (tab, 0, none, "") }
+
+// The open contract that the cursor is on. Otherwise it's on today's offer.
+pub fn App.selected_contract(self) -> OfferDay? {
+  if @game.contracts.open().any(open => open.offer.day == @contract) { @contract } else { none }
+}
+
+fn App.move_in_contracts(edit self, by: Int) {
+  var rows: List<OfferDay?> = [none]
+  for open in @game.contracts.open() { rows.push(open.offer.day) }
+  row = rows.find(@selected_contract()) else panic("the cursor is on one of the rows")
+  (@contract, @notice) = (rows[(row + by).floor_mod(rows.size)], "")
+}
 
 pub fn App.move_row(edit self, by: Int) {
   rows = match @tab {
     :cargo => Cargo.all.size
     :build => Item.all.size
     :empties => standing_orders.size
-    :contracts => 1
+    :contracts => return @move_in_contracts(by)
   }
 
   (@row, @notice) = ((@row + by).floor_mod(rows), "")
+}
+
+fn next_treatment(treatment: Treatment, by: Int) -> Treatment {
+  Treatment.all[(Int(treatment) + by).floor_mod(Treatment.all.size)]
 }
 
 // Changes the selected row. `by` is -1 for the left arrow, and 1 for the right.
@@ -96,8 +114,7 @@ pub fn App.change_row(edit self, by: Int) {
   match @tab {
     :cargo => {
       cargo = Cargo.all[@row]
-      next = (Int(@game.yard.plan.of(cargo)) + by).floor_mod(Treatment.all.size)
-      @game.assign(cargo, Treatment.all[next])
+      @game.assign(cargo, next_treatment(@game.yard.plan.of(cargo), by))
     }
     :build => @side = if by < 0 { :standard } else { :broad }
     :empties => match standing_orders[@row] {
@@ -106,7 +123,9 @@ pub fn App.change_row(edit self, by: Int) {
       }
       :transfer(kind) => @game.change_transfer(kind, by)
     }
-    :contracts => {}
+    :contracts => if @selected_contract() is some(day) {
+      @game.assign_contract(day, next_treatment(@game.yard.plan.of_contract(day), by))
+    }
   }
 }
 

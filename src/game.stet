@@ -6,7 +6,7 @@ import ./dispatch { Task }
 import ./equipment
 import ./fleet { Fleet, Kind }
 import ./gauge { Gauge }
-import ./offers
+import ./offers { OfferDay }
 import ./sheet { Sheet }
 import ./shipment { LoadKey, Shortage }
 import ./shippers { Shippers }
@@ -103,13 +103,19 @@ pub fn Game.cash(self) -> Int { @today.cash() }
 
 pub fn Game.stars(self) -> Size { star_targets.count(target => @cash() >= target) }
 
-// How many more wagons of a kind the day's forecast takes east than west, under the present plan.
-// Cranes take none across.
+// How many more wagons of a kind the day's forecast and contracts take east than west, under the
+// present plan. Cranes take none across.
 pub fn Game.eastward_drift(self, kind: Kind, day: Int) -> Int {
   treatment: Treatment = if kind is :ordinary { :swap_wheels } else { :adjustable }
-  Cargo.all
+  usual = Cargo.all
     .filter(cargo => @yard.plan.of(cargo) == treatment)
     .sum(cargo => trade.forecast(day, :standard, cargo) - trade.forecast(day, :broad, cargo))
+  signed = @contracts.all
+    .filter(contract => @yard.plan.of_contract(contract.offer.day) == treatment)
+    .sum(
+      contract => contract.loads_on(day) * if contract.offer.origin is :standard { 1 } else { -1 }
+    )
+  usual + signed
 }
 
 // How many of an item there are on a side. For wheel sets, it counts the spares.
@@ -201,6 +207,10 @@ pub fn Game.sign(edit self) {
   @yard.plan.assign_contract(day, @yard.plan.of(customer.cargo))
 }
 
+pub fn Game.assign_contract(edit self, day: OfferDay, treatment: Treatment) {
+  @yard.plan.assign_contract(day, treatment)
+}
+
 pub fn Game.keep_empties(edit self, side: Gauge, count: Size) {
   @yard.empties.keep.on(side) = count
 }
@@ -228,6 +238,7 @@ pub fn Game.tick(edit self) {
 
   @yard.finish_jobs(@now)
   @shippers.place_orders(@now)
+  @shippers.add_orders(@contracts.order_loads(@now))
   lost = @shippers.give_up(edit @fleet, @yard, @now)
   delivered = trains.arrive(edit @fleet, @now)
   @today.settle(lost, delivered, @now)

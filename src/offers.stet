@@ -1,11 +1,16 @@
 // The contracts that are offered over a season, and their terms.
 import random
 import ./cargo { Cargo }
+import ./clock
 import ./gauge { Gauge }
+import ./shipment { Shipment }
 
 // Each of a season's first ten days has one offer, so a day also names its offer and its contract.
 pub const offer_days = 10
 pub type OfferDay = Int where 1 <= it <= offer_days
+
+// A contract orders loads on this many days, beginning with the one after it's signed.
+pub const ordering_days = 3
 
 pub table Customer | title: Str | cargo: Cargo | loads_a_day: Int | hours_allowed: Int
     | misses_allowed: Int | bond: Int | bonus: Int {
@@ -19,6 +24,19 @@ pub table Customer | title: Str | cargo: Cargo | loads_a_day: Int | hours_allowe
 pub data Offer { day: OfferDay, customer: Customer, origin: Gauge }
 
 pub fn Offer.title(self) -> Text { "{@origin.other().side}bound {@customer.title}" }
+
+pub fn Offer.total_loads(self) -> Int { ordering_days * @customer.loads_a_day }
+
+// The loads are numbered from 1, and are evenly spaced from the midnight after the signing.
+pub fn Offer.load(self, number: Int) -> Shipment {
+  Shipment {
+    number,
+    cargo: @customer.cargo,
+    origin: @origin,
+    ordered: @day * clock.day + (number - 1) * clock.day / @customer.loads_a_day,
+    contract: self,
+  }
+}
 
 // Returns the season's offers by day. Each customer comes once each way, and the first is always
 // the eastbound Grocer.

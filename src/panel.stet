@@ -11,6 +11,7 @@ import ./format { dollars }
 import ./game { Game, Item }
 import ./gauge { Gauge }
 import ./map
+import ./offers
 import ./trade
 import ./yard
 
@@ -35,7 +36,8 @@ pub fn show(edit state: App) {
   if ui.is_pressed(:left) { state.change_row(-1) }
   if ui.is_pressed(:right) { state.change_row(1) }
   if state.tab is :build and ui.is_pressed(:enter) { state.buy_selected() }
-  if state.tab is :contracts and ui.is_pressed(:enter) { state.sign_offer() }
+  is_on_offer = state.tab is :contracts and state.selected_contract() is none
+  if is_on_offer and ui.is_pressed(:enter) { state.sign_offer() }
 }
 
 fn line(take runs: List<Run>) { ui.styled_text(runs, wraps: false) }
@@ -44,7 +46,7 @@ table keys(tab: Tab) -> Str {
   :cargo     => "↑↓ cargo  ←→ treatment"
   :build     => "↑↓ item  ←→ side  Enter buy"
   :empties   => "↑↓ order  ←→ change"
-  :contracts => "Enter sign"
+  :contracts => "↑↓ row  ←→ treatment  Enter sign"
 }
 
 fn tab_bar(state: App) {
@@ -221,9 +223,32 @@ fn offer_row(label: Str, contract: Contract?, is_selected: Bool) {
   )
 }
 
+fn contract_row(season: Game, contract: Contract, is_selected: Bool) {
+  offer = contract.offer
+  days = "{offer.day + 1} to {offer.day + offers.ordering_days}"
+  line([
+    marker(is_selected),
+    Run { text: "#{offer.day} {offer.title()}".pad_end(24) + days.pad_end(9) },
+    setting(season.yard.plan.of_contract(offer.day).title, 16, is_selected),
+  ])
+}
+
 fn contracts_tab(state: App) {
   (season, day) = (state.game, state.game.today.day)
   ui.label("          Customer  Cargo      Loads a day Within May miss   Bond  Bonus", style: dim)
-  offer_row("Today", season.contracts.offered_on(day), true)
+  offer_row("Today", season.contracts.offered_on(day), state.selected_contract() is none)
   offer_row("Tomorrow", season.contracts.offered_on(day + 1), false)
+  ui.label("")
+  open = season.contracts.open()
+  if open.is_empty() {
+    return ui.label(
+      " No contract is open. Loads come on the three days after you sign. ? explains.",
+      style: dim,
+    )
+  }
+
+  ui.label(" Open contract           Days       Treatment", style: dim)
+  for contract in open {
+    contract_row(season, contract, state.selected_contract() == contract.offer.day)
+  }
 }

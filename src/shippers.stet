@@ -37,6 +37,9 @@ pub fn Shippers.place_orders(edit self, now: Minute) {
   }
 }
 
+// Takes orders that aren't part of the usual trade. Those that are due together keep their order.
+pub fn Shippers.add_orders(edit self, orders: [Shipment]) { @backlog.extend(orders) }
+
 fn kind_needed(order: Shipment, plan: Plan) -> Kind {
   if order.treatment(plan) is :adjustable { :adjustable } else { :ordinary }
 }

@@ -276,3 +276,25 @@ test "a sheet's outlook names the new day's offer, for as long as there is one" 
 
   expect not player.press("m").contains("offer")
 }
+
+test "the arrows on a contract's row change its treatment, and no other" {
+  var player = Player.new()
+  _ = player.press("4" + left + "\r" + left)
+  expect player.app.game.yard.plan.of_contract(1) == :move_cargo
+  expect single_spaced(player.press(down + left))
+    .contains("▸#1 eastbound Grocer 2 to 4 ‹ adjustable wagon ›")
+  expect player.app.game.yard.plan.of(:fruit) == :move_cargo
+
+  // The cursor stays there overnight, where Enter signs nothing.
+  expect player.press("m \r" + left).contains("‹ swap the wheels  ›")
+  expect player.app.game.contracts.open().size == 1
+  expect player.press(down).contains("▸Today")
+}
+
+test "the net loads count a contract's under its own treatment, and the forecast leaves them out" {
+  var player = Player.new(), unsigned = Player.new()
+  expect not player.press("4\r" + down + left + "3").contains("4 a day east")
+  expect single_spaced(player.press("m "))
+    .contains("net loads: none Send adjustable empties over none net loads: 4 a day east")
+  expect player.press("1").lines()[16..] == unsigned.press("m ").lines()[16..]
+}
