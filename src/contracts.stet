@@ -5,12 +5,28 @@ import ./shipment { Shipment }
 
 pub const max_open = 2
 
-pub type Stage = unsigned | open
+pub type Stage = unsigned | open | kept | broken
 
 pub data Contract {
   offer: Offer,
   stage: Stage = :unsigned,
-  ordered: Size = 0,  // How many of its loads it has ordered so far.
+  // These count its loads, and stop once it's settled.
+  ordered: Size = 0,
+  on_time: Size = 0,
+  late_or_lost: Size = 0,
+}
+
+// How a contract stood after it was judged at one midnight.
+pub data Verdict { offer: Offer, stage: Stage, on_time: Size, misses: Size }
+
+pub fn Verdict.payout(self) -> Int {
+  if @stage is :kept { @offer.customer.bond + @offer.customer.bonus } else { 0 }
+}
+
+// `open` has the shipments that are still on their way. An overdue one is counted from there until
+// it arrives or is lost, so each load counts once.
+pub fn Contract.misses(self, open: [Shipment], now: Minute) -> Size {
+  @late_or_lost + open.count(load => load.contract == @offer and now > load.due())
 }
 
 // How many loads it orders on a day, if it stays as it is until then.
@@ -45,4 +61,33 @@ pub fn Contracts.order_loads(edit self, now: Minute) -> List<Shipment> {
   }
 
   loads
+}
+
+// Counts one step's losses and deliveries toward the open contracts that they belong to.
+pub fn Contracts.record(edit self, lost: [Shipment], delivered: [Shipment], now: Minute) {
+  for edit contract in @all {
+    if contract.stage is not :open { continue }
+    offer = contract.offer
+    contract.on_time += delivered.count(load => load.contract == offer and now <= load.due())
+    contract.late_or_lost += delivered.count(load => load.contract == offer and now > load.due())
+      + lost.count(load => load.contract == offer)
+  }
+}
+
+// Judges every open contract. `open` has the shipments that are still on their way.
+pub fn Contracts.judge(edit self, open: [Shipment], now: Minute) -> List<Verdict> {
+  var verdicts = List<Verdict>()
+  for edit contract in @all {
+    if contract.stage is not :open { continue }
+    (offer, on_time, misses) = (contract.offer, contract.on_time, contract.misses(open, now))
+    if misses > offer.customer.misses_allowed {
+      contract.stage = :broken
+    } else if on_time + misses == offer.total_loads() {
+      contract.stage = :kept
+    }
+
+    verdicts.push(Verdict { offer, stage: contract.stage, on_time, misses })
+  }
+
+  verdicts
 }

@@ -46,3 +46,45 @@ test "of loads that are ordered and due together, the earlier contract's gets th
   expect fleet.wagons[0].load?.contract?.day == 1
   expect shippers.backlog.map(order => order.label()) == ["#2/1"]
 }
+
+// The Grocer orders 12 loads, and allows one miss.
+const grocer = Offer { day: 1, customer: :grocer, origin: :standard }
+
+fn Contracts.deliver_on_time(edit self, first: Int, last: Int) {
+  for number in first..=last {
+    @record([], [grocer.load(number)], grocer.load(number).due())
+  }
+}
+
+fn Contracts.grocer_verdict(edit self, open: [Shipment], now: Minute) -> (Stage, Size, Size)? {
+  verdict = try @judge(open, now).first_where(judged => judged.offer == grocer)
+  (verdict.stage, verdict.on_time, verdict.misses)
+}
+
+test "an overdue load is one miss, and still one when it has arrived or been lost" {
+  var book = two_signed(:grocer, :grocer)
+  load = grocer.load(1)
+  expect book.grocer_verdict([load], load.due()) == (:open, 0, 0)
+  expect book.grocer_verdict([load], load.due() + 5) == (:open, 0, 1)
+  if each(true, false) { book.record([load], [], 4000) } else { book.record([], [load], 4000) }
+  expect book.grocer_verdict([], 4320) == (:open, 0, 1)
+  expect book.all[1].misses([load], 4320) == 0
+}
+
+test "a contract is kept with a load that's overdue, but stays open for one that isn't due yet" {
+  var book = two_signed(:grocer, :mill)
+  book.deliver_on_time(1, 11)
+  last = grocer.load(12)
+  expect book.grocer_verdict([last], last.due()) == (:open, 11, 0)
+  expect book.grocer_verdict([last], last.due() + 5) == (:kept, 11, 1)
+  book.record([last], [], last.due() + 1440)
+  expect book.grocer_verdict([], 7200) is none
+}
+
+test "one miss too many breaks a contract, even if all of its loads are in" {
+  var book = two_signed(:grocer, :mill)
+  book.deliver_on_time(3, 12)
+  book.record([grocer.load(1)], [grocer.load(2)], 5000)
+  expect book.grocer_verdict([], 5760) == (:broken, 10, 2)
+  expect book.grocer_verdict([], 7200) is none
+}

@@ -242,6 +242,7 @@ pub fn Game.tick(edit self) {
   lost = @shippers.give_up(edit @fleet, @yard, @now)
   delivered = trains.arrive(edit @fleet, @now)
   @today.settle(lost, delivered, @now)
+  @contracts.record(lost, delivered, @now)
   @shippers.load_wagons(edit @fleet, @yard.plan, @now)
   trains.depart(edit @fleet, @yard, @now)
 
@@ -311,7 +312,9 @@ fn Game.end_day(edit self) {
   }
 
   @today.pay(:upkeep, @upkeep())
-  @today.close(@shippers.open_shipments(@fleet), @now)
+  open = @shippers.open_shipments(@fleet)
+  @today.record_verdicts(@contracts.judge(open, @now))
+  @today.close(open, @now)
   @sheets.push(@today)
   closing_cash = @today.cash()
   if closing_cash < -overdraft {

@@ -16,7 +16,8 @@ pub fn with_sheet(page: Sheet) -> Game {
 // It's day 3, and the first two offers are open. The yard is built to keep the first.
 pub fn with_two_contracts(seed: Int, cash: Int) -> Game {
   var game = with_cash(seed, 90_000)
-  for item in [Item.crane, :crane, :crane, :engine] {
+  game.assign(:fruit, :adjustable)
+  for item in [Item.crane, :engine] + List.filled(12, Item.adjustable_wagon) {
     for side in Gauge.all { expect game.buy(item, side) }
   }
 
@@ -182,4 +183,26 @@ test "a contract's treatment begins as its cargo's, and doesn't follow it" {
   game.sign()
   game.assign(:fruit, each(Treatment.all))
   expect game.yard.plan.of_contract(1) == treatment
+}
+
+test "a kept contract pays before the bank looks at my cash" {
+  var game = Game.new(1)
+  game.sign()
+  game.assign_contract(1, :adjustable)
+  expect game.buy(:crane, :standard)
+  game.change_transfer(:adjustable, -4)
+  while game.now < 4 * clock.day - clock.step { game.tick() }
+  game.today.pay(:purchases, game.cash() + 4000)
+  game.tick()
+  expect game.cash() - 4000 < -overdraft and game.status == :playing
+}
+
+test "once one of two contracts is settled, the next day's offer can be signed" {
+  var game = with_two_contracts(each(1..=4), 90_000)
+  while game.contracts.open().size == 2 {
+    expect game.sign() fails :too_many_open
+    game.finish_day()
+  }
+
+  game.sign()
 }

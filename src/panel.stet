@@ -226,10 +226,17 @@ fn offer_row(label: Str, contract: Contract?, is_selected: Bool) {
 fn contract_row(season: Game, contract: Contract, is_selected: Bool) {
   offer = contract.offer
   days = "{offer.day + 1} to {offer.day + offers.ordering_days}"
+  misses = contract.misses(season.shippers.open_shipments(season.fleet), season.now)
+  allowed = offer.customer.misses_allowed
   line([
     marker(is_selected),
     Run { text: "#{offer.day} {offer.title()}".pad_end(24) + days.pad_end(9) },
     setting(season.yard.plan.of_contract(offer.day).title, 16, is_selected),
+    Run { text: "{contract.on_time} of {offer.total_loads()}".pad_start(11) },
+    Run {
+      text: "{misses} of {allowed}".pad_start(10),
+      style: if misses > allowed { Style { color: :red, bold: true } } else { Style {} },
+    },
   ])
 }
 
@@ -247,7 +254,10 @@ fn contracts_tab(state: App) {
     )
   }
 
-  ui.label(" Open contract           Days       Treatment", style: dim)
+  ui.label(
+    " Open contract           Days       Treatment             On time    Misses",
+    style: dim,
+  )
   for contract in open {
     contract_row(season, contract, state.selected_contract() == contract.offer.day)
   }

@@ -3,6 +3,7 @@ import extra/term_ui as ui
 import extra/tui { Run, Style }
 import ./app { App }
 import ./clock
+import ./contracts { Verdict }
 import ./equipment { Machine }
 import ./format { dollars }
 import ./game { Game }
@@ -40,6 +41,7 @@ pub fn show(edit state: App, index: Size) {
 
   money(page)
   usage(page)
+  for verdict in page.verdicts { verdict_row(verdict) }
   ui.separator()
   if page.late.is_empty() {
     ui.label("Nothing was late.", style: Style { color: :green })
@@ -105,6 +107,24 @@ fn usage(page: Sheet) {
   })
 
   ui.styled_text([Run { text: "Busy", style: dim }] + figures)
+}
+
+fn verdict_row(verdict: Verdict) {
+  offer = verdict.offer
+  style = match verdict.stage {
+    :kept => Style { color: :green, bold: true }
+    :broken => Style { color: :red, bold: true }
+    :open | :unsigned => bold
+  }
+
+  misses = verdict.misses.with_noun("miss", "misses")
+  ui.styled_text([
+    Run { text: "#{offer.day} {offer.title()}: " },
+    Run { text: verdict.stage.name, style },
+    Run {
+      text: ", with {verdict.on_time} on time and {misses} ({offer.customer.misses_allowed} allowed)",
+    },
+  ])
 }
 
 fn causes(page: Sheet) {

@@ -1,6 +1,7 @@
-// The daily sheet: a day's money, each late shipment with what it waited for, and what held up the
-// yard.
+// The daily sheet: a day's money, each late shipment with what it waited for, what held up the
+// yard, and how the contracts stood.
 import ./clock { Minute }
+import ./contracts { Verdict }
 import ./equipment { Machine }
 import ./shipment { LoadKey, Need, Shipment, Shortage, Wait, Waits, copies_in }
 
@@ -33,6 +34,7 @@ pub type Sheet {
   pub readonly on_time: Size = 0,
   on_time_keys: ProofOnly<List<LoadKey>> = proof_only([]),
   pub readonly late: List<Late> = [],
+  pub readonly verdicts: List<Verdict> = [],
   usage: Map<Machine, Usage> = Map(),
   // The minutes that loads have waited on this day alone, for each cause that could be its hold-up.
   yard_waits: Map<Shortage, Int> = Map(),
@@ -197,6 +199,12 @@ pub fn Sheet.settle(edit self, lost: [Shipment], delivered: [Shipment], now: Min
 
   for shipment in lost { @settle_loss(shipment, now) }
   for shipment in delivered { @settle_delivery(shipment, now) }
+}
+
+// Lists the contracts that were judged tonight, and books what the kept ones pay.
+pub fn Sheet.record_verdicts(edit self, take verdicts: List<Verdict>) {
+  @amounts[Int(Account.contracts)] += verdicts.sum(verdict => verdict.payout())
+  @verdicts = verdicts
 }
 
 // Adds the open shipments that are already late, and puts the latest first.
