@@ -1,25 +1,41 @@
-// A slow, plain railway, for season.tests to run beside the real one. It shares the game's orders
-// and its tables of prices and cargo, and none of its logic.
+// A slow, plain railway, for season.tests to run beside the real one. It shares the game's usual
+// orders, its offers and its tables of prices, cargo and customers, and none of its logic.
 import ./cargo { Cargo, Treatment }
 import ./clock { Minute }
 import ./dispatch { Task }
 import ./fleet { Kind, Zone }
 import ./game { Item, Status }
 import ./gauge { Gauge }
+import ./offers { Offer }
 import ./sheet { Account, Outcome }
 import ./shipment { Need, Shortage }
 import ./trade
 
-pub data Load { number: Int, cargo: Cargo, origin: Gauge, ordered: Minute, due: Minute }
+// `contract` is the day that the load's contract was signed, or 0 for the usual trade.
+pub data Load {
+  contract: Int = 0,
+  number: Int,
+  cargo: Cargo,
+  origin: Gauge,
+  ordered: Minute,
+  due: Minute,
+}
+
+pub fn Load.name(self) -> Text {
+  if @contract == 0 { "#{@number}" } else { "#{@contract}/{@number}" }
+}
+
 pub data Wagon { kind: Kind, side: Gauge, zone: Zone, since: Minute, load: Load? = none }
 pub data Job { task: Task, wagon: Int, side: Gauge, receiver: Int? = none, ends: Minute = 0 }
 
-pub data Late { number: Int, outcome: Outcome, minutes_late: Int, waited: Map<Shortage, Int> }
+pub data Verdict { contract: Int, outcome: Text, on_time: Int, misses: Int }
+pub data Late { name: Text, outcome: Outcome, minutes_late: Int, waited: Map<Shortage, Int> }
 
 pub data Day {
   amounts: Map<Account, Int> = Map(),
   on_time: Int = 0,
   late: List<Late> = [],
+  verdicts: List<Verdict> = [],
   // The minutes that loads waited on an arrival track or in the sidings, by cause.
   waited_in_yard: Map<Shortage, Int> = Map(),
 }
@@ -41,6 +57,12 @@ pub data Model {
   status: Status = :playing,
   cash: Int,
   orders: List<Load>,
+  offers: List<Offer>,
+  // These know a contract by the day that it was signed, and keep a settled one's treatment.
+  open_contracts: List<Int> = [],
+  contract_plan: Map<Int, Treatment> = Map(),
+  contract_loads: List<Load> = [],
+  arrived_on_time: Set<Text> = Set(),
   backlog: List<Load> = [],
   wagons: List<Wagon> = [],
   running: List<Job> = [],
@@ -50,8 +72,8 @@ pub data Model {
   keep: Map<Gauge, Int> = Map(),
   eastward_per_day: Map<Kind, Int> = Map(),
   sent_today: Map<(Kind, Gauge), Int> = Map(),
-  // The minutes that each shipment has waited, by its number and the cause.
-  waited: Map<Int, Map<Shortage, Int>> = Map(),
+  // The minutes that each shipment has waited, by its name and the cause.
+  waited: Map<Text, Map<Shortage, Int>> = Map(),
   // The causes that were charged in the last step, with one for each shipment.
   shortages: List<Shortage> = [],
   today: Day = Day {},
@@ -65,6 +87,7 @@ fn across(side: Gauge) -> Gauge {
 pub fn Model.new(seed: Int, cash: Int) -> Model {
   var model = Model {
     cash,
+    offers: offers.draw(seed),
     orders: trade.orders(seed).map(order => Load {
       number: order.number,
       cargo: order.cargo,
@@ -111,7 +134,58 @@ pub fn Model.owned(self, item: Item, side: Gauge = :standard) -> Int {
   @stock.get((item, side)) else 0
 }
 
-fn Model.treatment(self, load: Load) -> Treatment { @plan.get(load.cargo) else :move_cargo }
+// Puts all of the contract's loads among the orders to come.
+pub fn Model.sign(edit self) -> Bool {
+  day = @now / 1440 + 1
+  if day > 10 or @contract_plan.has(day) or @open_contracts.size == 2 { return false }
+  offer = @offers[day - 1]
+  terms = offer.customer
+  if @cash < terms.bond { return false }
+  @book(:contracts, -terms.bond)
+  @open_contracts.push(day)
+  @contract_plan[day] = @plan.get(terms.cargo) else :move_cargo
+  var number = 0
+  for ordered in day * 1440..(day + 3) * 1440 {
+    if ordered * terms.loads_a_day % 1440 != 0 { continue }
+    number += 1
+    due = ordered + 60 * terms.hours_allowed
+    load = Load { contract: day, number, cargo: terms.cargo, origin: offer.origin, ordered, due }
+    @orders.push(load)
+    @contract_loads.push(load)
+  }
+
+  @orders.sort_by(load => load.ordered)
+  true
+}
+
+// A load has missed if its time has passed, and it didn't arrive by then.
+pub fn Model.tally(self, contract: Int) -> (Int, Int) {
+  loads = @contract_loads.filter(load => load.contract == contract)
+  (
+    loads.count(load => @arrived_on_time.has(load.name())),
+    loads.count(load => load.due < @now and not @arrived_on_time.has(load.name())),
+  )
+}
+
+fn Model.judge(edit self, contract: Int) {
+  terms = @offers[contract - 1].customer
+  (on_time, misses) = @tally(contract)
+  var outcome = "open"
+  if misses > terms.misses_allowed {
+    outcome = "broken"
+    @orders.retain(load => load.contract != contract)
+  } else if on_time + misses == 3 * terms.loads_a_day {
+    outcome = "kept"
+    @book(:contracts, terms.bond + terms.bonus)
+  }
+
+  if outcome != "open" { @open_contracts.retain(day => day != contract) }
+  @today.verdicts.push(Verdict { contract, outcome, on_time, misses })
+}
+
+fn Model.treatment(self, load: Load) -> Treatment {
+  @contract_plan.get(load.contract) else @plan.get(load.cargo) else :move_cargo
+}
 
 // The wagons on a track, oldest first.
 fn Model.on(self, side: Gauge, zone: Zone) -> List<Int> {
@@ -142,13 +216,18 @@ fn Model.move(edit self, id: Int, zone: Zone) {
 
 fn Model.list_as_late(edit self, load: Load, outcome: Outcome) {
   if outcome is not :overdue { @book(:fines, -load.cargo.fee / 2) }
-  waited = @waited.get(load.number) else Map()
-  @today.late.push(Late { number: load.number, outcome, minutes_late: @now - load.due, waited })
+  waited = @waited.get(load.name()) else Map()
+  @today.late.push(Late { name: load.name(), outcome, minutes_late: @now - load.due, waited })
 }
 
 fn Model.deliver(edit self, load: Load) {
   @book(:fees, load.cargo.fee)
-  if @now > load.due { @list_as_late(load, :delivered) } else { @today.on_time += 1 }
+  if @now > load.due {
+    @list_as_late(load, :delivered)
+  } else {
+    @today.on_time += 1
+    @arrived_on_time.add(load.name())
+  }
 }
 
 fn Model.lose_to_the_road(edit self) {
@@ -166,7 +245,8 @@ fn Model.lose_to_the_road(edit self) {
 }
 
 fn Model.load_wagons(edit self) {
-  for load in replace(edit @backlog, []).sorted_by(order => (order.due, order.number)) {
+  for load in replace(edit @backlog, [])
+      .sorted_by(order => (order.due, order.ordered, order.contract, order.number)) {
     kind: Kind = if @treatment(load) is :adjustable { :adjustable } else { :ordinary }
     if @empties(load.origin, :depot, kind).first() is some(id) {
       @wagons[id].load = load
@@ -339,7 +419,7 @@ fn Model.cause_of_wait(self, id: Int) -> Shortage? {
 }
 
 fn Model.wait(edit self, load: Load, cause: Shortage) {
-  @waited.get_or_insert(load.number, Map()).get_or_insert(cause, 0) += 5
+  @waited.get_or_insert(load.name(), Map()).get_or_insert(cause, 0) += 5
   @shortages.push(cause)
 }
 
@@ -373,6 +453,7 @@ fn Model.end_day(edit self) {
     )
   }
 
+  for contract in copy @open_contracts { @judge(contract) }
   if @now == 14 * 1440 { @status = :season_over }
   if @cash < -1000 { @status = :bankrupt }
   @yesterday = replace(edit @today, Day {})

@@ -15,7 +15,13 @@ import ./sheet { Account, Late, Sheet }
 import ./shipment { Need, Shipment }
 import ./trade
 
-type Move = buy(Item, Gauge) | assign(Cargo, Treatment) | keep(Gauge, u8) | transfer(Kind, i8)
+type Move =
+  | buy(Item, Gauge)
+  | assign(Cargo, Treatment)
+  | keep(Gauge, u8)
+  | transfer(Kind, i8)
+  | sign
+  | assign_contract(is_newest: Bool, Treatment)
 
 fn make(move: Move, edit season: Game, edit plain: Model) {
   match move {
@@ -31,6 +37,22 @@ fn make(move: Move, edit season: Game, edit plain: Model) {
     :transfer(kind, eastward) => {
       season.change_transfer(kind, eastward)
       plain.eastward_per_day.get_or_insert(kind, 0) += eastward
+    }
+    :sign => {
+      is_signed = {
+        season.sign()
+        true
+      } catch _ {
+        false
+      }
+
+      expect is_signed == plain.sign()
+    }
+    :assign_contract(is_newest, treatment) => {
+      open = plain.open_contracts
+      day = (if is_newest { open.last() } else { open.first() }) else return
+      season.assign_contract(day, treatment)
+      plain.contract_plan[day] = treatment
     }
   }
 }
@@ -77,7 +99,14 @@ fn could_move(game: Game, wagon: Wagon) -> Bool {
     return doing(game, :adjust) == 0 and room(game, there, :sidings) > 0
   }
 
-  if game.yard.plan.of(load.cargo) is :move_cargo {
+  plan = game.yard.plan
+  treatment = if load.contract is some(offer) {
+    plan.of_contract(offer.day)
+  } else {
+    plan.of(load.cargo)
+  }
+
+  if treatment is :move_cargo {
     return doing(game, :transship) < built.cranes and has_empty_for_crane(game, there)
   }
 
@@ -129,10 +158,10 @@ fn compare_yard(season: Game, plain: Model) {
   }) == plain.running
 
   expect season.fleet.wagons.map(
-    wagon => (wagon.kind, wagon.wheels, wagon.track.zone, wagon.load?.number)
-  ) == plain.wagons.map(wagon => (wagon.kind, wagon.side, wagon.zone, wagon.load?.number))
-  expect season.shippers.backlog.map(order => order.number)
-    == plain.backlog.map(load => load.number)
+    wagon => (wagon.kind, wagon.wheels, wagon.track.zone, wagon.load?.label())
+  ) == plain.wagons.map(wagon => (wagon.kind, wagon.side, wagon.zone, wagon.load?.name()))
+  expect season.shippers.backlog.map(order => order.label())
+    == plain.backlog.map(load => load.name())
   for side in Gauge.all {
     expect season.fleet.spare_wheels.on(side) == plain.owned(:wheel_set, side)
   }
@@ -143,6 +172,16 @@ fn compare_shortages(season: Game, plain: Model) {
   for cause in Set.of(plain.shortages) {
     expect (cause, season.shortages.count(other => other == cause))
       == (cause, plain.shortages.count(other => other == cause))
+  }
+}
+
+// The same contracts are open, with the same loads on time and the same misses so far.
+fn compare_contracts(season: Game, plain: Model) {
+  open = season.contracts.open()
+  expect open.map(contract => Int(contract.offer.day)) == plain.open_contracts
+  for contract in open {
+    misses = contract.misses(season.shippers.open_shipments(season.fleet), season.now)
+    expect (Int(contract.on_time), Int(misses)) == plain.tally(contract.offer.day)
   }
 }
 
@@ -157,10 +196,17 @@ fn compare_sheet(page: Sheet, plain: Day) {
   compare_accounts(page, plain)
   expect (page.on_time, page.late.size) == (plain.on_time, plain.late.size)
   expect page.late.map(entry => -entry.minutes_late).is_sorted()
-  expected = plain.late.sorted_by(entry => entry.number)
-  for index, entry in page.late.sorted_by(listed => listed.shipment.number) {
+  expect page.verdicts.map(verdict => model.Verdict {
+    contract: verdict.offer.day,
+    outcome: verdict.stage.name,
+    on_time: verdict.on_time,
+    misses: verdict.misses,
+  }) == plain.verdicts
+
+  expected = plain.late.sorted_by(entry => entry.name)
+  for index, entry in page.late.sorted_by(listed => listed.shipment.label()) {
     expect model.Late {
-      number: entry.shipment.number,
+      name: entry.shipment.label(),
       outcome: entry.outcome,
       minutes_late: entry.minutes_late,
       waited: Map.of(entry.shipment.waits.longest_first(), wait => (wait.shortage, wait.minutes)),
@@ -211,7 +257,7 @@ fn minutes_waited(shipment: Shipment) -> Int {
 // treatment. A shipment that hasn't arrived has been through only some of those.
 fn check_explained(entry: Late) {
   load = entry.shipment
-  moving = load.cargo.hours_allowed * 60 + entry.minutes_late - minutes_waited(load)
+  moving = load.due() - load.ordered + entry.minutes_late - minutes_waited(load)
   whole_trips = [load.cargo.crane_minutes, 90, 10].map(treatment => 2 * 60 + 2 * 10 + treatment)
   expect minutes_waited(load) > 0
   expect whole_trips.any(trip => if entry.outcome is :delivered {
@@ -225,14 +271,16 @@ fn check_sheets(game: Game, starting_cash: Int) {
   open = game.shippers.open_shipments(game.fleet)
   closed_late =
     game.sheets.flat_map(sheet => sheet.late.filter(entry => entry.outcome is not :overdue))
-  numbers = open.map(shipment => shipment.number) + closed_late.map(entry => entry.shipment.number)
+  numbers =
+    open.map(shipment => shipment.label()) + closed_late.map(entry => entry.shipment.label())
   expect Set.of(numbers).size == numbers.size
   expect numbers.size + game.sheets.sum(sheet => sheet.on_time)
     == trade.orders(game.seed).count(order => order.ordered < game.now)
+      + game.contracts.all.sum(contract => contract.ordered)
 
   last = game.sheets[game.sheets.size - 1]
   for shipment in open {
-    expect last.late.any(entry => entry.shipment.number == shipment.number)
+    expect last.late.any(entry => entry.shipment.label() == shipment.label())
       == (shipment.due() < game.now)
     expect game.now <= shipment.due() + 30 * clock.hour
   }
@@ -243,10 +291,12 @@ fn check_sheets(game: Game, starting_cash: Int) {
     == starting_cash + game.sheets.sum(sheet => Account.all.sum(account => sheet.amount(account)))
 }
 
-// Plays a season to its end, and makes a move every two hours for as long as there are any.
-fn play(take start: Game, moves: [Move]) -> Game {
+// Plays a season to its end, and makes a move every two hours for as long as there are any. The
+// `opening` moves are all made before the clock starts.
+fn play(take start: Game, moves: [Move], opening: [Move] = []) -> Game {
   starting_cash = start.cash()
   var plain = Model.new(start.seed, starting_cash), season = start
+  for move in opening { make(move, edit season, edit plain) }
   while season.status is :playing {
     if season.now % 120 == 0 and moves.get(season.now / 120) is some(move) {
       make(move, edit season, edit plain)
@@ -258,6 +308,7 @@ fn play(take start: Game, moves: [Move]) -> Game {
     check_machines(season)
     compare_yard(season, plain)
     compare_shortages(season, plain)
+    compare_contracts(season, plain)
     compare_accounts(season.today, plain.today)
     expect (season.cash(), season.status) == (plain.cash, plain.status)
     if season.now % clock.day == 0 {
@@ -299,6 +350,51 @@ fn random_moves(seed: Int) -> List<Move> {
 
 // The player starts with too much money to go bankrupt, and so meets the heaviest trade.
 fn random_season(seed: Int) -> Game { play(game.with_cash(seed, 1_000_000), random_moves(seed)) }
+
+// This player also tries to sign most offers, and changes its contracts' treatments. Its yard
+// starts with a random amount of extra equipment, so that some contracts are kept and some are
+// broken.
+fn random_season_with_contracts(seed: Int) -> Game {
+  var rng = random.stream(seed, 2), moves = random_moves(seed)
+  for day in 0..trade.season_days {
+    for _ in 0..2 { moves[12 * day + rng.below(12)] = :sign }
+    moves[12 * day + rng.below(12)] =
+      :assign_contract(rng.chance(0.5), pick(edit rng, Treatment.all))
+  }
+
+  var opening = List<Move>()
+  for _ in 0..rng.below(5) {
+    for item in Item.all + List.filled(5, Item.wagon) + List.filled(5, Item.wheel_set) {
+      for side in Gauge.all { opening.push(:buy(item, side)) }
+    }
+  }
+
+  play(game.with_cash(seed, 1_000_000), moves, opening)
+}
+
+test "the rules hold through a whole season of random contracts" (seed: Int) {
+  set_time_limit(120s)
+  expect random_season_with_contracts(seed).status == :season_over
+}
+
+test "the random seasons keep, break and leave open contracts, with and without overdue loads" {
+  set_time_limit(120s)
+
+  // Few seasons keep a contract while one of its loads is overdue, and 94 is the first.
+  sheets = [1, 2, 3, 4, 26, 94].flat_map(seed => random_season_with_contracts(seed).sheets)
+  var seen = Set<(Text, Bool)>()
+  for page in sheets {
+    for verdict in page.verdicts {
+      has_overdue = page.late.any(
+        entry => entry.shipment.contract == verdict.offer and entry.outcome is :overdue
+      )
+      seen.add((verdict.stage.name, has_overdue))
+    }
+  }
+
+  expect seen.size == 6
+  expect sheets.any(page => page.verdicts.size == 2)
+}
 
 test "the rules hold whatever the player does" (seed: Int, moves: List<Move>) {
   set_time_limit(120s)
