@@ -4,6 +4,7 @@ import ./clock
 import ./fleet { Kind }
 import ./game { Game, Item }
 import ./gauge { Gauge }
+import ./offers { Customer }
 import ./trade
 
 pub const mixed_plan: [Treatment; 5] = [
@@ -22,6 +23,11 @@ fn Game.loads_by(self, treatment: Treatment) -> Int {
   Cargo.all.filter(cargo => @yard.plan.of(cargo) == treatment).sum(cargo => @loads(cargo))
 }
 
+fn Game.usual_crane_minutes(self) -> Int {
+  craned = Cargo.all.filter(cargo => @yard.plan.of(cargo) is :move_cargo)
+  craned.sum(cargo => @loads(cargo) * cargo.crane_minutes)
+}
+
 fn Game.buy_up_to(edit self, count: Int, item: Item, side: Gauge = :standard) {
   while @owned(item, side) < count and @buy(item, side) {}
 }
@@ -30,8 +36,7 @@ fn Game.buy_up_to(edit self, count: Int, item: Item, side: Gauge = :standard) {
 fn Game.build_for_forecast(edit self) {
   (swapped, adjusted) =
     (@eastward_drift(:ordinary, @today.day), @eastward_drift(:adjustable, @today.day))
-  craned = Cargo.all.filter(cargo => @yard.plan.of(cargo) is :move_cargo)
-  @buy_up_to(craned.sum(cargo => @loads(cargo) * cargo.crane_minutes).ceil_div(1100), :crane)
+  @buy_up_to(@usual_crane_minutes().ceil_div(1100), :crane)
   @buy_up_to(((@loads_by(:swap_wheels) + swapped.abs()) * 90).ceil_div(1100), :jacks)
   while @fleet.adjustables_bought * 3 < @loads_by(:adjustable) + adjusted.abs()
     and @buy(:adjustable_wagon, if adjusted > 0 { :standard } else { :broad }) {}
@@ -45,22 +50,115 @@ fn Game.build_for_forecast(edit self) {
   }
 }
 
+// Orders as many empties back as the day's loads take across.
+fn Game.return_empties(edit self) {
+  for kind in Kind.all {
+    wanted = -@eastward_drift(kind, @today.day)
+    @change_transfer(kind, wanted - @yard.empties.eastward_per_day(kind))
+  }
+}
+
 pub fn season(seed: Int, plan: [Treatment; 5], returns_empties: Bool) -> Game {
   var game = Game.new(seed)
   for cargo in Cargo.all { game.assign(cargo, plan[Int(cargo)]) }
   while game.status is :playing {
     if game.now % (6 * clock.hour) == 0 { game.build_for_forecast() }
-    if returns_empties and game.now % clock.day == 0 {
-      for kind in Kind.all {
-        wanted = -game.eastward_drift(kind, game.today.day)
-        game.change_transfer(kind, wanted - game.yard.empties.eastward_per_day(kind))
-      }
-    }
-
+    if returns_empties and game.now % clock.day == 0 { game.return_empties() }
     game.tick()
   }
 
   game
+}
+
+table treatment_for(customer: Customer) -> Treatment {
+  :grocer or :car_plant => :adjustable
+  :port or :mill        => :move_cargo
+  :refinery             => :swap_wheels
+}
+
+fn Game.contract_loads_by(self, treatment: Treatment, weight: fn(Cargo) -> Int) -> Int {
+  @contracts.open()
+    .filter(contract => treatment_for(contract.offer.customer) == treatment)
+    .sum(contract => contract.loads_on(@today.day) * weight(contract.offer.customer.cargo))
+}
+
+// Contracts have tight hours, so on their days this keeps each machine busy for only 15 hours.
+fn Game.build_for_contracts(edit self) {
+  ordering = @contracts.open().filter(contract => contract.loads_on(@today.day) > 0)
+  if ordering.is_empty() { return }
+  for contract in ordering {
+    (customer, origin) = (contract.offer.customer, contract.offer.origin)
+    match treatment_for(customer) {
+      :adjustable => @buy_up_to(customer.loads_a_day, :adjustable_wagon, origin)
+      :swap_wheels => @buy_up_to(6, :wheel_set, origin.other())
+      :move_cargo => {}
+    }
+  }
+
+  craning = @contract_loads_by(:move_cargo, cargo => cargo.crane_minutes)
+  @buy_up_to((@usual_crane_minutes() + craning).ceil_div(900), :crane)
+  swaps = @loads_by(:swap_wheels)
+    + @contract_loads_by(:swap_wheels, _ => 1)
+    + @eastward_drift(:ordinary, @today.day).abs()
+  @buy_up_to((swaps * 90).ceil_div(900), :jacks)
+
+  loads =
+    Cargo.all.sum(cargo => @loads(cargo)) + ordering.sum(contract => contract.loads_on(@today.day))
+  for side in Gauge.all {
+    @buy_up_to(loads.ceil_div(60), :engine, side)
+    @buy_up_to(loads.ceil_div(40), :siding, side)
+    @buy_up_to(loads / 4, :wagon, side)
+    @keep_empties(side, if craning > 0 { 4 } else { 2 })
+  }
+}
+
+fn Game.try_to_sign(edit self) {
+  offer = @contracts.offered_on(@today.day)?.offer else return
+  @sign() catch _ { return }
+  @assign_contract(offer.day, treatment_for(offer.customer))
+}
+
+// The moves that a player who signs every offer that it can makes before a step of the clock.
+pub fn trade_with_contracts(edit game: Game) {
+  if game.now == 0 {
+    for cargo in Cargo.all { game.assign(cargo, mixed_plan[Int(cargo)]) }
+  }
+
+  if game.now % (6 * clock.hour) == 0 {
+    game.build_for_forecast()
+    game.build_for_contracts()
+  }
+
+  if game.now % clock.day == 0 { game.return_empties() }
+  if game.now % clock.day == 23 * clock.hour { game.try_to_sign() }
+}
+
+pub fn season_with_contracts(seed: Int) -> Game {
+  var game = Game.new(seed)
+  while game.status is :playing {
+    trade_with_contracts(edit game)
+    game.tick()
+  }
+
+  game
+}
+
+test "a player who signs contracts and builds for them earns four stars" {
+  game = season_with_contracts(each(1, 2, 3))
+  expect game.status == :season_over and game.cash() >= 75_000 and game.stars() == 4
+}
+
+test "signing every offer without building for it breaks contracts, and misses the fourth star" {
+  var game = Game.new(each(1, 2))
+  for cargo in Cargo.all { game.assign(cargo, mixed_plan[Int(cargo)]) }
+  while game.status is :playing {
+    if game.now % (6 * clock.hour) == 0 { game.build_for_forecast() }
+    if game.now % clock.day == 0 { game.return_empties() }
+    if game.now % clock.day == 23 * clock.hour { game.try_to_sign() }
+    game.tick()
+  }
+
+  expect game.contracts.all.any(contract => contract.stage is :broken) and game.stars() < 4
 }
 
 test "a mixed plan earns three stars, and beats any one treatment" {

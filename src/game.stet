@@ -42,7 +42,7 @@ pub table running_cost(task: Task) -> Int {
 }
 
 // A season earns a star for each of these that its cash reaches.
-pub const star_targets = [15_000, 35_000, 55_000]
+pub const star_targets = [15_000, 35_000, 55_000, 75_000]
 
 pub type Status = playing | season_over | bankrupt
 

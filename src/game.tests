@@ -206,3 +206,7 @@ test "once one of two contracts is settled, the next day's offer can be signed" 
 
   game.sign()
 }
+
+test "the fourth star is at $75,000" {
+  expect [74_999, 75_000].map(cash => with_cash(1, cash).stars()) == [3, 4]
+}

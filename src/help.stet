@@ -68,7 +68,7 @@ pub fn show() {
     )
   )
   paragraph(
-    "You have {trade.season_days} days. End with {game.star_targets.map(target => dollars(target)).join(" / ")} for one, two or three stars. Owe more than {dollars(game.overdraft)} at midnight, and the bank closes the yard."
+    "You have {trade.season_days} days. End with {game.star_targets.map(target => dollars(target)).join(" / ")} for one to four stars. Owe more than {dollars(game.overdraft)} at midnight, and the bank closes the yard."
   )
   ui.spacer()
   ui.label("Space go to the yard  q quit", style: dim)

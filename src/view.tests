@@ -218,7 +218,11 @@ test "any keys at any size leave a screen that can be drawn" (choices: List<u8>,
 test "a season that's played to its end gets its stars" {
   var player = Player.new()
   player.app.game = balance.season(1, balance.mixed_plan, true)
-  expect player.press("s").contains("★★★  You ended season 1 with")
+  expect player.press("s").contains("★★★☆  You ended season 1 with")
+  expect player.screen().contains("The next star is at $75,000.")
+
+  player.app.game = balance.season_with_contracts(1)
+  expect player.screen().contains("★★★★  You ended season 1 with")
 }
 
 test "the Contracts tab shows today's and tomorrow's offers with their terms, up to day 10" {
