@@ -31,7 +31,7 @@ pub const standing_orders: [StandingOrder; 4] = [
 ]
 
 // A sheet is named by its position in `game.sheets`.
-pub type Screen = help | yard | sheet(Size)
+pub type Screen = help | contract_help | yard | sheet(Size)
 
 pub data App {
   game: Game,

@@ -1,10 +1,11 @@
-// The page that explains the game. It's the first thing that a player sees.
+// The two pages that explain the game. A player sees the first at the start.
 import extra/term_ui as ui
 import extra/tui { Run, Style }
 import ./clock
 import ./format { dollars }
 import ./game
 import ./map
+import ./offers
 import ./trade
 import ./yard
 
@@ -71,5 +72,36 @@ pub fn show() {
     "You have {trade.season_days} days. End with {game.star_targets.map(target => dollars(target)).join(" / ")} for one to four stars. Owe more than {dollars(game.overdraft)} at midnight, and the bank closes the yard."
   )
   ui.spacer()
-  ui.label("Space go to the yard  q quit", style: dim)
+  ui.label("Space go to the yard  → about contracts  q quit", style: dim)
+}
+
+pub fn show_contracts() {
+  ui.label("CONTRACTS", style: Style { reverse: true, bold: true }, align: :center)
+  paragraph(
+    "Each of the first {offers.offer_days} days has one offer on the Contracts tab, open until midnight. Enter signs it and takes its bond. You can have two open, and you can't cancel."
+  )
+  paragraph(
+    "A contract orders loads on the three days after you sign, evenly spaced from 00:00, on top of the usual trade. They're due within its own hours, and are paid and fined like any other. Its treatment begins as its cargo's, and then only ←→ on its row changes it."
+  )
+  paragraph(
+    "A miss is a load that arrived late, was lost or is overdue. At midnight, each open contract is judged:"
+  )
+  ui.label("")
+  entry(
+    "Broken",
+    "It has more misses than it allows. The bond is gone, and it orders no more. Loads already ordered still travel.",
+  )
+  entry(
+    "Kept",
+    "Otherwise, all its loads have arrived or missed. You get the bond back, and the bonus.",
+  )
+  entry("Open", "Otherwise it goes on to the next day.")
+  ui.label("")
+  ui.styled_text(
+    sample("[f>", map.cargo_style(:fruit), "a contract's load")
+      + sample("#1/7", Style { bold: true }, "the 7th load of the contract signed on day 1")
+  )
+  paragraph("Net loads in Empties count a contract's loads. The Cargo forecast doesn't.")
+  ui.spacer()
+  ui.label("Space go to the yard  ← about the yard  q quit", style: dim)
 }

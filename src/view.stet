@@ -21,7 +21,7 @@ pub fn show(edit app: App) {
     ui.row(height: :fill, () => {
       ui.spacer()
       ui.column(width: :fixed(map.width), () => match app.screen {
-        :help => help_screen(edit app)
+        :help | :contract_help => help_screen(edit app)
         :yard => yard_screen(edit app)
         :sheet(index) => report.show(edit app, index)
       })
@@ -43,7 +43,9 @@ fn too_small() {
 }
 
 fn help_screen(edit app: App) {
-  help.show()
+  if app.screen is :help { help.show() } else { help.show_contracts() }
+  if ui.is_pressed(:left) { app.screen = :help }
+  if ui.is_pressed(:right) { app.screen = :contract_help }
   if ui.is_pressed(:char(' ')) or ui.is_pressed(:escape) or ui.is_pressed(:char('?')) {
     app.screen = :yard
   }
@@ -64,7 +66,10 @@ fn yard_screen(edit app: App) {
   if ui.is_pressed(:char(' ')) { app.is_paused = not app.is_paused }
   if ui.is_pressed(:char('+')) or ui.is_pressed(:char('=')) { app.change_speed(1) }
   if ui.is_pressed(:char('-')) { app.change_speed(-1) }
-  if ui.is_pressed(:char('?')) { app.screen = :help }
+  if ui.is_pressed(:char('?')) {
+    app.screen = if app.tab is :contracts { :contract_help } else { :help }
+  }
+
   if ui.is_pressed(:char('m')) { app.finish_day() }
   if ui.is_pressed(:char('s')) { app.open_last_sheet() }
 }

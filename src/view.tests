@@ -395,3 +395,15 @@ test "a contract's row counts a load as soon as it's overdue, and goes when it's
   expect screen.contains("▸Today") and screen.contains("No contract is open")
   expect player.app.game.yard.plan.of_contract(1) == :adjustable
 }
+
+test "the second help page explains contracts, and fits on the smallest screen" {
+  var small = Player.new(), tall = Player.new((80, 60))
+  keys = each("?" + right, "4?")
+  words = single_spaced(small.press(keys))
+  expect words.starts_with("CONTRACTS") and words == single_spaced(tall.press(keys))
+  expect ["bond", "bonus", "miss", "Broken", "Kept", "[f>", "#1/7"].all(
+    word => words.contains(word)
+  )
+  expect small.press(left).contains("$55,000 / $75,000")
+  expect small.press(right + " ").contains("PAUSED")
+}
