@@ -46,6 +46,7 @@ The ticket for contracts left these open, so they were decided here.
 - An order to send empties across is spread over the day. What isn't sent by midnight isn't carried over.
 - Purchases arrive at once, and can't be sold. There's one gauge changer, and no more can be built.
 - A job's handling and a crane's damage are paid as the job starts. Upkeep is paid at midnight, in full even for what was bought that day. A yard that then owes more than $1,000 is closed.
+- The "Waiting for" line shows as many whole causes as fit, commonest first, and then says how many more there are.
 - The game pauses at midnight, and waits while a page or the quit question is open, or the window is too small.
 
 ### Contracts

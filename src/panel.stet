@@ -234,7 +234,7 @@ fn contract_row(season: Game, contract: Contract, is_selected: Bool) {
     setting(season.yard.plan.of_contract(offer.day).title, 16, is_selected),
     Run { text: "{contract.on_time} of {offer.total_loads()}".pad_start(11) },
     Run {
-      text: "{misses} of {allowed}".pad_start(10),
+      text: "{misses} ({allowed} allowed)".pad_start(15),
       style: if misses > allowed { Style { color: :red, bold: true } } else { Style {} },
     },
   ])
@@ -254,10 +254,7 @@ fn contracts_tab(state: App) {
     )
   }
 
-  ui.label(
-    " Open contract           Days       Treatment             On time    Misses",
-    style: dim,
-  )
+  ui.label(" Open contract           Days       Treatment             On time  Misses", style: dim)
   for contract in open {
     contract_row(season, contract, state.selected_contract() == contract.offer.day)
   }

@@ -112,3 +112,32 @@ test "the largest figures all fit in the row of accounts, with a space between t
     " $250,000 $99,999 -$19,999 -$19,999 -$9,999 -$9,999 -$100,000   $16,000 $206,003",
   ]
 }
+
+test "the fullest sheet still scrolls to the last of a shipment's waits" {
+  var page =
+    sheet.with_causes([Need.siding_space] + Need.all.filter(need => need is not :siding_space))
+  page.record_waits([shipment.Shortage { need: :crane }])
+  offer = Offer { day: 10, customer: :car_plant, origin: :broad }
+  page.record_verdicts(List.filled(2, Verdict { offer, stage: :broken, on_time: 100, misses: 100 }))
+  var state = App { game: game.with_sheet(page), screen: :sheet(0) }
+  var session = ui.Session.new((80, 24))
+  var seen = ""
+  for _ in 0..10 {
+    seen.add(
+      session
+        .render((edit provider) => with ui.View = edit provider { view.show(edit state) })
+        .text()
+    )
+    session.send_keys("\x1b[B")
+  }
+
+  expect not seen.contains("…")
+  expect seen.contains(
+    "#10 westbound Car plant: broken, with 100 on time and 100 misses (2 allowed)\n"
+  )
+  words = seen.replace("┃", " ").words().list()
+  for wait in page.causes() {
+    time = clock.span(wait.minutes)
+    expect words.has(time) or words.has("{time},")
+  }
+}

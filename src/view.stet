@@ -100,17 +100,29 @@ fn waiting_line(game: Game) {
 
   causes =
     counts.entry_list().sorted_by(cause => -cause.value).map(cause => "{cause.key} ×{cause.value}")
+  heading = "Waiting for: "
   ui.styled_text(
     [
-      Run { text: "Waiting for: ", style: Style { dim: true } },
+      Run { text: heading, style: Style { dim: true } },
       if causes.is_empty() {
         Run { text: "nothing", style: Style { color: :green } }
       } else {
-        Run { text: causes.join(", "), style: Style { color: :red } }
+        Run { text: list_within(map.width - heading.size, causes), style: Style { color: :red } }
       },
     ],
     wraps: false,
   )
+}
+
+// Lists as many whole items as fit, so that no figure is cut off, and counts the rest.
+fn list_within(width: Int, items: [Text]) -> Text {
+  var text = items.join(", "), shown = items.size
+  while text.char_count() > width and shown > 1 {
+    shown -= 1
+    text = "{items[..shown].join(", ")}, and {items.size - shown} more"
+  }
+
+  text
 }
 
 fn quit_dialog(edit app: App) {

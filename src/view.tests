@@ -211,7 +211,7 @@ test "any keys at any size leave a screen that can be drawn" (choices: List<u8>,
     player.session.send_event(events[choice % events.size])
     screen = player.wait(120ms)
     if player.session.has_quit() { return }
-    expect screen.contains("q quit")
+    expect screen.contains("q quit") and not screen.contains("…")
   }
 }
 
@@ -387,9 +387,9 @@ test "misses add up from day to day" {
 test "a contract's row counts a load as soon as it's overdue, and goes when it's settled" {
   var player = Player.after(1, adjustable_grocer + "m ")
   while player.app.game.now < clock.day + 16 * clock.hour { player.app.tick() }
-  expect single_spaced(player.screen()).contains("‹ adjustable wagon › 2 of 12 0 of 1 ")
+  expect single_spaced(player.screen()).contains("‹ adjustable wagon › 2 of 12 0 (1 allowed) ")
   player.app.tick()
-  expect single_spaced(player.screen()).contains("‹ adjustable wagon › 2 of 12 1 of 1 ")
+  expect single_spaced(player.screen()).contains("‹ adjustable wagon › 2 of 12 1 (1 allowed) ")
 
   screen = player.press("m " + left)
   expect screen.contains("▸Today") and screen.contains("No contract is open")
@@ -406,4 +406,55 @@ test "the second help page explains contracts, and fits on the smallest screen" 
   )
   expect small.press(left).contains("$55,000 / $75,000")
   expect small.press(right + " ").contains("PAUSED")
+}
+
+// Whatever doesn't fit in its place ends in an ellipsis.
+fn check_fit(screen: Str) {
+  expect screen.lines().filter(row => row.contains("…")) == []
+  expect screen.lines()[23].ends_with("q quit")
+}
+
+test "no tab or sheet is cut off, in a yard that thrives on contracts or one that's swamped" {
+  set_time_limit(120s)
+  (seed, is_thriving) = (each(5, 4_294_967_295), each(true, false))
+  var player = Player.new()
+  player.app.game = if is_thriving { Game.new(seed) } else { game.with_cash(seed, 99_000) }
+  while player.app.game.status is :playing {
+    if is_thriving {
+      balance.trade_with_contracts(edit player.app.game)
+    } else {
+      player.app.sign_offer()
+    }
+
+    player.app.tick()
+    if player.app.screen is :sheet(_) {
+      check_fit(player.screen())
+      _ = player.press(" ")
+    }
+
+    if player.app.game.now % (3 * clock.hour) == 0 {
+      for keys in ["1", "2", "3", "4" + up] { check_fit(player.press(keys)) }
+    }
+  }
+}
+
+test "the line of waits shows whole causes, and counts those that don't fit" {
+  var player = Player.new(), longest = 0
+  for _ in 0..6 * clock.day by clock.step {
+    player.app.game.tick()
+    var counts = Map<Text, Int>()
+    for cause in player.app.game.shortages {
+      if cause.need is not :train { counts.increment(cause.title()) }
+    }
+
+    if counts.is_empty() { continue }
+    screen = player.screen()
+    (list, rest) = screen.lines()[14].trim_prefix("Waiting for: ").cut_text(", and ")
+    shown = list.split_text(", ").list()
+    expect shown.all(item => counts.any((cause, count) => item == "{cause} ×{count}"))
+    expect (rest else "0 more") == "{counts.size - shown.size} more"
+    longest = max(longest, counts.size - shown.size)
+  }
+
+  expect longest > 0
 }
