@@ -1,7 +1,7 @@
 // The season's contracts, from the offer to the settlement.
 import ./clock { Minute }
 import ./offers { Offer, OfferDay }
-import ./shipment { Shipment }
+import ./shipment { LoadKey, Shipment, copies_in }
 
 pub const max_open = 2
 
@@ -37,8 +37,18 @@ pub fn Contract.loads_on(self, day: Int) -> Int {
 
 // There's one for each offer, in the order of their days.
 pub type Contracts { pub readonly all: List<Contract> }
+  claim every index, contract in @all { contract.offer.day == index + 1 }
+
+// Counts the contracts' loads with this key that haven't been ordered. Most never will be.
+pub spec fn Contracts.holding(self, key: LoadKey) -> Int {
+  day = key.contract else return 0
+  contract = @all.get(day - 1) else return 0
+  Int(key.number > contract.ordered)
+}
 
 pub fn Contracts.new(season: [Offer]) -> Contracts {
+  proved require every index, offer in season { offer.day == index + 1 }
+
   Contracts { all: season.map(offer => Contract { offer }) }
 }
 
@@ -50,6 +60,10 @@ pub fn Contracts.sign(edit self, day: OfferDay) { @all[day - 1].stage = :open }
 
 // Returns the loads that are ordered in this step, with the earlier contract's first.
 pub fn Contracts.order_loads(edit self, now: Minute) -> List<Shipment> {
+  claim every key: LoadKey {
+    @holding(key) + copies_in(result, key) == (old self).holding(key)
+  }
+
   var loads = List<Shipment>()
   for edit contract in @all {
     if contract.stage is not :open or contract.ordered >= contract.offer.total_loads() { continue }

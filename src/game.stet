@@ -73,9 +73,11 @@ pub type Game {
   // No wagon leaves the yard while a machine is working on it.
   claim @yard.holds_busy_wagons(@fleet)
 
-// Counts the places where a shipment is: with its shipper, on a wagon, or settled on a sheet.
+// Counts the places where a shipment is: with its contract or its shipper, on a wagon, or settled
+// on a sheet.
 spec fn Game.copies(self, key: LoadKey) -> Int {
-  @shippers.holding(key)
+  @contracts.holding(key)
+    + @shippers.holding(key)
     + @fleet.carrying(key)
     + @today.settlements(key)
     + @sheets.sum(page => page.settlements(key))
@@ -91,12 +93,15 @@ pub fn Game.new(seed: Int) -> Game {
     for _ in 0..starting_spares { fleet.buy_wheel_set(side) }
   }
 
-  Game {
-    seed,
-    fleet,
-    shippers: Shippers.new(trade.orders(seed)),
-    contracts: Contracts.new(offers.draw(seed)),
+  // The usual trade and the contracts have no key in common, and no wagon is loaded yet.
+  usual = trade.orders(seed)
+  prove every key: LoadKey {
+    if key.contract is not none { shipment.copies_in(usual, key) == 0 }
   }
+
+  prove every key: LoadKey { fleet.carrying(key) == 0 }
+
+  Game { seed, fleet, shippers: Shippers.new(usual), contracts: Contracts.new(offers.draw(seed)) }
 }
 
 pub fn Game.cash(self) -> Int { @today.cash() }
@@ -294,6 +299,8 @@ fn Game.end_day(edit self) {
   claim @sheets.last() is some(page)
     and page.has_booked(old @today, account => if account is :upkeep {
       -(old self).upkeep()
+    } else if account is :contracts {
+      page.verdicts.sum(verdict => verdict.payout())
     } else {
       0
     })

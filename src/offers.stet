@@ -41,6 +41,8 @@ pub fn Offer.load(self, number: Int) -> Shipment {
 // Returns the season's offers by day. Each customer comes once each way, and the first is always
 // the eastbound Grocer.
 pub fn draw(seed: Int) -> List<Offer> {
+  claim every index, offer in result { offer.day == index + 1 }
+
   var comers = Customer.all.flat_map(customer => Gauge.all.map(origin => (customer, origin)))
 
   // The usual trade is drawn from a generator of its own.

@@ -38,7 +38,13 @@ pub fn Shippers.place_orders(edit self, now: Minute) {
 }
 
 // Takes orders that aren't part of the usual trade. Those that are due together keep their order.
-pub fn Shippers.add_orders(edit self, orders: [Shipment]) { @backlog.extend(orders) }
+pub fn Shippers.add_orders(edit self, orders: [Shipment]) {
+  claim every key: LoadKey {
+    @holding(key) == (old self).holding(key) + copies_in(orders, key)
+  }
+
+  @backlog.extend(orders)
+}
 
 fn kind_needed(order: Shipment, plan: Plan) -> Kind {
   if order.treatment(plan) is :adjustable { :adjustable } else { :ordinary }

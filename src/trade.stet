@@ -54,6 +54,7 @@ pub fn forecast(day: Int, origin: Gauge, cargo: Cargo) -> Int {
 // Returns the season's orders, earliest first. Each day's are within a quarter of its forecast.
 pub fn orders(seed: Int) -> List<Shipment> {
   claim every key: LoadKey { shipment.copies_in(result, key) <= 1 }
+  claim every order in result { order.contract is none }
 
   var rng = random.new(seed), all = List<Shipment>()
   for day in 1..=season_days {
