@@ -68,6 +68,14 @@ pub type Game {
   // Each day opens with the cash that the day before closed with.
   claim every day in 1..@sheets.size { @sheets[day].opening_cash == @sheets[day - 1].balance() }
   claim if @sheets.last() is some(yesterday) { @today.opening_cash == yesterday.balance() }
+  // Over the whole season, a contract takes its bond once, and pays it back with its bonus once
+  // it's kept. Nothing else goes in that account.
+  claim @today.amount(:contracts) + @sheets.sum(page => page.amount(:contracts))
+    == @contracts.earnings()
+  // Nothing is signed unless I sign it.
+  claim every method except [sign] {
+    if (old @contracts).are_all_unsigned() { @contracts.are_all_unsigned() }
+  }
   // No sidings are overfull. Fleet has the same rule for the other tracks.
   claim @yard.has_room_for(@fleet)
   // No wagon leaves the yard while a machine is working on it.
@@ -200,6 +208,19 @@ pub type Refusal = season_over | no_offer | already_signed | too_many_open | sho
 
 // Signs today's offer, and takes its bond. If it fails, it changes nothing.
 pub fn Game.sign(edit self) {
+  claim succeeds == (old self).may_sign()
+  claim if fails { identical(self, old self) }
+  claim if succeeds {
+    @contracts.offered_on(@today.day) is some(signed)
+      and signed.stage is :open
+      and @cash() >= 0
+      and @today.has_booked(old @today, account => if account is :contracts {
+        -signed.offer.customer.bond
+      } else {
+        0
+      })
+  }
+
   if @status is not :playing { fail Refusal.season_over }
   contract = @contracts.offered_on(@today.day) else fail Refusal.no_offer
   (day, customer) = (contract.offer.day, contract.offer.customer)
@@ -210,6 +231,16 @@ pub fn Game.sign(edit self) {
   @today.pay(:contracts, customer.bond)
   @contracts.sign(day)
   @yard.plan.assign_contract(day, @yard.plan.of(customer.cargo))
+}
+
+spec fn Game.may_sign(self) -> Bool {
+  @status is :playing
+    and @contracts.all.count(contract => contract.stage is :open) < 2
+    and any contract in @contracts.all {
+      contract.offer.day == @today.day
+        and contract.stage is :unsigned
+        and @today.balance() >= contract.offer.customer.bond
+    }
 }
 
 pub fn Game.assign_contract(edit self, day: OfferDay, treatment: Treatment) {
@@ -233,6 +264,12 @@ pub fn Game.tick(edit self) {
   }
 
   claim before Yard.start_jobs(_, _, time) { Yard.finish_jobs(now: time) returned _ }
+
+  // The contracts count just the losses and deliveries that go on the sheet, once.
+  claim Contracts.record.calls.size <= 1
+  claim after Sheet.settle(_, gone, arrived, time) returned _ {
+    Contracts.record(lost: gone, delivered: arrived, now: time) returned _
+  }
 
   // The step's waits are added just once, to the sheet of the day that the step belongs to.
   claim if old @status is :playing {
@@ -304,6 +341,10 @@ fn Game.end_day(edit self) {
     } else {
       0
     })
+
+  // Every open contract is judged, and the bank goes by the cash that includes what they pay.
+  claim @contracts.has_judged(old @contracts, @shippers.open_shipments(@fleet), @now)
+  claim if old @status is :playing { (@status is :bankrupt) == (@today.opening_cash < -overdraft) }
 
   // The day's waits stay on its own sheet, and the next day starts with none.
   claim @sheets.last() is some(page) and page.has_added_waits(old @today, [])
