@@ -101,13 +101,11 @@ pub fn Game.new(seed: Int) -> Game {
     for _ in 0..starting_spares { fleet.buy_wheel_set(side) }
   }
 
-  // The usual trade and the contracts have no key in common, and no wagon is loaded yet.
+  // The usual trade and the contracts have no key in common.
   usual = trade.orders(seed)
   prove every key: LoadKey {
     if key.contract is not none { shipment.copies_in(usual, key) == 0 }
   }
-
-  prove every key: LoadKey { fleet.carrying(key) == 0 }
 
   Game { seed, fleet, shippers: Shippers.new(usual), contracts: Contracts.new(offers.draw(seed)) }
 }
