@@ -70,3 +70,4 @@ The ticket for contracts left these open, so they were decided here.
 - The map draws a contract's loads with a small letter, as "[f>". The sheet numbers them by day of signing and order, as #1/7.
 - "Net loads" in Empties counts the day's contract loads under their own treatment. The Cargo forecast leaves them out.
 - The sheet's Contracts account has the bonds and bonuses. The sheet has a line for each contract judged that night, with its outcome, loads on time and misses as they were then. Its outlook names the new day's offer.
+- Help explains contracts on a second page, which "?" opens directly from the Contracts tab.
