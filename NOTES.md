@@ -1,10 +1,10 @@
 # Notes
 
 ## Open questions
-The ticket for contracts left these open, so they were decided here.
-- It doesn't say what becomes of a contract that's still open when the bank closes the yard. It's never settled, and its bond doesn't count toward the cash that the bank looks at.
-- It doesn't say which reason is given when several stop me from signing. It's the first of these: the season is over, there's no offer, I've signed it, two contracts are open, I lack the cash.
-- It doesn't say whose offer an earlier day's sheet names. Like the news beside it, it's the present day's.
+The ticket for selling says that an item goes at once, at any time of day, and lists four reasons to refuse. Three more were added here, after those four. Should any of these sales wait until it can be made, in place of being refused?
+- A crane, jacks or an engine isn't sold while all of that kind (for engines, on that side) are in the middle of a job. There would be more jobs than machines, against rule 4.
+- A siding isn't sold if that side's wagons, counting places held for jobs, wouldn't fit in its other sidings. That's rule 4 too.
+- Nor is it sold if loads that have yet to cross would need one of the side's last two places, which are kept. That isn't a numbered rule, but without it the two sides can lock each other up until their loads are lost. Would you rather be allowed to take that risk?
 
 ## Rules that must always hold
 1. A wagon never enters track that its wheels don't fit.
@@ -18,6 +18,8 @@ The ticket for contracts left these open, so they were decided here.
 9. A contract is settled at most once. It pays just its bond and bonus, and only if no more of its loads missed than it allows.
 10. If I sign nothing, contracts change no shipment, wait or dollar.
 11. Every screen fits 80 by 24, with no figure cut off or run into the next.
+12. A sale takes away just one of what I chose, and pays exactly half its price. One that's refused changes nothing.
+13. If I sell nothing, selling changes no shipment, wait or dollar.
 
 ## Other rules
 - A game is a season of 14 days, judged by the cash that's left. $15,000, $35,000, $55,000 and $75,000 each earn a star.
@@ -44,10 +46,18 @@ The ticket for contracts left these open, so they were decided here.
 - A new treatment applies at once to ordinary wagons that are waiting to cross. If it's "adjustable wagon", they go to the jacks. A loaded adjustable wagon always uses the changer, and cranes never load one.
 - Each side keeps the ordered number of ordinary empties, fetching them from its depot for a fee, and sends home any beyond twice that. While one is due to be sent across, both numbers are one higher. They get half of its sidings at most. Adjustable empties are sent home unless they're due to be sent across.
 - An order to send empties across is spread over the day. What isn't sent by midnight isn't carried over.
-- Purchases arrive at once, and can't be sold. There's one gauge changer, and no more can be built.
+- Purchases arrive at once. There's one gauge changer, which can't be sold, and no more can be built.
 - A job's handling and a crane's damage are paid as the job starts. Upkeep is paid at midnight, in full even for what was bought that day. A yard that then owes more than $1,000 is closed.
 - The "Waiting for" line shows as many whole causes as fit, commonest first, and then says how many more there are.
 - The game pauses at midnight, and waits while a page or the quit question is open, or the window is too small.
+
+### Selling
+- In Build, x sells one of the selected item for half its price: a crane for $500, jacks for $200, a shunting engine for $350, or a siding for $150. An engine or a siding is sold on the chosen side.
+- It leaves the yard and the map at once, and I have the cash at once, even if I'm overdrawn. The money goes in the Purchases account, which may be above zero.
+- What I've sold costs no upkeep that night, and counts toward the Busy figures only while I had it.
+- A refusal gives the first of these reasons: the season is over, it's day 14, it's a wagon or a wheel set, it's my last (for an engine or a siding, on that side), all such machines are busy, the side's wagons wouldn't fit, its loads that have yet to cross would need a kept place.
+- The machine that goes is an idle one, or else one whose job ends at the time on the clock. The wagons in a sold siding move to free places in the others, at once and for nothing.
+- The notice reads like "Sold: siding (east) for $150". A shunting engine is just "engine" there, so that the figure fits.
 
 ### Contracts
 - Days 1 to 10 each have one offer, open until midnight. Each customer comes twice a season, once each way. Day 1's is the eastbound Grocer, and the season's number draws the order of the rest.
@@ -60,14 +70,15 @@ The ticket for contracts left these open, so they were decided here.
   | Refinery | Oil | 12 | 7h | 2 | $2,000 | $3,000 |
   | Mill | Grain | 36 | 10h | 4 | $2,000 | $4,000 |
 
-- Signing today's offer takes its bond, and can't be canceled. It's refused, with the reason, if I lack the cash, have signed it already, have two contracts open, or the season is over.
+- Signing today's offer takes its bond, and can't be canceled. A refusal gives the first of these reasons: the season is over, there's no offer, I've signed it, two contracts are open, I lack the cash.
 - A contract orders its loads on the three days after signing, evenly spaced from 00:00, on top of the usual trade. They're due within its hours. Fees, damage, fines, urgency and the road apply as to any shipment.
 - Of loads that are ordered and due together, the earlier contract's gets a wagon first.
 - Each contract has its own treatment, which begins as its cargo's. From then on only the arrows on its row change it, at once. Loads that outlast their contract keep its last treatment.
 - A miss is a load that arrived late, was lost or is overdue, and each counts once. A load that's due at midnight isn't overdue on that night's sheet.
 - At midnight, before the bank looks at my cash, every open contract is judged. With more misses than allowed, it's broken: the bond is gone and it orders no more, but loads that it has ordered still travel, and are paid or fined. Otherwise, if all its loads have arrived or missed, it's kept, and pays the bond and the bonus. Otherwise it stays open.
+- A contract that's still open when the bank closes the yard is never settled, and its bond doesn't count toward the cash that the bank looks at.
 - The Contracts tab shows today's and tomorrow's offers, and each open contract with its days, treatment, loads on time and misses, counting those that are overdue now. The cursor skips tomorrow's offer, and goes back to today's when its contract is settled.
 - The map draws a contract's loads with a small letter, as "[f>". The sheet numbers them by day of signing and order, as #1/7.
 - "Net loads" in Empties counts the day's contract loads under their own treatment. The Cargo forecast leaves them out.
-- The sheet's Contracts account has the bonds and bonuses. The sheet has a line for each contract judged that night, with its outcome, loads on time and misses as they were then. Its outlook names the new day's offer.
+- The sheet's Contracts account has the bonds and bonuses. The sheet has a line for each contract judged that night, with its outcome, loads on time and misses as they were then. Its outlook names the present day's offer, even on an earlier day's sheet.
 - Help explains contracts on a second page, which "?" opens directly from the Contracts tab.
