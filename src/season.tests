@@ -443,3 +443,14 @@ test "with nothing signed, every shipment, wait and dollar is as it was" {
   expect seasons.map(season => (season.cash(), checksum(season)))
     == [(985274, 13017529034898077498), (968092, 8319652130364099899), (-3079, 9596987950085950438)]
 }
+
+// These figures were recorded before anything could be sold.
+test "with nothing sold, every shipment, wait and dollar is as it was" {
+  set_time_limit(120s)
+  seasons = [1, 2, 3].map(seed => random_season_with_contracts(seed))
+  expect seasons.map(season => (season.cash(), checksum(season))) == [
+    (1004830, 3113298610807286458),
+    (965366, 9391953413952497310),
+    (969363, 15060749853867182033),
+  ]
+}
