@@ -38,3 +38,12 @@ pub fn Equipment.add(edit self, machine: Machine) {
     :changer => @changers += 1
   }
 }
+
+pub fn Equipment.remove(edit self, machine: Machine) {
+  match machine {
+    :engine(gauge) => @engines.on(gauge) -= 1
+    :crane => @cranes -= 1
+    :jacks => @jacks -= 1
+    :changer => @changers -= 1
+  }
+}

@@ -41,6 +41,24 @@ pub fn Yard.new() -> Yard { Yard {} }
 
 pub fn Yard.add_machine(edit self, machine: Machine) { @equipment.add(machine) }
 
+// A job that has reached its end stays in `running` until the next step, but needs no machine.
+pub fn Yard.can_spare(self, machine: Machine, now: Minute) -> Bool {
+  in_use(@running.filter(work => work.ends > now), machine) < @equipment.count(machine)
+}
+
+// Takes away a machine that has no job, and renumbers the later ones to close the gap.
+pub fn Yard.remove_machine(edit self, machine: Machine, now: Minute) {
+  proved require @can_spare(machine, now)
+
+  if @idle(machine) == 0 { @finish_jobs(now) }
+  removed = @free_unit(machine)
+  for edit work in @running {
+    if machine_for(work.job) == machine and work.unit > removed { work.unit -= 1 }
+  }
+
+  @equipment.remove(machine)
+}
+
 // Both sides' sidings have room for the wagons that are in them.
 pub spec fn Yard.has_room_for(self, fleet: Fleet) -> Bool {
   every side: Gauge { fleet.count_on(side, :sidings) <= @places(side) }
@@ -77,6 +95,12 @@ fn in_use(running: [Work], machine: Machine) -> Size {
 
 pub fn Yard.work_of(self, machine: Machine, unit: Size) -> Work? {
   @running.first_where(work => machine_for(work.job) == machine and work.unit == unit)
+}
+
+fn Yard.free_unit(self, machine: Machine) -> Size {
+  var unit: Size = 0
+  while @work_of(machine, unit) is not none { unit += 1 }
+  unit
 }
 
 pub fn Yard.is_working_on(self, id: WagonId) -> Bool {
@@ -298,8 +322,7 @@ fn Yard.start(edit self, job: Job, edit fleet: Fleet, now: Minute) -> Work {
     }
   }
 
-  var unit: Size = 0
-  while @work_of(machine_for(job), unit) is not none { unit += 1 }
+  unit = @free_unit(machine_for(job))
   work = Work { job, unit, cargo, receiver, started: now, ends: now + duration(job.task, cargo) }
   @running.push(work)
   work

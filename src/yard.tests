@@ -138,6 +138,46 @@ test "each machine of a kind has its own number" {
   expect scene.yard.running.map(work => work.unit) == [0, 1]
 }
 
+// Each load has a crane of its own, and they all start at once.
+fn craning(loads: [Cargo]) -> Scene {
+  var scene = Scene {}
+  for _ in 1..loads.size { scene.yard.add_machine(:crane) }
+  for cargo in loads {
+    _ = scene.add_eastbound(cargo, :sidings)
+    _ = scene.add_empty(:broad, :sidings)
+    expect scene.yard.start_jobs(edit scene.fleet, 0).size == 1
+  }
+
+  scene
+}
+
+test "the machine that's removed is the one that has finished, and the others carry on" {
+  var loads = [Cargo.oil; 3]
+  loads[each(0..3)] = :containers
+  var scene = craning(loads)
+  oil = scene.yard.running.filter(work => work.cargo == :oil)
+
+  // The containers take 25 minutes.
+  _ = scene.run(20)
+  expect not scene.yard.can_spare(:crane, scene.now)
+  _ = scene.run(each(5, 10))
+  expect scene.yard.can_spare(:crane, scene.now)
+  scene.yard.remove_machine(:crane, scene.now)
+  expect scene.yard.equipment.cranes == 2 and not scene.yard.can_spare(:crane, scene.now)
+  for unit, work in oil {
+    expect scene.yard.work_of(:crane, unit) == Work { ..work, unit }
+  }
+}
+
+test "an idle engine on one side doesn't spare a busy one on the other" {
+  var scene = Scene {}
+  side = each(Gauge.all)
+  _ = scene.add_empty(side, :arrival)
+  _ = scene.run(5)
+  expect not scene.yard.can_spare(:engine(side), scene.now)
+  expect scene.yard.can_spare(:engine(side.other()), scene.now)
+}
+
 test "empties are fetched from the depot until there are enough" {
   var scene = Scene {}
   for _ in 0..5 { _ = scene.add_empty(:broad, :depot) }
