@@ -182,6 +182,16 @@ pub fn Fleet.cross(edit self, id: WagonId, now: Minute) {
   (wagon.wheels, wagon.track, wagon.spot, wagon.since) = (track.gauge, track, spot, now)
 }
 
+// Moves each wagon that's beyond the first `places` of a side's sidings to the first free spot.
+pub fn Fleet.close_up_sidings(edit self, gauge: Gauge, places: Size) {
+  track = Track { gauge, zone: :sidings }
+  for id in 0..@wagons.size {
+    if @wagons[id].track == track and @wagons[id].spot >= places {
+      @wagons[id].spot = free_spot(@wagons, track)
+    }
+  }
+}
+
 pub fn Fleet.load(edit self, id: WagonId, take shipment: Shipment) {
   require @wagons[id].load is none
 

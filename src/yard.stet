@@ -80,6 +80,18 @@ spec fn Yard.places(self, side: Gauge) -> Int {
 
 pub fn Yard.add_siding(edit self, side: Gauge) { @equipment.sidings.on(side) += 1 }
 
+// Whether a side's wagons would fit in one siding fewer.
+pub fn Yard.can_spare_siding(self, fleet: Fleet, side: Gauge) -> Bool {
+  @siding_room(fleet, side) >= equipment.wagons_per_siding
+}
+
+pub fn Yard.remove_siding(edit self, edit fleet: Fleet, side: Gauge) {
+  proved require @can_spare_siding(fleet, side)
+
+  @equipment.sidings.on(side) -= 1
+  fleet.close_up_sidings(side, @equipment.siding_places(side))
+}
+
 fn machine_for(job: Job) -> Machine {
   match job.task {
     :break_up | :fetch | :assemble => :engine(job.side)

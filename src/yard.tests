@@ -130,6 +130,29 @@ test "a train that doesn't fit in the sidings waits for another to be built" {
   expect scene.run(240).size == 2
 }
 
+test "a siding can be spared just when its side's wagons fit in the others" {
+  var scene = Scene {}
+  (side, wagons) = (each(Gauge.all), each(0..=16))
+  scene.yard.add_siding(side)
+  for _ in 0..wagons { _ = scene.add_empty(side, :sidings) }
+  expect scene.yard.can_spare_siding(scene.fleet, side) == (wagons <= 8)
+}
+
+test "the wagons in a removed siding fill the gaps in the others, and no other wagon moves" {
+  var scene = Scene {}
+  for side in Gauge.all {
+    scene.yard.add_siding(side)
+    for _ in 0..10 { _ = scene.add_empty(side, :sidings) }
+  }
+
+  for id in [1, 6] { scene.fleet.shunt(id, :departure, 0) }
+  var expected = copy scene.fleet.wagons
+  (expected[8].spot, expected[9].spot) = (1, 6)
+  scene.yard.remove_siding(edit scene.fleet, :standard)
+  expect scene.fleet.wagons == expected
+  expect scene.yard.equipment.sidings == Sides { standard: 1, broad: 2 }
+}
+
 test "each machine of a kind has its own number" {
   var scene = Scene {}
   scene.yard.add_machine(:engine(:standard))
