@@ -3,7 +3,7 @@ import ./cargo { Cargo, Treatment }
 import ./clock { Minute }
 import ./contracts { Contracts }
 import ./dispatch { Task }
-import ./equipment
+import ./equipment { Machine }
 import ./fleet { Fleet, Kind }
 import ./gauge { Gauge }
 import ./offers { OfferDay }
@@ -32,6 +32,8 @@ pub table Item     | title: Str         | price: Int | upkeep: Int | for_one_sid
   wagon            | "Wagon"            | 120        | 3           | true
   adjustable_wagon | "Adjustable wagon" | 600        | 30          | true
 }
+
+pub fn Item.sale_price(self) -> Int { @price / 2 }
 
 pub table running_cost(task: Task) -> Int {
   :break_up or :assemble => 1
@@ -195,6 +197,36 @@ spec fn is_delivery(
   after.0 - before.0 == (if has_fixed_set and side is :standard { 1 } else { 0 })
     and after.1 - before.1 == (if has_fixed_set and side is :broad { 1 } else { 0 })
     and after.2 - before.2 == (if item is :adjustable_wagon { 1 } else { 0 })
+}
+
+// Why an item can't be sold. If several apply, the first is given.
+pub type SaleRefusal = season_over | last_day | no_buyer | last_one | all_busy | no_room
+
+// Sells one of an item for half its price. If it fails, it changes nothing.
+pub fn Game.sell(edit self, item: Item, side: Gauge) {
+  if @status is not :playing { fail SaleRefusal.season_over }
+  if @today.day == trade.season_days { fail SaleRefusal.last_day }
+  match item {
+    :crane => @give_up_machine(:crane)
+    :jacks => @give_up_machine(:jacks)
+    :engine => @give_up_machine(:engine(side))
+    :siding => @give_up_siding(side)
+    :wheel_set | :wagon | :adjustable_wagon => fail SaleRefusal.no_buyer
+  }
+
+  @today.pay(:purchases, -item.sale_price())
+}
+
+fn Game.give_up_machine(edit self, machine: Machine) {
+  if @yard.equipment.count(machine) <= 1 { fail SaleRefusal.last_one }
+  if not @yard.can_spare(machine, @now) { fail SaleRefusal.all_busy }
+  @yard.remove_machine(machine, @now)
+}
+
+fn Game.give_up_siding(edit self, side: Gauge) {
+  if @yard.equipment.sidings.on(side) <= 1 { fail SaleRefusal.last_one }
+  if not @yard.can_spare_siding(@fleet, side) { fail SaleRefusal.no_room }
+  @yard.remove_siding(edit @fleet, side)
 }
 
 pub fn Game.assign(edit self, cargo: Cargo, treatment: Treatment) {

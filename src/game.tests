@@ -210,3 +210,92 @@ test "once one of two contracts is settled, the next day's offer can be signed" 
 test "the fourth star is at $75,000" {
   expect [74_999, 75_000].map(cash => with_cash(1, cash).stars()) == [3, 4]
 }
+
+test "a sale takes away one item and its upkeep, and pays half its price even if I'm overdrawn" {
+  (item, paid) = each((Item.crane, 500), (Item.jacks, 200), (Item.engine, 350), (Item.siding, 150))
+  side = each(Gauge.all)
+  var game = Game.new(0)
+  expect game.buy(item, side.other())
+  before = copy game
+  expect game.buy(item, side)
+  game.today.pay(:fines, game.cash() + 900)
+  game.sell(item, side)
+  expect game.yard.equipment == before.yard.equipment and game.upkeep() == before.upkeep()
+  expect game.cash() == paid - 900 and game.today.amount(:purchases) == paid - 2 * item.price
+}
+
+test "a refused sale gives the first reason that applies" {
+  (item, side) = (each(Item.all), each(Gauge.all))
+  var game = Game { ..with_orders([]), today: Sheet.new(1, 90_000) }
+
+  // Each side's only engine is fetching an empty, to its only siding.
+  game.tick()
+  if item is :wheel_set | :wagon | :adjustable_wagon {
+    expect game.sell(item, side) fails :no_buyer
+  } else {
+    expect game.sell(item, side) fails :last_one
+  }
+
+  for _ in 1..=13 { game.finish_day() }
+  expect game.sell(item, side) fails :last_day
+  game.finish_day()
+  expect game.sell(item, side) fails :season_over
+}
+
+test "a bankrupt yard can't sell its way back" {
+  var game = Game.new(1)
+  expect game.buy(:crane, :standard)
+  game.today.pay(:fines, 9000)
+  game.finish_day()
+  expect game.sell(:crane, :standard) fails :season_over
+}
+
+test "a sold machine counts toward the Busy figure only while I had it" {
+  var game = with_orders([at_midnight(:oil)])
+  expect game.buy(:crane, :standard)
+  while game.now < 12 * clock.hour { game.tick() }
+  game.sell(:crane, :standard)
+  game.finish_day()
+
+  // Two hours, out of one crane's 24 and the other's 12.
+  expect game.sheets[0].percent_busy(:crane) == 5 and game.sheets[0].amount(:upkeep) == -440
+}
+
+// It's 02:00, and both cranes are moving oil. The first will finish at 03:10.
+pub fn with_busy_cranes() -> Game {
+  var game = with_orders(List.filled_by(2, number => Shipment { ..at_midnight(:oil), number }))
+  expect game.buy(:crane, :standard)
+  while game.now < 2 * clock.hour { game.tick() }
+  game
+}
+
+test "while every crane is busy none is sold, until the minute that a job ends" {
+  var game = with_busy_cranes()
+  while game.now < 3 * clock.hour + 10 {
+    expect game.sell(:crane, :standard) fails :all_busy
+    game.tick()
+  }
+
+  game.sell(:crane, :standard)
+  game.finish_day()
+  expect game.sheets[0].on_time == 2
+}
+
+// The west has two sidings, which hold just these loads and empties. The loads can't cross, because
+// the east keeps no empties.
+pub fn with_stuck_loads(loads: Size, empties: Size) -> Game {
+  var game =
+    with_orders(List.filled_by(loads, number => Shipment { ..at_midnight(:grain), number }))
+  expect game.buy(:siding, :standard)
+  game.keep_empties(:standard, empties)
+  game.keep_empties(:broad, 0)
+  while game.now < 8 * clock.hour { game.tick() }
+  game
+}
+
+test "a siding isn't sold if that would leave a wagon with no place" {
+  var full = with_stuck_loads(6, 2), overfull = with_stuck_loads(6, 3)
+  full.sell(:siding, :standard)
+  expect full.yard.siding_room(full.fleet, :standard) == 0
+  expect overfull.sell(:siding, :standard) fails :no_room
+}
