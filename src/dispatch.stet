@@ -36,8 +36,10 @@ table room_needed(task: Task) -> Size {
   else      => 1
 }
 
+pub const kept_places = room_needed(:break_up) - 1
+
 // Whether a side's free places are all kept, so that no wagon can come off an arrived train.
-pub fn are_all_kept(free_places: Size) -> Bool { free_places < room_needed(:break_up) }
+pub fn are_all_kept(free_places: Size) -> Bool { free_places <= kept_places }
 
 // Returns what stops this job from starting, if anything. Parts and space are named before
 // machines, since another machine wouldn't help a job that lacks both.

@@ -200,7 +200,7 @@ spec fn is_delivery(
 }
 
 // Why an item can't be sold. If several apply, the first is given.
-pub type SaleRefusal = season_over | last_day | no_buyer | last_one | all_busy | no_room
+pub type SaleRefusal = season_over | last_day | no_buyer | last_one | all_busy | no_room | could_jam
 
 // Sells one of an item for half its price. If it fails, it changes nothing.
 pub fn Game.sell(edit self, item: Item, side: Gauge) {
@@ -226,6 +226,7 @@ fn Game.give_up_machine(edit self, machine: Machine) {
 fn Game.give_up_siding(edit self, side: Gauge) {
   if @yard.equipment.sidings.on(side) <= 1 { fail SaleRefusal.last_one }
   if not @yard.can_spare_siding(@fleet, side) { fail SaleRefusal.no_room }
+  if @yard.could_jam_without_siding(@fleet, side) { fail SaleRefusal.could_jam }
   @yard.remove_siding(edit @fleet, side)
 }
 

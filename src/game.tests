@@ -299,3 +299,34 @@ test "a siding isn't sold if that would leave a wagon with no place" {
   expect full.yard.siding_room(full.fleet, :standard) == 0
   expect overfull.sell(:siding, :standard) fails :no_room
 }
+
+test "a siding isn't sold if loads that have yet to cross would take the last two places" {
+  (loads, empties) = each((7, 0), (7, 1), (8, 0))
+  var game = with_stuck_loads(loads, empties)
+  expect game.sell(:siding, :standard) fails :could_jam
+}
+
+test "selling sidings can't make the two sides lock each other up" {
+  (eastbound, westbound) = (each(5..=9), each(5..=9))
+  var game = with_orders(List.filled_by(eastbound + westbound, number => Shipment {
+    ..at_midnight(:containers),
+    number,
+    origin: if number < eastbound { :standard } else { :broad },
+  }))
+
+  // With no empties for the cranes, every load waits in the sidings.
+  for side in Gauge.all {
+    expect game.buy(:siding, side)
+    game.keep_empties(side, 0)
+  }
+
+  while game.now < 4 * clock.hour { game.tick() }
+  for side in Gauge.all {
+    game.sell(:siding, side) catch _ {}
+    game.keep_empties(side, 2)
+  }
+
+  game.assign(:containers, each(:move_cargo, :swap_wheels))
+  for _ in 0..2 { game.finish_day() }
+  expect game.sheets.sum(page => page.on_time + page.count(:delivered)) == eastbound + westbound
+}

@@ -85,6 +85,14 @@ pub fn Yard.can_spare_siding(self, fleet: Fleet, side: Gauge) -> Bool {
   @siding_room(fleet, side) >= equipment.wagons_per_siding
 }
 
+// With one siding fewer, loads that have yet to cross would stand in a side's kept places. The
+// dispatcher never lets them, because the two sides could then lock each other up.
+pub fn Yard.could_jam_without_siding(self, fleet: Fleet, side: Gauge) -> Bool {
+  uncrossed =
+    fleet.wagons.count(wagon => wagon.is_on(side, :sidings) and wagon.load?.origin == side)
+  uncrossed + dispatch.kept_places > @equipment.siding_places(side) - equipment.wagons_per_siding
+}
+
 pub fn Yard.remove_siding(edit self, edit fleet: Fleet, side: Gauge) {
   proved require @can_spare_siding(fleet, side)
 
