@@ -40,7 +40,7 @@ pub data App {
   tab: Tab = :cargo,
   row: Size = 0,
   contract: OfferDay? = none,  // The Contracts tab's rows come and go, so it's chosen by its day.
-  side: Gauge = :standard,     // Where the next purchase goes.
+  side: Gauge = :standard,     // Where the next purchase or sale is made.
   notice: Text = "",
   screen: Screen = :help,
   is_confirming_quit: Bool = false,
@@ -129,18 +129,46 @@ pub fn App.change_row(edit self, by: Int) {
   }
 }
 
+fn App.side_suffix(self, item: Item) -> Text {
+  if item.for_one_side { " ({@side.side})" } else { "" }
+}
+
 pub fn App.buy_selected(edit self) {
   require @tab is :build
 
   item = Item.all[@row]
-  place = if item.for_one_side { " ({@side.side})" } else { "" }
   @notice = if @game.buy(item, @side) {
-    "Bought: {item.title.lower_ascii()}{place}"
+    "Bought: {item.title.lower_ascii()}{@side_suffix(item)}"
   } else if @game.status is :playing {
     "You're {dollars(item.price - @game.cash())} short"
   } else {
     "The season is over"
   }
+}
+
+pub fn App.sell_selected(edit self) {
+  require @tab is :build
+
+  item = Item.all[@row]
+
+  // A notice has 35 columns, which is too few for an engine's full title.
+  title: Text = if item is :engine { "engine" } else { item.title.lower_ascii() }
+  name = title + @side_suffix(item)
+  @game.sell(item, @side) catch refusal {
+    @notice = match refusal {
+      :season_over => "The season is over"
+      :last_day => "You can't sell on the last day"
+      :no_buyer => "Nobody buys wagons or wheel sets"
+      :last_one => "You need your last {name}"
+      :all_busy => "They're all busy. Let a job finish"
+      :no_room => "That side's wagons wouldn't fit"
+      :could_jam => "The loads there could jam the yard"
+    }
+
+    return
+  }
+
+  @notice = "Sold: {name} for {dollars(item.sale_price())}"
 }
 
 pub fn App.sign_offer(edit self) {

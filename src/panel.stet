@@ -36,6 +36,7 @@ pub fn show(edit state: App) {
   if ui.is_pressed(:left) { state.change_row(-1) }
   if ui.is_pressed(:right) { state.change_row(1) }
   if state.tab is :build and ui.is_pressed(:enter) { state.buy_selected() }
+  if state.tab is :build and ui.is_pressed(:char('x')) { state.sell_selected() }
   is_on_offer = state.tab is :contracts and state.selected_contract() is none
   if is_on_offer and ui.is_pressed(:enter) { state.sign_offer() }
 }
@@ -44,7 +45,7 @@ fn line(take runs: List<Run>) { ui.styled_text(runs, wraps: false) }
 
 table keys(tab: Tab) -> Str {
   :cargo     => "↑↓ cargo  ←→ treatment"
-  :build     => "↑↓ item  ←→ side  Enter buy"
+  :build     => "↑↓ item  ←→ side  Enter buy  x sell"
   :empties   => "↑↓ order  ←→ change"
   :contracts => "↑↓ row  ←→ treatment  Enter sign"
 }
