@@ -33,7 +33,7 @@ pub fn show() {
     style: Style { reverse: true, bold: true },
     align: :center,
   )
-  paragraph(
+  ui.text(
     "Westmark and Ostland laid their rails different distances apart, and all their trade meets at your yard. Choose how each kind of cargo crosses:\n"
   )
   ui.label("")
@@ -70,6 +70,9 @@ pub fn show() {
   )
   paragraph(
     "You have {trade.season_days} days. End with {game.star_targets.map(target => dollars(target)).join(" / ")} for one to four stars. Owe more than {dollars(game.overdraft)} at midnight, and the bank closes the yard."
+  )
+  ui.text(
+    "Before day {trade.season_days}, x in Build sells a crane, jacks, engine or siding at half price."
   )
   ui.spacer()
   ui.label("Space go to the yard  → about contracts  q quit", style: dim)

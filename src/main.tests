@@ -2,6 +2,7 @@
 import sockets { FakeSignals }
 import system { FakeEnv, FakeLog, FakeStdin, FakeStdout }
 import unix { FakeTerminal }
+import extra/tui
 
 with Env = FakeEnv.new(),
   Log = FakeLog.new(),
@@ -45,9 +46,17 @@ test "--seed chooses the season" {
   expect main() == 0 and Stdout.out.contains("season 7.")
 }
 
+// Only the cells that change are written, so a word on the screen may be in pieces in the output.
+fn last_screen() -> Text {
+  leave_full_screen = "\x1b[?1049l"
+  var screen = tui.Pane.new(80, 24, 0)
+  _ = screen.push(Stdout.out.cut_bytes(leave_full_screen).0)
+  screen.frame(0).text()
+}
+
 test "Esc and a key right behind it are two keys" {
   run_as_written()
   Stdin.after(1s, "\x1b2")  // Closes the help page, and opens Build.
   Stdin.after(2s, "qy")
-  expect main() == 0 and Stdout.out.contains("Shunting engine")
+  expect main() == 0 and last_screen().contains("Shunting engine")
 }

@@ -204,6 +204,12 @@ test "the help page explains the marks on places that have no wagon" {
   )
 }
 
+test "the help page says what a sale brings" {
+  var player = Player.new()
+  expect player.press("2?")
+    .contains("x in Build sells a crane, jacks, engine or siding at half price.")
+}
+
 test "any keys at any size leave a screen that can be drawn" (choices: List<u8>, extra: (u8, u8)) {
   var player = Player.new((80 + Int(extra.0) / 8, 24 + Int(extra.1) / 8))
   for choice in choices.first_items(60) {
