@@ -4,7 +4,7 @@ import ./cargo { Cargo, Treatment }
 import ./clock { Minute }
 import ./dispatch { Task }
 import ./fleet { Kind, Zone }
-import ./game { Item, Status }
+import ./game { Item, SaleRefusal, Status }
 import ./gauge { Gauge }
 import ./offers { Offer }
 import ./sheet { Account, Outcome }
@@ -128,6 +128,41 @@ pub fn Model.buy(edit self, item: Item, side: Gauge) -> Bool {
   @book(:purchases, -item.price)
   @add(item, side)
   true
+}
+
+// Returns the reason if it's refused.
+pub fn Model.sell(edit self, item: Item, chosen: Gauge) -> SaleRefusal? {
+  if @now >= 13 * 1440 { return :last_day }
+  dollars = match item {
+    :crane => 500
+    :jacks => 200
+    :engine => 350
+    :siding => 150
+    else => return :no_buyer
+  }
+
+  side: Gauge = if item is :crane | :jacks { :standard } else { chosen }
+  left = @owned(item, side) - 1
+  if left == 0 { return :last_one }
+  unfinished = @running.count(
+    job => job.ends > @now and match job.task {
+      :transship => item is :crane
+      :swap_wheels => item is :jacks
+      :break_up | :fetch | :assemble => item is :engine and job.side == side
+      :adjust => false
+    }
+  )
+
+  if unfinished > left { return :all_busy }
+  if item is :siding {
+    standing = @on(side, :sidings)
+    if standing.size > 8 * left { return :no_room }
+    if standing.count(id => @wagons[id].load?.origin == side) > 8 * left - 2 { return :could_jam }
+  }
+
+  @stock[(item, side)] = left
+  @book(:purchases, dollars)
+  none
 }
 
 pub fn Model.owned(self, item: Item, side: Gauge = :standard) -> Int {

@@ -7,7 +7,7 @@ import ./clock
 import ./dispatch { Task }
 import ./equipment { Machine }
 import ./fleet { Kind, Wagon, Zone }
-import ./game { Game, Item }
+import ./game { Game, Item, SaleRefusal }
 import ./gauge { Gauge }
 import ./model { Day, Model }
 import ./report
@@ -17,15 +17,22 @@ import ./trade
 
 type Move =
   | buy(Item, Gauge)
+  | sell(Item, Gauge)
   | assign(Cargo, Treatment)
   | keep(Gauge, u8)
   | transfer(Kind, i8)
   | sign
   | assign_contract(is_newest: Bool, Treatment)
 
+fn try_to_sell(edit season: Game, item: Item, side: Gauge) -> SaleRefusal? {
+  season.sell(item, side) catch refusal { return refusal }
+  none
+}
+
 fn make(move: Move, edit season: Game, edit plain: Model) {
   match move {
     :buy(item, side) => expect season.buy(item, side) == plain.buy(item, side)
+    :sell(item, side) => expect try_to_sell(edit season, item, side) == plain.sell(item, side)
     :assign(cargo, treatment) => {
       season.assign(cargo, treatment)
       plain.plan[cargo] = treatment
@@ -128,6 +135,15 @@ fn check_machines(game: Game) {
 
     expect work.unit < game.yard.equipment.count(machine) and not used.has((machine, work.unit))
     used.add((machine, work.unit))
+  }
+}
+
+// Each wagon in the sidings has a place of its own, in a siding that exists.
+fn check_places(game: Game) {
+  for side in Gauge.all {
+    spots = game.fleet.ids_on(side, :sidings).map(id => game.fleet.wagons[id].spot)
+    expect Set.of(spots).size == spots.size
+    expect spots.all(spot => spot < 8 * game.yard.equipment.sidings.on(side))
   }
 }
 
@@ -291,15 +307,17 @@ fn check_sheets(game: Game, starting_cash: Int) {
     == starting_cash + game.sheets.sum(sheet => Account.all.sum(account => sheet.amount(account)))
 }
 
-// Plays a season to its end, and makes a move every two hours for as long as there are any. The
-// `opening` moves are all made before the clock starts.
-fn play(take start: Game, moves: [Move], opening: [Move] = []) -> Game {
+// Plays a season to its end, and makes a move every `interval` minutes for as long as there are
+// any. The `opening` moves are all made before the clock starts.
+fn play(take start: Game, moves: [Move], opening: [Move] = [], interval: Int = 120) -> Game {
   starting_cash = start.cash()
   var plain = Model.new(start.seed, starting_cash), season = start
   for move in opening { make(move, edit season, edit plain) }
   while season.status is :playing {
-    if season.now % 120 == 0 and moves.get(season.now / 120) is some(move) {
+    if season.now % interval == 0 and moves.get(season.now / interval) is some(move) {
       make(move, edit season, edit plain)
+      check_machines(season)
+      check_places(season)
     }
 
     season.tick()
@@ -394,6 +412,61 @@ test "the random seasons keep, break and leave open contracts, with and without 
 
   expect seen.size == 6
   expect sheets.any(page => page.verdicts.size == 2)
+}
+
+const minutes_between_deals = 25
+
+// This player buys and sells at all times of day. It tries to sell more often than it buys, so its
+// yard stays small and crowded.
+fn random_deals(seed: Int) -> List<Move> {
+  var rng = random.stream(seed, 3), moves = List<Move>()
+  others = random_moves(seed) + List.filled(20, Move.sign)
+  for _ in 0..trade.season_days * clock.day by minutes_between_deals {
+    item = pick(edit rng, [Item.crane, :jacks, :engine, :siding])
+    side = pick(edit rng, Gauge.all)
+    moves.push(match rng.below(10) {
+      0..=2 => :buy(item, side)
+      3..=8 => :sell(item, side)
+      else => pick(edit rng, others)
+    })
+  }
+
+  moves
+}
+
+test "the rules hold through a whole season of random sales" (seed: Int) {
+  set_time_limit(120s)
+  season =
+    play(game.with_cash(seed, 1_000_000), random_deals(seed), interval: minutes_between_deals)
+  expect season.status == :season_over
+}
+
+test "the random sales renumber machines, move wagons, and meet the yard's three refusals" {
+  set_time_limit(120s)
+  var refusals = Set<SaleRefusal>(), renumbered = 0, moved = 0
+  for seed in 1..=4 {
+    var season = game.with_cash(seed, 1_000_000), plain = Model.new(seed, 1_000_000)
+    for move in random_deals(seed) {
+      if move is :sell(item, side) {
+        (running, wagons) = (copy season.yard.running, copy season.fleet.wagons)
+        refusal = try_to_sell(edit season, item, side)
+        expect refusal == plain.sell(item, side)
+        if refusal is some(reason) { refusals.add(reason) }
+        renumbered += season.yard.running.count(work => not running.has(work))
+        if season.fleet.wagons != wagons { moved += 1 }
+      } else {
+        make(move, edit season, edit plain)
+      }
+
+      for _ in 0..minutes_between_deals by clock.step {
+        season.tick()
+        plain.tick()
+      }
+    }
+  }
+
+  expect renumbered > 0 and moved > 0
+  expect refusals == Set.of([SaleRefusal.last_day, :last_one, :all_busy, :no_room, :could_jam])
 }
 
 test "the rules hold whatever the player does" (seed: Int, moves: List<Move>) {
