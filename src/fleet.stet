@@ -78,6 +78,13 @@ pub spec fn Fleet.differs_only_in(self, ids: [WagonId], before: Fleet) -> Bool {
     and every id, wagon in before.wagons { ids.has(id) or @wagons[id] == wagon }
 }
 
+// Every wagon is just as it was, apart from its position on its track.
+pub spec fn Fleet.differs_only_in_spots(self, before: Fleet) -> Bool {
+  @wagons.size == before.wagons.size and every id, wagon in before.wagons {
+    @wagons[id] == Wagon { ..wagon, spot: @wagons[id].spot }
+  }
+}
+
 // Every wagon that's in a depot was there already.
 pub spec fn Fleet.adds_nothing_to_depots(self, before: Fleet) -> Bool {
   every id, wagon in @wagons {

@@ -78,6 +78,10 @@ pub type Game {
   claim every method except [sign] {
     if (old @contracts).are_all_unsigned() { @contracts.are_all_unsigned() }
   }
+  // Machines and sidings come and go only when I buy or sell them.
+  claim every method except [buy, sell, give_up_machine, give_up_siding] {
+    @yard.equipment == old @yard.equipment
+  }
   // No sidings are overfull. Fleet has the same rule for the other tracks.
   claim @yard.has_room_for(@fleet)
   // No wagon leaves the yard while a machine is working on it.
@@ -204,6 +208,39 @@ pub type SaleRefusal = season_over | last_day | no_buyer | last_one | all_busy |
 
 // Sells one of an item for half its price. If it fails, it changes nothing.
 pub fn Game.sell(edit self, item: Item, side: Gauge) {
+  claim succeeds == (old self).may_sell(item, side)
+  claim if fails { identical(self, old self) }
+  claim if succeeds {
+    2 * (@today.balance() - (old @today).balance()) == item.price
+      and @today.has_booked(old @today, account => if account is :purchases {
+        item.price / 2
+      } else {
+        0
+      })
+  }
+
+  // There's one fewer of what was chosen, and as many of everything else.
+  claim if succeeds {
+    every other: Item {
+      every place: Gauge {
+        @owned(other, place)
+          == (old self).owned(other, place)
+            - Int(other == item and (place == side or not item.for_one_side))
+      }
+    }
+  }
+
+  claim @yard.equipment.changers == old @yard.equipment.changers
+
+  // No job is cut short, and every wagon stays on its track with its load.
+  claim every work in old @yard.running {
+    if work.ends > @now {
+      any kept in @yard.running { kept == Work { ..work, unit: kept.unit } }
+    }
+  }
+
+  claim @fleet.differs_only_in_spots(old @fleet)
+
   if @status is not :playing { fail SaleRefusal.season_over }
   if @today.day == trade.season_days { fail SaleRefusal.last_day }
   match item {
@@ -215,6 +252,19 @@ pub fn Game.sell(edit self, item: Item, side: Gauge) {
   }
 
   @today.pay(:purchases, -item.sale_price())
+}
+
+spec fn Game.may_sell(self, item: Item, side: Gauge) -> Bool {
+  left = @owned(item, side) - 1
+  @status is :playing and @today.day != 14 and left >= 1 and match item {
+    :crane => @yard.unfinished(:crane, @now) <= left
+    :jacks => @yard.unfinished(:jacks, @now) <= left
+    :engine => @yard.unfinished(:engine(side), @now) <= left
+    :siding => @fleet.count_on(side, :sidings) <= 8 * left
+      and @fleet.wagons.count(wagon => wagon.is_on(side, :sidings) and wagon.load?.origin == side)
+        <= 8 * left - 2
+    :wheel_set | :wagon | :adjustable_wagon => false
+  }
 }
 
 fn Game.give_up_machine(edit self, machine: Machine) {

@@ -46,6 +46,10 @@ pub fn Yard.can_spare(self, machine: Machine, now: Minute) -> Bool {
   in_use(@running.filter(work => work.ends > now), machine) < @equipment.count(machine)
 }
 
+pub spec fn Yard.unfinished(self, machine: Machine, now: Minute) -> Int {
+  @running.count(work => machine_for(work.job) == machine and now < work.ends)
+}
+
 // Takes away a machine that has no job, and renumbers the later ones to close the gap.
 pub fn Yard.remove_machine(edit self, machine: Machine, now: Minute) {
   proved require @can_spare(machine, now)
