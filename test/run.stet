@@ -1,5 +1,6 @@
 // Types into the built program, PROGRAM, on a terminal of its own, and checks what it draws.
-// It signs a contract, runs the clock, and then leaves the yard to itself until the season ends.
+// It buys and sells a crane, signs a contract, runs the clock, and then leaves the yard to itself
+// until the season ends.
 import exec
 import net
 import settings
@@ -30,6 +31,8 @@ fn main() {
   wait_for(terminal, edit screen, "CHANGE WHEELS")
   terminal.add(" ".bytes)
   wait_for(terminal, edit screen, "PAUSED")
+  terminal.add("2\rx".bytes)
+  wait_for(terminal, edit screen, "Sold: crane for $500")
   terminal.add("4\r".bytes)
   wait_for(terminal, edit screen, "#1 eastbound Grocer")
   terminal.add(" ".bytes)
