@@ -1,10 +1,7 @@
 # Notes
 
 ## Open questions
-The ticket for selling says that an item goes at once, at any time of day, and lists four reasons to refuse. Three more were added here, after those four. Should any of these sales wait until it can be made, in place of being refused?
-- A crane, jacks or an engine isn't sold while all of that kind (for engines, on that side) are in the middle of a job. There would be more jobs than machines, against rule 4.
-- A siding isn't sold if that side's wagons, counting places held for jobs, wouldn't fit in its other sidings. That's rule 4 too.
-- Nor is it sold if loads that have yet to cross would need one of the side's last two places, which are kept. That isn't a numbered rule, but without it the two sides can lock each other up until their loads are lost. Would you rather be allowed to take that risk?
+None.
 
 ## Rules that must always hold
 1. A wagon never enters track that its wheels don't fit.
@@ -56,6 +53,7 @@ The ticket for selling says that an item goes at once, at any time of day, and l
 - It leaves the yard and the map at once, and I have the cash at once, even if I'm overdrawn. The money goes in the Purchases account, which may be above zero.
 - What I've sold costs no upkeep that night, and counts toward the Busy figures only while I had it.
 - A refusal gives the first of these reasons: the season is over, it's day 14, it's a wagon or a wheel set, it's my last (for an engine or a siding, on that side), all such machines are busy, the side's wagons wouldn't fit, its loads that have yet to cross would need a kept place.
+- A sale that can't be made now is refused, and never waits. Machines are all busy when every one of that kind (for engines, on that side) is in the middle of a job. A side's wagons include the places that are held for jobs.
 - The machine that goes is an idle one, or else one whose job ends at the time on the clock. The wagons in a sold siding move to free places in the others, at once and for nothing.
 - The notice reads like "Sold: siding (east) for $150". A shunting engine is just "engine" there, so that the figure fits.
 
@@ -78,7 +76,9 @@ The ticket for selling says that an item goes at once, at any time of day, and l
 - At midnight, before the bank looks at my cash, every open contract is judged. With more misses than allowed, it's broken: the bond is gone and it orders no more, but loads that it has ordered still travel, and are paid or fined. Otherwise, if all its loads have arrived or missed, it's kept, and pays the bond and the bonus. Otherwise it stays open.
 - A contract that's still open when the bank closes the yard is never settled, and its bond doesn't count toward the cash that the bank looks at.
 - The Contracts tab shows today's and tomorrow's offers, and each open contract with its days, treatment, loads on time and misses, counting those that are overdue now. The cursor skips tomorrow's offer, and goes back to today's when its contract is settled.
+- The line under the offers warns when the timetable alone makes the selected row's treatment too slow, which is in just these cases. For the Grocer or the Car plant, "move the cargo" and "swap the wheels" are too slow, and the advice is "adjustable wagon". For the Port, "swap the wheels" is, and the advice is "move the cargo".
+- The warning reads like `"Move the cargo" is too slow for the Grocer. Use "adjustable wagon".` It goes by the cargo's treatment for an unsigned offer, and by the contract's own once it's signed. It follows a change at once, and doesn't stop me from signing.
 - The map draws a contract's loads with a small letter, as "[f>". The sheet numbers them by day of signing and order, as #1/7.
 - "Net loads" in Empties counts the day's contract loads under their own treatment. The Cargo forecast leaves them out.
 - The sheet's Contracts account has the bonds and bonuses. The sheet has a line for each contract judged that night, with its outcome, loads on time and misses as they were then. Its outlook names the present day's offer, even on an earlier day's sheet.
-- Help explains contracts on a second page, which "?" opens directly from the Contracts tab.
+- Help explains contracts on a second page, which "?" opens directly from the Contracts tab. That page says that the bank doesn't count a bond as cash.
