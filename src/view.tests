@@ -557,3 +557,35 @@ test "a sale of something that's in use gives its reason, and changes nothing" {
   expect player.notice("x") == reason
   expect player.press(down + up) == before
 }
+
+const question = "The season isn't saved."
+
+test "q asks first in a window that's too small, and the question outlasts a change of size" {
+  var player = Player.after(1, "m ")
+  small = each((79, 24), (80, 23))
+  player.session.resize(small)
+  expect player.screen().contains("needs 80 columns")
+  expect player.press("q").contains(question) and not player.session.has_quit()
+  expect not player.press(each("n", "\x1b")).contains(question)
+
+  _ = player.press("q")
+  player.session.resize((80, 24))
+  var usual = Player.after(1, "m q")
+  expect player.screen() == usual.screen() and player.screen().contains(question)
+  expect player.press("n").contains("Day 2 of 14  00:00  PAUSED  $3,996")
+
+  _ = player.press("q")
+  player.session.resize(small)
+  expect player.screen().contains(question) and not player.session.has_quit()
+  _ = player.press("y")
+  expect player.session.has_quit()
+}
+
+test "at 1 by 1, it takes q and then y to quit" {
+  var player = Player.after(1, "m ")
+  player.session.resize((1, 1))
+  _ = player.press("yq")
+  expect not player.session.has_quit()
+  _ = player.press("y")
+  expect player.session.has_quit()
+}
