@@ -589,3 +589,43 @@ test "at 1 by 1, it takes q and then y to quit" {
   _ = player.press("y")
   expect player.session.has_quit()
 }
+
+table Key | bytes: Str {
+  q       | "q"
+  y       | "y"
+  n       | "n"
+  escape  | "\x1b"
+  space   | " "
+  enter   | "\r"
+  help    | "?"
+  sheet   | "s"
+  night   | "m"
+}
+
+type Columns = Int where 0 <= it <= 100
+type Rows = Int where 0 <= it <= 30
+type WindowStep = press(Key) | resize(Columns, Rows) | restore
+
+test "at any size and on any page, only y at the question quits, and only n or Esc closes it" (
+  start: (Columns, Rows),
+  steps: List<WindowStep>,
+) {
+  var player = Player.new(), size: (Int, Int) = start, is_asking = false
+  for step in steps.first_items(60) + [:press(:q), :press(:y)] {
+    if step is :resize(columns, rows) { size = (columns, rows) }
+    if step is :restore { size = (80, 24) }
+    player.session.resize(size)
+    _ = player.screen()
+    if step is :press(key) {
+      _ = player.press(key.bytes)
+      expect player.session.has_quit() == (is_asking and key is :y)
+      if player.session.has_quit() { return }
+      if key is :q | :n | :escape { is_asking = key is :q }
+    }
+
+    has_room = (size.0 >= 30 and size.1 >= 1) or (size.0 >= 7 and size.1 >= 5)
+    if has_room {
+      expect single_spaced(player.screen()).contains(question) == is_asking
+    }
+  }
+}
