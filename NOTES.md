@@ -17,6 +17,7 @@ None.
 11. Every screen fits 80 by 24, with no figure cut off or run into the next.
 12. A sale takes away just one of what I chose, and pays exactly half its price. One that's refused changes nothing.
 13. If I sell nothing, selling changes no shipment, wait or dollar.
+14. In a window of any size, q alone never ends the game.
 
 ## Other rules
 - A game is a season of 14 days, judged by the cash that's left. $15,000, $35,000, $55,000 and $75,000 each earn a star.
@@ -47,6 +48,7 @@ None.
 - A job's handling and a crane's damage are paid as the job starts. Upkeep is paid at midnight, in full even for what was bought that day. A yard that then owes more than $1,000 is closed.
 - The "Waiting for" line shows as many whole causes as fit, commonest first, and then says how many more there are.
 - The game pauses at midnight, and waits while a page or the quit question is open, or the window is too small.
+- q asks first, and says that the season isn't saved. y quits, and n or Esc plays on. A window that's too small shows as much of the question as fits, and it stays open if the window changes size. Ctrl-C quits at once.
 
 ### Selling
 - In Build, x sells one of the selected item for half its price: a crane for $500, jacks for $200, a shunting engine for $350, or a siding for $150. An engine or a siding is sold on the chosen side.

@@ -26,6 +26,13 @@ test "Ctrl-C isn't a success" {
   expect main() == 130
 }
 
+test "in a window that's too small, q waits for an answer, and Ctrl-C doesn't" {
+  run_as_written()
+  Terminal.after(1s, 79, 24)
+  Stdin.after(2s, each("", "q", "qn") + "\x03")
+  expect main() == 130
+}
+
 test "the terminal is put back after SIGTERM" {
   run_as_written()  // If the signal were lost, the program would rightly keep running.
   Signals.after(1s, :term)

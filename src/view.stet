@@ -12,12 +12,14 @@ import ./report
 import ./trade
 
 const min_rows = 24
+const quit_warning = "The season isn't saved."
 
 // This runs again after every key or timer, so change the state only inside a handler, such as
 // `if ui.is_pressed(…)` or `if ui.every(…)`.
 pub fn show(edit app: App) {
   ui.with_size((columns, rows) => {
-    if columns < map.width or rows < min_rows { return too_small() }
+    if ui.is_pressed(:char('q')) { app.is_confirming_quit = true }
+    if columns < map.width or rows < min_rows { return too_small(edit app) }
     ui.row(height: :fill, () => {
       ui.spacer()
       ui.column(width: :fixed(map.width), () => match app.screen {
@@ -29,17 +31,21 @@ pub fn show(edit app: App) {
       ui.spacer()
     })
 
-    if ui.is_pressed(:char('q')) { app.is_confirming_quit = true }
     if app.is_confirming_quit { quit_dialog(edit app) }
   })
 }
 
 // The clock isn't drawn here, so the game waits.
-fn too_small() {
-  ui.text(
-    "The yard needs {map.width} columns and {min_rows} rows. Enlarge the window, or press q to quit."
-  )
-  if ui.is_pressed(:char('q')) { ui.quit() }
+fn too_small(edit app: App) {
+  if app.is_confirming_quit {
+    // A dialog's border would take the room that the words need.
+    ui.text("Quit? {quit_warning} y quit, n play on")
+    answer_quit(edit app)
+  } else {
+    ui.text(
+      "The yard needs {map.width} columns and {min_rows} rows. Enlarge the window, or press q to quit."
+    )
+  }
 }
 
 fn help_screen(edit app: App) {
@@ -127,12 +133,15 @@ fn list_within(width: Int, items: [Text]) -> Text {
 
 fn quit_dialog(edit app: App) {
   ui.dialog("quit", "Quit?", () => {
-    ui.text("The season isn't saved.")
-    if ui.is_pressed(:char('y'), help: "quit") { ui.quit() }
-    if ui.is_pressed(:char('n'), help: "play on") or ui.is_pressed(:escape) {
-      app.is_confirming_quit = false
-    }
-
+    ui.text(quit_warning)
+    answer_quit(edit app)
     ui.key_help()
   })
+}
+
+fn answer_quit(edit app: App) {
+  if ui.is_pressed(:char('y'), help: "quit") { ui.quit() }
+  if ui.is_pressed(:char('n'), help: "play on") or ui.is_pressed(:escape) {
+    app.is_confirming_quit = false
+  }
 }
