@@ -330,3 +330,33 @@ test "selling sidings can't make the two sides lock each other up" {
   for _ in 0..2 { game.finish_day() }
   expect game.sheets.sum(page => page.on_time + page.count(:delivered)) == eastbound + westbound
 }
+
+test "with no other trade and plenty of everything, just the treatments that are warned of fail" {
+  set_time_limit(120s)
+  (day, treatment) = (each(1..=offers.offer_days), each(Treatment.all))
+  var game = Game { ..with_orders([]), today: Sheet.new(1, 900_000) }
+  for _ in 1..day { game.finish_day() }
+  offer = game.contracts.all[day - 1].offer
+  game.sign()
+  game.assign_contract(offer.day, treatment)
+  for side in Gauge.all {
+    game.keep_empties(side, 4)
+    for item in [Item.crane, :jacks, :engine, :siding].flat_map(item => List.filled(2, item)) {
+      expect game.buy(item, side)
+    }
+  }
+
+  // There's a wagon or a wheel set for every load, so none has to come back.
+  for _ in 0..offer.total_loads() {
+    expect match treatment {
+      :adjustable => game.buy(:adjustable_wagon, offer.origin)
+      :move_cargo => game.buy(:wagon, offer.origin.other())
+      :swap_wheels => game.buy(:wagon, offer.origin) and game.buy(:wheel_set, offer.origin.other())
+    }
+  }
+
+  while game.contracts.open().size > 0 { game.finish_day() }
+  advice = offer.customer.instead_of(treatment)
+  expect game.contracts.all[day - 1].stage == if advice is none { :kept } else { :broken }
+  if advice is some(better) { expect offer.customer.instead_of(better) is none }
+}

@@ -1,6 +1,6 @@
 // The contracts that are offered over a season, and their terms.
 import random
-import ./cargo { Cargo }
+import ./cargo { Cargo, Treatment }
 import ./clock
 import ./gauge { Gauge }
 import ./shipment { Shipment }
@@ -19,6 +19,13 @@ pub table Customer | title: Str | cargo: Cargo | loads_a_day: Int | hours_allowe
   port      | "Port"      | :containers | 24 | 5  | 6 | 2000 | 4000
   refinery  | "Refinery"  | :oil        | 12 | 7  | 2 | 2000 | 3000
   mill      | "Mill"      | :grain      | 36 | 10 | 4 | 2000 | 4000
+}
+
+// The treatment to use, if the timetable alone makes this one too slow for the customer.
+pub table Customer.instead_of(self, treatment: Treatment) -> Treatment? {
+  :grocer or :car_plant | :move_cargo or :swap_wheels => :adjustable
+  :port                 | :swap_wheels                => :move_cargo
+  _                     | _                           => none
 }
 
 pub data Offer { day: OfferDay, customer: Customer, origin: Gauge }

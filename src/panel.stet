@@ -241,12 +241,24 @@ fn contract_row(season: Game, contract: Contract, is_selected: Bool) {
   ])
 }
 
+// Returns "" unless the selected row's treatment is too slow for its customer.
+fn warning(state: App) -> Text {
+  (season, plan) = (state.game, state.game.yard.plan)
+  some(Contract { offer, stage, .. }) =
+    season.contracts.offered_on(state.selected_contract() else season.today.day) else return ""
+  customer = offer.customer
+  treatment = if stage is :unsigned { plan.of(customer.cargo) } else { plan.of_contract(offer.day) }
+  advice = customer.instead_of(treatment) else return ""
+  slow = treatment.title[..1].upper_ascii() + treatment.title[1..]
+  "\"{slow}\" is too slow for the {customer.title}. Use \"{advice.title}\"."
+}
+
 fn contracts_tab(state: App) {
   (season, day) = (state.game, state.game.today.day)
   ui.label("          Customer  Cargo      Loads a day Within May miss   Bond  Bonus", style: dim)
   offer_row("Today", season.contracts.offered_on(day), state.selected_contract() is none)
   offer_row("Tomorrow", season.contracts.offered_on(day + 1), false)
-  ui.label("")
+  ui.label(warning(state), style: Style { color: :red })
   open = season.contracts.open()
   if open.is_empty() {
     return ui.label(

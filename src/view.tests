@@ -629,3 +629,68 @@ test "at any size and on any page, only y at the question quits, and only n or E
     }
   }
 }
+
+// Returns the line under the offers after these keys.
+fn Player.warning(edit self, keys: Str) -> Text { @press(keys).lines()[19] }
+
+const crane_for_grocer = `"Move the cargo" is too slow for the Grocer. Use "adjustable wagon".`
+const jacks_for_grocer = `"Swap the wheels" is too slow for the Grocer. Use "adjustable wagon".`
+
+test "an unsigned offer's warning goes by its cargo's treatment" {
+  var player = Player.new()
+  expect player.warning("4") == crane_for_grocer
+  expect player.warning("1" + up + right + "4") == jacks_for_grocer
+  expect player.warning("1" + up + right + "4") == ""
+}
+
+test "I can sign despite the warning, which then goes by the contract's own treatment" {
+  var player = Player.new()
+  expect player.warning("4\r") == crane_for_grocer and player.app.game.cash() == 2000
+  expect player.warning("1" + up + left + "4") == crane_for_grocer
+  expect player.warning(down + right) == jacks_for_grocer
+  expect player.warning(right) == ""
+  expect player.warning("1" + up + right + "4") == "" and player.screen().contains("▸Today")
+}
+
+test "each offer warns of just the treatments that are too slow for its customer" {
+  warnings = Map.of_pairs([
+    (Customer.grocer, [crane_for_grocer, jacks_for_grocer, ""]),
+    (
+      Customer.car_plant,
+      [
+        `"Move the cargo" is too slow for the Car plant. Use "adjustable wagon".`,
+        `"Swap the wheels" is too slow for the Car plant. Use "adjustable wagon".`,
+        "",
+      ],
+    ),
+    (Customer.port, ["", `"Swap the wheels" is too slow for the Port. Use "move the cargo".`, ""]),
+    (Customer.refinery, ["", "", ""]),
+    (Customer.mill, ["", "", ""]),
+  ])
+  season = offers.draw(1)
+  expect season[1..4].map(offer => offer.customer) == [:port, :car_plant, :refinery]
+
+  var player = Player.new()
+  player.app.game = game.with_cash(1, 90_000)
+  for offer in season {
+    for expected in warnings.get(offer.customer) else panic("every customer is listed") {
+      expect player.warning("4") == expected
+      _ = player.press("1" + down.repeat(Int(offer.customer.cargo)) + right)
+    }
+
+    _ = player.press("m ")
+  }
+
+  expect player.warning("4") == "" and player.screen().contains("▸Today    No offer")
+}
+
+test "the warning is about the selected row" {
+  var player = Player.new()
+  player.app.game = game.with_two_contracts(1, 90_000)
+  expect player.warning("4").contains("for the Car plant")
+  expect player.warning(down) == ""
+  expect player.warning(right) == crane_for_grocer
+  expect player.warning(down) == ""
+  expect player.warning(right).contains("for the Port")
+  expect player.warning(down).contains("for the Car plant")
+}
