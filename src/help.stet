@@ -81,7 +81,7 @@ pub fn show() {
 pub fn show_contracts() {
   ui.label("CONTRACTS", style: Style { reverse: true, bold: true }, align: :center)
   paragraph(
-    "Each of the first {offers.offer_days} days has one offer on the Contracts tab, open until midnight. Enter signs it and takes its bond. You can have two open, and you can't cancel."
+    "Each of the first {offers.offer_days} days has one offer on the Contracts tab, open until midnight. Enter signs it and takes its bond. You can have two open, and you can't cancel. The bank doesn't count a bond as cash, so keep some in hand."
   )
   paragraph(
     "A contract orders loads on the three days after you sign, evenly spaced from 00:00, on top of the usual trade. They're due within its own hours, and are paid and fined like any other. Its treatment begins as its cargo's, and then only ←→ on its row changes it."

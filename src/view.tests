@@ -414,6 +414,13 @@ test "the second help page explains contracts, and fits on the smallest screen" 
   expect small.press(right + " ").contains("PAUSED")
 }
 
+test "the help says that the bank doesn't count a bond as cash, and it doesn't" {
+  var signed = Player.after(2, "m ".repeat(6)), unsigned = Player.after(2, "m ".repeat(7))
+  expect signed.press("4?").contains("The bank doesn't count a bond as cash")
+  expect signed.press(" \rm").contains("The bank has closed your yard, which owes $1,427.")
+  expect unsigned.app.game.status == :playing and unsigned.app.game.cash() == -427
+}
+
 // Whatever doesn't fit in its place ends in an ellipsis.
 fn check_fit(screen: Str) {
   expect screen.lines().filter(row => row.contains("…")) == []
