@@ -701,3 +701,37 @@ test "the warning is about the selected row" {
   expect player.warning(right).contains("for the Port")
   expect player.warning(down).contains("for the Car plant")
 }
+
+const build_keys = "↑↓ item  ←→ side  Enter buy  x sell"
+
+// Lets the clock run until this many minutes into the day, and returns what's beside the tabs.
+fn Player.notice_at(edit self, minutes: Int) -> Text {
+  if @app.is_paused { _ = @press(" ") }
+  while @app.game.now % clock.day < minutes { _ = @wait(30ms) }
+  @notice("")
+}
+
+test "while I'm short the figure follows my cash, and then the line of keys is back" {
+  var player = Player.new()
+  expect player.notice("2\r\r\r\r") == "You're $1,000 short"
+  expect player.notice_at(5) == "You're $1,012 short"
+  expect player.notice_at(17 * 60) == "You're $212 short"
+  expect player.notice_at(17 * 60 + 5) == build_keys and player.app.game.cash() == 1196
+}
+
+test "a refusal to sell a busy crane goes when a job ends, and doesn't come back" {
+  var player = Player.new()
+  expect player.notice("2\rm x") == "They're all busy. Let a job finish"
+  expect player.notice_at(30) == "They're all busy. Let a job finish"
+  expect player.notice_at(35) == build_keys
+  expect player.notice_at(40) == build_keys
+  expect player.notice("x") == "They're all busy. Let a job finish"
+}
+
+test "a refusal goes when I change side" {
+  var player = Player.after(1, "2" + down.repeat(3) + right + "\r")
+  expect player.notice(left + "x") == "You need your last siding (west)"
+  expect player.notice(left) == "You need your last siding (west)"
+  expect player.notice(right) == build_keys
+  expect player.notice(left) == build_keys
+}
