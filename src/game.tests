@@ -9,6 +9,18 @@ pub fn with_cash(seed: Int, cash: Int) -> Game {
   Game { ..Game.new(seed), today: Sheet.new(1, cash) }
 }
 
+// Gives the yard a second one of each thing that can be sold, and leaves it with this much cash.
+pub fn restock(edit game: Game, cash: Int) {
+  game.today.pay(:purchases, game.cash() - 9000)
+  for item in [Item.crane, :jacks, :engine, :siding] {
+    for side in Gauge.all {
+      if game.owned(item, side) == 1 { expect game.buy(item, side) }
+    }
+  }
+
+  game.today.pay(:purchases, game.cash() - cash)
+}
+
 pub fn with_sheet(page: Sheet) -> Game {
   Game { ..Game.new(0), sheets: [page], today: Sheet.new(2, page.cash()) }
 }

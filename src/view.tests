@@ -1,6 +1,8 @@
 // A Session runs the view with no terminal.
+import random
 import ./balance
 import ./cargo { Cargo }
+import ./game { Item }
 import ./gauge { Gauge }
 import ./offers { Customer }
 import ./sheet { Account }
@@ -703,6 +705,7 @@ test "the warning is about the selected row" {
 }
 
 const build_keys = "↑↓ item  ←→ side  Enter buy  x sell"
+const contract_keys = "↑↓ row  ←→ treatment  Enter sign"
 
 // Lets the clock run until this many minutes into the day, and returns what's beside the tabs.
 fn Player.notice_at(edit self, minutes: Int) -> Text {
@@ -734,4 +737,125 @@ test "a refusal goes when I change side" {
   expect player.notice(left) == "You need your last siding (west)"
   expect player.notice(right) == build_keys
   expect player.notice(left) == build_keys
+}
+
+// Whether every machine of the selected kind has a job that hasn't ended.
+fn are_all_busy(season: Game, item: Item, side: Gauge) -> Bool {
+  busy = season.yard.running.count(
+    work => work.ends > season.now and match work.job.task {
+      :transship => item is :crane
+      :swap_wheels => item is :jacks
+      :break_up | :fetch | :assemble => item is :engine and work.job.side == side
+      :adjust => false
+    }
+  )
+
+  item is :crane | :jacks | :engine and busy == season.owned(item, side)
+}
+
+// Every refusal that would be true of the selected row now, worked out from the rules in NOTES.md.
+fn true_refusals(state: App) -> List<Text> {
+  (season, item, side) = (state.game, Item.all[state.row], state.side)
+  contract = season.contracts.offered_on(season.today.day)
+  price = if state.tab is :build { item.price } else { contract?.offer.customer.bond else 0 }
+  name = if item.for_one_side { "{item.name} ({side.side})" } else { "{item.name}" }
+  standing = season.fleet.wagons.filter(wagon => wagon.is_on(side, :sidings))
+  uncrossed = standing.count(wagon => wagon.load?.origin == side)
+  places_left = 8 * (season.owned(:siding, side) - 1)
+  refusals: List<(Text, Bool)> = [
+    ("You're {dollars(price - season.cash())} short", season.cash() < price),
+    ("The season is over", season.status is not :playing),
+    ("You can't sell on the last day", season.today.day == 14),
+    ("Nobody buys wagons or wheel sets", item is :wheel_set | :wagon | :adjustable_wagon),
+    ("You need your last {name}", season.owned(item, side) == 1),
+    ("They're all busy. Let a job finish", are_all_busy(season, item, side)),
+    ("That side's wagons wouldn't fit", item is :siding and standing.size > places_left),
+    ("The loads there could jam the yard", item is :siding and uncrossed > places_left - 2),
+    ("There's no offer today", contract is none),
+    ("You've already signed this offer", contract?.stage is some(:open)),
+    ("Two contracts are open already", season.contracts.open().size == 2),
+  ]
+  refusals.filter(refusal => refusal.1).map(refusal => refusal.0)
+}
+
+// A notice without its figure.
+fn gist(notice: Str) -> Text {
+  if notice.ends_with(" short") { "short" } else { notice }
+}
+
+fn is_refusal(notice: Str) -> Bool {
+  not ["↑↓", "Bought: ", "Sold: ", "Signed, "].any(start => notice.starts_with(start))
+}
+
+// Checks that `before` has stayed if it should, and otherwise has given way to the line of keys.
+fn Player.check_notice(edit self, before: Str, should_go: Bool) -> Text {
+  expected: Text? = if should_go {
+    none
+  } else if is_refusal(before) {
+    true_refusals(@app).first_where(refusal => gist(refusal) == gist(before))
+  } else {
+    before
+  }
+
+  shown = @notice("")
+  expect shown == (expected else if @app.tab is :build { build_keys } else { contract_keys })
+  shown
+}
+
+// Tries to buy, sell or sign at random, and after each try watches the notice as the clock runs and
+// the arrows are pressed. Returns the refusals that went as the clock ran, with their tabs.
+fn watch_refusals(seed: Int, days: Int) -> Set<Text> {
+  var player = Player.after(seed, ""), rng = random.new(seed), lapsed = Set<Text>()
+  while player.app.game.today.day <= days and player.app.game.status is :playing {
+    if rng.below(3) == 0 {
+      game.restock(edit player.app.game, 1000 * rng.below(4) - rng.below(100))
+      for side in Gauge.all { player.app.game.keep_empties(side, rng.below(3)) }
+    }
+
+    row = "2" + down.repeat([0, 0, 1, 2, 3, 3, 3, 4, 6][rng.below(9)])
+    keys = [row + left + "x", row + right + "x", row + "\r", "4\r"]
+    var notice = player.notice(keys[rng.below(keys.size)])
+    if is_refusal(notice) { expect true_refusals(player.app).has(notice) }
+    for _ in 0..rng.below(30) {
+      before = copy notice
+      if rng.below(30) == 0 {
+        side = player.app.side
+        _ = player.press(if rng.below(2) == 0 { left } else { right })
+        notice = player.check_notice(before, is_refusal(before) and player.app.side != side)
+        continue
+      }
+
+      player.app.tick()
+      is_midnight = player.app.screen is :sheet(_)
+      if is_midnight { _ = player.press(" ") }
+      notice = player.check_notice(before, is_midnight)
+      if gist(notice) != gist(before) and not is_midnight {
+        lapsed.add("{player.app.tab.title}: {gist(before)}")
+      }
+
+      if player.app.game.status is not :playing { break }
+    }
+  }
+
+  lapsed
+}
+
+test "a refusal stays for just as long as it's true, figure and all, and other notices stay" (
+  seed: Int,
+) {
+  set_time_limit(120s)
+  _ = watch_refusals(seed, 5)
+}
+
+test "those random players see each kind of refusal stop being true" {
+  set_time_limit(120s)
+  var lapsed = Set<Text>()
+  for seed in 1..=3 { lapsed.add_all(watch_refusals(seed, 14)) }
+  expect lapsed.keys().sorted() == [
+    "Build: That side's wagons wouldn't fit",
+    "Build: The loads there could jam the yard",
+    "Build: They're all busy. Let a job finish",
+    "Build: short",
+    "Contracts: short",
+  ]
 }
