@@ -18,6 +18,7 @@ None.
 12. A sale takes away just one of what I chose, and pays exactly half its price. One that's refused changes nothing.
 13. If I sell nothing, selling changes no shipment, wait or dollar.
 14. In a window of any size, q alone never ends the game.
+15. A refusal that's on the screen is true at that moment, figure and all.
 
 ## Other rules
 - A game is a season of 14 days, judged by the cash that's left. $15,000, $35,000, $55,000 and $75,000 each earn a star.
@@ -47,6 +48,7 @@ None.
 - Purchases arrive at once. There's one gauge changer, which can't be sold, and no more can be built.
 - A job's handling and a crane's damage are paid as the job starts. Upkeep is paid at midnight, in full even for what was bought that day. A yard that then owes more than $1,000 is closed.
 - The "Waiting for" line shows as many whole causes as fit, commonest first, and then says how many more there are.
+- A refusal to buy, sell or sign gives way to the line of keys as soon as its own reason stops being true, even if another now applies, or when I change side. It doesn't come back by itself. While I'm short, its figure follows my cash. Any notice goes when I move the cursor, open a tab or a sheet comes up.
 - The game pauses at midnight, and waits while a page or the quit question is open, or the window is too small.
 - q asks first, and says that the season isn't saved. y quits, and n or Esc plays on. A window that's too small shows as much of the question as fits, and it stays open if the window changes size. Ctrl-C quits at once.
 

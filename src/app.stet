@@ -1,9 +1,9 @@
 // The state of the interface around a game. This module knows nothing about the screen.
 import ./cargo { Cargo, Treatment }
 import ./fleet { Kind }
-import ./format { dollars }
 import ./game { Game, Item }
 import ./gauge { Gauge }
+import ./notice { Notice }
 import ./offers { OfferDay }
 
 // `period` is the real time that one step of the game takes.
@@ -41,7 +41,7 @@ pub data App {
   row: Size = 0,
   contract: OfferDay? = none,  // The Contracts tab's rows come and go, so it's chosen by its day.
   side: Gauge = :standard,     // Where the next purchase or sale is made.
-  notice: Text = "",
+  notice: Notice? = none,
   screen: Screen = :help,
   is_confirming_quit: Bool = false,
 }
@@ -52,9 +52,14 @@ pub fn App.is_running(self) -> Bool {
   not @is_paused and not @is_confirming_quit and @game.status is :playing
 }
 
+pub fn App.notice_text(self) -> Text? { (try @notice).text(@game) }
+
 pub fn App.tick(edit self) {
   day = @game.today.day
   @game.tick()
+
+  // A refusal that has stopped being true mustn't come back if its reason does.
+  if @notice_text() is none { @notice = none }
   if @game.today.day != day { @open_last_sheet() }
 }
 
@@ -66,9 +71,9 @@ pub fn App.finish_day(edit self) {
 // The game stays paused afterward, so that the player can act on what the sheet says.
 pub fn App.open_last_sheet(edit self) {
   if @game.sheets.is_empty() {
-    @notice = "The first sheet comes at midnight"
+    @notice = :message("The first sheet comes at midnight")
   } else {
-    (@screen, @is_paused, @notice) = (:sheet(@game.sheets.size - 1), true, "")
+    (@screen, @is_paused, @notice) = (:sheet(@game.sheets.size - 1), true, none)
   }
 }
 
@@ -80,7 +85,7 @@ pub fn App.change_speed(edit self, by: Int) {
   if Speed.all.get(Int(@speed) + by) is some(speed) { @speed = speed }
 }
 
-pub fn App.open_tab(edit self, tab: Tab) { (@tab, @row, @contract, @notice) = (tab, 0, none, "") }
+pub fn App.open_tab(edit self, tab: Tab) { (@tab, @row, @contract, @notice) = (tab, 0, none, none) }
 
 // The open contract that the cursor is on. Otherwise it's on today's offer.
 pub fn App.selected_contract(self) -> OfferDay? {
@@ -91,7 +96,7 @@ fn App.move_in_contracts(edit self, by: Int) {
   var rows: List<OfferDay?> = [none]
   for open in @game.contracts.open() { rows.push(open.offer.day) }
   row = rows.find(@selected_contract()) else panic("the cursor is on one of the rows")
-  (@contract, @notice) = (rows[(row + by).floor_mod(rows.size)], "")
+  (@contract, @notice) = (rows[(row + by).floor_mod(rows.size)], none)
 }
 
 pub fn App.move_row(edit self, by: Int) {
@@ -102,11 +107,17 @@ pub fn App.move_row(edit self, by: Int) {
     :contracts => return @move_in_contracts(by)
   }
 
-  (@row, @notice) = ((@row + by).floor_mod(rows), "")
+  (@row, @notice) = ((@row + by).floor_mod(rows), none)
 }
 
 fn next_treatment(treatment: Treatment, by: Int) -> Treatment {
   Treatment.all[(Int(treatment) + by).floor_mod(Treatment.all.size)]
+}
+
+// Changing side takes a refusal away.
+fn App.choose_side(edit self, side: Gauge) {
+  if side != @side and @notice is not some(:message(_)) { @notice = none }
+  @side = side
 }
 
 // Changes the selected row. `by` is -1 for the left arrow, and 1 for the right.
@@ -116,7 +127,7 @@ pub fn App.change_row(edit self, by: Int) {
       cargo = Cargo.all[@row]
       @game.assign(cargo, next_treatment(@game.yard.plan.of(cargo), by))
     }
-    :build => @side = if by < 0 { :standard } else { :broad }
+    :build => @choose_side(if by < 0 { :standard } else { :broad })
     :empties => match standing_orders[@row] {
       :keep(side) => if Size.of(@game.yard.empties.keep.on(side) + by) is some(count) {
         @game.keep_empties(side, count)
@@ -129,60 +140,30 @@ pub fn App.change_row(edit self, by: Int) {
   }
 }
 
-fn App.side_suffix(self, item: Item) -> Text {
-  if item.for_one_side { " ({@side.side})" } else { "" }
-}
-
 pub fn App.buy_selected(edit self) {
   require @tab is :build
 
   item = Item.all[@row]
-  @notice = if @game.buy(item, @side) {
-    "Bought: {item.title.lower_ascii()}{@side_suffix(item)}"
-  } else if @game.status is :playing {
-    "You're {dollars(item.price - @game.cash())} short"
-  } else {
-    "The season is over"
-  }
+  @notice = if @game.buy(item, @side) { notice.bought(item, @side) } else { :not_bought(item) }
 }
 
 pub fn App.sell_selected(edit self) {
   require @tab is :build
 
   item = Item.all[@row]
-
-  // A notice has 35 columns, which is too few for an engine's full title.
-  title: Text = if item is :engine { "engine" } else { item.title.lower_ascii() }
-  name = title + @side_suffix(item)
-  @game.sell(item, @side) catch refusal {
-    @notice = match refusal {
-      :season_over => "The season is over"
-      :last_day => "You can't sell on the last day"
-      :no_buyer => "Nobody buys wagons or wheel sets"
-      :last_one => "You need your last {name}"
-      :all_busy => "They're all busy. Let a job finish"
-      :no_room => "That side's wagons wouldn't fit"
-      :could_jam => "The loads there could jam the yard"
-    }
-
+  @game.sell(item, @side) catch reason {
+    @notice = :not_sold(item, @side, reason)
     return
   }
 
-  @notice = "Sold: {name} for {dollars(item.sale_price())}"
+  @notice = notice.sold(item, @side)
 }
 
 pub fn App.sign_offer(edit self) {
-  @game.sign() catch refusal {
-    @notice = match refusal {
-      :season_over => "The season is over"
-      :no_offer => "There's no offer today"
-      :already_signed => "You've already signed this offer"
-      :too_many_open => "Two contracts are open already"
-      :short(missing) => "You're {dollars(missing)} short"
-    }
-
+  @game.sign() catch _ {
+    @notice = :not_signed
     return
   }
 
-  @notice = "Signed, and the bond is paid"
+  @notice = :message("Signed, and the bond is paid")
 }

@@ -35,6 +35,15 @@ pub table Item     | title: Str         | price: Int | upkeep: Int | for_one_sid
 
 pub fn Item.sale_price(self) -> Int { @price / 2 }
 
+fn Item.machine(self, side: Gauge) -> Machine? {
+  match self {
+    :crane => :crane
+    :jacks => :jacks
+    :engine => :engine(side)
+    :siding | :wheel_set | :wagon | :adjustable_wagon => none
+  }
+}
+
 pub table running_cost(task: Task) -> Int {
   :break_up or :assemble => 1
   :fetch                 => 6
@@ -79,9 +88,7 @@ pub type Game {
     if (old @contracts).are_all_unsigned() { @contracts.are_all_unsigned() }
   }
   // Machines and sidings come and go only when I buy or sell them.
-  claim every method except [buy, sell, give_up_machine, give_up_siding] {
-    @yard.equipment == old @yard.equipment
-  }
+  claim every method except [buy, sell] { @yard.equipment == old @yard.equipment }
   // No sidings are overfull. Fleet has the same rule for the other tracks.
   claim @yard.has_room_for(@fleet)
   // No wagon leaves the yard while a machine is working on it.
@@ -206,6 +213,19 @@ spec fn is_delivery(
 // Why an item can't be sold. If several apply, the first is given.
 pub type SaleRefusal = season_over | last_day | no_buyer | last_one | all_busy | no_room | could_jam
 
+// Whether one reason is true now, even if an earlier one is too.
+pub fn Game.prevents_sale(self, reason: SaleRefusal, item: Item, side: Gauge) -> Bool {
+  match reason {
+    :season_over => @status is not :playing
+    :last_day => @today.day == trade.season_days
+    :no_buyer => item is :wheel_set | :wagon | :adjustable_wagon
+    :last_one => @owned(item, side) <= 1
+    :all_busy => item.machine(side) is some(machine) and not @yard.can_spare(machine, @now)
+    :no_room => item is :siding and not @yard.can_spare_siding(@fleet, side)
+    :could_jam => item is :siding and @yard.could_jam_without_siding(@fleet, side)
+  }
+}
+
 // Sells one of an item for half its price. If it fails, it changes nothing.
 pub fn Game.sell(edit self, item: Item, side: Gauge) {
   claim succeeds == (old self).may_sell(item, side)
@@ -241,14 +261,14 @@ pub fn Game.sell(edit self, item: Item, side: Gauge) {
 
   claim @fleet.differs_only_in_spots(old @fleet)
 
-  if @status is not :playing { fail SaleRefusal.season_over }
-  if @today.day == trade.season_days { fail SaleRefusal.last_day }
-  match item {
-    :crane => @give_up_machine(:crane)
-    :jacks => @give_up_machine(:jacks)
-    :engine => @give_up_machine(:engine(side))
-    :siding => @give_up_siding(side)
-    :wheel_set | :wagon | :adjustable_wagon => fail SaleRefusal.no_buyer
+  if SaleRefusal.all.first_where(reason => @prevents_sale(reason, item, side)) is some(first) {
+    fail first
+  }
+
+  if item.machine(side) is some(machine) {
+    @yard.remove_machine(machine, @now)
+  } else {
+    @yard.remove_siding(edit @fleet, side)
   }
 
   @today.pay(:purchases, -item.sale_price())
@@ -267,25 +287,21 @@ spec fn Game.may_sell(self, item: Item, side: Gauge) -> Bool {
   }
 }
 
-fn Game.give_up_machine(edit self, machine: Machine) {
-  if @yard.equipment.count(machine) <= 1 { fail SaleRefusal.last_one }
-  if not @yard.can_spare(machine, @now) { fail SaleRefusal.all_busy }
-  @yard.remove_machine(machine, @now)
-}
-
-fn Game.give_up_siding(edit self, side: Gauge) {
-  if @yard.equipment.sidings.on(side) <= 1 { fail SaleRefusal.last_one }
-  if not @yard.can_spare_siding(@fleet, side) { fail SaleRefusal.no_room }
-  if @yard.could_jam_without_siding(@fleet, side) { fail SaleRefusal.could_jam }
-  @yard.remove_siding(edit @fleet, side)
-}
-
 pub fn Game.assign(edit self, cargo: Cargo, treatment: Treatment) {
   @yard.plan.assign(cargo, treatment)
 }
 
 // Why today's offer can't be signed. `short` has the dollars that are missing.
 pub type Refusal = season_over | no_offer | already_signed | too_many_open | short(Int)
+
+pub fn Game.refusal_to_sign(self) -> Refusal? {
+  if @status is not :playing { return :season_over }
+  contract = @contracts.offered_on(@today.day) else return :no_offer
+  bond = contract.offer.customer.bond
+  if contract.stage is not :unsigned { return :already_signed }
+  if @contracts.open().size >= contracts.max_open { return :too_many_open }
+  if @cash() < bond { :short(bond - @cash()) } else { none }
+}
 
 // Signs today's offer, and takes its bond. If it fails, it changes nothing.
 pub fn Game.sign(edit self) {
@@ -302,13 +318,9 @@ pub fn Game.sign(edit self) {
       })
   }
 
-  if @status is not :playing { fail Refusal.season_over }
-  contract = @contracts.offered_on(@today.day) else fail Refusal.no_offer
-  (day, customer) = (contract.offer.day, contract.offer.customer)
-  if contract.stage is not :unsigned { fail Refusal.already_signed }
-  if @contracts.open().size >= contracts.max_open { fail Refusal.too_many_open }
-  if @cash() < customer.bond { fail Refusal.short(customer.bond - @cash()) }
-
+  if @refusal_to_sign() is some(refusal) { fail refusal }
+  offer = @contracts.all[@today.day - 1].offer
+  (day, customer) = (offer.day, offer.customer)
   @today.pay(:contracts, customer.bond)
   @contracts.sign(day)
   @yard.plan.assign_contract(day, @yard.plan.of(customer.cargo))

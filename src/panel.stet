@@ -56,10 +56,10 @@ fn tab_bar(state: App) {
     style: Style { reverse: tab == state.tab, bold: true },
   })
 
-  hint = if state.notice.is_empty() {
-    Run { text: keys(state.tab), style: dim }
+  hint = if state.notice_text() is some(text) {
+    Run { text, style: Style { bold: true } }
   } else {
-    Run { text: state.notice, style: Style { bold: true } }
+    Run { text: keys(state.tab), style: dim }
   }
 
   line(titles + [Run { text: "   " }, hint])

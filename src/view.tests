@@ -739,6 +739,15 @@ test "a refusal goes when I change side" {
   expect player.notice(left) == build_keys
 }
 
+test "a refusal stays while its own reason is true, even once an earlier one is too" {
+  var player = Player.new()
+  player.app.game = game.with_stuck_loads(7, 0)
+  expect player.notice("2" + down.repeat(3) + "x") == "The loads there could jam the yard"
+  player.app.game.keep_empties(:standard, 2)
+  expect player.notice_at(9 * 60) == "The loads there could jam the yard"
+  expect player.notice("x") == "That side's wagons wouldn't fit"
+}
+
 // Whether every machine of the selected kind has a job that hasn't ended.
 fn are_all_busy(season: Game, item: Item, side: Gauge) -> Bool {
   busy = season.yard.running.count(
