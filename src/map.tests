@@ -1,4 +1,4 @@
-import ./game { with_cash, with_orders }
+import ./game { Item, with_cash, with_orders }
 import ./offers { Offer }
 import ./shipment { Shipment, Shortage }
 
@@ -194,4 +194,31 @@ test "a contract's load is drawn with a small letter" {
   var season = with_orders([usual, Shipment { ..usual, contract }])
   while season.now < 60 { season.tick() }
   expect drawn(season).contains("[F>[f>")
+}
+
+fn Game.buy_until(edit self, count: Size, item: Item, side: Gauge) {
+  for _ in @owned(item, side)..count { expect @buy(item, side) }
+}
+
+test "100 engines and 1,000 wheel sets are shown whole, and clear of what they count" {
+  var season = with_cash(1, 1_000_000)
+  for side in Gauge.all {
+    season.buy_until(100, :engine, side)
+    season.buy_until(1000, :wheel_set, side)
+  }
+
+  screen = drawn(season)
+  expect screen.lines()[4].starts_with("100 eng. ") and screen.lines()[4].ends_with(" 100 eng.")
+  expect screen.lines()[4].count("█") == 8
+  expect screen.lines()[12]
+    == "Wheels oooooooooooooooooo 1000 │                ║ 1000 oooooooooooooooooo Wheels"
+}
+
+test "a new season's map shows its stock" {
+  lines = drawn(Game.new(1)).lines().map(line => "{line}")
+  expect [lines[1], lines[4], lines[12]] == [
+    "Depot  ■■■■■■■■■■■■■■■■■◆◆  22 │                ║ 22  ◆◆■■■■■■■■■■■■■■■■■  Depot",
+    "Shunt  ──────────█▄────────────├─── changer ════╣════════════▄█══════════  Shunt",
+    "Wheels              oooooo   6 │                ║ 6   oooooo              Wheels",
+  ]
 }
