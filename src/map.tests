@@ -222,3 +222,51 @@ test "a new season's map shows its stock" {
     "Wheels              oooooo   6 │                ║ 6   oooooo              Wheels",
   ]
 }
+
+// Every word on the map that has a digit in it has to be just one of the yard's counts.
+fn check_counts(season: Game) {
+  var counts = List<Int>()
+  for side in Gauge.all {
+    counts.extend([season.fleet.count_on(side, :depot), season.owned(:wheel_set, side)])
+    if season.owned(:engine, side) > 4 { counts.push(season.owned(:engine, side)) }
+    if season.owned(:siding, side) > 5 {
+      counts.push(season.owned(:siding, side) - 4)
+      counts.push(
+        season.fleet.wagons.count(wagon => wagon.is_on(side, :sidings) and wagon.spot >= 32)
+      )
+    }
+  }
+
+  machines = 1 + season.owned(:crane, :standard) + season.owned(:jacks, :standard)
+  if machines > 12 { counts.push(machines - 11) }
+  screen = drawn(season)
+  figures = screen.words().filter(word => word.bytes.any(byte => byte.is_digit()))
+  expect figures.map(word => "{word}").sorted() == counts.map(count => "{count}").sorted()
+}
+
+// This is more than all of a season's fees and bonuses.
+const fortune = 250_000
+type Spending = Int where 0 <= it <= fortune
+
+test "whatever I buy, each count on the map is whole and stands clear" (
+  purchases: [(Item, Gauge, Spending); 3],
+) {
+  set_time_limit(120s)
+  var season = with_cash(1, 4 * fortune)
+  for (item, side, spending) in purchases {
+    season.buy_until(season.owned(item, side) + spending / item.price, item, side)
+    check_counts(season)
+    season.tick()
+    check_counts(season)
+  }
+}
+
+test "each count stays whole and clear as it gains a digit, up to all that a season can buy" {
+  (item, side) = (each(Item.all), each(Gauge.all))
+  var season = with_cash(1, fortune)
+  for count in [9, 10, 99, 100, 999, 1000, fortune / item.price] {
+    if count > fortune / item.price { continue }
+    season.buy_until(count, item, side)
+    check_counts(season)
+  }
+}
