@@ -33,6 +33,7 @@ None.
 - A load that's ready to leave its country or the yard waits for the next train on that side. While a train is held at the signal, its loads and those waiting to follow it are blamed on the arrival track.
 - A side's last two places are kept. The last free place in its sidings is for a wagon that has crossed, loaded or empty, and the one before it for such a wagon or for an empty that's fetched. If the sidings are full, and no load in them has crossed, an empty is sent home, whatever the number to keep. So the two sides can't lock each other up over siding space. For lack of wheels or empties, both can still stand for many hours.
 - When a side has only one or two free places, counting any sidings that don't fit on the screen, each one that's on the screen is drawn as "-x-". A place that's held for a job is drawn as "···". The help page explains both.
+- On either side of the map, each count is whole, with a space between it and its pile or track, for as many as a season's cash can buy.
 - A train has at most 8 wagons, and leaves on an even hour or when it's full, if its line is clear. The journey takes an hour. An arriving train waits at the signal until the arrival track is empty.
 - A train that has reached the signal shows all of its wagons, and the signal is red if it's held.
 - A shipment is delivered when its train reaches the other country. Its wagon stays there, and is free two hours later.

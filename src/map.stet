@@ -11,6 +11,7 @@ import ./yard { Work }
 
 const label_width = 7
 const wagon_width = 3
+const engine_width = 2
 const track_width = train_length * wagon_width
 const signal_and_engine_width = 3
 const border_width = 16
@@ -70,9 +71,11 @@ fn picture(game: Game, wagon: Wagon) -> tui.Run {
 // alike.
 type Strip { side: Gauge, label: Text, cells: Frame }
 
-// `overhang` adds columns at the far end, which are taken from the margin beside the label.
+// `overhang` adds columns at the far end, which are taken from the margin beside the label. A long
+// label takes columns away, so that there's always a space after it.
 fn Strip.blank(side: Gauge, label: Str, overhang: Size = 0) -> Strip {
-  Strip { side, label, cells: Frame.new((track_width + overhang, 1)) }
+  columns = min(track_width + overhang, west_ladder - label.size - 1)
+  Strip { side, label, cells: Frame.new((columns, 1)) }
 }
 
 fn Strip.track(side: Gauge, label: Str, overhang: Size = 0) -> Strip {
@@ -153,8 +156,9 @@ fn engines(game: Game, side: Gauge) -> Strip {
   count = game.yard.equipment.engines.on(side)
   shown = min(count, 4)
   var strip = Strip.track(side, if count > shown { "{count} eng." } else { "Shunt" })
+  last_start = strip.cells.columns - wagon_width - engine_width
   for unit in 0..shown {
-    (start, run) = (unit * track_width / shown, track_width / shown - 6)
+    (start, run) = (min(unit * track_width / shown, last_start), track_width / shown - 6)
     if game.yard.work_of(:engine(side), unit) is some(work) {
       is_leaving = work.job.task is :assemble
       moved = progress(game, work, run)
@@ -169,11 +173,12 @@ fn engines(game: Game, side: Gauge) -> Strip {
   strip
 }
 
-// A count and a heap, which is cut off at the strip's end.
+// A count, a space and a heap, which is cut off at the strip's end. Heaps line up below 1,000.
 fn pile(side: Gauge, label: Str, count: Size, heap: Str) -> Strip {
   var strip = Strip.blank(side, label)
-  strip.put(1, "{count}", if count == 0 { Style { color: :red, bold: true } } else { Style {} })
-  strip.put(5, heap, Style { color: side_color(side) })
+  figure = "{count}"
+  strip.put(1, figure, if count == 0 { Style { color: :red, bold: true } } else { Style {} })
+  strip.put(2 + max(figure.size, 3), heap, Style { color: side_color(side) })
   strip
 }
 
