@@ -1,6 +1,6 @@
 // Types into the built program, PROGRAM, on a terminal of its own, and checks what it draws.
 // It buys and sells a crane, signs a contract, runs the clock, and then leaves the yard to itself
-// until the season ends.
+// until the season ends. Last, it quits from a window that's too small.
 import exec
 import net
 import settings
@@ -41,7 +41,11 @@ fn main() {
   wait_for(terminal, edit screen, "The season is over")
   terminal.add("s".bytes)
   wait_for(terminal, edit screen, "r play again")
-  terminal.add("qy".bytes)
+  :done = Exec.resize(terminal, 24, 79) else panic("the window can't be resized")
+  wait_for(terminal, edit screen, "needs 80 columns")
+  terminal.add("q".bytes)
+  wait_for(terminal, edit screen, "The season isn't saved")
+  terminal.add("y".bytes)
 
   // Read to the end, since it can't end while the terminal's buffer is full.
   while tasks.limit_waits(10s, () => terminal.next()) is not none {}
