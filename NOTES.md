@@ -1,8 +1,5 @@
 # Notes
 
-## Open questions
-None.
-
 ## Rules that must always hold
 1. A wagon never enters track that its wheels don't fit.
 2. The number of wheel sets of each width changes only when I buy some.
@@ -13,31 +10,28 @@ None.
 7. I can't buy anything or post a bond with money that I don't have, and the sheet accounts for every change in my cash. This limits purchases and bonds only: handling, damage, fines and upkeep may overdraw me.
 8. A hold-up on the sheet is something that loads really waited for that day, for just the time shown, and nothing else that counts was waited for longer.
 9. A contract is settled at most once. It pays just its bond and bonus, and only if no more of its loads missed than it allows.
-10. If I sign nothing, contracts change no shipment, wait or dollar.
-11. Every screen fits 80 by 24, with no figure cut off or run into the next.
-12. A sale takes away just one of what I chose, and pays exactly half its price. One that's refused changes nothing.
-13. If I sell nothing, selling changes no shipment, wait or dollar.
-14. In a window of any size, q alone never ends the game.
-15. A refusal that's on the screen is true at that moment, figure and all.
+10. Every screen fits 80 by 24, with no figure cut off or run into what's beside it. That includes each count on the map, for as many as a season's cash can buy.
+11. A sale takes away just one of what I chose, and pays exactly half its price.
+12. In a window of any size, q alone never ends the game. It asks first, and says that the season isn't saved: y quits, and n or Esc plays on. The clock waits for the answer, the question outlasts a change of size, and a window that's too small shows as much of it as fits. Ctrl-C quits at once.
+13. A refusal to buy, sell or sign changes nothing, and is true for as long as it's on the screen, figure and all.
+    - It gives the first reason that applies, beginning with the season being over. For a purchase, the other is that I lack the cash.
+    - For a sale, the others are: it's day 14, it's a wagon or a wheel set, it's my last (for an engine or a siding, on that side), all such machines are busy, the side's wagons wouldn't fit, its loads that have yet to cross would need a kept place.
+    - For signing, they are: there's no offer, I've signed it, two contracts are open, I lack the cash.
+    - It gives way to the line of keys as soon as its own reason stops being true, even if another now applies, or when I change side. It doesn't come back by itself.
 
 ## Other rules
 - A game is a season of 14 days, judged by the cash that's left. $15,000, $35,000, $55,000 and $75,000 each earn a star.
-- The most urgent job is the one whose shipment is due first. Moving an empty wagon has no deadline, so it comes after every shipment.
+- The most urgent job is the one whose shipment is due first, and a tie goes to the wagon that was bought first. Moving an empty wagon has no deadline, so it comes after every shipment.
 - Each wagon stands on one wheel set. Adjustable sets have no one width, so they're counted as a third kind, which also changes only by purchase.
-- Jobs for shipments that are due at the same time start in the order that their wagons were bought. A job that has started is never interrupted.
 - Of the jobs for empties, taking them off an arrived train comes first, oldest wagon first. Then the west's go before the east's, and on each side those for ordinary wagons go before those for adjustable ones, whatever their age. For one kind on one side, sending a wagon across comes before sending one home or fetching one.
 - The newest empty is the one that's sent home. The oldest is the one that's loaded, fetched or sent across.
-- A job takes its parts and its new place as it starts, and gives up the old ones at once. Its machine and its wagons aren't available until it ends.
-- A swap's old wheel set is available as the swap starts, even to other jacks.
+- A job takes its parts and its new place as it starts, and gives up the old ones at once, so other jacks can have a swap's old wheel set straight away. It's never interrupted, and its machine and its wagons aren't available until it ends.
 - A job that lacks several things is blamed on parts first, then space, and then machines.
 - A load that's ready to leave its country or the yard waits for the next train on that side. While a train is held at the signal, its loads and those waiting to follow it are blamed on the arrival track.
-- A side's last two places are kept. The last free place in its sidings is for a wagon that has crossed, loaded or empty, and the one before it for such a wagon or for an empty that's fetched. If the sidings are full, and no load in them has crossed, an empty is sent home, whatever the number to keep. So the two sides can't lock each other up over siding space. For lack of wheels or empties, both can still stand for many hours.
-- When a side has only one or two free places, counting any sidings that don't fit on the screen, each one that's on the screen is drawn as "-x-". A place that's held for a job is drawn as "···". The help page explains both.
-- On either side of the map, each count is whole, with a space between it and its pile or track, for as many as a season's cash can buy.
-- A train has at most 8 wagons, and leaves on an even hour or when it's full, if its line is clear. The journey takes an hour. An arriving train waits at the signal until the arrival track is empty.
-- A train that has reached the signal shows all of its wagons, and the signal is red if it's held.
+- A side's last two free places are kept, so that the two sides can't lock each other up over siding space. For lack of wheels or empties, both can still stand for many hours. The last place is for a wagon that has crossed, loaded or empty, and the one before it for such a wagon or for an empty that's fetched. If the sidings are full, and no load in them has crossed, an empty is sent home, whatever the number to keep. The map marks them only when a side has just one or two free, counting any sidings that don't fit on the screen.
+- A train has at most 8 wagons, and leaves on an even hour or when it's full, if its line is clear. The journey takes an hour. An arriving train waits at the signal until the arrival track is empty. There it shows all of its wagons, and the signal is red if it's held.
 - A shipment is delivered when its train reaches the other country. Its wagon stays there, and is free two hours later.
-- A depot's wagons go to the orders that are due first. The yard fetches only those that no order is waiting for.
+- A depot's wagons go to the orders that are due first, and of loads that are ordered and due together, to the earlier contract's. The yard fetches only the wagons that no order is waiting for.
 - A late delivery pays half of its fee. A shipment that's a day late is lost to the road, which earns nothing and costs half of its fee, unless it's on its last train. If a machine is working on it, that job ends first.
 - Shipments that are open at the season's end are neither paid nor fined, even if they're overdue.
 - The sheet also lists shipments that are overdue and still on their way.
@@ -49,15 +43,14 @@ None.
 - Purchases arrive at once. There's one gauge changer, which can't be sold, and no more can be built.
 - A job's handling and a crane's damage are paid as the job starts. Upkeep is paid at midnight, in full even for what was bought that day. A yard that then owes more than $1,000 is closed.
 - The "Waiting for" line shows as many whole causes as fit, commonest first, and then says how many more there are.
-- A refusal to buy, sell or sign gives way to the line of keys as soon as its own reason stops being true, even if another now applies, or when I change side. It doesn't come back by itself. While I'm short, its figure follows my cash. Any notice goes when I move the cursor, open a tab or a sheet comes up.
-- The game pauses at midnight, and waits while a page or the quit question is open, or the window is too small.
-- q asks first, and says that the season isn't saved. y quits, and n or Esc plays on. A window that's too small shows as much of the question as fits, and it stays open if the window changes size. Ctrl-C quits at once.
+- Any notice goes when I move the cursor or open a tab, or when a sheet comes up.
+- The game pauses at midnight, and waits while a page is open or the window is too small.
+- The help explains the map's marks for kept and held places. Its second page, which "?" opens directly from the Contracts tab, explains contracts, and says that the bank doesn't count a bond as cash.
 
 ### Selling
 - In Build, x sells one of the selected item for half its price: a crane for $500, jacks for $200, a shunting engine for $350, or a siding for $150. An engine or a siding is sold on the chosen side.
 - It leaves the yard and the map at once, and I have the cash at once, even if I'm overdrawn. The money goes in the Purchases account, which may be above zero.
 - What I've sold costs no upkeep that night, and counts toward the Busy figures only while I had it.
-- A refusal gives the first of these reasons: the season is over, it's day 14, it's a wagon or a wheel set, it's my last (for an engine or a siding, on that side), all such machines are busy, the side's wagons wouldn't fit, its loads that have yet to cross would need a kept place.
 - A sale that can't be made now is refused, and never waits. Machines are all busy when every one of that kind (for engines, on that side) is in the middle of a job. A side's wagons include the places that are held for jobs.
 - The machine that goes is an idle one, or else one whose job ends at the time on the clock. The wagons in a sold siding move to free places in the others, at once and for nothing.
 - The notice reads like "Sold: siding (east) for $150". A shunting engine is just "engine" there, so that the figure fits.
@@ -73,9 +66,8 @@ None.
   | Refinery | Oil | 12 | 7h | 2 | $2,000 | $3,000 |
   | Mill | Grain | 36 | 10h | 4 | $2,000 | $4,000 |
 
-- Signing today's offer takes its bond, and can't be canceled. A refusal gives the first of these reasons: the season is over, there's no offer, I've signed it, two contracts are open, I lack the cash.
+- A contract that I've signed can't be canceled.
 - A contract orders its loads on the three days after signing, evenly spaced from 00:00, on top of the usual trade. They're due within its hours. Fees, damage, fines, urgency and the road apply as to any shipment.
-- Of loads that are ordered and due together, the earlier contract's gets a wagon first.
 - Each contract has its own treatment, which begins as its cargo's. From then on only the arrows on its row change it, at once. Loads that outlast their contract keep its last treatment.
 - A miss is a load that arrived late, was lost or is overdue, and each counts once. A load that's due at midnight isn't overdue on that night's sheet.
 - At midnight, before the bank looks at my cash, every open contract is judged. With more misses than allowed, it's broken: the bond is gone and it orders no more, but loads that it has ordered still travel, and are paid or fined. Otherwise, if all its loads have arrived or missed, it's kept, and pays the bond and the bonus. Otherwise it stays open.
@@ -86,4 +78,3 @@ None.
 - The map draws a contract's loads with a small letter, as "[f>". The sheet numbers them by day of signing and order, as #1/7.
 - "Net loads" in Empties counts the day's contract loads under their own treatment. The Cargo forecast leaves them out.
 - The sheet's Contracts account has the bonds and bonuses. The sheet has a line for each contract judged that night, with its outcome, loads on time and misses as they were then. Its outlook names the present day's offer, even on an earlier day's sheet.
-- Help explains contracts on a second page, which "?" opens directly from the Contracts tab. That page says that the bank doesn't count a bond as cash.
