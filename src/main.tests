@@ -11,6 +11,14 @@ with Env = FakeEnv.new(),
   Stdout, Console = FakeStdout.new(),
   Terminal = FakeTerminal.new()
 
+// Only the cells that change are written, so a word on the screen may be in pieces in the output.
+fn last_screen() -> Text {
+  leave_full_screen = "\x1b[?1049l"
+  var screen = tui.Pane.new(80, 24, 0)
+  _ = screen.push(Stdout.out.cut_bytes(leave_full_screen).0)
+  screen.frame(0).text()
+}
+
 test "q quits, and the terminal is put back" {
   // If the q were lost, the program would rightly keep running.
   run_as_written()
@@ -53,12 +61,22 @@ test "--seed chooses the season" {
   expect main() == 0 and Stdout.out.contains("season 7.")
 }
 
-// Only the cells that change are written, so a word on the screen may be in pieces in the output.
-fn last_screen() -> Text {
-  leave_full_screen = "\x1b[?1049l"
-  var screen = tui.Pane.new(80, 24, 0)
-  _ = screen.push(Stdout.out.cut_bytes(leave_full_screen).0)
-  screen.frame(0).text()
+test "the smallest and the largest seed each start a season" {
+  run_as_written()
+  Env.arguments = ["--seed", each("0", "4294967295")]
+  Stdin.after(1s, " ")
+  Stdin.after(2s, "qy")
+  expect main() == 0 and last_screen().contains("Day 1 of 14")
+}
+
+test "any other seed is refused, with the reason" {
+  (seed, reason) = each(
+    ("-1", "--seed must be from 0 to 4294967295"),
+    ("4294967296", "--seed must be from 0 to 4294967295"),
+    ("x", "--seed has to be an integer"),
+  )
+  Env.arguments = ["--seed", seed]
+  expect main() == 2 and Log.lines.any(line => line.contains(reason))
 }
 
 test "Esc and a key right behind it are two keys" {

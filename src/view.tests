@@ -868,3 +868,77 @@ test "those random players see each kind of refusal stop being true" {
     "Contracts: short",
   ]
 }
+
+test "- and = change the speed, and stop at the slowest and the fastest" {
+  var player = Player.new()
+  expect player.press("-- ").contains("00:00  ▶ ")
+  expect player.wait(3s).contains("00:50  ▶ ")
+  for pace in ["▶▶", "▶▶▶", "▶▶▶"] { expect player.press("=").contains("00:50  {pace} ") }
+}
+
+test "a tab opens on its first row, the side is remembered, and a purchase's notice outlasts it" {
+  var player = Player.new()
+  expect player.press("2" + down + down + right + "\t\t\t").contains("▸ C  Containers")
+  expect player.press("\t").contains("▸Crane")
+  expect player.notice(down.repeat(3) + "\r") == "Bought: siding (east)"
+  expect player.notice(left) == "Bought: siding (east)"
+  expect player.notice(down) == build_keys
+}
+
+test "r does nothing on a sheet in mid-season, and Esc or s closes it" {
+  var player = Player.new()
+  first = player.press("m")
+  expect first.contains("Daily sheet for day 1") and first.contains("Nothing was late.")
+  expect first.contains("24 on time, 0 late, 0 lost, 0 overdue")
+  expect player.press("r") == first
+
+  morning = player.press("\x1b")
+  expect morning.contains("Day 2 of 14  00:00  PAUSED  $3,996")
+  expect player.press("s") == first
+  expect player.press("s") == morning
+}
+
+test "once the season is over m brings its last sheet, and r plays the same season from the start" {
+  var player = Player.after(2, "")
+  first = player.press("m")
+  expect single_spaced(first).contains(" $3,735 Busy ")
+  while player.app.game.status is :playing { _ = player.press(" m") }
+
+  last = player.press(" m")
+  expect last.contains("Daily sheet for day 8")
+  expect last.contains("The bank has closed your yard, which owes $4,780. This was season 2.")
+
+  again = player.press(" 4sr")
+  expect again.contains("Day 1 of 14  00:00  PAUSED  $3,000") and again.contains("▸ C  Containers")
+  expect player.press("m") == first
+}
+
+test "the forecast for tomorrow is blank on the last day" {
+  var player = Player.new()
+  player.app.game = game.with_cash(1, 90_000)
+  containers = player.press("m ".repeat(12)).lines()[17]
+  expect containers.contains("Containers") and containers.ends_with(" 22→ ←18   22→ ←18")
+
+  screen = player.press("m ")
+  expect screen.contains("Day 14 of 14")
+  expect screen.lines()[17] == containers.trim_suffix("   22→ ←18")
+  expect screen.lines()[17..22].all(row => row.count("→") == 1 and row.char_count() <= 70)
+}
+
+test "a wider window has the same screen in its middle" {
+  var usual = Player.new(), wide = Player.new((100, 24))
+  expect wide.screen().lines().map(row => row.pad_end(100))
+    == usual.screen().lines().map(row => " ".repeat(10) + row.pad_end(80) + " ".repeat(10))
+}
+
+test "the cursor stays on its contract when the one above is settled, until its own is" {
+  // The Grocer breaks its contract on day 2, and the Port on day 3.
+  var player = Player.new()
+  expect player.press("4\rm \r" + up).lines()[22].starts_with("▸#2 ")
+  is_stepping = each(true, false)
+  for (day, selected) in [(2, "▸#2 "), (3, "▸Today")] {
+    while is_stepping and player.app.game.today.day == day { player.app.tick() }
+    screen = player.press(if is_stepping { " " } else { "m " })
+    expect screen.contains(selected) and not screen.contains("#{day - 1} ")
+  }
+}
