@@ -1,7 +1,7 @@
 // The state of the interface around a game. This module knows nothing about the screen.
 import ./cargo { Cargo, Treatment }
 import ./fleet { Kind }
-import ./game { Game, Item }
+import ./game { Game, Item, Refusal }
 import ./gauge { Gauge }
 import ./notice { Notice }
 import ./offers { OfferDay }
@@ -71,7 +71,7 @@ pub fn App.finish_day(edit self) {
 // The game stays paused afterward, so that the player can act on what the sheet says.
 pub fn App.open_last_sheet(edit self) {
   if @game.sheets.is_empty() {
-    @notice = :message("The first sheet comes at midnight")
+    @notice = notice.no_sheet_yet
   } else {
     (@screen, @is_paused, @notice) = (:sheet(@game.sheets.size - 1), true, none)
   }
@@ -116,7 +116,7 @@ fn next_treatment(treatment: Treatment, by: Int) -> Treatment {
 
 // Changing side takes a refusal away.
 fn App.choose_side(edit self, side: Gauge) {
-  if side != @side and @notice is not some(:message(_)) { @notice = none }
+  if side != @side and @notice is some(:refused(_)) { @notice = none }
   @side = side
 }
 
@@ -144,26 +144,21 @@ pub fn App.buy_selected(edit self) {
   require @tab is :build
 
   item = Item.all[@row]
-  @notice = if @game.buy(item, @side) { notice.bought(item, @side) } else { :not_bought(item) }
+  @game.buy(item, @side) catch reason { return @refuse(reason) }
+  @notice = notice.bought(item, @side)
 }
 
 pub fn App.sell_selected(edit self) {
   require @tab is :build
 
   item = Item.all[@row]
-  @game.sell(item, @side) catch reason {
-    @notice = :not_sold(item, @side, reason)
-    return
-  }
-
+  @game.sell(item, @side) catch reason { return @refuse(reason) }
   @notice = notice.sold(item, @side)
 }
 
 pub fn App.sign_offer(edit self) {
-  @game.sign() catch _ {
-    @notice = :not_signed
-    return
-  }
-
-  @notice = :message("Signed, and the bond is paid")
+  @game.sign() catch reason { return @refuse(reason) }
+  @notice = notice.signed
 }
+
+fn App.refuse(edit self, reason: Refusal) { @notice = :refused(reason) }

@@ -28,8 +28,13 @@ fn Game.usual_crane_minutes(self) -> Int {
   craned.sum(cargo => @loads(cargo) * cargo.crane_minutes)
 }
 
+fn Game.try_to_buy(edit self, item: Item, side: Gauge) -> Bool {
+  @buy(item, side) catch _ { return false }
+  true
+}
+
 fn Game.buy_up_to(edit self, count: Int, item: Item, side: Gauge = :standard) {
-  while @owned(item, side) < count and @buy(item, side) {}
+  while @owned(item, side) < count and @try_to_buy(item, side) {}
 }
 
 // Buys enough for the day's forecast to keep each machine busy for about 18 hours.
@@ -39,7 +44,7 @@ fn Game.build_for_forecast(edit self) {
   @buy_up_to(@usual_crane_minutes().ceil_div(1100), :crane)
   @buy_up_to(((@loads_by(:swap_wheels) + swapped.abs()) * 90).ceil_div(1100), :jacks)
   while @fleet.adjustables_bought * 3 < @loads_by(:adjustable) + adjusted.abs()
-    and @buy(:adjustable_wagon, if adjusted > 0 { :standard } else { :broad }) {}
+    and @try_to_buy(:adjustable_wagon, if adjusted > 0 { :standard } else { :broad }) {}
 
   loads = Cargo.all.sum(cargo => @loads(cargo))
   for side in Gauge.all {

@@ -163,10 +163,48 @@ pub fn Game.upkeep(self) -> Int {
   })
 }
 
-// Returns false, and changes nothing, if there's too little cash or the game is over.
-pub fn Game.buy(edit self, item: Item, side: Gauge) -> Bool {
-  claim result == (old @status is :playing and (old self).cash() >= item.price)
-  claim if result {
+// Why a purchase, a sale or a signing is refused. Each reason holds what it's about, so that it can
+// be asked again later.
+pub type Refusal =
+  | season_over
+  | short_of(price: Int)
+  | last_day
+  | no_buyer(Item)
+  | last_one(Item, Gauge)
+  | all_busy(Machine)
+  | no_room(Gauge)
+  | could_jam(Gauge)
+  | no_offer
+  | already_signed
+  | too_many_open
+
+pub fn Refusal.applies(self, game: Game) -> Bool {
+  match self {
+    :season_over => game.status is not :playing
+    :short_of(price) => game.cash() < price
+    :last_day => game.today.day == trade.season_days
+    :no_buyer(item) => item is :wheel_set | :wagon | :adjustable_wagon
+    :last_one(item, side) => game.owned(item, side) <= 1
+    :all_busy(machine) => not game.yard.can_spare(machine, game.now)
+    :no_room(side) => not game.yard.can_spare_siding(game.fleet, side)
+    :could_jam(side) => game.yard.could_jam_without_siding(game.fleet, side)
+    :no_offer => game.contracts.offered_on(game.today.day) is none
+    :already_signed => game.contracts.offered_on(game.today.day) is some(contract)
+      and contract.stage is not :unsigned
+    :too_many_open => game.contracts.open().size >= contracts.max_open
+  }
+}
+
+// Fails with the first of these reasons that applies.
+fn Game.refuse_if(self, reasons: [Refusal]) {
+  if reasons.first_where(reason => reason.applies(self)) is some(first) { fail first }
+}
+
+// Buys one of an item. If it fails, it changes nothing.
+pub fn Game.buy(edit self, item: Item, side: Gauge) {
+  claim succeeds == (old @status is :playing and (old self).cash() >= item.price)
+  claim if fails { identical(self, old self) }
+  claim if succeeds {
     @cash() == (old self).cash() - item.price
       and @cash() >= 0
       and @today.has_booked(old @today, account => if account is :purchases {
@@ -174,15 +212,13 @@ pub fn Game.buy(edit self, item: Item, side: Gauge) -> Bool {
       } else {
         0
       })
-  } else {
-    identical(self, old self)
   }
 
-  claim if result {
+  claim if succeeds {
     is_delivery(item, side, (old @fleet).wheel_sets(), @fleet.wheel_sets())
   }
 
-  if @status is not :playing or @cash() < item.price { return false }
+  @refuse_if([:season_over, :short_of(item.price)])
   @today.pay(:purchases, item.price)
   match item {
     :crane => @yard.add_machine(:crane)
@@ -193,8 +229,6 @@ pub fn Game.buy(edit self, item: Item, side: Gauge) -> Bool {
     :wagon => @fleet.buy_wagon(:ordinary, side, @now)
     :adjustable_wagon => @fleet.buy_wagon(:adjustable, side, @now)
   }
-
-  true
 }
 
 // A wagon or a spare adds one wheel set of its own width, and nothing else adds any.
@@ -208,22 +242,6 @@ spec fn is_delivery(
   after.0 - before.0 == (if has_fixed_set and side is :standard { 1 } else { 0 })
     and after.1 - before.1 == (if has_fixed_set and side is :broad { 1 } else { 0 })
     and after.2 - before.2 == (if item is :adjustable_wagon { 1 } else { 0 })
-}
-
-// Why an item can't be sold. If several apply, the first is given.
-pub type SaleRefusal = season_over | last_day | no_buyer | last_one | all_busy | no_room | could_jam
-
-// Whether one reason is true now, even if an earlier one is too.
-pub fn Game.prevents_sale(self, reason: SaleRefusal, item: Item, side: Gauge) -> Bool {
-  match reason {
-    :season_over => @status is not :playing
-    :last_day => @today.day == trade.season_days
-    :no_buyer => item is :wheel_set | :wagon | :adjustable_wagon
-    :last_one => @owned(item, side) <= 1
-    :all_busy => item.machine(side) is some(machine) and not @yard.can_spare(machine, @now)
-    :no_room => item is :siding and not @yard.can_spare_siding(@fleet, side)
-    :could_jam => item is :siding and @yard.could_jam_without_siding(@fleet, side)
-  }
 }
 
 // Sells one of an item for half its price. If it fails, it changes nothing.
@@ -261,13 +279,12 @@ pub fn Game.sell(edit self, item: Item, side: Gauge) {
 
   claim @fleet.differs_only_in_spots(old @fleet)
 
-  if SaleRefusal.all.first_where(reason => @prevents_sale(reason, item, side)) is some(first) {
-    fail first
-  }
-
+  @refuse_if([:season_over, :last_day, :no_buyer(item), :last_one(item, side)])
   if item.machine(side) is some(machine) {
+    @refuse_if([:all_busy(machine)])
     @yard.remove_machine(machine, @now)
   } else {
+    @refuse_if([:no_room(side), :could_jam(side)])
     @yard.remove_siding(edit @fleet, side)
   }
 
@@ -291,18 +308,6 @@ pub fn Game.assign(edit self, cargo: Cargo, treatment: Treatment) {
   @yard.plan.assign(cargo, treatment)
 }
 
-// Why today's offer can't be signed. `short` has the dollars that are missing.
-pub type Refusal = season_over | no_offer | already_signed | too_many_open | short(Int)
-
-pub fn Game.refusal_to_sign(self) -> Refusal? {
-  if @status is not :playing { return :season_over }
-  contract = @contracts.offered_on(@today.day) else return :no_offer
-  bond = contract.offer.customer.bond
-  if contract.stage is not :unsigned { return :already_signed }
-  if @contracts.open().size >= contracts.max_open { return :too_many_open }
-  if @cash() < bond { :short(bond - @cash()) } else { none }
-}
-
 // Signs today's offer, and takes its bond. If it fails, it changes nothing.
 pub fn Game.sign(edit self) {
   claim succeeds == (old self).may_sign()
@@ -318,9 +323,11 @@ pub fn Game.sign(edit self) {
       })
   }
 
-  if @refusal_to_sign() is some(refusal) { fail refusal }
+  @refuse_if([:season_over, :no_offer, :already_signed, :too_many_open])
   offer = @contracts.all[@today.day - 1].offer
   (day, customer) = (offer.day, offer.customer)
+  @refuse_if([:short_of(customer.bond)])
+
   @today.pay(:contracts, customer.bond)
   @contracts.sign(day)
   @yard.plan.assign_contract(day, @yard.plan.of(customer.cargo))

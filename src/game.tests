@@ -14,7 +14,7 @@ pub fn restock(edit game: Game, cash: Int) {
   game.today.pay(:purchases, game.cash() - 9000)
   for item in [Item.crane, :jacks, :engine, :siding] {
     for side in Gauge.all {
-      if game.owned(item, side) == 1 { expect game.buy(item, side) }
+      if game.owned(item, side) == 1 { game.buy(item, side) }
     }
   }
 
@@ -30,7 +30,7 @@ pub fn with_two_contracts(seed: Int, cash: Int) -> Game {
   var game = with_cash(seed, 90_000)
   game.assign(:fruit, :adjustable)
   for item in [Item.crane, :engine] + List.filled(12, Item.adjustable_wagon) {
-    for side in Gauge.all { expect game.buy(item, side) }
+    for side in Gauge.all { game.buy(item, side) }
   }
 
   for _ in 0..2 {
@@ -67,7 +67,7 @@ test "the sheet says that a late shipment waited for spare wheels, until they we
   var game = with_orders(List.filled_by(7, number => Shipment { ..at_midnight(:oil), number }))
   game.assign(:oil, :swap_wheels)
   game.finish_day()
-  expect game.buy(:wheel_set, :broad)
+  game.buy(:wheel_set, :broad)
   game.finish_day()
   expect game.sheets.map(sheet => sheet.late.map(entry => entry.outcome))
     == [[:overdue], [:delivered]]
@@ -91,7 +91,7 @@ test "a purchase adds one item, on the side that was chosen" {
   (item, side) = (each(Item.all), each(Gauge.all))
   before = Game.new(0)
   var game = copy before
-  expect game.buy(item, side)
+  game.buy(item, side)
   expect game.owned(item, side) == before.owned(item, side) + 1
   expect not item.for_one_side or game.owned(item, side.other()) == before.owned(item, side.other())
   expect game.upkeep() == before.upkeep() + item.upkeep
@@ -115,7 +115,7 @@ test "a yard that owes exactly $1,000 stays open" {
 
 test "the sheet says how much of the day each kind of machine worked" {
   var game = with_orders([at_midnight(:oil)])
-  expect game.buy(:crane, :standard)
+  game.buy(:crane, :standard)
   game.finish_day()
 
   // Two hours, out of the two cranes' 48.
@@ -124,7 +124,7 @@ test "the sheet says how much of the day each kind of machine worked" {
 
 test "machines that work at the same time all count as busy" {
   var game = with_orders(List.filled_by(2, number => Shipment { ..at_midnight(:oil), number }))
-  expect game.buy(:crane, :standard)
+  game.buy(:crane, :standard)
   game.finish_day()
   expect game.sheets[0].percent_busy(:crane) == 8
 }
@@ -158,17 +158,17 @@ test "empties that are sent across get in, though loads and kept empties crowd t
   // A third empty leaves one free place there. Sending empties west is what the sheet advises.
   game.keep_empties(:standard, 3)
   game.change_transfer(:ordinary, -12)
-  expect game.buy(:jacks, :standard)
+  game.buy(:jacks, :standard)
   game.finish_day()
   expect (game.sheets[1].count(:delivered), game.sheets[1].count(:lost)) == (6, 0)
 }
 
 test "a bond takes cash that I have, down to the last dollar" (seed: Int) {
   var game = Game.new(seed)
-  expect game.buy(:crane, :standard) and game.buy(:crane, :standard)
+  for _ in 0..2 { game.buy(:crane, :standard) }
   var poorer = copy game
-  expect poorer.buy(:siding, :standard)
-  expect poorer.sign() fails :short(300)
+  poorer.buy(:siding, :standard)
+  expect poorer.sign() fails :short_of(1000)
   expect poorer.cash() == 700 and poorer.contracts.open().is_empty()
 
   game.sign()
@@ -201,7 +201,7 @@ test "a kept contract pays before the bank looks at my cash" {
   var game = Game.new(1)
   game.sign()
   game.assign_contract(1, :adjustable)
-  expect game.buy(:crane, :standard)
+  game.buy(:crane, :standard)
   game.change_transfer(:adjustable, -4)
   while game.now < 4 * clock.day - clock.step { game.tick() }
   game.today.pay(:purchases, game.cash() + 4000)
@@ -227,9 +227,9 @@ test "a sale takes away one item and its upkeep, and pays half its price even if
   (item, paid) = each((Item.crane, 500), (Item.jacks, 200), (Item.engine, 350), (Item.siding, 150))
   side = each(Gauge.all)
   var game = Game.new(0)
-  expect game.buy(item, side.other())
+  game.buy(item, side.other())
   before = copy game
-  expect game.buy(item, side)
+  game.buy(item, side)
   game.today.pay(:fines, game.cash() + 900)
   game.sell(item, side)
   expect game.yard.equipment == before.yard.equipment and game.upkeep() == before.upkeep()
@@ -243,9 +243,9 @@ test "a refused sale gives the first reason that applies" {
   // Each side's only engine is fetching an empty, to its only siding.
   game.tick()
   if item is :wheel_set | :wagon | :adjustable_wagon {
-    expect game.sell(item, side) fails :no_buyer
+    expect game.sell(item, side) fails :no_buyer(_)
   } else {
-    expect game.sell(item, side) fails :last_one
+    expect game.sell(item, side) fails :last_one(_, _)
   }
 
   for _ in 1..=13 { game.finish_day() }
@@ -256,7 +256,7 @@ test "a refused sale gives the first reason that applies" {
 
 test "a bankrupt yard can't sell its way back" {
   var game = Game.new(1)
-  expect game.buy(:crane, :standard)
+  game.buy(:crane, :standard)
   game.today.pay(:fines, 9000)
   game.finish_day()
   expect game.sell(:crane, :standard) fails :season_over
@@ -264,7 +264,7 @@ test "a bankrupt yard can't sell its way back" {
 
 test "a sold machine counts toward the Busy figure only while I had it" {
   var game = with_orders([at_midnight(:oil)])
-  expect game.buy(:crane, :standard)
+  game.buy(:crane, :standard)
   while game.now < 12 * clock.hour { game.tick() }
   game.sell(:crane, :standard)
   game.finish_day()
@@ -276,7 +276,7 @@ test "a sold machine counts toward the Busy figure only while I had it" {
 // It's 02:00, and both cranes are moving oil. The first will finish at 03:10.
 pub fn with_busy_cranes() -> Game {
   var game = with_orders(List.filled_by(2, number => Shipment { ..at_midnight(:oil), number }))
-  expect game.buy(:crane, :standard)
+  game.buy(:crane, :standard)
   while game.now < 2 * clock.hour { game.tick() }
   game
 }
@@ -284,7 +284,7 @@ pub fn with_busy_cranes() -> Game {
 test "while every crane is busy none is sold, until the minute that a job ends" {
   var game = with_busy_cranes()
   while game.now < 3 * clock.hour + 10 {
-    expect game.sell(:crane, :standard) fails :all_busy
+    expect game.sell(:crane, :standard) fails :all_busy(:crane)
     game.tick()
   }
 
@@ -298,7 +298,7 @@ test "while every crane is busy none is sold, until the minute that a job ends" 
 pub fn with_stuck_loads(loads: Size, empties: Size) -> Game {
   var game =
     with_orders(List.filled_by(loads, number => Shipment { ..at_midnight(:grain), number }))
-  expect game.buy(:siding, :standard)
+  game.buy(:siding, :standard)
   game.keep_empties(:standard, empties)
   game.keep_empties(:broad, 0)
   while game.now < 8 * clock.hour { game.tick() }
@@ -309,13 +309,13 @@ test "a siding isn't sold if that would leave a wagon with no place" {
   var full = with_stuck_loads(6, 2), overfull = with_stuck_loads(6, 3)
   full.sell(:siding, :standard)
   expect full.yard.siding_room(full.fleet, :standard) == 0
-  expect overfull.sell(:siding, :standard) fails :no_room
+  expect overfull.sell(:siding, :standard) fails :no_room(:standard)
 }
 
 test "a siding isn't sold if loads that have yet to cross would take the last two places" {
   (loads, empties) = each((7, 0), (7, 1), (8, 0))
   var game = with_stuck_loads(loads, empties)
-  expect game.sell(:siding, :standard) fails :could_jam
+  expect game.sell(:siding, :standard) fails :could_jam(:standard)
 }
 
 test "selling sidings can't make the two sides lock each other up" {
@@ -328,7 +328,7 @@ test "selling sidings can't make the two sides lock each other up" {
 
   // With no empties for the cranes, every load waits in the sidings.
   for side in Gauge.all {
-    expect game.buy(:siding, side)
+    game.buy(:siding, side)
     game.keep_empties(side, 0)
   }
 
@@ -354,16 +354,19 @@ test "with no other trade and plenty of everything, just the treatments that are
   for side in Gauge.all {
     game.keep_empties(side, 4)
     for item in [Item.crane, :jacks, :engine, :siding].flat_map(item => List.filled(2, item)) {
-      expect game.buy(item, side)
+      game.buy(item, side)
     }
   }
 
   // There's a wagon or a wheel set for every load, so none has to come back.
   for _ in 0..offer.total_loads() {
-    expect match treatment {
+    match treatment {
       :adjustable => game.buy(:adjustable_wagon, offer.origin)
       :move_cargo => game.buy(:wagon, offer.origin.other())
-      :swap_wheels => game.buy(:wagon, offer.origin) and game.buy(:wheel_set, offer.origin.other())
+      :swap_wheels => {
+        game.buy(:wagon, offer.origin)
+        game.buy(:wheel_set, offer.origin.other())
+      }
     }
   }
 

@@ -38,7 +38,7 @@ test "the map shows each wagon where it is" {
 
 test "what doesn't fit on the screen is counted" {
   var game = Game.new(1)
-  for _ in 0..6 { expect game.buy(:siding, :broad) }
+  for _ in 0..6 { game.buy(:siding, :broad) }
   expect drawn(game).contains("3 more, 0 wagons")
 }
 
@@ -158,8 +158,8 @@ fn check_crowded_yard(seed: Int, built: Size) -> Set<(Int, Int)> {
   var season = with_cash(seed, 1_000_000), seen = Set<(Int, Int)>()
   for side in Gauge.all {
     for _ in 1..built {
-      expect season.buy(:siding, side)
-      for _ in 0..12 { expect season.buy(:wagon, side) }
+      season.buy(:siding, side)
+      for _ in 0..12 { season.buy(:wagon, side) }
     }
   }
 
@@ -197,7 +197,7 @@ test "a contract's load is drawn with a small letter" {
 }
 
 fn Game.buy_until(edit self, count: Size, item: Item, side: Gauge) {
-  for _ in @owned(item, side)..count { expect @buy(item, side) }
+  for _ in @owned(item, side)..count { @buy(item, side) }
 }
 
 test "100 engines and 1,000 wheel sets are shown whole, and clear of what they count" {

@@ -4,7 +4,7 @@ import ./cargo { Cargo, Treatment }
 import ./clock { Minute }
 import ./dispatch { Task }
 import ./fleet { Kind, Zone }
-import ./game { Item, SaleRefusal, Status }
+import ./game { Item, Refusal, Status }
 import ./gauge { Gauge }
 import ./offers { Offer }
 import ./sheet { Account, Outcome }
@@ -131,19 +131,19 @@ pub fn Model.buy(edit self, item: Item, side: Gauge) -> Bool {
 }
 
 // Returns the reason if it's refused.
-pub fn Model.sell(edit self, item: Item, chosen: Gauge) -> SaleRefusal? {
+pub fn Model.sell(edit self, item: Item, chosen: Gauge) -> Refusal? {
   if @now >= 13 * 1440 { return :last_day }
   dollars = match item {
     :crane => 500
     :jacks => 200
     :engine => 350
     :siding => 150
-    else => return :no_buyer
+    else => return :no_buyer(item)
   }
 
   side: Gauge = if item is :crane | :jacks { :standard } else { chosen }
   left = @owned(item, side) - 1
-  if left == 0 { return :last_one }
+  if left == 0 { return :last_one(item, chosen) }
   unfinished = @running.count(
     job => job.ends > @now and match job.task {
       :transship => item is :crane
@@ -153,11 +153,20 @@ pub fn Model.sell(edit self, item: Item, chosen: Gauge) -> SaleRefusal? {
     }
   )
 
-  if unfinished > left { return :all_busy }
+  if unfinished > left {
+    return :all_busy(match item {
+      :crane => :crane
+      :jacks => :jacks
+      else => :engine(side)
+    })
+  }
+
   if item is :siding {
     standing = @on(side, :sidings)
-    if standing.size > 8 * left { return :no_room }
-    if standing.count(id => @wagons[id].load?.origin == side) > 8 * left - 2 { return :could_jam }
+    if standing.size > 8 * left { return :no_room(side) }
+    if standing.count(id => @wagons[id].load?.origin == side) > 8 * left - 2 {
+      return :could_jam(side)
+    }
   }
 
   @stock[(item, side)] = left

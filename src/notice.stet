@@ -1,23 +1,21 @@
 // What's shown beside the tabs in place of the line of keys.
 import ./format { dollars }
-import ./game { Game, Item, Refusal, SaleRefusal }
+import ./game { Game, Item, Refusal }
 import ./gauge { Gauge }
 
-// A refusal holds no words or figure. They're read from the game, so they can't be out of date.
-pub type Notice = message(Text) | not_bought(Item) | not_sold(Item, Gauge, SaleRefusal) | not_signed
+// A refusal's words and figure are read from the game each time, so they can't be out of date.
+pub type Notice = message(Text) | refused(Refusal)
 
-// Returns none for a refusal whose reason isn't true.
-pub fn Notice.text(self, season: Game) -> Text? {
+// Returns none for a refusal that no longer applies.
+pub fn Notice.text(self, game: Game) -> Text? {
   match self {
     :message(text) => text
-    :not_bought(item) => why_not_bought(season, item)
-    :not_sold(item, side, reason) => {
-      if not season.prevents_sale(reason, item, side) { return none }
-      why_not_sold(reason, item, side)
-    }
-    :not_signed => why_not_signed(try season.refusal_to_sign())
+    :refused(reason) => if reason.applies(game) { explain(reason, game) } else { none }
   }
 }
+
+pub const no_sheet_yet = Notice.message("The first sheet comes at midnight")
+pub const signed = Notice.message("Signed, and the bond is paid")
 
 pub fn bought(item: Item, side: Gauge) -> Notice {
   :message("Bought: {item.title.lower_ascii()}{side_suffix(item, side)}")
@@ -37,30 +35,18 @@ fn short_name(item: Item, side: Gauge) -> Text {
   title + side_suffix(item, side)
 }
 
-fn why_not_bought(season: Game, item: Item) -> Text? {
-  if season.status is not :playing { return "The season is over" }
-  if season.cash() >= item.price { return none }
-  "You're {dollars(item.price - season.cash())} short"
-}
-
-fn why_not_sold(reason: SaleRefusal, item: Item, side: Gauge) -> Text {
+fn explain(reason: Refusal, game: Game) -> Text {
   match reason {
     :season_over => "The season is over"
+    :short_of(price) => "You're {dollars(price - game.cash())} short"
     :last_day => "You can't sell on the last day"
-    :no_buyer => "Nobody buys wagons or wheel sets"
-    :last_one => "You need your last {short_name(item, side)}"
-    :all_busy => "They're all busy. Let a job finish"
-    :no_room => "That side's wagons wouldn't fit"
-    :could_jam => "The loads there could jam the yard"
-  }
-}
-
-fn why_not_signed(reason: Refusal) -> Text {
-  match reason {
-    :season_over => "The season is over"
+    :no_buyer(_) => "Nobody buys wagons or wheel sets"
+    :last_one(item, side) => "You need your last {short_name(item, side)}"
+    :all_busy(_) => "They're all busy. Let a job finish"
+    :no_room(_) => "That side's wagons wouldn't fit"
+    :could_jam(_) => "The loads there could jam the yard"
     :no_offer => "There's no offer today"
     :already_signed => "You've already signed this offer"
     :too_many_open => "Two contracts are open already"
-    :short(missing) => "You're {dollars(missing)} short"
   }
 }

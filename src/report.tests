@@ -39,8 +39,8 @@ test "a backed-up sheet points to the crane, and not to the wagons that queue be
 
 test "a crane saves a yard that has backed up behind one, and more wagons ruin it" {
   var with_crane = left_alone(1, 4), with_wagons = left_alone(1, 4)
-  expect with_crane.buy(:crane, :standard)
-  for _ in 0..8 { expect with_wagons.buy(:wagon, :broad) }
+  with_crane.buy(:crane, :standard)
+  for _ in 0..8 { with_wagons.buy(:wagon, :broad) }
   for _ in 5..=8 {
     with_crane.finish_day()
     with_wagons.finish_day()

@@ -7,7 +7,7 @@ import ./clock
 import ./dispatch { Task }
 import ./equipment { Machine }
 import ./fleet { Kind, Wagon, Zone }
-import ./game { Game, Item, SaleRefusal }
+import ./game { Game, Item, Refusal }
 import ./gauge { Gauge }
 import ./model { Day, Model }
 import ./report
@@ -24,14 +24,24 @@ type Move =
   | sign
   | assign_contract(is_newest: Bool, Treatment)
 
-fn try_to_sell(edit season: Game, item: Item, side: Gauge) -> SaleRefusal? {
+fn try_to_buy(edit season: Game, item: Item, side: Gauge) -> Bool {
+  season.buy(item, side) catch _ { return false }
+  true
+}
+
+fn try_to_sign(edit season: Game) -> Bool {
+  season.sign() catch _ { return false }
+  true
+}
+
+fn try_to_sell(edit season: Game, item: Item, side: Gauge) -> Refusal? {
   season.sell(item, side) catch refusal { return refusal }
   none
 }
 
 fn make(move: Move, edit season: Game, edit plain: Model) {
   match move {
-    :buy(item, side) => expect season.buy(item, side) == plain.buy(item, side)
+    :buy(item, side) => expect try_to_buy(edit season, item, side) == plain.buy(item, side)
     :sell(item, side) => expect try_to_sell(edit season, item, side) == plain.sell(item, side)
     :assign(cargo, treatment) => {
       season.assign(cargo, treatment)
@@ -45,16 +55,7 @@ fn make(move: Move, edit season: Game, edit plain: Model) {
       season.change_transfer(kind, eastward)
       plain.eastward_per_day.get_or_insert(kind, 0) += eastward
     }
-    :sign => {
-      is_signed = {
-        season.sign()
-        true
-      } catch _ {
-        false
-      }
-
-      expect is_signed == plain.sign()
-    }
+    :sign => expect try_to_sign(edit season) == plain.sign()
     :assign_contract(is_newest, treatment) => {
       open = plain.open_contracts
       day = (if is_newest { open.last() } else { open.first() }) else return
@@ -443,7 +444,7 @@ test "the rules hold through a whole season of random sales" (seed: Int) {
 
 test "the random sales renumber machines, move wagons, and meet the yard's three refusals" {
   set_time_limit(120s)
-  var refusals = Set<SaleRefusal>(), renumbered = 0, moved = 0
+  var refusals = Set<Refusal>(), renumbered = 0, moved = 0
   for seed in 1..=4 {
     var season = game.with_cash(seed, 1_000_000), plain = Model.new(seed, 1_000_000)
     for move in random_deals(seed) {
@@ -466,7 +467,13 @@ test "the random sales renumber machines, move wagons, and meet the yard's three
   }
 
   expect renumbered > 0 and moved > 0
-  expect refusals == Set.of([SaleRefusal.last_day, :last_one, :all_busy, :no_room, :could_jam])
+  var expected = Set.of([Refusal.last_day, :all_busy(:crane), :all_busy(:jacks)])
+  for side in Gauge.all {
+    expected.extend([:all_busy(:engine(side)), :no_room(side), :could_jam(side)])
+    for item in [Item.crane, :jacks, :engine, :siding] { expected.add(:last_one(item, side)) }
+  }
+
+  expect refusals == expected
 }
 
 test "the rules hold whatever the player does" (seed: Int, moves: List<Move>) {
