@@ -1,13 +1,12 @@
 import ./cargo { Cargo, Treatment }
 import ./offers { Offer }
+import ./player { Player, down }
 import ./shipment { Shipment }
-import ./view
 
 // The rows of a day's sheet, on the smallest screen.
 pub fn screen(season: Game, day: Int) -> List<Text> {
-  var state = App { game: season, screen: :sheet(day - 1) }, session = ui.Session.new((80, 24))
-  frame = session.render((edit provider) => with ui.View = edit provider { view.show(edit state) })
-  frame.text().lines().map(line => "{line}")
+  var player = Player.reading(season, day)
+  player.screen().lines().map(line => "{line}")
 }
 
 // The rows between the sheet's first two rules, which have the waits and the advice.
@@ -119,17 +118,9 @@ test "the fullest sheet still scrolls to the last of a shipment's waits" {
   page.record_waits([shipment.Shortage { need: :crane }])
   offer = Offer { day: 10, customer: :car_plant, origin: :broad }
   page.record_verdicts(List.filled(2, Verdict { offer, stage: :broken, on_time: 100, misses: 100 }))
-  var state = App { game: game.with_sheet(page), screen: :sheet(0) }
-  var session = ui.Session.new((80, 24))
-  var seen = ""
-  for _ in 0..10 {
-    seen.add(
-      session
-        .render((edit provider) => with ui.View = edit provider { view.show(edit state) })
-        .text()
-    )
-    session.send_keys("\x1b[B")
-  }
+  var player = Player.reading(game.with_sheet(page), 1)
+  var seen = player.screen()
+  for _ in 0..9 { seen.add(player.press(down)) }
 
   expect not seen.contains("…")
   expect seen.contains(

@@ -10,6 +10,7 @@ import ./fleet { Kind, Wagon, Zone }
 import ./game { Game, Item, Refusal }
 import ./gauge { Gauge }
 import ./model { Day, Model }
+import ./player { single_spaced }
 import ./report
 import ./sheet { Account, Late, Sheet }
 import ./shipment { Need, Shipment }
@@ -262,7 +263,7 @@ fn compare_advice(season: Game, page: Sheet, plain: Day) {
   }
 
   rows = report.advice_rows(season, page.day).filter(row => not row.is_blank())
-  expect rows.map(row => row.words().list().join(" ")) == expected
+  expect rows.map(row => single_spaced(row)) == expected
   expect report.screen(season, page.day)[23].ends_with("q quit")
 }
 

@@ -1,38 +1,12 @@
-// A Session runs the view with no terminal.
 import random
 import ./balance
 import ./cargo { Cargo }
 import ./game { Item }
 import ./gauge { Gauge }
 import ./offers { Customer }
+import ./player { Player, build_keys, contract_keys, down, left, right, single_spaced, up }
 import ./sheet { Account }
 import ./shipment { Shipment }
-
-data Player { app: App, session: ui.Session }
-
-fn Player.new(size: (Int, Int) = (80, 24)) -> Player {
-  var player = Player { app: App.new(1), session: ui.Session.new(size) }
-  _ = player.press(" ")  // Past the help page.
-  player
-}
-
-fn Player.screen(edit self) -> Text {
-  @session.render((edit provider) => with ui.View = edit provider { show(edit @app) }).text()
-}
-
-fn Player.press(edit self, keys: Str) -> Text {
-  @session.send_keys(keys, uses_alt: false)
-  @screen()
-}
-
-fn Player.wait(edit self, time: Duration) -> Text {
-  for _ in 0..time.ms() / 30 {
-    @session.advance(30ms)
-    _ = @screen()
-  }
-
-  @screen()
-}
 
 test "the clock runs only when it isn't paused, at the chosen speed" {
   var player = Player.new()
@@ -58,11 +32,6 @@ test "a small window says what it needs, and the game waits" {
   player.session.resize(each((79, 24), (80, 23)))
   expect player.wait(600ms).contains("needs 80 columns") and player.app.game.now == 0
 }
-
-const up = "\x1b[A"
-const down = "\x1b[B"
-const right = "\x1b[C"
-const left = "\x1b[D"
 
 test "the arrows assign a treatment to the selected cargo" {
   var player = Player.new()
@@ -123,8 +92,6 @@ test "an earlier day's sheet keeps its own hold-up" {
   expect single_spaced(player.press("m m m m")).contains("backed up behind: crane 108h30 ")
   expect single_spaced(player.press(left)).contains("backed up behind: crane 72h35 ")
 }
-
-fn single_spaced(text: Str) -> Text { text.words().list().join(" ") }
 
 test "each day's screen shows its sheet's counts, its money and its three longest waits" {
   var player = Player.new()
@@ -317,23 +284,6 @@ const adjustable_grocer = "4\r" + down + left
 // Buys a crane, and sends four adjustable empties a day west.
 const crane_and_empties = "2\r3" + up + left + left + left + left
 
-fn Player.after(seed: Int, keys: Str) -> Player {
-  var player = Player.new()
-  player.app.game = Game.new(seed)
-  _ = player.press(keys)
-  player
-}
-
-// Runs to midnight, and returns the words of the sheet as it's scrolled to its end. It has to close
-// at `closing`.
-fn Player.sheet(edit self, closing: Int? = none) -> Text {
-  var words = single_spaced(@press("m"))
-  for _ in 0..30 { words.add(" " + single_spaced(@press(down))) }
-  if closing is some(cash) { expect words.contains(" {dollars(cash)} Busy ") }
-  _ = @press(" ")
-  words
-}
-
 test "with nothing signed, the Contracts account is empty" {
   var player = Player.after(1, "m m m ")
   words = player.sheet()
@@ -472,13 +422,6 @@ test "the line of waits shows whole causes, and counts those that don't fit" {
   }
 
   expect longest > 0
-}
-
-// Returns all that's beside the tabs after these keys.
-fn Player.notice(edit self, keys: Str) -> Text {
-  screen = @press(keys)
-  (_, some(rest)) = screen.lines()[15].cut_text("4 Contracts") else panic("the tabs aren't shown")
-  rest.trim()
 }
 
 test "x sells a crane, which leaves the map and the day's upkeep" {
@@ -703,9 +646,6 @@ test "the warning is about the selected row" {
   expect player.warning(right).contains("for the Port")
   expect player.warning(down).contains("for the Car plant")
 }
-
-const build_keys = "↑↓ item  ←→ side  Enter buy  x sell"
-const contract_keys = "↑↓ row  ←→ treatment  Enter sign"
 
 // Lets the clock run until this many minutes into the day, and returns what's beside the tabs.
 fn Player.notice_at(edit self, minutes: Int) -> Text {
