@@ -1,6 +1,7 @@
+import ./balance
 import ./cargo { Cargo, Treatment }
 import ./offers { Offer }
-import ./player { Player, down }
+import ./player { Player, down, left, right, single_spaced }
 import ./shipment { Shipment }
 
 // The rows of a day's sheet, on the smallest screen.
@@ -21,6 +22,82 @@ fn left_alone(seed: Int, days: Int, plan: [Treatment; 5] = [:move_cargo; 5]) -> 
   for cargo in Cargo.all { season.assign(cargo, plan[Int(cargo)]) }
   for _ in 0..days { season.finish_day() }
   season
+}
+
+test "midnight brings up the sheet, and the game waits after it's closed" {
+  var player = Player.new()
+  expect player.press("s").contains("The first sheet comes at midnight")
+  _ = player.press("+ ")
+  expect player.wait(9s).contains("Daily sheet for day 1")
+  _ = player.press(" ")
+  expect player.wait(300ms).contains("Day 2 of 14  00:00  PAUSED")
+}
+
+test "r does nothing on a sheet in mid-season, and Esc or s closes it" {
+  var player = Player.new()
+  first = player.press("m")
+  expect first.contains("Daily sheet for day 1") and first.contains("Nothing was late.")
+  expect first.contains("24 on time, 0 late, 0 lost, 0 overdue")
+  expect player.press("r") == first
+
+  morning = player.press("\x1b")
+  expect morning.contains("Day 2 of 14  00:00  PAUSED  $3,996")
+  expect player.press("s") == first
+  expect player.press("s") == morning
+}
+
+test "each day's screen shows its sheet's counts, its money and its three longest waits" {
+  var player = Player.new()
+  _ = player.press("2" + down + "\r")
+  while player.app.game.status is :playing {
+    words = single_spaced(player.press("m"))
+    page = player.app.game.sheets.last() else panic("midnight has passed")
+    expect words.contains(
+      "day {page.day} {page.on_time} on time, {page.count(:delivered)} late, {page.count(:lost)} lost, {page.count(:overdue)} overdue"
+    )
+
+    accounts = [Account.fees, :fines, :handling, :damage, :upkeep, :purchases, :contracts]
+    row = [page.opening_cash]
+      + accounts.map(account => page.amount(account))
+      + [player.app.game.cash()]
+    figures = row.map(amount => dollars(amount)).join(" ")
+    expect words.contains(
+      "Opening Fees Fines Handling Damage Upkeep Purchases Contracts Closing {figures} "
+    )
+    for cause in page.causes().first_items(3) {
+      expect words.contains("{cause.shortage.title()} {clock.span(cause.minutes)} ")
+    }
+
+    _ = player.press(" ")
+  }
+
+  expect player.app.game.sheets.any(page => page.count(:lost) > 0)
+}
+
+test "the sheet shows every late shipment, with all that it waited for" {
+  var player = Player.new((80, 200))
+  screen = player.press("m m m m")
+  late = player.app.game.sheets[3].late
+  expect late.size > 20
+  words = single_spaced(screen)
+  for entry in late {
+    waits = entry.shipment.waits.longest_first()
+      .map(wait => "{wait.shortage.title()} {clock.span(wait.minutes)}")
+    expect words.contains("#{entry.shipment.number} ")
+    expect words.contains(
+      "{clock.span(entry.minutes_late)} {entry.outcome.title} {waits.join(", ")}"
+    )
+  }
+
+  expect player.press(left.repeat(5)).contains("Daily sheet for day 1")
+  expect player.press(right.repeat(5)).contains("Daily sheet for day 4")
+}
+
+test "a long sheet scrolls to its last shipment" {
+  var player = Player.new()
+  top = player.press("m m m m")
+  last = "#{player.app.game.sheets[3].late.last()?.shipment.number else 0} "
+  expect not top.contains(last) and player.press(down.repeat(200)).contains(last)
 }
 
 test "a backed-up sheet points to the crane, and not to the wagons that queue behind it" {
@@ -84,6 +161,56 @@ test "a backed-up sheet keeps its usual advice if its day had no wait that count
     "east siding space          55m  Relieve the busiest machine, or add a siding.",
     "east wagon to load         50m  Send empties that way, or buy wagons.",
   ]
+}
+
+test "an earlier day's sheet keeps its own hold-up" {
+  var player = Player.new()
+  expect single_spaced(player.press("m m m m")).contains("backed up behind: crane 108h30 ")
+  expect single_spaced(player.press(left)).contains("backed up behind: crane 72h35 ")
+}
+
+test "a sheet's outlook names the new day's offer, for as long as there is one" {
+  var player = Player.new()
+  player.app.game = game.with_cash(1, 90_000)
+  for offer in offers.draw(1)[1..] {
+    expect player.press("m").contains("Today's offer is the {offer.title()}, ")
+    _ = player.press(" ")
+  }
+
+  expect not player.press("m").contains("offer")
+}
+
+test "a season that's played to its end gets its stars" {
+  var player = Player.new()
+  player.app.game = balance.season(1, balance.mixed_plan, true)
+  expect player.press("s").contains("★★★☆  You ended season 1 with")
+  expect player.screen().contains("The next star is at $75,000.")
+
+  player.app.game = balance.season_with_contracts(1)
+  expect player.screen().contains("★★★★  You ended season 1 with")
+}
+
+test "a bankrupt yard can only be looked at, or played again" {
+  var player = Player.new()
+  _ = player.press("m ".repeat(14))
+  expect player.press("2\r").contains("The season is over")
+  expect player.press("s").contains("The bank has closed your yard")
+  expect player.press("r").contains("Day 1 of 14  00:00  PAUSED  $3,000")
+}
+
+test "once the season is over m brings its last sheet, and r plays the same season from the start" {
+  var player = Player.after(2, "")
+  first = player.press("m")
+  expect single_spaced(first).contains(" $3,735 Busy ")
+  while player.app.game.status is :playing { _ = player.press(" m") }
+
+  last = player.press(" m")
+  expect last.contains("Daily sheet for day 8")
+  expect last.contains("The bank has closed your yard, which owes $4,780. This was season 2.")
+
+  again = player.press(" 4sr")
+  expect again.contains("Day 1 of 14  00:00  PAUSED  $3,000") and again.contains("▸ C  Containers")
+  expect player.press("m") == first
 }
 
 test "the longest number of a contract's load fits beside its cargo" {

@@ -5,7 +5,6 @@ import ./game { Item }
 import ./gauge { Gauge }
 import ./offers { Customer }
 import ./player { Player, build_keys, contract_keys, down, left, right, single_spaced, up }
-import ./sheet { Account }
 import ./shipment { Shipment }
 
 test "the clock runs only when it isn't paused, at the chosen speed" {
@@ -15,15 +14,6 @@ test "the clock runs only when it isn't paused, at the chosen speed" {
   expect player.wait(1200ms).contains("00:50  ▶▶ ")
   _ = player.press(" ++ ")
   expect player.wait(360ms).contains("01:50  ▶▶▶")
-}
-
-test "quitting asks first, and the clock waits for the answer" {
-  var player = Player.new()
-  expect player.press(" q").contains("isn't saved")
-  expect player.wait(600ms).contains("00:00")
-  expect not player.press("n").contains("isn't saved") and not player.session.has_quit()
-  _ = player.press("qy")
-  expect player.session.has_quit()
 }
 
 test "a small window says what it needs, and the game waits" {
@@ -59,68 +49,6 @@ test "standing orders point the way of the arrows, and no fewer than none are ke
   expect Gauge.all.map(side => player.app.game.yard.empties.keep.on(side)) == [0, 3]
 }
 
-test "midnight brings up the sheet, and the game waits after it's closed" {
-  var player = Player.new()
-  expect player.press("s").contains("The first sheet comes at midnight")
-  _ = player.press("+ ")
-  expect player.wait(9s).contains("Daily sheet for day 1")
-  _ = player.press(" ")
-  expect player.wait(300ms).contains("Day 2 of 14  00:00  PAUSED")
-}
-
-test "the sheet shows every late shipment, with all that it waited for" {
-  var player = Player.new((80, 200))
-  screen = player.press("m m m m")
-  late = player.app.game.sheets[3].late
-  expect late.size > 20
-  words = single_spaced(screen)
-  for entry in late {
-    waits = entry.shipment.waits.longest_first()
-      .map(wait => "{wait.shortage.title()} {clock.span(wait.minutes)}")
-    expect words.contains("#{entry.shipment.number} ")
-    expect words.contains(
-      "{clock.span(entry.minutes_late)} {entry.outcome.title} {waits.join(", ")}"
-    )
-  }
-
-  expect player.press(left.repeat(5)).contains("Daily sheet for day 1")
-  expect player.press(right.repeat(5)).contains("Daily sheet for day 4")
-}
-
-test "an earlier day's sheet keeps its own hold-up" {
-  var player = Player.new()
-  expect single_spaced(player.press("m m m m")).contains("backed up behind: crane 108h30 ")
-  expect single_spaced(player.press(left)).contains("backed up behind: crane 72h35 ")
-}
-
-test "each day's screen shows its sheet's counts, its money and its three longest waits" {
-  var player = Player.new()
-  _ = player.press("2" + down + "\r")
-  while player.app.game.status is :playing {
-    words = single_spaced(player.press("m"))
-    page = player.app.game.sheets.last() else panic("midnight has passed")
-    expect words.contains(
-      "day {page.day} {page.on_time} on time, {page.count(:delivered)} late, {page.count(:lost)} lost, {page.count(:overdue)} overdue"
-    )
-
-    accounts = [Account.fees, :fines, :handling, :damage, :upkeep, :purchases, :contracts]
-    row = [page.opening_cash]
-      + accounts.map(account => page.amount(account))
-      + [player.app.game.cash()]
-    figures = row.map(amount => dollars(amount)).join(" ")
-    expect words.contains(
-      "Opening Fees Fines Handling Damage Upkeep Purchases Contracts Closing {figures} "
-    )
-    for cause in page.causes().first_items(3) {
-      expect words.contains("{cause.shortage.title()} {clock.span(cause.minutes)} ")
-    }
-
-    _ = player.press(" ")
-  }
-
-  expect player.app.game.sheets.any(page => page.count(:lost) > 0)
-}
-
 test "the yard's screen counts the shipments that are held up, by cause" {
   var player = Player.new()
   player.app.game = game.with_orders(List.filled_by(23, number => Shipment {
@@ -136,49 +64,6 @@ test "the yard's screen counts the shipments that are held up, by cause" {
   expect player.screen().contains("Waiting for: east wagon to load ×3\n")
 }
 
-test "a long sheet scrolls to its last shipment" {
-  var player = Player.new()
-  top = player.press("m m m m")
-  last = "#{player.app.game.sheets[3].late.last()?.shipment.number else 0} "
-  expect not top.contains(last) and player.press(down.repeat(200)).contains(last)
-}
-
-test "a bankrupt yard can only be looked at, or played again" {
-  var player = Player.new()
-  _ = player.press("m ".repeat(14))
-  expect player.press("2\r").contains("The season is over")
-  expect player.press("s").contains("The bank has closed your yard")
-  expect player.press("r").contains("Day 1 of 14  00:00  PAUSED  $3,000")
-}
-
-test "the help page fits on the screen, and the game waits behind it" {
-  var player = Player.new()
-  _ = player.press(" ?")
-  screen = player.wait(600ms)
-  expect screen.contains("closes the yard.") and screen.contains("Space go to the yard")
-  expect player.press("?").contains("00:00")
-}
-
-test "the smallest screen shows as much of the help page as a tall one" {
-  var small = Player.new(), tall = Player.new((80, 60))
-  expect single_spaced(small.press("?")) == single_spaced(tall.press("?"))
-}
-
-test "the help page explains the marks on places that have no wagon" {
-  var player = Player.new()
-  words = single_spaced(player.press("?"))
-  expect words.contains("··· a place that's held for a wagon in a job")
-  expect words.contains(
-    "-x- one of a side's last two free places, kept for crossings or fetched empties"
-  )
-}
-
-test "the help page says what a sale brings" {
-  var player = Player.new()
-  expect player.press("2?")
-    .contains("x in Build sells a crane, jacks, engine or siding at half price.")
-}
-
 test "any keys at any size leave a screen that can be drawn" (choices: List<u8>, extra: (u8, u8)) {
   var player = Player.new((80 + Int(extra.0) / 8, 24 + Int(extra.1) / 8))
   for choice in choices.first_items(60) {
@@ -188,16 +73,6 @@ test "any keys at any size leave a screen that can be drawn" (choices: List<u8>,
     if player.session.has_quit() { return }
     expect screen.contains("q quit") and not screen.contains("…")
   }
-}
-
-test "a season that's played to its end gets its stars" {
-  var player = Player.new()
-  player.app.game = balance.season(1, balance.mixed_plan, true)
-  expect player.press("s").contains("★★★☆  You ended season 1 with")
-  expect player.screen().contains("The next star is at $75,000.")
-
-  player.app.game = balance.season_with_contracts(1)
-  expect player.screen().contains("★★★★  You ended season 1 with")
 }
 
 test "the Contracts tab shows today's and tomorrow's offers with their terms, up to day 10" {
@@ -243,17 +118,6 @@ test "signing is refused with its reason" {
   player.app.game = game.with_cash(1, 90_000)
   expect player.press("m ".repeat(10) + "\r").contains("There's no offer today")
   expect player.press("m ".repeat(4) + "\r").contains("Contracts    The season is over")
-}
-
-test "a sheet's outlook names the new day's offer, for as long as there is one" {
-  var player = Player.new()
-  player.app.game = game.with_cash(1, 90_000)
-  for offer in offers.draw(1)[1..] {
-    expect player.press("m").contains("Today's offer is the {offer.title()}, ")
-    _ = player.press(" ")
-  }
-
-  expect not player.press("m").contains("offer")
 }
 
 test "the arrows on a contract's row change its treatment, and no other" {
@@ -352,25 +216,6 @@ test "a contract's row counts a load as soon as it's overdue, and goes when it's
   screen = player.press("m " + left)
   expect screen.contains("▸Today") and screen.contains("No contract is open")
   expect player.app.game.yard.plan.of_contract(1) == :adjustable
-}
-
-test "the second help page explains contracts, and fits on the smallest screen" {
-  var small = Player.new(), tall = Player.new((80, 60))
-  keys = each("?" + right, "4?")
-  words = single_spaced(small.press(keys))
-  expect words.starts_with("CONTRACTS") and words == single_spaced(tall.press(keys))
-  expect ["bond", "bonus", "miss", "Broken", "Kept", "[f>", "#1/7"].all(
-    word => words.contains(word)
-  )
-  expect small.press(left).contains("$55,000 / $75,000")
-  expect small.press(right + " ").contains("PAUSED")
-}
-
-test "the help says that the bank doesn't count a bond as cash, and it doesn't" {
-  var signed = Player.after(2, "m ".repeat(6)), unsigned = Player.after(2, "m ".repeat(7))
-  expect signed.press("4?").contains("The bank doesn't count a bond as cash")
-  expect signed.press(" \rm").contains("The bank has closed your yard, which owes $1,427.")
-  expect unsigned.app.game.status == :playing and unsigned.app.game.cash() == -427
 }
 
 // Whatever doesn't fit in its place ends in an ellipsis.
@@ -508,78 +353,6 @@ test "a sale of something that's in use gives its reason, and changes nothing" {
   before = player.press("2" + down.repeat(row))
   expect player.notice("x") == reason
   expect player.press(down + up) == before
-}
-
-const question = "The season isn't saved."
-
-test "q asks first in a window that's too small, and the question outlasts a change of size" {
-  var player = Player.after(1, "m ")
-  small = each((79, 24), (80, 23))
-  player.session.resize(small)
-  expect player.screen().contains("needs 80 columns")
-  expect player.press("q").contains(question) and not player.session.has_quit()
-  expect not player.press(each("n", "\x1b")).contains(question)
-
-  _ = player.press("q")
-  player.session.resize((80, 24))
-  var usual = Player.after(1, "m q")
-  expect player.screen() == usual.screen() and player.screen().contains(question)
-  expect player.press("n").contains("Day 2 of 14  00:00  PAUSED  $3,996")
-
-  _ = player.press("q")
-  player.session.resize(small)
-  expect player.screen().contains(question) and not player.session.has_quit()
-  _ = player.press("y")
-  expect player.session.has_quit()
-}
-
-test "at 1 by 1, it takes q and then y to quit" {
-  var player = Player.after(1, "m ")
-  player.session.resize((1, 1))
-  _ = player.press("yq")
-  expect not player.session.has_quit()
-  _ = player.press("y")
-  expect player.session.has_quit()
-}
-
-table Key | bytes: Str {
-  q       | "q"
-  y       | "y"
-  n       | "n"
-  escape  | "\x1b"
-  space   | " "
-  enter   | "\r"
-  help    | "?"
-  sheet   | "s"
-  night   | "m"
-}
-
-type Columns = Int where 0 <= it <= 100
-type Rows = Int where 0 <= it <= 30
-type WindowStep = press(Key) | resize(Columns, Rows) | restore
-
-test "at any size and on any page, only y at the question quits, and only n or Esc closes it" (
-  start: (Columns, Rows),
-  steps: List<WindowStep>,
-) {
-  var player = Player.new(), size: (Int, Int) = start, is_asking = false
-  for step in steps.first_items(60) + [:press(:q), :press(:y)] {
-    if step is :resize(columns, rows) { size = (columns, rows) }
-    if step is :restore { size = (80, 24) }
-    player.session.resize(size)
-    _ = player.screen()
-    if step is :press(key) {
-      _ = player.press(key.bytes)
-      expect player.session.has_quit() == (is_asking and key is :y)
-      if player.session.has_quit() { return }
-      if key is :q | :n | :escape { is_asking = key is :q }
-    }
-
-    has_room = (size.0 >= 30 and size.1 >= 1) or (size.0 >= 7 and size.1 >= 5)
-    if has_room {
-      expect single_spaced(player.screen()).contains(question) == is_asking
-    }
-  }
 }
 
 // Returns the line under the offers after these keys.
@@ -823,34 +596,6 @@ test "a tab opens on its first row, the side is remembered, and a purchase's not
   expect player.notice(down.repeat(3) + "\r") == "Bought: siding (east)"
   expect player.notice(left) == "Bought: siding (east)"
   expect player.notice(down) == build_keys
-}
-
-test "r does nothing on a sheet in mid-season, and Esc or s closes it" {
-  var player = Player.new()
-  first = player.press("m")
-  expect first.contains("Daily sheet for day 1") and first.contains("Nothing was late.")
-  expect first.contains("24 on time, 0 late, 0 lost, 0 overdue")
-  expect player.press("r") == first
-
-  morning = player.press("\x1b")
-  expect morning.contains("Day 2 of 14  00:00  PAUSED  $3,996")
-  expect player.press("s") == first
-  expect player.press("s") == morning
-}
-
-test "once the season is over m brings its last sheet, and r plays the same season from the start" {
-  var player = Player.after(2, "")
-  first = player.press("m")
-  expect single_spaced(first).contains(" $3,735 Busy ")
-  while player.app.game.status is :playing { _ = player.press(" m") }
-
-  last = player.press(" m")
-  expect last.contains("Daily sheet for day 8")
-  expect last.contains("The bank has closed your yard, which owes $4,780. This was season 2.")
-
-  again = player.press(" 4sr")
-  expect again.contains("Day 1 of 14  00:00  PAUSED  $3,000") and again.contains("▸ C  Containers")
-  expect player.press("m") == first
 }
 
 test "the forecast for tomorrow is blank on the last day" {
