@@ -1,3 +1,34 @@
+import ./cargo { Cargo }
+
+// Puts a new wagon straight onto a track.
+pub fn add_empty(
+  edit fleet: Fleet,
+  side: Gauge,
+  zone: Zone,
+  kind: Kind = :ordinary,
+  now: Minute = 0,
+) -> WagonId {
+  id = fleet.wagons.size
+  fleet.buy_wagon(kind, side, now)
+  fleet.shunt(id, zone, now)
+  id
+}
+
+// Puts a new wagon onto a track, with a load that has yet to cross. The load's number is the
+// wagon's id.
+pub fn add_load(
+  edit fleet: Fleet,
+  cargo: Cargo,
+  zone: Zone,
+  kind: Kind = :ordinary,
+  origin: Gauge = :standard,
+  now: Minute = 0,
+) -> WagonId {
+  id = add_empty(edit fleet, origin, zone, kind, now)
+  fleet.load(id, Shipment { number: id, cargo, origin, ordered: now })
+  id
+}
+
 fn with_one_wagon(kind: Kind) -> Fleet {
   var fleet = Fleet.new()
   fleet.buy_wagon(kind, :standard, 0)

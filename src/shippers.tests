@@ -1,15 +1,8 @@
 import ./cargo { Cargo, Treatment }
-import ./fleet { Zone }
+import ./fleet { Zone, add_load }
 
 fn order(number: Int, cargo: Cargo, ordered: Minute = 0) -> Shipment {
   Shipment { number, cargo, origin: :standard, ordered }
-}
-
-fn add_load(edit fleet: Fleet, zone: Zone) {
-  id = fleet.wagons.size
-  fleet.buy_wagon(:ordinary, :standard, 0)
-  fleet.shunt(id, zone, 0)
-  fleet.load(id, order(id, :fruit))
 }
 
 test "the only wagon goes to the placed order that's due first" {
@@ -39,8 +32,8 @@ test "cargo that's assigned to adjustable wagons waits for one" {
 
 test "a held train blames the arrival track, and so do the loads behind it" {
   var shippers = Shippers.new([]), fleet = Fleet.new()
-  add_load(edit fleet, :inbound)
-  add_load(edit fleet, :loading)
+  _ = add_load(edit fleet, :fruit, :inbound)
+  _ = add_load(edit fleet, :fruit, :loading)
   expect shippers.record_waits(edit fleet, Yard.new(), 55).map(wait => wait.need) == [:train]
   expect shippers.record_waits(edit fleet, Yard.new(), 60).map(wait => wait.need)
     == [:arrival_track, :arrival_track]
@@ -63,7 +56,7 @@ test "a shipment isn't lost to the road until the machine that's working on it h
   var shippers = Shippers.new([]), fleet = Fleet.new(), yard = Yard.new()
   (treatment, minutes) = each((Treatment.move_cargo, 60), (Treatment.swap_wheels, 90))
   yard.plan.assign(:fruit, treatment)
-  add_load(edit fleet, :sidings)
+  _ = add_load(edit fleet, :fruit, :sidings)
   fleet.buy_wheel_set(:broad)
   fleet.buy_wagon(:ordinary, :broad, 0)
   fleet.shunt(1, :sidings, 0)
@@ -79,7 +72,7 @@ test "a shipment isn't lost to the road until the machine that's working on it h
 test "a shipment goes by road a day after it was due, unless it's on its last train" {
   var shippers = Shippers.new([order(9, :fruit)]), fleet = Fleet.new()
   shippers.place_orders(0)
-  for zone in [Zone.loading, :sidings, :outbound] { add_load(edit fleet, zone) }
+  for zone in [Zone.loading, :sidings, :outbound] { _ = add_load(edit fleet, :fruit, zone) }
   expect shippers.give_up(edit fleet, Yard.new(), 30 * 60 - 5).is_empty()
   expect shippers.give_up(edit fleet, Yard.new(), 30 * 60).map(lost => lost.number) == [9, 0, 1]
   expect shippers.open_shipments(fleet).map(open => open.number) == [2]

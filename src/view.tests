@@ -1,7 +1,7 @@
 // The clock, the line of waits, and how the screens fit the window.
 import ./balance
-import ./game { Item }
-import ./player { Player, build_keys, contract_keys, down, left, right, single_spaced, up }
+import ./game
+import ./player { Player, up }
 import ./shipment { Shipment }
 
 // Whatever doesn't fit in its place ends in an ellipsis.

@@ -1,20 +1,15 @@
-import ./fleet { Kind, Zone }
+import ./fleet { Kind, Zone, add_empty, add_load }
 import ./gauge { Sides }
 import ./offers { Offer }
 
 data Scene { yard: Yard = Yard.new(), fleet: Fleet = Fleet.new(), now: Minute = 0 }
 
 fn Scene.add_empty(edit self, side: Gauge, zone: Zone, kind: Kind = :ordinary) -> WagonId {
-  id = @fleet.wagons.size
-  @fleet.buy_wagon(kind, side, @now)
-  @fleet.shunt(id, zone, @now)
-  id
+  add_empty(edit @fleet, side, zone, kind, @now)
 }
 
 fn Scene.add_eastbound(edit self, cargo: Cargo, zone: Zone, kind: Kind = :ordinary) -> WagonId {
-  id = @add_empty(:standard, zone, kind)
-  @fleet.load(id, Shipment { number: id, cargo, origin: :standard, ordered: @now })
-  id
+  add_load(edit @fleet, cargo, zone, kind, now: @now)
 }
 
 // Returns when each job started, and what it was.
@@ -30,6 +25,19 @@ fn Scene.run(edit self, minutes: Int) -> List<(Minute, Task, WagonId)> {
   }
 
   log
+}
+
+// Each load has a crane of its own, and they all start at once.
+fn craning(loads: [Cargo]) -> Scene {
+  var scene = Scene {}
+  for _ in 1..loads.size { scene.yard.add_machine(:crane) }
+  for cargo in loads {
+    _ = scene.add_eastbound(cargo, :sidings)
+    _ = scene.add_empty(:broad, :sidings)
+    expect scene.yard.start_jobs(edit scene.fleet, 0).size == 1
+  }
+
+  scene
 }
 
 test "a crane moves the load into a wagon of the other width, and leaves an empty behind" {
@@ -159,19 +167,6 @@ test "each machine of a kind has its own number" {
   for _ in 0..3 { _ = scene.add_eastbound(:grain, :arrival) }
   _ = scene.run(5)
   expect scene.yard.running.map(work => work.unit) == [0, 1]
-}
-
-// Each load has a crane of its own, and they all start at once.
-fn craning(loads: [Cargo]) -> Scene {
-  var scene = Scene {}
-  for _ in 1..loads.size { scene.yard.add_machine(:crane) }
-  for cargo in loads {
-    _ = scene.add_eastbound(cargo, :sidings)
-    _ = scene.add_empty(:broad, :sidings)
-    expect scene.yard.start_jobs(edit scene.fleet, 0).size == 1
-  }
-
-  scene
 }
 
 test "the machine that's removed is the one that has finished, and the others carry on" {
