@@ -7,13 +7,19 @@ import ./gauge { Gauge }
 import ./offers { Customer }
 import ./trade
 
-pub const mixed_plan: [Treatment; 5] = [
-  :move_cargo,
-  :move_cargo,
-  :swap_wheels,
-  :swap_wheels,
-  :adjustable,
-]
+// How a scripted player runs the yard. Every one of them builds for the day's forecast.
+pub data Strategy {
+  plan: [Treatment; 5],
+  returns_empties: Bool = true,
+  signs_offers: Bool = false,
+  builds_for_contracts: Bool = false,
+}
+
+pub const mixed_plan = Strategy {
+  plan: [:move_cargo, :move_cargo, :swap_wheels, :swap_wheels, :adjustable],
+}
+
+pub const with_contracts = Strategy { ..mixed_plan, signs_offers: true, builds_for_contracts: true }
 
 fn Game.loads(self, cargo: Cargo) -> Int {
   Gauge.all.sum(side => trade.forecast(@today.day, side, cargo))
@@ -61,18 +67,6 @@ fn Game.return_empties(edit self) {
     wanted = -@eastward_drift(kind, @today.day)
     @change_transfer(kind, wanted - @yard.empties.eastward_per_day(kind))
   }
-}
-
-pub fn season(seed: Int, plan: [Treatment; 5], returns_empties: Bool) -> Game {
-  var game = Game.new(seed)
-  for cargo in Cargo.all { game.assign(cargo, plan[Int(cargo)]) }
-  while game.status is :playing {
-    if game.now % (6 * clock.hour) == 0 { game.build_for_forecast() }
-    if returns_empties and game.now % clock.day == 0 { game.return_empties() }
-    game.tick()
-  }
-
-  game
 }
 
 table treatment_for(customer: Customer) -> Treatment {
@@ -123,25 +117,25 @@ fn Game.try_to_sign(edit self) {
   @assign_contract(offer.day, treatment_for(offer.customer))
 }
 
-// The moves that a player who signs every offer that it can makes before a step of the clock.
-pub fn trade_with_contracts(edit game: Game) {
+// Makes the moves that come before a step of the clock.
+pub fn Strategy.make_moves(self, edit game: Game) {
   if game.now == 0 {
-    for cargo in Cargo.all { game.assign(cargo, mixed_plan[Int(cargo)]) }
+    for cargo in Cargo.all { game.assign(cargo, @plan[Int(cargo)]) }
   }
 
   if game.now % (6 * clock.hour) == 0 {
     game.build_for_forecast()
-    game.build_for_contracts()
+    if @builds_for_contracts { game.build_for_contracts() }
   }
 
-  if game.now % clock.day == 0 { game.return_empties() }
-  if game.now % clock.day == 23 * clock.hour { game.try_to_sign() }
+  if @returns_empties and game.now % clock.day == 0 { game.return_empties() }
+  if @signs_offers and game.now % clock.day == 23 * clock.hour { game.try_to_sign() }
 }
 
-pub fn season_with_contracts(seed: Int) -> Game {
+pub fn Strategy.play(self, seed: Int) -> Game {
   var game = Game.new(seed)
   while game.status is :playing {
-    trade_with_contracts(edit game)
+    @make_moves(edit game)
     game.tick()
   }
 
@@ -149,34 +143,26 @@ pub fn season_with_contracts(seed: Int) -> Game {
 }
 
 test "a player who signs contracts and builds for them earns four stars" {
-  game = season_with_contracts(each(1, 2, 3))
+  game = with_contracts.play(each(1, 2, 3))
   expect game.status == :season_over and game.cash() >= 75_000 and game.stars() == 4
 }
 
 test "signing every offer without building for it breaks contracts, and misses the fourth star" {
-  var game = Game.new(each(1, 2))
-  for cargo in Cargo.all { game.assign(cargo, mixed_plan[Int(cargo)]) }
-  while game.status is :playing {
-    if game.now % (6 * clock.hour) == 0 { game.build_for_forecast() }
-    if game.now % clock.day == 0 { game.return_empties() }
-    if game.now % clock.day == 23 * clock.hour { game.try_to_sign() }
-    game.tick()
-  }
-
+  game = Strategy { ..mixed_plan, signs_offers: true }.play(each(1, 2))
   expect game.contracts.all.any(contract => contract.stage is :broken) and game.stars() < 4
 }
 
 test "a mixed plan earns three stars, and beats any one treatment" {
   seed = each(1, 2)
-  mixed = season(seed, mixed_plan, true)
+  mixed = mixed_plan.play(seed)
   expect mixed.status == :season_over and mixed.stars() == 3
   for treatment in Treatment.all {
-    expect season(seed, [treatment; 5], true).cash() < mixed.cash()
+    expect Strategy { plan: [treatment; 5] }.play(seed).cash() < mixed.cash()
   }
 }
 
 test "it doesn't pay to buy wagons and wheels in place of sending empties back" {
-  expect season(1, mixed_plan, false).stars() < 3
+  expect Strategy { ..mixed_plan, returns_empties: false }.play(1).stars() < 3
 }
 
 test "a yard that's left alone goes bankrupt, but not in the first week" {

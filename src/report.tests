@@ -182,11 +182,11 @@ test "a sheet's outlook names the new day's offer, for as long as there is one" 
 
 test "a season that's played to its end gets its stars" {
   var player = Player.new()
-  player.app.game = balance.season(1, balance.mixed_plan, true)
+  player.app.game = balance.mixed_plan.play(1)
   expect player.press("s").contains("★★★☆  You ended season 1 with")
   expect player.screen().contains("The next star is at $75,000.")
 
-  player.app.game = balance.season_with_contracts(1)
+  player.app.game = balance.with_contracts.play(1)
   expect player.screen().contains("★★★★  You ended season 1 with")
 }
 

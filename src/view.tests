@@ -93,7 +93,7 @@ test "no tab or sheet is cut off, in a yard that thrives on contracts or one tha
   player.app.game = if is_thriving { Game.new(seed) } else { game.with_cash(seed, 99_000) }
   while player.app.game.status is :playing {
     if is_thriving {
-      balance.trade_with_contracts(edit player.app.game)
+      balance.with_contracts.make_moves(edit player.app.game)
     } else {
       player.app.sign_offer()
     }
