@@ -1,6 +1,14 @@
 import ./sheet { Account }
 import ./shipment { Shipment }
 
+fn at_midnight(cargo: Cargo) -> Shipment {
+  Shipment { number: 1, cargo, origin: :standard, ordered: 0 }
+}
+
+fn loads_at_midnight(count: Size, cargo: Cargo) -> List<Shipment> {
+  List.filled_by(count, number => Shipment { ..at_midnight(cargo), number })
+}
+
 pub fn with_orders(orders: [Shipment]) -> Game {
   Game { ..Game.new(0), shippers: Shippers.new(orders) }
 }
@@ -9,17 +17,7 @@ pub fn with_cash(seed: Int, cash: Int) -> Game {
   Game { ..Game.new(seed), today: Sheet.new(1, cash) }
 }
 
-// Gives the yard a second one of each thing that can be sold, and leaves it with this much cash.
-pub fn restock(edit game: Game, cash: Int) {
-  game.today.pay(:purchases, game.cash() - 9000)
-  for item in [Item.crane, :jacks, :engine, :siding] {
-    for side in Gauge.all {
-      if game.owned(item, side) == 1 { game.buy(item, side) }
-    }
-  }
-
-  game.today.pay(:purchases, game.cash() - cash)
-}
+fn with_no_trade(cash: Int) -> Game { Game { ..with_orders([]), today: Sheet.new(1, cash) } }
 
 pub fn with_sheet(page: Sheet) -> Game {
   Game { ..Game.new(0), sheets: [page], today: Sheet.new(2, page.cash()) }
@@ -42,8 +40,35 @@ pub fn with_two_contracts(seed: Int, cash: Int) -> Game {
   Game { ..game, sheets: [], today: Sheet.new(3, cash) }
 }
 
-fn at_midnight(cargo: Cargo) -> Shipment {
-  Shipment { number: 1, cargo, origin: :standard, ordered: 0 }
+// It's 02:00, and both cranes are moving oil. The first will finish at 03:10.
+pub fn with_busy_cranes() -> Game {
+  var game = with_orders(loads_at_midnight(2, :oil))
+  game.buy(:crane, :standard)
+  while game.now < 2 * clock.hour { game.tick() }
+  game
+}
+
+// The west has two sidings, which hold just these loads and empties. The loads can't cross, because
+// the east keeps no empties.
+pub fn with_stuck_loads(loads: Size, empties: Size) -> Game {
+  var game = with_orders(loads_at_midnight(loads, :grain))
+  game.buy(:siding, :standard)
+  game.keep_empties(:standard, empties)
+  game.keep_empties(:broad, 0)
+  while game.now < 8 * clock.hour { game.tick() }
+  game
+}
+
+// Gives the yard a second one of each thing that can be sold, and leaves it with this much cash.
+pub fn restock(edit game: Game, cash: Int) {
+  game.today.pay(:purchases, game.cash() - 9000)
+  for item in [Item.crane, :jacks, :engine, :siding] {
+    for side in Gauge.all {
+      if game.owned(item, side) == 1 { game.buy(item, side) }
+    }
+  }
+
+  game.today.pay(:purchases, game.cash() - cash)
 }
 
 test "each treatment delivers a load, at its own cost" {
@@ -64,7 +89,7 @@ test "each treatment delivers a load, at its own cost" {
 }
 
 test "the sheet says that a late shipment waited for spare wheels, until they were bought" {
-  var game = with_orders(List.filled_by(7, number => Shipment { ..at_midnight(:oil), number }))
+  var game = with_orders(loads_at_midnight(7, :oil))
   game.assign(:oil, :swap_wheels)
   game.finish_day()
   game.buy(:wheel_set, :broad)
@@ -87,14 +112,65 @@ test "a lost shipment is on the sheet with all that it waited for" {
     == [("east empty wagon", 27 * 60 + 20), ("west next train", 90)]
 }
 
-test "a purchase adds one item, on the side that was chosen" {
-  (item, side) = (each(Item.all), each(Gauge.all))
-  before = Game.new(0)
-  var game = copy before
-  game.buy(item, side)
-  expect game.owned(item, side) == before.owned(item, side) + 1
-  expect not item.for_one_side or game.owned(item, side.other()) == before.owned(item, side.other())
-  expect game.upkeep() == before.upkeep() + item.upkeep
+test "no standing order for empties can shut loads out of the sidings" {
+  var game = with_orders([Shipment { ..at_midnight(:machines), ordered: 12 * 60 }])
+  game.assign(:machines, :swap_wheels)
+  keep = each(0, 3, 6, 50)
+  for side in Gauge.all { game.keep_empties(side, keep) }
+  game.change_transfer(:adjustable, each(0, 9))
+  game.finish_day()
+  expect game.sheets[0].on_time == 1
+}
+
+test "a wagon that comes back to a depot goes to the order that's waiting there" {
+  // The west's twenty wagons leave with oil, and one more order waits for the wagon from the east.
+  oil = loads_at_midnight(21, :oil)
+  var game = with_orders(oil + [Shipment { ..at_midnight(:machines), number: 21, origin: :broad }])
+  for cargo in Cargo.all { game.assign(cargo, :swap_wheels) }
+  game.finish_day()
+  expect game.shippers.backlog.map(order => order.number) == []
+}
+
+test "empties that are sent across get in, though loads and kept empties crowd the sidings" {
+  // Six loads use up the east's spares, and the rest are stuck in the west.
+  var game = with_orders(loads_at_midnight(12, :oil))
+  game.assign(:oil, :swap_wheels)
+  game.finish_day()
+  expect game.fleet.spare_wheels.broad == 0 and game.fleet.count_on(:standard, :sidings) == 6
+
+  // A third empty leaves one free place there. Sending empties west is what the sheet advises.
+  game.keep_empties(:standard, 3)
+  game.change_transfer(:ordinary, -12)
+  game.buy(:jacks, :standard)
+  game.finish_day()
+  expect (game.sheets[1].count(:delivered), game.sheets[1].count(:lost)) == (6, 0)
+}
+
+test "the sheet says how much of the day each kind of machine worked" {
+  var game = with_orders([at_midnight(:oil)])
+  game.buy(:crane, :standard)
+  game.finish_day()
+
+  // Two hours, out of the two cranes' 48.
+  expect game.sheets[0].percent_busy(:crane) == 4 and game.sheets[0].percent_busy(:jacks) == 0
+}
+
+test "machines that work at the same time all count as busy" {
+  var game = with_orders(loads_at_midnight(2, :oil))
+  game.buy(:crane, :standard)
+  game.finish_day()
+  expect game.sheets[0].percent_busy(:crane) == 8
+}
+
+test "a sold machine counts toward the Busy figure only while I had it" {
+  var game = with_orders([at_midnight(:oil)])
+  game.buy(:crane, :standard)
+  while game.now < 12 * clock.hour { game.tick() }
+  game.sell(:crane, :standard)
+  game.finish_day()
+
+  // Two hours, out of one crane's 24 and the other's 12.
+  expect game.sheets[0].percent_busy(:crane) == 5 and game.sheets[0].amount(:upkeep) == -440
 }
 
 test "a yard with no trade runs out of money, and then stops" {
@@ -108,93 +184,9 @@ test "a yard that owes exactly $1,000 stays open" {
   owed = each(1000, 1001)
 
   // With no trade, the first day costs $24 for four empties, and $440 in upkeep.
-  var game = Game { ..with_orders([]), today: Sheet.new(1, 464 - owed) }
+  var game = with_no_trade(464 - owed)
   game.finish_day()
   expect game.cash() == -owed and (game.status is :bankrupt) == (owed == 1001)
-}
-
-test "the sheet says how much of the day each kind of machine worked" {
-  var game = with_orders([at_midnight(:oil)])
-  game.buy(:crane, :standard)
-  game.finish_day()
-
-  // Two hours, out of the two cranes' 48.
-  expect game.sheets[0].percent_busy(:crane) == 4 and game.sheets[0].percent_busy(:jacks) == 0
-}
-
-test "machines that work at the same time all count as busy" {
-  var game = with_orders(List.filled_by(2, number => Shipment { ..at_midnight(:oil), number }))
-  game.buy(:crane, :standard)
-  game.finish_day()
-  expect game.sheets[0].percent_busy(:crane) == 8
-}
-
-test "no standing order for empties can shut loads out of the sidings" {
-  var game = with_orders([Shipment { ..at_midnight(:machines), ordered: 12 * 60 }])
-  game.assign(:machines, :swap_wheels)
-  keep = each(0, 3, 6, 50)
-  for side in Gauge.all { game.keep_empties(side, keep) }
-  game.change_transfer(:adjustable, each(0, 9))
-  game.finish_day()
-  expect game.sheets[0].on_time == 1
-}
-
-test "a wagon that comes back to a depot goes to the order that's waiting there" {
-  // The west's twenty wagons leave with oil, and one more order waits for the wagon from the east.
-  oil = List.filled_by(21, number => Shipment { ..at_midnight(:oil), number })
-  var game = with_orders(oil + [Shipment { ..at_midnight(:machines), number: 21, origin: :broad }])
-  for cargo in Cargo.all { game.assign(cargo, :swap_wheels) }
-  game.finish_day()
-  expect game.shippers.backlog.map(order => order.number) == []
-}
-
-test "empties that are sent across get in, though loads and kept empties crowd the sidings" {
-  // Six loads use up the east's spares, and the rest are stuck in the west.
-  var game = with_orders(List.filled_by(12, number => Shipment { ..at_midnight(:oil), number }))
-  game.assign(:oil, :swap_wheels)
-  game.finish_day()
-  expect game.fleet.spare_wheels.broad == 0 and game.fleet.count_on(:standard, :sidings) == 6
-
-  // A third empty leaves one free place there. Sending empties west is what the sheet advises.
-  game.keep_empties(:standard, 3)
-  game.change_transfer(:ordinary, -12)
-  game.buy(:jacks, :standard)
-  game.finish_day()
-  expect (game.sheets[1].count(:delivered), game.sheets[1].count(:lost)) == (6, 0)
-}
-
-test "a bond takes cash that I have, down to the last dollar" (seed: Int) {
-  var game = Game.new(seed)
-  for _ in 0..2 { game.buy(:crane, :standard) }
-  var poorer = copy game
-  poorer.buy(:siding, :standard)
-  expect poorer.sign() fails :short_of(1000)
-  expect poorer.cash() == 700 and poorer.contracts.open().is_empty()
-
-  game.sign()
-  expect game.cash() == 0 and game.contracts.open().size == 1
-}
-
-test "a third contract is refused whatever my cash" {
-  cash = each(-500, 0, 90_000)
-  var game = with_two_contracts(1, cash)
-  expect game.sign() fails :too_many_open
-  expect game.cash() == cash and game.contracts.open().size == 2
-}
-
-test "a bankrupt yard can't sign the next day's offer" {
-  var game = with_cash(1, -5000)
-  game.finish_day()
-  expect game.sign() fails :season_over
-}
-
-test "a contract's treatment begins as its cargo's, and doesn't follow it" {
-  var game = Game.new(1)
-  treatment = each(Treatment.all)
-  game.assign(:fruit, treatment)
-  game.sign()
-  game.assign(:fruit, each(Treatment.all))
-  expect game.yard.plan.of_contract(1) == treatment
 }
 
 test "a kept contract pays before the bank looks at my cash" {
@@ -209,18 +201,18 @@ test "a kept contract pays before the bank looks at my cash" {
   expect game.cash() - 4000 < -overdraft and game.status == :playing
 }
 
-test "once one of two contracts is settled, the next day's offer can be signed" {
-  var game = with_two_contracts(each(1..=4), 90_000)
-  while game.contracts.open().size == 2 {
-    expect game.sign() fails :too_many_open
-    game.finish_day()
-  }
-
-  game.sign()
-}
-
 test "the fourth star is at $75,000" {
   expect [74_999, 75_000].map(cash => with_cash(1, cash).stars()) == [3, 4]
+}
+
+test "a purchase adds one item, on the side that was chosen" {
+  (item, side) = (each(Item.all), each(Gauge.all))
+  before = Game.new(0)
+  var game = copy before
+  game.buy(item, side)
+  expect game.owned(item, side) == before.owned(item, side) + 1
+  expect not item.for_one_side or game.owned(item, side.other()) == before.owned(item, side.other())
+  expect game.upkeep() == before.upkeep() + item.upkeep
 }
 
 test "a sale takes away one item and its upkeep, and pays half its price even if I'm overdrawn" {
@@ -238,7 +230,7 @@ test "a sale takes away one item and its upkeep, and pays half its price even if
 
 test "a refused sale gives the first reason that applies" {
   (item, side) = (each(Item.all), each(Gauge.all))
-  var game = Game { ..with_orders([]), today: Sheet.new(1, 90_000) }
+  var game = with_no_trade(90_000)
 
   // Each side's only engine is fetching an empty, to its only siding.
   game.tick()
@@ -262,25 +254,6 @@ test "a bankrupt yard can't sell its way back" {
   expect game.sell(:crane, :standard) fails :season_over
 }
 
-test "a sold machine counts toward the Busy figure only while I had it" {
-  var game = with_orders([at_midnight(:oil)])
-  game.buy(:crane, :standard)
-  while game.now < 12 * clock.hour { game.tick() }
-  game.sell(:crane, :standard)
-  game.finish_day()
-
-  // Two hours, out of one crane's 24 and the other's 12.
-  expect game.sheets[0].percent_busy(:crane) == 5 and game.sheets[0].amount(:upkeep) == -440
-}
-
-// It's 02:00, and both cranes are moving oil. The first will finish at 03:10.
-pub fn with_busy_cranes() -> Game {
-  var game = with_orders(List.filled_by(2, number => Shipment { ..at_midnight(:oil), number }))
-  game.buy(:crane, :standard)
-  while game.now < 2 * clock.hour { game.tick() }
-  game
-}
-
 test "while every crane is busy none is sold, until the minute that a job ends" {
   var game = with_busy_cranes()
   while game.now < 3 * clock.hour + 10 {
@@ -291,18 +264,6 @@ test "while every crane is busy none is sold, until the minute that a job ends" 
   game.sell(:crane, :standard)
   game.finish_day()
   expect game.sheets[0].on_time == 2
-}
-
-// The west has two sidings, which hold just these loads and empties. The loads can't cross, because
-// the east keeps no empties.
-pub fn with_stuck_loads(loads: Size, empties: Size) -> Game {
-  var game =
-    with_orders(List.filled_by(loads, number => Shipment { ..at_midnight(:grain), number }))
-  game.buy(:siding, :standard)
-  game.keep_empties(:standard, empties)
-  game.keep_empties(:broad, 0)
-  while game.now < 8 * clock.hour { game.tick() }
-  game
 }
 
 test "a siding isn't sold if that would leave a wagon with no place" {
@@ -343,10 +304,54 @@ test "selling sidings can't make the two sides lock each other up" {
   expect game.sheets.sum(page => page.on_time + page.count(:delivered)) == eastbound + westbound
 }
 
+test "a bond takes cash that I have, down to the last dollar" (seed: Int) {
+  var game = Game.new(seed)
+  for _ in 0..2 { game.buy(:crane, :standard) }
+  var poorer = copy game
+  poorer.buy(:siding, :standard)
+  expect poorer.sign() fails :short_of(1000)
+  expect poorer.cash() == 700 and poorer.contracts.open().is_empty()
+
+  game.sign()
+  expect game.cash() == 0 and game.contracts.open().size == 1
+}
+
+test "a third contract is refused whatever my cash" {
+  cash = each(-500, 0, 90_000)
+  var game = with_two_contracts(1, cash)
+  expect game.sign() fails :too_many_open
+  expect game.cash() == cash and game.contracts.open().size == 2
+}
+
+test "once one of two contracts is settled, the next day's offer can be signed" {
+  var game = with_two_contracts(each(1..=4), 90_000)
+  while game.contracts.open().size == 2 {
+    expect game.sign() fails :too_many_open
+    game.finish_day()
+  }
+
+  game.sign()
+}
+
+test "a bankrupt yard can't sign the next day's offer" {
+  var game = with_cash(1, -5000)
+  game.finish_day()
+  expect game.sign() fails :season_over
+}
+
+test "a contract's treatment begins as its cargo's, and doesn't follow it" {
+  var game = Game.new(1)
+  treatment = each(Treatment.all)
+  game.assign(:fruit, treatment)
+  game.sign()
+  game.assign(:fruit, each(Treatment.all))
+  expect game.yard.plan.of_contract(1) == treatment
+}
+
 test "with no other trade and plenty of everything, just the treatments that are warned of fail" {
   set_time_limit(120s)
   (day, treatment) = (each(1..=offers.offer_days), each(Treatment.all))
-  var game = Game { ..with_orders([]), today: Sheet.new(1, 900_000) }
+  var game = with_no_trade(900_000)
   for _ in 1..day { game.finish_day() }
   offer = game.contracts.all[day - 1].offer
   game.sign()

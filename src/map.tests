@@ -17,6 +17,26 @@ fn busy_yard() -> Game {
   game
 }
 
+fn after_three_days() -> Game {
+  var game = Game.new(1)
+  for _ in 0..3 { game.finish_day() }
+  game
+}
+
+// One side of a row, in pieces as wide as a wagon, from the border outward.
+fn places(row: Str, side: Gauge, count: Size) -> List<Text> {
+  cells = row.pad_end(80).char_list().map(cell => "{cell}")
+  List.filled_by(count, index => {
+    start = if side is :standard {
+      west_ladder - 3 - 3 * index
+    } else {
+      east_ladder + 1 + 3 * index
+    }
+
+    cells[start..start + 3].join("")
+  })
+}
+
 test "the map shows each wagon where it is" {
   lines = drawn(busy_yard()).lines().map(line => "{line}")
   expect lines == [
@@ -36,10 +56,12 @@ test "the map shows each wagon where it is" {
   ]
 }
 
-test "what doesn't fit on the screen is counted" {
-  var game = Game.new(1)
-  for _ in 0..6 { game.buy(:siding, :broad) }
-  expect drawn(game).contains("3 more, 0 wagons")
+test "a contract's load is drawn with a small letter" {
+  usual = Shipment { number: 1, cargo: :fruit, origin: :standard, ordered: 0 }
+  contract = Offer { day: 1, customer: :grocer, origin: :standard }
+  var season = with_orders([usual, Shipment { ..usual, contract }])
+  while season.now < 60 { season.tick() }
+  expect drawn(season).contains("[F>[f>")
 }
 
 test "the signal doesn't turn red for a train that has a clear arrival track" {
@@ -72,29 +94,9 @@ test "a side's signal is red exactly when its train can't come in" (seed: Int) {
   expect reds > 0
 }
 
-fn after_three_days() -> Game {
-  var game = Game.new(1)
-  for _ in 0..3 { game.finish_day() }
-  game
-}
-
 test "a full train at the signal shows all eight wagons" {
   expect drawn(after_three_days()).lines()[2]
     == "In     ────────────────────────│                ║●▄█<F]<C]<O]<G]<G]<G]<F]<G]  In"
-}
-
-// One side of a row, in pieces as wide as a wagon, from the border outward.
-fn places(row: Str, side: Gauge, count: Size) -> List<Text> {
-  cells = row.pad_end(80).char_list().map(cell => "{cell}")
-  List.filled_by(count, index => {
-    start = if side is :standard {
-      west_ladder - 3 - 3 * index
-    } else {
-      east_ladder + 1 + 3 * index
-    }
-
-    cells[start..start + 3].join("")
-  })
 }
 
 test "a train of any length at either signal shows its engine and every wagon" {
@@ -188,16 +190,14 @@ test "sidings that don't fit on the screen count toward a side's free places" {
   expect seen.has((1, 1)) and seen.has((0, 2))
 }
 
-test "a contract's load is drawn with a small letter" {
-  usual = Shipment { number: 1, cargo: :fruit, origin: :standard, ordered: 0 }
-  contract = Offer { day: 1, customer: :grocer, origin: :standard }
-  var season = with_orders([usual, Shipment { ..usual, contract }])
-  while season.now < 60 { season.tick() }
-  expect drawn(season).contains("[F>[f>")
-}
-
 fn Game.buy_until(edit self, count: Size, item: Item, side: Gauge) {
   for _ in @owned(item, side)..count { @buy(item, side) }
+}
+
+test "what doesn't fit on the screen is counted" {
+  var game = Game.new(1)
+  for _ in 0..6 { game.buy(:siding, :broad) }
+  expect drawn(game).contains("3 more, 0 wagons")
 }
 
 test "100 engines and 1,000 wheel sets are shown whole, and clear of what they count" {

@@ -392,6 +392,66 @@ fn random_season_with_contracts(seed: Int) -> Game {
   play(game.with_cash(seed, 1_000_000), moves, opening)
 }
 
+const minutes_between_deals = 25
+
+// This player buys and sells at all times of day. It tries to sell more often than it buys, so its
+// yard stays small and crowded.
+fn random_deals(seed: Int) -> List<Move> {
+  var rng = random.stream(seed, 3), moves = List<Move>()
+  others = random_moves(seed) + List.filled(20, Move.sign)
+  for _ in 0..trade.season_days * clock.day by minutes_between_deals {
+    item = pick(edit rng, [Item.crane, :jacks, :engine, :siding])
+    side = pick(edit rng, Gauge.all)
+    moves.push(match rng.below(10) {
+      0..=2 => :buy(item, side)
+      3..=8 => :sell(item, side)
+      else => pick(edit rng, others)
+    })
+  }
+
+  moves
+}
+
+// A checksum of each day's first six accounts, and of each late shipment with all of its waits.
+fn checksum(season: Game) -> u64 {
+  var record = ""
+  for page in season.sheets {
+    record.add("{Account.all[..6].map(account => page.amount(account))} {page.on_time} ")
+    for entry in page.late {
+      record.add("{entry.shipment.number} {entry.outcome} {entry.minutes_late} ")
+      for wait in entry.shipment.waits.longest_first() {
+        record.add("{wait.shortage.title()} {wait.minutes} ")
+      }
+    }
+  }
+
+  var sum: u64 = 0
+  for byte in record.bytes { sum = sum *% 31 +% u64(byte) }
+  sum
+}
+
+test "the rules hold whatever the player does" (seed: Int, moves: List<Move>) {
+  set_time_limit(120s)
+  _ = play(Game.new(seed), moves)
+}
+
+test "the rules hold through a whole season with one treatment for everything" {
+  treatment = each(Treatment.all)
+  _ = play(Game.new(each(1, 2)), Cargo.all.map(cargo => Move.assign(cargo, treatment)))
+}
+
+test "the rules hold through a whole season of random moves" (seed: Int) {
+  set_time_limit(120s)
+  expect random_season(seed).status == :season_over
+}
+
+test "the random seasons make late shipments wait for every kind of thing" {
+  set_time_limit(120s)
+  sheets = [1, 2, 3, 4].flat_map(seed => random_season(seed).sheets)
+  needs = sheets.flat_map(sheet => sheet.causes().map(wait => wait.shortage.need))
+  expect Need.all.filter(need => not needs.has(need)) == []
+}
+
 test "the rules hold through a whole season of random contracts" (seed: Int) {
   set_time_limit(120s)
   expect random_season_with_contracts(seed).status == :season_over
@@ -414,26 +474,6 @@ test "the random seasons keep, break and leave open contracts, with and without 
 
   expect seen.size == 6
   expect sheets.any(page => page.verdicts.size == 2)
-}
-
-const minutes_between_deals = 25
-
-// This player buys and sells at all times of day. It tries to sell more often than it buys, so its
-// yard stays small and crowded.
-fn random_deals(seed: Int) -> List<Move> {
-  var rng = random.stream(seed, 3), moves = List<Move>()
-  others = random_moves(seed) + List.filled(20, Move.sign)
-  for _ in 0..trade.season_days * clock.day by minutes_between_deals {
-    item = pick(edit rng, [Item.crane, :jacks, :engine, :siding])
-    side = pick(edit rng, Gauge.all)
-    moves.push(match rng.below(10) {
-      0..=2 => :buy(item, side)
-      3..=8 => :sell(item, side)
-      else => pick(edit rng, others)
-    })
-  }
-
-  moves
 }
 
 test "the rules hold through a whole season of random sales" (seed: Int) {
@@ -475,46 +515,6 @@ test "the random sales renumber machines, move wagons, and meet the yard's three
   }
 
   expect refusals == expected
-}
-
-test "the rules hold whatever the player does" (seed: Int, moves: List<Move>) {
-  set_time_limit(120s)
-  _ = play(Game.new(seed), moves)
-}
-
-test "the rules hold through a whole season of random moves" (seed: Int) {
-  set_time_limit(120s)
-  expect random_season(seed).status == :season_over
-}
-
-test "the random seasons make late shipments wait for every kind of thing" {
-  set_time_limit(120s)
-  sheets = [1, 2, 3, 4].flat_map(seed => random_season(seed).sheets)
-  needs = sheets.flat_map(sheet => sheet.causes().map(wait => wait.shortage.need))
-  expect Need.all.filter(need => not needs.has(need)) == []
-}
-
-test "the rules hold through a whole season with one treatment for everything" {
-  treatment = each(Treatment.all)
-  _ = play(Game.new(each(1, 2)), Cargo.all.map(cargo => Move.assign(cargo, treatment)))
-}
-
-// A checksum of each day's first six accounts, and of each late shipment with all of its waits.
-fn checksum(season: Game) -> u64 {
-  var record = ""
-  for page in season.sheets {
-    record.add("{Account.all[..6].map(account => page.amount(account))} {page.on_time} ")
-    for entry in page.late {
-      record.add("{entry.shipment.number} {entry.outcome} {entry.minutes_late} ")
-      for wait in entry.shipment.waits.longest_first() {
-        record.add("{wait.shortage.title()} {wait.minutes} ")
-      }
-    }
-  }
-
-  var sum: u64 = 0
-  for byte in record.bytes { sum = sum *% 31 +% u64(byte) }
-  sum
 }
 
 // These figures were recorded before there were contracts.
