@@ -1,10 +1,11 @@
 // The state of the interface around a game. This module knows nothing about the screen.
 import ./cargo { Cargo, Treatment }
 import ./fleet { Kind }
-import ./game { Game, Item, Refusal }
+import ./game { Game, Refusal }
 import ./gauge { Gauge }
 import ./notice { Notice }
 import ./offers { OfferDay }
+import ./prices { Item }
 
 // `period` is the real time that one step of the game takes.
 pub table Speed | period: Duration {

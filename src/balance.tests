@@ -2,9 +2,11 @@
 import ./cargo { Cargo, Treatment }
 import ./clock
 import ./fleet { Kind }
-import ./game { Game, Item }
+import ./game { Game }
 import ./gauge { Gauge }
 import ./offers { Customer }
+import ./prices { Item }
+import ./stars
 import ./trade
 
 // How a scripted player runs the yard. Every one of them builds for the day's forecast.
@@ -144,25 +146,27 @@ pub fn Strategy.play(self, seed: Int) -> Game {
 
 test "a player who signs contracts and builds for them earns four stars" {
   game = with_contracts.play(each(1, 2, 3))
-  expect game.status == :season_over and game.cash() >= 75_000 and game.stars() == 4
+  expect game.status == :season_over and game.cash() >= 75_000 and stars.earned(game.cash()) == 4
 }
 
 test "signing every offer without building for it breaks contracts, and misses the fourth star" {
   game = Strategy { ..mixed_plan, signs_offers: true }.play(each(1, 2))
-  expect game.contracts.all.any(contract => contract.stage is :broken) and game.stars() < 4
+  expect game.contracts.all.any(contract => contract.stage is :broken)
+    and stars.earned(game.cash()) < 4
 }
 
 test "a mixed plan earns three stars, and beats any one treatment" {
   seed = each(1, 2)
   mixed = mixed_plan.play(seed)
-  expect mixed.status == :season_over and mixed.stars() == 3
+  expect mixed.status == :season_over and stars.earned(mixed.cash()) == 3
   for treatment in Treatment.all {
     expect Strategy { plan: [treatment; 5] }.play(seed).cash() < mixed.cash()
   }
 }
 
 test "it doesn't pay to buy wagons and wheels in place of sending empties back" {
-  expect Strategy { ..mixed_plan, returns_empties: false }.play(1).stars() < 3
+  game = Strategy { ..mixed_plan, returns_empties: false }.play(1)
+  expect stars.earned(game.cash()) < 3
 }
 
 test "a yard that's left alone goes bankrupt, but not in the first week" {

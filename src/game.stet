@@ -2,11 +2,11 @@
 import ./cargo { Cargo, Treatment }
 import ./clock { Minute }
 import ./contracts { Contracts }
-import ./dispatch { Task }
 import ./equipment { Machine }
 import ./fleet { Fleet, Kind }
 import ./gauge { Gauge }
 import ./offers { OfferDay }
+import ./prices { Item, running_cost }
 import ./sheet { Sheet }
 import ./shipment { LoadKey, Shortage }
 import ./shippers { Shippers }
@@ -21,39 +21,6 @@ const starting_spares = 6
 
 // The bank closes a yard that owes more than this at midnight.
 pub const overdraft = 1000
-
-// `upkeep` is paid each midnight. An item that isn't `for_one_side` stands on the border itself.
-pub table Item     | title: Str         | price: Int | upkeep: Int | for_one_side: Bool {
-  crane            | "Crane"            | 1000       | 60          | false
-  jacks            | "Jacks"            | 400        | 20          | false
-  engine           | "Shunting engine"  | 700        | 50          | true
-  siding           | "Siding"           | 300        | 10          | true
-  wheel_set        | "Spare wheel set"  | 40         | 0           | true
-  wagon            | "Wagon"            | 120        | 3           | true
-  adjustable_wagon | "Adjustable wagon" | 600        | 30          | true
-}
-
-pub fn Item.sale_price(self) -> Int { @price / 2 }
-
-fn Item.machine(self, side: Gauge) -> Machine? {
-  match self {
-    :crane => :crane
-    :jacks => :jacks
-    :engine => :engine(side)
-    :siding | :wheel_set | :wagon | :adjustable_wagon => none
-  }
-}
-
-pub table running_cost(task: Task) -> Int {
-  :break_up or :assemble => 1
-  :fetch                 => 6
-  :transship             => 4
-  :swap_wheels           => 10
-  :adjust                => 2
-}
-
-// A season earns a star for each of these that its cash reaches.
-pub const star_targets = [15_000, 35_000, 55_000, 75_000]
 
 pub type Status = playing | season_over | bankrupt
 
@@ -124,8 +91,6 @@ pub fn Game.new(seed: Int) -> Game {
 }
 
 pub fn Game.cash(self) -> Int { @today.cash() }
-
-pub fn Game.stars(self) -> Size { star_targets.count(target => @cash() >= target) }
 
 // How many more wagons of a kind the day's forecast and contracts take east than west, under the
 // present plan. Cranes take none across.

@@ -201,10 +201,6 @@ test "a kept contract pays before the bank looks at my cash" {
   expect game.cash() - 4000 < -overdraft and game.status == :playing
 }
 
-test "the fourth star is at $75,000" {
-  expect [74_999, 75_000].map(cash => with_cash(1, cash).stars()) == [3, 4]
-}
-
 test "a purchase adds one item, on the side that was chosen" {
   (item, side) = (each(Item.all), each(Gauge.all))
   before = Game.new(0)

@@ -6,6 +6,7 @@ import ./format { dollars }
 import ./game
 import ./map
 import ./offers
+import ./stars
 import ./trade
 import ./yard
 
@@ -69,7 +70,7 @@ pub fn show() {
     )
   )
   paragraph(
-    "You have {trade.season_days} days. End with {game.star_targets.map(target => dollars(target)).join(" / ")} for one to four stars. Owe more than {dollars(game.overdraft)} at midnight, and the bank closes the yard."
+    "You have {trade.season_days} days. End with {stars.targets.map(target => dollars(target)).join(" / ")} for one to four stars. Owe more than {dollars(game.overdraft)} at midnight, and the bank closes the yard."
   )
   ui.text(
     "Before day {trade.season_days}, x in Build sells a crane, jacks, engine or siding at half price."

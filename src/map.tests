@@ -1,5 +1,6 @@
-import ./game { Item, with_cash, with_orders }
+import ./game { with_cash, with_orders }
 import ./offers { Offer }
+import ./prices { Item }
 import ./shipment { Shipment, Shortage }
 
 fn drawn(game: Game) -> Text {

@@ -4,9 +4,10 @@ import ./cargo { Cargo, Treatment }
 import ./clock { Minute }
 import ./dispatch { Task }
 import ./fleet { Kind, Zone }
-import ./game { Item, Refusal, Status }
+import ./game { Refusal, Status }
 import ./gauge { Gauge }
 import ./offers { Offer }
+import ./prices { Item }
 import ./sheet { Account, Outcome }
 import ./shipment { Need, Shortage }
 import ./trade
@@ -438,7 +439,7 @@ fn Model.start(edit self, job: Job) {
     }
   }
 
-  @book(:handling, -game.running_cost(job.task))
+  @book(:handling, -prices.running_cost(job.task))
   if job.task is :transship and wagon.load is some(load) {
     @book(:damage, -load.cargo.crane_damage)
   }

@@ -1,7 +1,8 @@
 // What's shown beside the tabs in place of the line of keys.
 import ./format { dollars }
-import ./game { Game, Item, Refusal }
+import ./game { Game, Refusal }
 import ./gauge { Gauge }
+import ./prices { Item }
 
 // A refusal's words and figure are read from the game each time, so they can't be out of date.
 pub type Notice = message(Text) | refused(Refusal)

@@ -8,10 +8,11 @@ import ./contracts { Contract }
 import ./empties
 import ./equipment
 import ./format { dollars }
-import ./game { Game, Item }
+import ./game { Game }
 import ./gauge { Gauge }
 import ./map
 import ./offers
+import ./prices { Item }
 import ./trade
 import ./yard
 

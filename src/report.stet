@@ -10,6 +10,7 @@ import ./game { Game }
 import ./map
 import ./sheet { Account, Late, Sheet }
 import ./shipment { Need, Wait }
+import ./stars
 import ./trade
 
 const dim = Style { dim: true }
@@ -187,15 +188,16 @@ fn outlook(season: Game) {
       style: Style { color: :red, bold: true },
     )
     :season_over => {
-      stars = "★".repeat(season.stars()) + "☆".repeat(game.star_targets.size - season.stars())
-      next = if game.star_targets.get(season.stars()) is some(target) {
+      earned = stars.earned(season.cash())
+      rating = "★".repeat(earned) + "☆".repeat(stars.targets.size - earned)
+      next = if stars.targets.get(earned) is some(target) {
         "The next star is at {dollars(target)}."
       } else {
         "No yard runs better."
       }
 
       ui.label(
-        "{stars}  You ended season {season.seed} with {dollars(season.cash())}. {next}",
+        "{rating}  You ended season {season.seed} with {dollars(season.cash())}. {next}",
         style: Style { color: :yellow, bold: true },
       )
     }

@@ -7,10 +7,11 @@ import ./clock
 import ./dispatch { Task }
 import ./equipment { Machine }
 import ./fleet { Kind, Wagon, Zone }
-import ./game { Game, Item, Refusal }
+import ./game { Game, Refusal }
 import ./gauge { Gauge }
 import ./model { Day, Model }
 import ./player { single_spaced }
+import ./prices { Item }
 import ./report
 import ./sheet { Account, Late, Sheet }
 import ./shipment { Need, Shipment }
