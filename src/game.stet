@@ -1,4 +1,6 @@
 // One season at the border: the passing of time, the money, and all that the player can do.
+part game/refusals, game/purchases, game/signing
+
 import ./cargo { Cargo, Treatment }
 import ./clock { Minute }
 import ./contracts { Contracts }
@@ -128,184 +130,8 @@ pub fn Game.upkeep(self) -> Int {
   })
 }
 
-// Why a purchase, a sale or a signing is refused. Each reason holds what it's about, so that it can
-// be asked again later.
-pub type Refusal =
-  | season_over
-  | short_of(price: Int)
-  | last_day
-  | no_buyer(Item)
-  | last_one(Item, Gauge)
-  | all_busy(Machine)
-  | no_room(Gauge)
-  | could_jam(Gauge)
-  | no_offer
-  | already_signed
-  | too_many_open
-
-pub fn Refusal.applies(self, game: Game) -> Bool {
-  match self {
-    :season_over => game.status is not :playing
-    :short_of(price) => game.cash() < price
-    :last_day => game.today.day == trade.season_days
-    :no_buyer(item) => item is :wheel_set | :wagon | :adjustable_wagon
-    :last_one(item, side) => game.owned(item, side) <= 1
-    :all_busy(machine) => not game.yard.can_spare(machine, game.now)
-    :no_room(side) => not game.yard.can_spare_siding(game.fleet, side)
-    :could_jam(side) => game.yard.could_jam_without_siding(game.fleet, side)
-    :no_offer => game.contracts.offered_on(game.today.day) is none
-    :already_signed => game.contracts.offered_on(game.today.day) is some(contract)
-      and contract.stage is not :unsigned
-    :too_many_open => game.contracts.open().size >= contracts.max_open
-  }
-}
-
-// Fails with the first of these reasons that applies.
-fn Game.refuse_if(self, reasons: [Refusal]) {
-  if reasons.first_where(reason => reason.applies(self)) is some(first) { fail first }
-}
-
-// Buys one of an item. If it fails, it changes nothing.
-pub fn Game.buy(edit self, item: Item, side: Gauge) {
-  claim succeeds == (old @status is :playing and (old self).cash() >= item.price)
-  claim if fails { identical(self, old self) }
-  claim if succeeds {
-    @cash() == (old self).cash() - item.price
-      and @cash() >= 0
-      and @today.has_booked(old @today, account => if account is :purchases {
-        -item.price
-      } else {
-        0
-      })
-  }
-
-  claim if succeeds {
-    is_delivery(item, side, (old @fleet).wheel_sets(), @fleet.wheel_sets())
-  }
-
-  @refuse_if([:season_over, :short_of(item.price)])
-  @today.pay(:purchases, item.price)
-  match item {
-    :crane => @yard.add_machine(:crane)
-    :jacks => @yard.add_machine(:jacks)
-    :engine => @yard.add_machine(:engine(side))
-    :siding => @yard.add_siding(side)
-    :wheel_set => @fleet.buy_wheel_set(side)
-    :wagon => @fleet.buy_wagon(:ordinary, side, @now)
-    :adjustable_wagon => @fleet.buy_wagon(:adjustable, side, @now)
-  }
-}
-
-// A wagon or a spare adds one wheel set of its own width, and nothing else adds any.
-spec fn is_delivery(
-  item: Item,
-  side: Gauge,
-  before: (Int, Int, Int),
-  after: (Int, Int, Int),
-) -> Bool {
-  has_fixed_set = item is :wheel_set | :wagon
-  after.0 - before.0 == (if has_fixed_set and side is :standard { 1 } else { 0 })
-    and after.1 - before.1 == (if has_fixed_set and side is :broad { 1 } else { 0 })
-    and after.2 - before.2 == (if item is :adjustable_wagon { 1 } else { 0 })
-}
-
-// Sells one of an item for half its price. If it fails, it changes nothing.
-pub fn Game.sell(edit self, item: Item, side: Gauge) {
-  claim succeeds == (old self).may_sell(item, side)
-  claim if fails { identical(self, old self) }
-  claim if succeeds {
-    2 * (@today.balance() - (old @today).balance()) == item.price
-      and @today.has_booked(old @today, account => if account is :purchases {
-        item.price / 2
-      } else {
-        0
-      })
-  }
-
-  // There's one fewer of what was chosen, and as many of everything else.
-  claim if succeeds {
-    every other: Item {
-      every place: Gauge {
-        @owned(other, place)
-          == (old self).owned(other, place)
-            - Int(other == item and (place == side or not item.for_one_side))
-      }
-    }
-  }
-
-  claim @yard.equipment.changers == old @yard.equipment.changers
-
-  // No job is cut short, and every wagon stays on its track with its load.
-  claim every work in old @yard.running {
-    if work.ends > @now {
-      any kept in @yard.running { kept == Work { ..work, unit: kept.unit } }
-    }
-  }
-
-  claim @fleet.differs_only_in_spots(old @fleet)
-
-  @refuse_if([:season_over, :last_day, :no_buyer(item), :last_one(item, side)])
-  if item.machine(side) is some(machine) {
-    @refuse_if([:all_busy(machine)])
-    @yard.remove_machine(machine, @now)
-  } else {
-    @refuse_if([:no_room(side), :could_jam(side)])
-    @yard.remove_siding(edit @fleet, side)
-  }
-
-  @today.pay(:purchases, -item.sale_price())
-}
-
-spec fn Game.may_sell(self, item: Item, side: Gauge) -> Bool {
-  left = @owned(item, side) - 1
-  @status is :playing and @today.day != 14 and left >= 1 and match item {
-    :crane => @yard.unfinished(:crane, @now) <= left
-    :jacks => @yard.unfinished(:jacks, @now) <= left
-    :engine => @yard.unfinished(:engine(side), @now) <= left
-    :siding => @fleet.count_on(side, :sidings) <= 8 * left
-      and @fleet.wagons.count(wagon => wagon.is_on(side, :sidings) and wagon.load?.origin == side)
-        <= 8 * left - 2
-    :wheel_set | :wagon | :adjustable_wagon => false
-  }
-}
-
 pub fn Game.assign(edit self, cargo: Cargo, treatment: Treatment) {
   @yard.plan.assign(cargo, treatment)
-}
-
-// Signs today's offer, and takes its bond. If it fails, it changes nothing.
-pub fn Game.sign(edit self) {
-  claim succeeds == (old self).may_sign()
-  claim if fails { identical(self, old self) }
-  claim if succeeds {
-    @contracts.offered_on(@today.day) is some(signed)
-      and signed.stage is :open
-      and @cash() >= 0
-      and @today.has_booked(old @today, account => if account is :contracts {
-        -signed.offer.customer.bond
-      } else {
-        0
-      })
-  }
-
-  @refuse_if([:season_over, :no_offer, :already_signed, :too_many_open])
-  offer = @contracts.all[@today.day - 1].offer
-  (day, customer) = (offer.day, offer.customer)
-  @refuse_if([:short_of(customer.bond)])
-
-  @today.pay(:contracts, customer.bond)
-  @contracts.sign(day)
-  @yard.plan.assign_contract(day, @yard.plan.of(customer.cargo))
-}
-
-spec fn Game.may_sign(self) -> Bool {
-  @status is :playing
-    and @contracts.all.count(contract => contract.stage is :open) < 2
-    and any contract in @contracts.all {
-      contract.offer.day == @today.day
-        and contract.stage is :unsigned
-        and @today.balance() >= contract.offer.customer.bond
-    }
 }
 
 pub fn Game.assign_contract(edit self, day: OfferDay, treatment: Treatment) {
