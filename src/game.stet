@@ -107,7 +107,8 @@ pub fn Game.eastward_drift(self, kind: Kind, day: Int) -> Int {
   usual + signed
 }
 
-// How many of an item there are on a side. For wheel sets, it counts the spares.
+// How many of an item there are on a side. For wheel sets, it counts the spares. The claims on
+// `sell` check `Item.machine` against this, so it mustn't use that.
 pub fn Game.owned(self, item: Item, side: Gauge) -> Size {
   match item {
     :crane => @yard.equipment.cranes

@@ -96,6 +96,10 @@ pub spec fn Sheet.has_booked(self, before: Sheet, change: fn(Account) -> Int) ->
 
 pub fn Sheet.pay(edit self, account: Account, dollars: Int) { @amounts[Int(account)] -= dollars }
 
+pub fn Sheet.receive(edit self, account: Account, dollars: Int) {
+  @amounts[Int(account)] += dollars
+}
+
 pub fn Sheet.record_usage(edit self, machine: Machine, busy: Size, idle: Size) {
   edit usage = @usage.get_or_insert(machine, Usage {})
   usage.busy += busy
@@ -147,7 +151,7 @@ fn Sheet.list_as_late(edit self, shipment: Shipment, outcome: Outcome, now: Minu
 fn Sheet.settle_delivery(edit self, shipment: Shipment, now: Minute) {
   claim @settles(shipment, old self)
 
-  @amounts[Int(Account.fees)] += shipment.cargo.fee
+  @receive(:fees, shipment.cargo.fee)
   if now <= shipment.due() {
     @on_time += 1
     @on_time_keys = proof_only(@on_time_keys + [shipment.key()])
@@ -203,7 +207,7 @@ pub fn Sheet.settle(edit self, lost: [Shipment], delivered: [Shipment], now: Min
 
 // Lists the contracts that were judged tonight, and books what the kept ones pay.
 pub fn Sheet.record_verdicts(edit self, take verdicts: List<Verdict>) {
-  @amounts[Int(Account.contracts)] += verdicts.sum(verdict => verdict.payout())
+  @receive(:contracts, verdicts.sum(verdict => verdict.payout()))
   @verdicts = verdicts
 }
 

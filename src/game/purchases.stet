@@ -22,9 +22,7 @@ pub fn Game.buy(edit self, item: Item, side: Gauge) {
   @refuse_if([:season_over, :short_of(item.price)])
   @today.pay(:purchases, item.price)
   match item {
-    :crane => @yard.add_machine(:crane)
-    :jacks => @yard.add_machine(:jacks)
-    :engine => @yard.add_machine(:engine(side))
+    :crane | :jacks | :engine => @yard.add_machine(item.machine(side) else panic("it's a machine"))
     :siding => @yard.add_siding(side)
     :wheel_set => @fleet.buy_wheel_set(side)
     :wagon => @fleet.buy_wagon(:ordinary, side, @now)
@@ -89,7 +87,7 @@ pub fn Game.sell(edit self, item: Item, side: Gauge) {
     @yard.remove_siding(edit @fleet, side)
   }
 
-  @today.pay(:purchases, -item.sale_price())
+  @today.receive(:purchases, item.sale_price())
 }
 
 spec fn Game.may_sell(self, item: Item, side: Gauge) -> Bool {
