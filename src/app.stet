@@ -31,6 +31,14 @@ pub const standing_orders: [StandingOrder; 4] = [
   :transfer(:adjustable),
 ]
 
+// What the cursor can be on. Each row belongs to one tab, so the cursor also says which is open.
+pub type Row =
+  | cargo(Cargo)
+  | item(Item)
+  | order(StandingOrder)
+  | offer  // Today's. The cursor skips tomorrow's.
+  | contract(OfferDay)
+
 // A sheet is named by its position in `game.sheets`.
 pub type Screen = help | contract_help | yard | sheet(Size)
 
@@ -38,10 +46,8 @@ pub data App {
   game: Game,
   is_paused: Bool = true,
   speed: Speed = :normal,
-  tab: Tab = :cargo,
-  row: Size = 0,
-  contract: OfferDay? = none,  // The Contracts tab's rows come and go, so it's chosen by its day.
-  side: Gauge = :standard,     // Where the next purchase or sale is made.
+  cursor: Row = :cargo(Cargo.all[0]),
+  side: Gauge = :standard,  // Where the next purchase or sale is made.
   notice: Notice? = none,
   screen: Screen = :help,
   is_confirming_quit: Bool = false,
@@ -61,11 +67,17 @@ pub fn App.tick(edit self) {
 
   // A refusal that has stopped being true mustn't come back if its reason does.
   if @notice_text() is none { @notice = none }
-  if @game.today.day != day { @open_last_sheet() }
+  if @game.today.day != day { @pass_midnight() }
 }
 
 pub fn App.finish_day(edit self) {
   @game.finish_day()
+  @pass_midnight()
+}
+
+// This is the only time that a row can go, when its contract is settled.
+fn App.pass_midnight(edit self) {
+  if not @rows(@tab()).has(@cursor) { @cursor = :offer }
   @open_last_sheet()
 }
 
@@ -86,29 +98,33 @@ pub fn App.change_speed(edit self, by: Int) {
   if Speed.all.get(Int(@speed) + by) is some(speed) { @speed = speed }
 }
 
-pub fn App.open_tab(edit self, tab: Tab) { (@tab, @row, @contract, @notice) = (tab, 0, none, none) }
-
-// The open contract that the cursor is on. Otherwise it's on today's offer.
-pub fn App.selected_contract(self) -> OfferDay? {
-  if @game.contracts.open().any(open => open.offer.day == @contract) { @contract } else { none }
-}
-
-fn App.move_in_contracts(edit self, by: Int) {
-  var rows: List<OfferDay?> = [none]
-  for open in @game.contracts.open() { rows.push(open.offer.day) }
-  row = rows.find(@selected_contract()) else panic("the cursor is on one of the rows")
-  (@contract, @notice) = (rows[(row + by).floor_mod(rows.size)], none)
-}
-
-pub fn App.move_row(edit self, by: Int) {
-  rows = match @tab {
-    :cargo => Cargo.all.size
-    :build => Item.all.size
-    :empties => standing_orders.size
-    :contracts => return @move_in_contracts(by)
+pub fn App.tab(self) -> Tab {
+  match @cursor {
+    :cargo(_) => :cargo
+    :item(_) => :build
+    :order(_) => :empties
+    :offer | :contract(_) => :contracts
   }
+}
 
-  (@row, @notice) = ((@row + by).floor_mod(rows), none)
+fn App.rows(self, tab: Tab) -> List<Row> {
+  match tab {
+    :cargo => Cargo.all.map(cargo => Row.cargo(cargo))
+    :build => Item.all.map(item => Row.item(item))
+    :empties => standing_orders.map(order => Row.order(order))
+    :contracts =>
+      [Row.offer] + @game.contracts.open().map(contract => Row.contract(contract.offer.day))
+  }
+}
+
+fn App.select(edit self, row: Row) { (@cursor, @notice) = (row, none) }
+
+pub fn App.open_tab(edit self, tab: Tab) { @select(@rows(tab)[0]) }
+
+pub fn App.move_cursor(edit self, by: Int) {
+  rows = @rows(@tab())
+  index = rows.find(@cursor) else panic("the cursor is on one of its tab's rows")
+  @select(rows[(index + by).floor_mod(rows.size)])
 }
 
 fn next_treatment(treatment: Treatment, by: Int) -> Treatment {
@@ -123,38 +139,36 @@ fn App.choose_side(edit self, side: Gauge) {
 
 // Changes the selected row. `by` is -1 for the left arrow, and 1 for the right.
 pub fn App.change_row(edit self, by: Int) {
-  match @tab {
-    :cargo => {
-      cargo = Cargo.all[@row]
-      @game.assign(cargo, next_treatment(@game.yard.plan.of(cargo), by))
+  match @cursor {
+    :cargo(cargo) => @game.assign(cargo, next_treatment(@game.yard.plan.of(cargo), by))
+    :item(_) => @choose_side(if by < 0 { :standard } else { :broad })
+    :order(:keep(side)) => if Size.of(@game.yard.empties.keep.on(side) + by) is some(count) {
+      @game.keep_empties(side, count)
     }
-    :build => @choose_side(if by < 0 { :standard } else { :broad })
-    :empties => match standing_orders[@row] {
-      :keep(side) => if Size.of(@game.yard.empties.keep.on(side) + by) is some(count) {
-        @game.keep_empties(side, count)
-      }
-      :transfer(kind) => @game.change_transfer(kind, by)
-    }
-    :contracts => if @selected_contract() is some(day) {
+    :order(:transfer(kind)) => @game.change_transfer(kind, by)
+    :offer => {}
+    :contract(day) =>
       @game.assign_contract(day, next_treatment(@game.yard.plan.of_contract(day), by))
-    }
   }
 }
 
-pub fn App.buy_selected(edit self) {
-  require @tab is :build
-
-  item = Item.all[@row]
-  @game.buy(item, @side) catch reason { return @refuse(reason) }
-  @notice = notice.bought(item, @side)
+pub fn App.buy_or_sign_selected(edit self) {
+  match @cursor {
+    :item(item) => @buy(item)
+    :offer => @sign_offer()
+    :cargo(_) | :order(_) | :contract(_) => {}
+  }
 }
 
 pub fn App.sell_selected(edit self) {
-  require @tab is :build
-
-  item = Item.all[@row]
+  :item(item) = @cursor else return
   @game.sell(item, @side) catch reason { return @refuse(reason) }
   @notice = notice.sold(item, @side)
+}
+
+fn App.buy(edit self, item: Item) {
+  @game.buy(item, @side) catch reason { return @refuse(reason) }
+  @notice = notice.bought(item, @side)
 }
 
 pub fn App.sign_offer(edit self) {

@@ -24,28 +24,47 @@ fn are_all_busy(season: Game, item: Item, side: Gauge) -> Bool {
   item is :crane | :jacks | :engine and busy == season.owned(item, side)
 }
 
-// Every refusal that would be true of the selected row now, worked out from the rules in NOTES.md.
-fn true_refusals(state: App) -> List<Text> {
-  (season, item, side) = (state.game, Item.all[state.row], state.side)
-  contract = season.contracts.offered_on(season.today.day)
-  price = if state.tab is :build { item.price } else { contract?.offer.customer.bond else 0 }
+// This and the next two give each refusal's words, and whether it's true now.
+fn lack_of_cash(game: Game, price: Int) -> (Text, Bool) {
+  ("You're {dollars(price - game.cash())} short", game.cash() < price)
+}
+
+fn build_refusals(game: Game, item: Item, side: Gauge) -> List<(Text, Bool)> {
   name = if item.for_one_side { "{item.name} ({side.side})" } else { "{item.name}" }
-  standing = season.fleet.wagons.filter(wagon => wagon.is_on(side, :sidings))
+  standing = game.fleet.wagons.filter(wagon => wagon.is_on(side, :sidings))
   uncrossed = standing.count(wagon => wagon.load?.origin == side)
-  places_left = 8 * (season.owned(:siding, side) - 1)
-  refusals: List<(Text, Bool)> = [
-    ("You're {dollars(price - season.cash())} short", season.cash() < price),
-    ("The season is over", season.status is not :playing),
-    ("You can't sell on the last day", season.today.day == 14),
+  places_left = 8 * (game.owned(:siding, side) - 1)
+  [
+    lack_of_cash(game, item.price),
+    ("You can't sell on the last day", game.today.day == 14),
     ("Nobody buys wagons or wheel sets", item is :wheel_set | :wagon | :adjustable_wagon),
-    ("You need your last {name}", season.owned(item, side) == 1),
-    ("They're all busy. Let a job finish", are_all_busy(season, item, side)),
+    ("You need your last {name}", game.owned(item, side) == 1),
+    ("They're all busy. Let a job finish", are_all_busy(game, item, side)),
     ("That side's wagons wouldn't fit", item is :siding and standing.size > places_left),
     ("The loads there could jam the yard", item is :siding and uncrossed > places_left - 2),
+  ]
+}
+
+fn signing_refusals(game: Game) -> List<(Text, Bool)> {
+  contract = game.contracts.offered_on(game.today.day)
+  [
+    lack_of_cash(game, contract?.offer.customer.bond else 0),
     ("There's no offer today", contract is none),
     ("You've already signed this offer", contract?.stage is some(:open)),
-    ("Two contracts are open already", season.contracts.open().size == 2),
+    ("Two contracts are open already", game.contracts.open().size == 2),
   ]
+}
+
+// Every refusal that would be true of the selected row now, worked out from the rules in NOTES.md.
+fn true_refusals(state: App) -> List<Text> {
+  game = state.game
+  refusals = [(Text("The season is over"), game.status is not :playing)]
+    + if state.cursor is :item(item) {
+      build_refusals(game, item, state.side)
+    } else {
+      signing_refusals(game)
+    }
+
   refusals.filter(refusal => refusal.1).map(refusal => refusal.0)
 }
 
@@ -69,7 +88,7 @@ fn Player.check_notice(edit self, before: Str, should_go: Bool) -> Text {
   }
 
   shown = @notice("")
-  expect shown == (expected else if @app.tab is :build { build_keys } else { contract_keys })
+  expect shown == (expected else if @app.tab() is :build { build_keys } else { contract_keys })
   shown
 }
 
@@ -101,7 +120,7 @@ fn watch_refusals(seed: Int, days: Int) -> Set<Text> {
       if is_midnight { _ = player.press(" ") }
       notice = player.check_notice(before, is_midnight)
       if gist(notice) != gist(before) and not is_midnight {
-        lapsed.add("{player.app.tab.title}: {gist(before)}")
+        lapsed.add("{player.app.tab().title}: {gist(before)}")
       }
 
       if player.app.game.status is not :playing { break }

@@ -20,7 +20,7 @@ const dim = Style { dim: true }
 
 pub fn show(edit state: App) {
   tab_bar(state)
-  ui.column(height: :fixed(Item.all.size), () => match state.tab {
+  ui.column(height: :fixed(Item.all.size), () => match state.tab() {
     :cargo => cargo_tab(state)
     :build => build_tab(state)
     :empties => empties_tab(state)
@@ -31,15 +31,16 @@ pub fn show(edit state: App) {
     if ui.is_pressed(:char(['1', '2', '3', '4'][Int(tab)])) { state.open_tab(tab) }
   }
 
-  if ui.is_pressed(:tab) { state.open_tab(Tab.all[(Int(state.tab) + 1) % Tab.all.size]) }
-  if ui.is_pressed(:up) { state.move_row(-1) }
-  if ui.is_pressed(:down) { state.move_row(1) }
+  if ui.is_pressed(:tab) {
+    state.open_tab(Tab.all[(Int(state.tab()) + 1) % Tab.all.size])
+  }
+
+  if ui.is_pressed(:up) { state.move_cursor(-1) }
+  if ui.is_pressed(:down) { state.move_cursor(1) }
   if ui.is_pressed(:left) { state.change_row(-1) }
   if ui.is_pressed(:right) { state.change_row(1) }
-  if state.tab is :build and ui.is_pressed(:enter) { state.buy_selected() }
-  if state.tab is :build and ui.is_pressed(:char('x')) { state.sell_selected() }
-  is_on_offer = state.tab is :contracts and state.selected_contract() is none
-  if is_on_offer and ui.is_pressed(:enter) { state.sign_offer() }
+  if ui.is_pressed(:enter) { state.buy_or_sign_selected() }
+  if ui.is_pressed(:char('x')) { state.sell_selected() }
 }
 
 fn line(take runs: List<Run>) { ui.styled_text(runs, wraps: false) }
@@ -54,13 +55,13 @@ table keys(tab: Tab) -> Str {
 fn tab_bar(state: App) {
   titles = Tab.all.map(tab => Run {
     text: " {Int(tab) + 1} {tab.title} ",
-    style: Style { reverse: tab == state.tab, bold: true },
+    style: Style { reverse: tab == state.tab(), bold: true },
   })
 
   hint = if state.notice_text() is some(text) {
     Run { text, style: Style { bold: true } }
   } else {
-    Run { text: keys(state.tab), style: dim }
+    Run { text: keys(state.tab()), style: dim }
   }
 
   line(titles + [Run { text: "   " }, hint])
@@ -91,15 +92,16 @@ fn cargo_tab(state: App) {
     "                  Treatment           Fee Within   By crane      Today  Tomorrow",
     style: dim,
   )
-  for row, cargo in Cargo.all {
+  for cargo in Cargo.all {
+    is_selected = state.cursor == :cargo(cargo)
     terms = dollars(cargo.fee).pad_start(5) + "{cargo.hours_allowed}h".pad_start(6)
     crane = clock.span(cargo.crane_minutes).pad_start(6)
       + (if cargo.crane_damage > 0 { " {dollars(-cargo.crane_damage)}" } else { "" }).pad_end(6)
     line([
-      marker(row == state.row),
+      marker(is_selected),
       Run { text: " {cargo.title.first_bytes(1)} ", style: map.cargo_style(cargo) },
       Run { text: " " + cargo.title.pad_end(11) },
-      setting(state.game.yard.plan.of(cargo).title, 16, row == state.row),
+      setting(state.game.yard.plan.of(cargo).title, 16, is_selected),
       Run { text: "{terms} {crane} {forecast(day, cargo)} {forecast(day + 1, cargo)}" },
     ])
   }
@@ -141,7 +143,8 @@ fn stock(state: App, item: Item, is_selected: Bool) -> List<Run> {
 }
 
 fn build_tab(state: App) {
-  for row, item in Item.all {
+  for item in Item.all {
+    is_selected = state.cursor == :item(item)
     upkeep = if item.upkeep > 0 { "+{dollars(item.upkeep)}/day" } else { "" }
     offer = Run {
       text: "{item.title.pad_end(17)}{dollars(item.price).pad_start(7)} {upkeep.pad_end(9)}",
@@ -149,8 +152,8 @@ fn build_tab(state: App) {
     }
 
     line(
-      [marker(row == state.row), offer]
-        + stock(state, item, row == state.row)
+      [marker(is_selected), offer]
+        + stock(state, item, is_selected)
         + [Run { text: "  " + purpose(item), style: dim }]
     )
   }
@@ -189,12 +192,13 @@ fn describe(order: StandingOrder, game: Game) -> (Text, Text, Text) {
 }
 
 fn empties_tab(state: App) {
-  for row, order in app.standing_orders {
+  for order in app.standing_orders {
+    is_selected = state.cursor == :order(order)
     (title, value, remark) = describe(order, state.game)
     line([
-      marker(row == state.row),
+      marker(is_selected),
       Run { text: title.pad_end(30) },
-      setting(value, 14, row == state.row),
+      setting(value, 14, is_selected),
       Run { text: "  " + remark, style: dim },
     ])
   }
@@ -245,8 +249,8 @@ fn contract_row(season: Game, contract: Contract, is_selected: Bool) {
 // Returns "" unless the selected row's treatment is too slow for its customer.
 fn warning(state: App) -> Text {
   (season, plan) = (state.game, state.game.yard.plan)
-  some(Contract { offer, stage, .. }) =
-    season.contracts.offered_on(state.selected_contract() else season.today.day) else return ""
+  day: Int = if state.cursor is :contract(signed_on) { signed_on } else { season.today.day }
+  some(Contract { offer, stage, .. }) = season.contracts.offered_on(day) else return ""
   customer = offer.customer
   treatment = if stage is :unsigned { plan.of(customer.cargo) } else { plan.of_contract(offer.day) }
   advice = customer.instead_of(treatment) else return ""
@@ -257,7 +261,7 @@ fn warning(state: App) -> Text {
 fn contracts_tab(state: App) {
   (season, day) = (state.game, state.game.today.day)
   ui.label("          Customer  Cargo      Loads a day Within May miss   Bond  Bonus", style: dim)
-  offer_row("Today", season.contracts.offered_on(day), state.selected_contract() is none)
+  offer_row("Today", season.contracts.offered_on(day), state.cursor is :offer)
   offer_row("Tomorrow", season.contracts.offered_on(day + 1), false)
   ui.label(warning(state), style: Style { color: :red })
   open = season.contracts.open()
@@ -270,6 +274,6 @@ fn contracts_tab(state: App) {
 
   ui.label(" Open contract           Days       Treatment             On time  Misses", style: dim)
   for contract in open {
-    contract_row(season, contract, state.selected_contract() == contract.offer.day)
+    contract_row(season, contract, state.cursor == :contract(contract.offer.day))
   }
 }

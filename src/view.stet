@@ -73,7 +73,7 @@ fn yard_screen(edit app: App) {
   if ui.is_pressed(:char('+')) or ui.is_pressed(:char('=')) { app.change_speed(1) }
   if ui.is_pressed(:char('-')) { app.change_speed(-1) }
   if ui.is_pressed(:char('?')) {
-    app.screen = if app.tab is :contracts { :contract_help } else { :help }
+    app.screen = if app.tab() is :contracts { :contract_help } else { :help }
   }
 
   if ui.is_pressed(:char('m')) { app.finish_day() }
