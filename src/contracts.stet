@@ -1,4 +1,5 @@
 // The season's contracts, from the offer to the settlement.
+import ./cargo { Plan, Treatment }
 import ./clock { Minute }
 import ./offers { Offer, OfferDay }
 import ./shipment { LoadKey, Shipment, copies_in }
@@ -27,6 +28,11 @@ pub fn Verdict.payout(self) -> Int {
 // it arrives or is lost, so each load counts once.
 pub fn Contract.misses(self, open: [Shipment], now: Minute) -> Size {
   @late_or_lost + open.count(load => load.contract == @offer and now > load.due())
+}
+
+// Until it's signed, this is its cargo's treatment, which is the one that it begins with.
+pub fn Contract.treatment(self, plan: Plan) -> Treatment {
+  if @stage is :unsigned { plan.of(@offer.customer.cargo) } else { plan.of_contract(@offer.day) }
 }
 
 // How many loads it orders on a day, if it stays as it is until then.

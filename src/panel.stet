@@ -237,7 +237,7 @@ fn contract_row(season: Game, contract: Contract, is_selected: Bool) {
   line([
     marker(is_selected),
     Run { text: "#{offer.day} {offer.title()}".pad_end(24) + days.pad_end(9) },
-    setting(season.yard.plan.of_contract(offer.day).title, 16, is_selected),
+    setting(contract.treatment(season.yard.plan).title, 16, is_selected),
     Run { text: "{contract.on_time} of {offer.total_loads()}".pad_start(11) },
     Run {
       text: "{misses} ({allowed} allowed)".pad_start(15),
@@ -248,11 +248,10 @@ fn contract_row(season: Game, contract: Contract, is_selected: Bool) {
 
 // Returns "" unless the selected row's treatment is too slow for its customer.
 fn warning(state: App) -> Text {
-  (season, plan) = (state.game, state.game.yard.plan)
+  season = state.game
   day: Int = if state.cursor is :contract(signed_on) { signed_on } else { season.today.day }
-  some(Contract { offer, stage, .. }) = season.contracts.offered_on(day) else return ""
-  customer = offer.customer
-  treatment = if stage is :unsigned { plan.of(customer.cargo) } else { plan.of_contract(offer.day) }
+  contract = season.contracts.offered_on(day) else return ""
+  (customer, treatment) = (contract.offer.customer, contract.treatment(season.yard.plan))
   advice = customer.instead_of(treatment) else return ""
   slow = treatment.title[..1].upper_ascii() + treatment.title[1..]
   "\"{slow}\" is too slow for the {customer.title}. Use \"{advice.title}\"."

@@ -17,13 +17,13 @@ pub fn Game.sign(edit self) {
   }
 
   @refuse_if([:season_over, :no_offer, :already_signed, :too_many_open])
-  offer = @contracts.all[@today.day - 1].offer
-  (day, customer) = (offer.day, offer.customer)
-  @refuse_if([:short_of(customer.bond)])
+  contract = @contracts.all[@today.day - 1]
+  (day, bond) = (contract.offer.day, contract.offer.customer.bond)
+  @refuse_if([:short_of(bond)])
 
-  @today.pay(:contracts, customer.bond)
+  @today.pay(:contracts, bond)
+  @yard.plan.assign_contract(day, contract.treatment(@yard.plan))
   @contracts.sign(day)
-  @yard.plan.assign_contract(day, @yard.plan.of(customer.cargo))
 }
 
 spec fn Game.may_sign(self) -> Bool {
