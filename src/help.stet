@@ -7,10 +7,9 @@ import ./game
 import ./map
 import ./offers
 import ./stars
+import ./styles { banner, bold, dim }
 import ./trade
 import ./yard
-
-const dim = Style { dim: true }
 
 fn paragraph(text: Str) {
   ui.label("")
@@ -19,7 +18,7 @@ fn paragraph(text: Str) {
 
 fn entry(term: Str, meaning: Str) {
   ui.row(() => {
-    ui.label(term, style: Style { bold: true }, width: :fixed(19))
+    ui.label(term, style: bold, width: :fixed(19))
     ui.text(meaning, width: :fill)
   })
 }
@@ -29,11 +28,7 @@ fn sample(picture: Str, style: Style, meaning: Str) -> List<Run> {
 }
 
 pub fn show() {
-  ui.label(
-    "CHANGE WHEELS AT THE BORDER",
-    style: Style { reverse: true, bold: true },
-    align: :center,
-  )
+  ui.label("CHANGE WHEELS AT THE BORDER", style: banner, align: :center)
   ui.text(
     "Westmark and Ostland laid their rails different distances apart, and all their trade meets at your yard. Choose how each kind of cargo crosses:\n"
   )
@@ -80,7 +75,7 @@ pub fn show() {
 }
 
 pub fn show_contracts() {
-  ui.label("CONTRACTS", style: Style { reverse: true, bold: true }, align: :center)
+  ui.label("CONTRACTS", style: banner, align: :center)
   paragraph(
     "Each of the first {offers.offer_days} days has one offer on the Contracts tab, open until midnight. Enter signs it and takes its bond. You can have two open, and you can't cancel. The bank doesn't count a bond as cash, so keep some in hand."
   )
@@ -103,7 +98,7 @@ pub fn show_contracts() {
   ui.label("")
   ui.styled_text(
     sample("[f>", map.cargo_style(:fruit), "a contract's load")
-      + sample("#1/7", Style { bold: true }, "the 7th load of the contract signed on day 1")
+      + sample("#1/7", bold, "the 7th load of the contract signed on day 1")
   )
   paragraph("Net loads in Empties count a contract's loads. The Cargo forecast doesn't.")
   ui.spacer()

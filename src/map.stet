@@ -6,6 +6,7 @@ import ./equipment { Machine, train_length, wagons_per_siding }
 import ./fleet { Wagon, Zone }
 import ./game { Game }
 import ./gauge { Gauge }
+import ./styles { alarm, bold, dim }
 import ./trains
 import ./yard { Work }
 
@@ -17,13 +18,12 @@ const signal_and_engine_width = 3
 const border_width = 16
 const west_ladder = label_width + track_width
 const east_ladder = west_ladder + border_width + 1
-pub const width = east_ladder + 1 + track_width + label_width
+const width = east_ladder + 1 + track_width + label_width
 
 // The rows that each side has besides its sidings.
 const fixed_rows = 8
 pub const min_height = fixed_rows + 5
 
-const dim = Style { dim: true }
 pub const overdue_style = Style { color: :white, background: :red, bold: true }
 
 // The marks for a place that has no wagon in it, but isn't free to every job.
@@ -177,7 +177,7 @@ fn engines(game: Game, side: Gauge) -> Strip {
 fn pile(side: Gauge, label: Str, count: Size, heap: Str) -> Strip {
   var strip = Strip.blank(side, label)
   figure = "{count}"
-  strip.put(1, figure, if count == 0 { Style { color: :red, bold: true } } else { Style {} })
+  strip.put(1, figure, if count == 0 { alarm } else { Style {} })
   strip.put(2 + max(figure.size, 3), heap, Style { color: side_color(side) })
   strip
 }
@@ -256,7 +256,7 @@ fn draw_machine(edit frame: Frame, game: Game, row: Int, name: Str, job: Work?) 
 
   done = progress(game, work, title.size)
   from = if work.job.side is :standard { 0 } else { title.size - done }
-  frame.put(column, row, title, Style { bold: true })
+  frame.put(column, row, title, bold)
   frame.put(column + from, row, title[from..from + done], Style { reverse: true })
 
   load_end = if progress(game, work, 2) == 0 { work.job.side } else { work.job.side.other() }

@@ -1,4 +1,5 @@
 import ./game { with_cash, with_orders }
+import ./layout
 import ./offers { Offer }
 import ./prices { Item }
 import ./shipment { Shipment, Shortage }
@@ -37,6 +38,8 @@ fn places(row: Str, side: Gauge, count: Size) -> List<Text> {
     cells[start..start + 3].join("")
   })
 }
+
+test "the map is just as wide as the screen" { expect width == layout.screen_width }
 
 test "the map shows each wagon where it is" {
   lines = drawn(busy_yard()).lines().map(line => "{line}")

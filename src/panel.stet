@@ -13,10 +13,9 @@ import ./gauge { Gauge }
 import ./map
 import ./offers
 import ./prices { Item }
+import ./styles { alarm, bold, dim }
 import ./trade
 import ./yard
-
-const dim = Style { dim: true }
 
 pub fn show(edit state: App) {
   tab_bar(state)
@@ -59,7 +58,7 @@ fn tab_bar(state: App) {
   })
 
   hint = if state.notice_text() is some(text) {
-    Run { text, style: Style { bold: true } }
+    Run { text, style: bold }
   } else {
     Run { text: keys(state.tab()), style: dim }
   }
@@ -224,7 +223,7 @@ fn offer_row(label: Str, contract: Contract?, is_selected: Bool) {
   line(
     heading + [
       Run { text: terms },
-      Run { text: if stage is :unsigned { "" } else { "  signed" }, style: Style { bold: true } },
+      Run { text: if stage is :unsigned { "" } else { "  signed" }, style: bold },
     ]
   )
 }
@@ -241,7 +240,7 @@ fn contract_row(season: Game, contract: Contract, is_selected: Bool) {
     Run { text: "{contract.on_time} of {offer.total_loads()}".pad_start(11) },
     Run {
       text: "{misses} ({allowed} allowed)".pad_start(15),
-      style: if misses > allowed { Style { color: :red, bold: true } } else { Style {} },
+      style: if misses > allowed { alarm } else { Style {} },
     },
   ])
 }

@@ -7,14 +7,13 @@ import ./contracts { Verdict }
 import ./equipment { Machine }
 import ./format { dollars }
 import ./game { Game }
+import ./layout { screen_width }
 import ./map
 import ./sheet { Account, Late, Sheet }
 import ./shipment { Need, Wait }
 import ./stars
+import ./styles { alarm, banner, bold, dim }
 import ./trade
-
-const dim = Style { dim: true }
-const bold = Style { bold: true }
 
 table advice(need: Need) -> Str {
   :home_wagon       => "Send empties that way, or buy wagons."
@@ -35,10 +34,7 @@ pub fn show(edit state: App, index: Size) {
   page = state.game.sheets[index]
   heading = " Daily sheet for day {page.day}"
   tally = "{page.on_time} on time, {page.count(:delivered)} late, {page.count(:lost)} lost, {page.count(:overdue)} overdue "
-  ui.label(heading + tally.pad_start(map.width - heading.size), style: Style {
-    reverse: true,
-    bold: true,
-  })
+  ui.label(heading + tally.pad_start(screen_width - heading.size), style: banner)
 
   money(page)
   usage(page)
@@ -103,7 +99,7 @@ fn usage(page: Sheet) {
     percent = page.percent_busy(machine)
     Run {
       text: "  {plural(machine)} {percent}%",
-      style: if percent >= 85 { Style { color: :red, bold: true } } else { Style {} },
+      style: if percent >= 85 { alarm } else { Style {} },
     }
   })
 
@@ -114,7 +110,7 @@ fn verdict_row(verdict: Verdict) {
   offer = verdict.offer
   style = match verdict.stage {
     :kept => Style { color: :green, bold: true }
-    :broken => Style { color: :red, bold: true }
+    :broken => alarm
     :open | :unsigned => bold
   }
 
@@ -185,7 +181,7 @@ fn outlook(season: Game) {
     }
     :bankrupt => ui.label(
       "The bank has closed your yard, which owes {dollars(-season.cash())}. This was season {season.seed}.",
-      style: Style { color: :red, bold: true },
+      style: alarm,
     )
     :season_over => {
       earned = stars.earned(season.cash())

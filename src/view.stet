@@ -6,12 +6,13 @@ import ./clock
 import ./format { dollars }
 import ./game { Game }
 import ./help
+import ./layout { min_rows, screen_width }
 import ./map
 import ./panel
 import ./report
+import ./styles { banner, dim }
 import ./trade
 
-const min_rows = 24
 const quit_warning = "The season isn't saved."
 
 // This runs again after every key or timer, so change the state only inside a handler, such as
@@ -19,10 +20,10 @@ const quit_warning = "The season isn't saved."
 pub fn show(edit app: App) {
   ui.with_size((columns, rows) => {
     if ui.is_pressed(:char('q')) { app.is_confirming_quit = true }
-    if columns < map.width or rows < min_rows { return too_small(edit app) }
+    if columns < screen_width or rows < min_rows { return too_small(edit app) }
     ui.row(height: :fill, () => {
       ui.spacer()
-      ui.column(width: :fixed(map.width), () => match app.screen {
+      ui.column(width: :fixed(screen_width), () => match app.screen {
         :help | :contract_help => help_screen(edit app)
         :yard => yard_screen(edit app)
         :sheet(index) => report.show(edit app, index)
@@ -43,7 +44,7 @@ fn too_small(edit app: App) {
     answer_quit(edit app)
   } else {
     ui.text(
-      "The yard needs {map.width} columns and {min_rows} rows. Enlarge the window, or press q to quit."
+      "The yard needs {screen_width} columns and {min_rows} rows. Enlarge the window, or press q to quit."
     )
   }
 }
@@ -66,7 +67,7 @@ fn yard_screen(edit app: App) {
   panel.show(edit app)
   ui.label(
     "Space run/pause  +/- speed  m run to midnight  s daily sheet  ? help  q quit",
-    style: Style { dim: true },
+    style: dim,
   )
 
   if ui.is_pressed(:char(' ')) { app.is_paused = not app.is_paused }
@@ -91,10 +92,7 @@ fn status_line(app: App) {
 
   left = " {time}  {dollars(game.cash())}"
   right = "Today: {game.today.on_time} on time, {game.today.count(:delivered)} late, {game.today.count(:lost)} lost "
-  ui.label(left + right.pad_start(map.width - left.char_count()), style: Style {
-    reverse: true,
-    bold: true,
-  })
+  ui.label(left + right.pad_start(screen_width - left.char_count()), style: banner)
 }
 
 // Counts the shipments that are held up now, by cause. Waiting for the timetable is left out.
@@ -109,11 +107,11 @@ fn waiting_line(game: Game) {
   heading = "Waiting for: "
   ui.styled_text(
     [
-      Run { text: heading, style: Style { dim: true } },
+      Run { text: heading, style: dim },
       if causes.is_empty() {
         Run { text: "nothing", style: Style { color: :green } }
       } else {
-        Run { text: list_within(map.width - heading.size, causes), style: Style { color: :red } }
+        Run { text: list_within(screen_width - heading.size, causes), style: Style { color: :red } }
       },
     ],
     wraps: false,
