@@ -5,36 +5,66 @@ import ./app { App }
 import ./cargo { Cargo }
 import ./clock
 import ./format { dollars }
+import ./game { Game }
+import ./layout { Column }
 import ./map
 import ./styles { dim }
-import ./tab_rows { line, marker, setting }
+import ./tab_rows { line, marker, marker_column, setting, treatment_column }
 import ./trade
 
-pub fn show(state: App) {
-  day = state.game.today.day
-  ui.label(
-    "                  Treatment           Fee Within   By crane      Today  Tomorrow",
-    style: dim,
-  )
-  for cargo in Cargo.all {
-    is_selected = state.cursor == :cargo(cargo)
-    terms = dollars(cargo.fee).pad_start(5) + "{cargo.hours_allowed}h".pad_start(6)
-    crane = clock.span(cargo.crane_minutes).pad_start(6)
-      + (if cargo.crane_damage > 0 { " {dollars(-cargo.crane_damage)}" } else { "" }).pad_end(6)
-    line([
-      marker(is_selected),
-      Run { text: " {cargo.title.first_bytes(1)} ", style: map.cargo_style(cargo) },
-      Run { text: " " + cargo.title.pad_end(11) },
-      setting(state.game.yard.plan.of(cargo).title, 16, is_selected),
-      Run { text: "{terms} {crane} {forecast(day, cargo)} {forecast(day + 1, cargo)}" },
-    ])
-  }
+const letter_column = Column { width: 3 }
+const name_column = Column { width: 12 }
+const fee_column = Column { title: "Fee", width: 5, align: :right }
+const hours_column = Column { title: "Within", width: 7, align: :right }
+const crane_column = Column { title: "By crane", width: 12, title_indent: 3 }
+const today_column = Column { title: "Today", width: 10, align: :right }
+const tomorrow_column = Column { ..today_column, title: "Tomorrow" }
 
-  ui.label(" {trade.period_of(day).news}", style: Style { italic: true })
+const heading = layout.heading([
+  marker_column,
+  letter_column,
+  name_column,
+  treatment_column,
+  fee_column,
+  hours_column,
+  crane_column,
+  today_column,
+  tomorrow_column,
+])
+
+pub fn show(state: App) {
+  ui.label(heading, style: dim)
+  for cargo in Cargo.all { cargo_row(state.game, cargo, state.cursor == :cargo(cargo)) }
+  ui.label(" {trade.period_of(state.game.today.day).news}", style: Style { italic: true })
 }
 
+fn cargo_row(game: Game, cargo: Cargo, is_selected: Bool) {
+  figures = fee_column.cell(dollars(cargo.fee))
+    + hours_column.cell("{cargo.hours_allowed}h ")
+    + crane_column.cell(by_crane(cargo))
+    + today_column.cell(forecast(game.today.day, cargo))
+    + tomorrow_column.cell(forecast(game.today.day + 1, cargo))
+  line([
+    marker(is_selected),
+    Run {
+      text: letter_column.cell(" {cargo.title.first_bytes(1)}"),
+      style: map.cargo_style(cargo),
+    },
+    Run { text: name_column.cell(" {cargo.title}") },
+    setting(game.yard.plan.of(cargo).title, treatment_column, is_selected),
+    Run { text: figures },
+  ])
+}
+
+// The times end in the middle of the column, whether or not any damage follows.
+fn by_crane(cargo: Cargo) -> Text {
+  time = clock.span(cargo.crane_minutes).pad_start(crane_column.width / 2)
+  if cargo.crane_damage > 0 { "{time} {dollars(-cargo.crane_damage)}" } else { time }
+}
+
+// The second figure always has room for two digits, so that the arrows line up.
 fn forecast(day: Int, cargo: Cargo) -> Text {
-  if day > trade.season_days { return " ".repeat(9) }
+  if day > trade.season_days { return "" }
   (east, west) = (trade.forecast(day, :standard, cargo), trade.forecast(day, :broad, cargo))
-  "{east}→".pad_start(5) + " ←{west}".pad_end(4)
+  "{east}→ ←" + "{west}".pad_end(2)
 }

@@ -5,13 +5,49 @@ import ./app { App }
 import ./contracts { Contract }
 import ./format { dollars }
 import ./game { Game }
+import ./layout { Column }
 import ./offers
 import ./styles { alarm, bold, dim }
-import ./tab_rows { line, marker, setting }
+import ./tab_rows { line, marker, marker_column, setting, treatment_column }
+
+const when_column = Column { width: 9 }
+const customer_column = Column { title: "Customer", width: 10 }
+const cargo_column = Column { title: "Cargo", width: 11 }
+const loads_column = Column { title: "Loads a day", width: 11, align: :right }
+const hours_column = Column { title: "Within", width: 7, align: :right }
+const allowance_column = Column { title: "May miss", width: 9, align: :right }
+const bond_column = Column { title: "Bond", width: 7, align: :right }
+const bonus_column = Column { title: "Bonus", width: 7, align: :right }
+
+const offers_heading = layout.heading([
+  marker_column,
+  when_column,
+  customer_column,
+  cargo_column,
+  loads_column,
+  hours_column,
+  allowance_column,
+  bond_column,
+  bonus_column,
+])
+
+const contract_column = Column { title: "Open contract", width: 24 }
+const days_column = Column { title: "Days", width: 9 }
+const on_time_column = Column { title: "On time", width: 11, align: :right }
+const misses_column = Column { title: "Misses", width: 15, align: :right, title_indent: 2 }
+
+const contracts_heading = layout.heading([
+  marker_column,
+  contract_column,
+  days_column,
+  treatment_column,
+  on_time_column,
+  misses_column,
+])
 
 pub fn show(state: App) {
   (season, day) = (state.game, state.game.today.day)
-  ui.label("          Customer  Cargo      Loads a day Within May miss   Bond  Bonus", style: dim)
+  ui.label(offers_heading, style: dim)
   offer_row("Today", season.contracts.offered_on(day), state.cursor is :offer)
   offer_row("Tomorrow", season.contracts.offered_on(day + 1), false)
   ui.label(warning(state), style: Style { color: :red })
@@ -23,26 +59,26 @@ pub fn show(state: App) {
     )
   }
 
-  ui.label(" Open contract           Days       Treatment             On time  Misses", style: dim)
+  ui.label(contracts_heading, style: dim)
   for contract in open {
     contract_row(season, contract, state.cursor == :contract(contract.offer.day))
   }
 }
 
 fn offer_row(label: Str, contract: Contract?, is_selected: Bool) {
-  heading = [marker(is_selected), Run { text: label.pad_end(9) }]
+  start = [marker(is_selected), Run { text: when_column.cell(label) }]
   some(Contract { offer, stage, .. }) =
-    contract else return line(heading + [Run { text: "No offer", style: dim }])
+    contract else return line(start + [Run { text: "No offer", style: dim }])
   customer = offer.customer
-  terms = customer.title.pad_end(10)
-    + customer.cargo.title.pad_end(11)
-    + "{customer.loads_a_day} {offer.origin.other().side}".pad_start(11)
-    + "{customer.hours_allowed}h".pad_start(7)
-    + "{customer.misses_allowed}".pad_start(9)
-    + dollars(customer.bond).pad_start(7)
-    + dollars(customer.bonus).pad_start(7)
+  terms = customer_column.cell(customer.title)
+    + cargo_column.cell(customer.cargo.title)
+    + loads_column.cell("{customer.loads_a_day} {offer.origin.other().side}")
+    + hours_column.cell("{customer.hours_allowed}h")
+    + allowance_column.cell("{customer.misses_allowed}")
+    + bond_column.cell(dollars(customer.bond))
+    + bonus_column.cell(dollars(customer.bonus))
   line(
-    heading + [
+    start + [
       Run { text: terms },
       Run { text: if stage is :unsigned { "" } else { "  signed" }, style: bold },
     ]
@@ -56,11 +92,11 @@ fn contract_row(season: Game, contract: Contract, is_selected: Bool) {
   allowed = offer.customer.misses_allowed
   line([
     marker(is_selected),
-    Run { text: "#{offer.day} {offer.title()}".pad_end(24) + days.pad_end(9) },
-    setting(contract.treatment(season.yard.plan).title, 16, is_selected),
-    Run { text: "{contract.on_time} of {offer.total_loads()}".pad_start(11) },
+    Run { text: contract_column.cell("#{offer.day} {offer.title()}") + days_column.cell(days) },
+    setting(contract.treatment(season.yard.plan).title, treatment_column, is_selected),
+    Run { text: on_time_column.cell("{contract.on_time} of {offer.total_loads()}") },
     Run {
-      text: "{misses} ({allowed} allowed)".pad_start(15),
+      text: misses_column.cell("{misses} ({allowed} allowed)"),
       style: if misses > allowed { alarm } else { Style {} },
     },
   ])

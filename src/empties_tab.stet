@@ -4,8 +4,12 @@ import extra/tui { Run }
 import ./app { App, StandingOrder }
 import ./empties
 import ./game { Game }
+import ./layout { Column }
 import ./styles { dim }
 import ./tab_rows { line, marker, setting }
+
+const title_column = Column { width: 30 }
+const value_column = Column { width: 18 }
 
 pub fn show(state: App) {
   for order in app.standing_orders {
@@ -13,8 +17,8 @@ pub fn show(state: App) {
     (title, value, remark) = describe(order, state.game)
     line([
       marker(is_selected),
-      Run { text: title.pad_end(30) },
-      setting(value, 14, is_selected),
+      Run { text: title_column.cell(title) },
+      setting(value, value_column, is_selected),
       Run { text: "  " + remark, style: dim },
     ])
   }

@@ -7,13 +7,31 @@ import ./contracts { Verdict }
 import ./equipment { Machine }
 import ./format { dollars }
 import ./game { Game }
-import ./layout { screen_width }
+import ./layout { Column, screen_width }
 import ./map
 import ./sheet { Account, Late, Sheet }
 import ./shipment { Need, Wait }
 import ./stars
 import ./styles { alarm, banner, bold, dim }
 import ./trade
+
+const number_column = Column { title: "Shipment", width: 8 }
+const cargo_column = Column { width: 13 }
+const delay_column = Column { title: "Late by", width: 8, align: :right }
+const gap_column = Column { width: 2 }
+const outcome_column = Column { title: "Outcome", width: 9 }
+
+// The waits take the rest of the row.
+const waits_column = Column { title: "Waited for", width: 0 }
+
+const late_heading = layout.heading([
+  number_column,
+  cargo_column,
+  delay_column,
+  gap_column,
+  outcome_column,
+  waits_column,
+])
 
 table advice(need: Need) -> Str {
   :home_wagon       => "Send empties that way, or buy wagons."
@@ -145,7 +163,7 @@ fn cause_row(cause: Wait, remedy: Str) {
 }
 
 fn late_shipments(page: Sheet) {
-  ui.label("Shipment              Late by  Outcome  Waited for", style: dim)
+  ui.label(late_heading, style: dim)
   ui.scroll_list("day {page.day}", page.late.size, index => late_row(page.late[index]))
 }
 
@@ -154,17 +172,17 @@ fn late_row(entry: Late) {
   direction = if load.origin is :standard { "→" } else { "←" }
   waits =
     load.waits.longest_first().map(wait => "{wait.shortage.title()} {clock.span(wait.minutes)}")
+  fate = delay_column.cell(clock.span(entry.minutes_late))
+    + gap_column.cell("")
+    + outcome_column.cell(entry.outcome.title)
   ui.row(() => {
-    ui.label(load.label(), width: :fixed(8))
+    ui.label(load.label(), width: :fixed(number_column.width))
     ui.label(
       "{direction} {load.cargo.title}",
       style: map.cargo_style(load.cargo),
-      width: :fixed(13),
+      width: :fixed(cargo_column.width),
     )
-    ui.label(
-      "{clock.span(entry.minutes_late).pad_start(8)}  {entry.outcome.title}",
-      width: :fixed(19),
-    )
+    ui.label(fate, width: :fixed(fate.size))
     ui.text(waits.join(", "), width: :fill)
   })
 }
