@@ -20,9 +20,16 @@ const west_ladder = label_width + track_width
 const east_ladder = west_ladder + border_width + 1
 const width = east_ladder + 1 + track_width + label_width
 
+// An engine needs room for itself, its wagon and a gap before the next engine.
+const shunt_width = engine_width + wagon_width + 1
+const max_engines_shown = track_width / shunt_width
+
 // The rows that each side has besides its sidings.
 const fixed_rows = 8
 pub const min_height = fixed_rows + 5
+
+// These are Depot, In and Arrive.
+const rows_above_shunt = 3
 
 pub const overdue_style = Style { color: :white, background: :red, bold: true }
 
@@ -154,11 +161,11 @@ fn progress(game: Game, work: Work, scale: Int) -> Int {
 // The engines share one track, and each runs up and down its own part of it.
 fn engines(game: Game, side: Gauge) -> Strip {
   count = game.yard.equipment.engines.on(side)
-  shown = min(count, 4)
+  shown = min(count, max_engines_shown)
   var strip = Strip.track(side, if count > shown { "{count} eng." } else { "Shunt" })
   last_start = strip.cells.columns - wagon_width - engine_width
   for unit in 0..shown {
-    (start, run) = (min(unit * track_width / shown, last_start), track_width / shown - 6)
+    (start, run) = (min(unit * track_width / shown, last_start), track_width / shown - shunt_width)
     if game.yard.work_of(:engine(side), unit) is some(work) {
       is_leaving = work.job.task is :assemble
       moved = progress(game, work, run)
@@ -246,12 +253,15 @@ fn draw_side(edit frame: Frame, game: Game, side: Gauge) {
   }
 }
 
+// The column where this text starts, if it's in the middle of the border.
+fn centered_on_border(text: Str) -> Int { west_ladder + 1 + (border_width - text.size) / 2 }
+
 // A machine's name fills up as its job goes on, and the load changes ends half way through.
 fn draw_machine(edit frame: Frame, game: Game, row: Int, name: Str, job: Work?) {
   frame.put(west_ladder, row, "├" + rails(:standard, border_width / 2), rail_style(:standard))
   frame.append(rails(:broad, border_width / 2) + "╣", rail_style(:broad))
   title = " {name} "
-  column = west_ladder + 1 + (border_width - title.size) / 2
+  column = centered_on_border(title)
   work = job else return frame.put(column, row, title, dim)
 
   done = progress(game, work, title.size)
@@ -285,13 +295,16 @@ fn draw_border(edit frame: Frame, game: Game) {
 
   rows = frame.rows - 1
   shown = if units.size > rows { rows - 1 } else { units.size }
-  top = 1 + max(min(3, rows - units.size), 0)
+
+  // The machines start level with the engines, or higher if they need the room.
+  top = 1 + max(min(rows_above_shunt, rows - units.size), 0)
   for index, (name, machine, unit) in units[..shown] {
     draw_machine(edit frame, game, top + index, name, game.yard.work_of(machine, unit))
   }
 
   if units.size > shown {
-    frame.put(west_ladder + 4, rows, "and {units.size - shown} more", dim)
+    // It's centered for a count of one digit, and a longer one grows to the east.
+    frame.put(centered_on_border("and 9 more"), rows, "and {units.size - shown} more", dim)
   }
 }
 

@@ -413,7 +413,9 @@ fn random_deals(seed: Int) -> List<Move> {
   moves
 }
 
-// A checksum of each day's first six accounts, and of each late shipment with all of its waits.
+// A checksum of each day's first six accounts, and of each late shipment with all of its waits. The
+// first checksums below were recorded before the seventh account, Contracts, was added, and taking
+// it in would change them. The cash that's checked beside each includes it.
 fn checksum(season: Game) -> u64 {
   var record = ""
   for page in season.sheets {

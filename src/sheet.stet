@@ -106,8 +106,7 @@ pub fn Sheet.record_usage(edit self, machine: Machine, busy: Size, idle: Size) {
   usage.idle += idle
 }
 
-// A machine that can't keep up fills the sidings and then the arrival track, so it's often those
-// that a shipment waits for. This shows which machine is behind it.
+// The share of their time that the machines of one kind spent on jobs, rounded down.
 pub fn Sheet.percent_busy(self, machine: Machine) -> Int {
   if @usage.get(machine) is some(usage) and usage.busy > 0 {
     usage.busy * 100 / (usage.busy + usage.idle)
@@ -264,6 +263,8 @@ pub fn Sheet.hold_up(self) -> Wait? {
   }
 
   if not @is_backed_up() { return none }
+
+  // `max_by` takes the first of equals, so sorting gives a tie to the first name in the alphabet.
   @yard_waits
     .map((shortage, minutes) => Wait { shortage, minutes })
     .sorted_by(wait => wait.shortage.title())
