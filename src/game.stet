@@ -5,6 +5,7 @@ part game/refusals, game/purchases, game/signing, game/steps, game/midnight
 import ./cargo { Cargo, Treatment }
 import ./clock { Minute }
 import ./contracts { Contracts }
+import ./delays
 import ./equipment { Machine }
 import ./fleet { Fleet, Kind }
 import ./gauge { Gauge }

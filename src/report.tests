@@ -154,7 +154,7 @@ test "the hold-up counts loads that weren't late" {
 
 test "a backed-up sheet keeps its usual advice if its day had no wait that counts" {
   var page = sheet.with_causes([:arrival_track, :siding_space, :home_wagon])
-  page.record_waits(page.causes().map(cause => cause.shortage))
+  page.add_yard_waits(page.causes().map(cause => cause.shortage))
   expect advice_rows(game.with_sheet(page), 1) == [
     "In all, the late shipments waited longest for:",
     "east arrival track          1h  Relieve the busiest machine, or add a siding.",
@@ -242,7 +242,7 @@ test "the largest figures all fit in the row of accounts, with a space between t
 test "the fullest sheet still scrolls to the last of a shipment's waits" {
   var page =
     sheet.with_causes([Need.siding_space] + Need.all.filter(need => need is not :siding_space))
-  page.record_waits([shipment.Shortage { need: :crane }])
+  page.add_yard_waits([shipment.Shortage { need: :crane }])
   offer = Offer { day: 10, customer: :car_plant, origin: :broad }
   page.record_verdicts(List.filled(2, Verdict { offer, stage: :broken, on_time: 100, misses: 100 }))
   var player = Player.reading(game.with_sheet(page), 1)

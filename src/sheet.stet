@@ -124,8 +124,9 @@ table can_be_hold_up(need: Need) -> Bool {
   :home_wagon or :adjustable_wagon or :train or :arrival_track => false
 }
 
-// Adds one step's waits. `shortages` has one entry for each shipment that's standing still.
-pub fn Sheet.record_waits(edit self, shortages: [Shortage]) {
+// Adds one step's waits to the totals that `hold_up` chooses from. `shortages` has one entry for
+// each shipment that's standing still.
+pub fn Sheet.add_yard_waits(edit self, shortages: [Shortage]) {
   claim @has_added_waits(old self, shortages)
 
   for shortage in shortages {

@@ -42,7 +42,7 @@ test "a sheet is backed up only by an arrival track or siding space among its th
   var needs: List<Need> = [:train, :engine, :spare_wheels]
   needs.insert(rank, need)
   var sheet = with_causes(needs)
-  sheet.record_waits([Shortage { need: :crane }])
+  sheet.add_yard_waits([Shortage { need: :crane }])
   expect (sheet.hold_up() is not none) == (rank < 3 and need is not :home_wagon)
 }
 
@@ -59,6 +59,6 @@ test "sides count separately, and a tie goes to the name that's first in the alp
   ]
   tied = alphabetical[each(0..alphabetical.size)..]
   var sheet = with_causes([:siding_space])
-  sheet.record_waits(if each(true, false) { tied.reversed() } else { copy tied })
+  sheet.add_yard_waits(if each(true, false) { tied.reversed() } else { copy tied })
   expect sheet.hold_up() == Wait { shortage: tied[0], minutes: 5 }
 }

@@ -1,10 +1,8 @@
 // The customers: they place orders, load wagons, and give up on shipments that are a day late.
 import ./cargo { Plan }
 import ./clock { Minute }
-import ./fleet { Fleet, Kind, Wagon, WagonId }
-import ./gauge { Gauge }
+import ./fleet { Fleet, Kind, Wagon }
 import ./shipment { LoadKey, Need, Shipment, Shortage, copies_in }
-import ./trains
 import ./yard { Yard }
 
 // A shipment that's this late is taken away by road.
@@ -141,63 +139,15 @@ fn missing_wagon(order: Shipment, plan: Plan) -> Shortage {
   Shortage { need, side: order.origin }
 }
 
-// Returns what each loaded wagon that's standing still is waiting for.
-fn held_wagons(fleet: Fleet, yard: Yard, now: Minute) -> List<(WagonId, Shortage)> {
-  var held = List<(WagonId, Shortage)>()
-  supplies = yard.supplies(fleet)
-  for job in yard.jobs(fleet, now) {
-    if job.due is not none and supplies.shortage(job) is some(shortage) {
-      held.push((job.wagon, shortage))
-    }
-  }
-
-  for side in Gauge.all {
-    next_train = Shortage { need: :train, side }
-    for id in fleet.ids_on(side, :departure) {
-      if fleet.wagons[id].load is not none and not yard.is_working_on(id) {
-        held.push((id, next_train))
-      }
-    }
-
-    // A train at the signal also blocks the line for those behind it.
-    if trains.is_at_signal(fleet, side, now) {
-      for id in fleet.ids_on(side, :inbound) + fleet.ids_on(side, :loading) {
-        if fleet.wagons[id].load is not none {
-          held.push((id, Shortage { need: :arrival_track, side }))
-        }
-      }
-    } else {
-      for id in fleet.ids_on(side, :loading) { held.push((id, next_train)) }
-    }
-  }
-
-  held
-}
-
-// Charges the next step of time to whatever each shipment is waiting for. Returns those shortages,
-// with one for each shipment.
-pub fn Shippers.record_waits(
-  edit self,
-  edit fleet: Fleet,
-  yard: Yard,
-  now: Minute,
-) -> List<Shortage> {
-  // A missing wagon is never blamed while there's one in the depot.
-  proved require @has_loaded_all_it_can(fleet, yard.plan)
+// Charges the next step of time to the wagon that each order lacks. Returns those shortages, with
+// one for each order.
+pub fn Shippers.blame_missing_wagons(edit self, plan: Plan) -> List<Shortage> {
   claim every key: LoadKey { @holding(key) == (old self).holding(key) }
-  claim fleet.has_same_loads_as(old fleet)
-  claim fleet.in_sidings() == (old fleet).in_sidings()
-  claim if yard.holds_busy_wagons(old fleet) { yard.holds_busy_wagons(fleet) }
 
   var shortages = List<Shortage>()
   for edit order in @backlog {
-    shortage = missing_wagon(order, yard.plan)
+    shortage = missing_wagon(order, plan)
     order.waits.add(shortage, clock.step)
-    shortages.push(shortage)
-  }
-
-  for (id, shortage) in held_wagons(fleet, yard, now) {
-    fleet.record_wait(id, shortage, clock.step)
     shortages.push(shortage)
   }
 

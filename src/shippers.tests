@@ -1,4 +1,5 @@
 import ./cargo { Cargo, Treatment }
+import ./delays
 import ./fleet { Zone, add_load }
 
 fn order(number: Int, cargo: Cargo, ordered: Minute = 0) -> Shipment {
@@ -22,34 +23,12 @@ test "cargo that's assigned to adjustable wagons waits for one" {
   fleet.buy_wagon(:ordinary, :standard, 0)
   shippers.place_orders(0)
   shippers.load_wagons(edit fleet, yard.plan, 0)
-  expect shippers.record_waits(edit fleet, yard, 0).map(wait => wait.title())
+  expect delays.blame(edit shippers, edit fleet, yard, 0).map(wait => wait.title())
     == ["west adjustable wagon"]
 
   fleet.buy_wagon(:adjustable, :standard, 5)
   shippers.load_wagons(edit fleet, yard.plan, 5)
   expect fleet.wagons[1].load?.number == 1
-}
-
-test "a held train blames the arrival track, and so do the loads behind it" {
-  var shippers = Shippers.new([]), fleet = Fleet.new()
-  _ = add_load(edit fleet, :fruit, :inbound)
-  _ = add_load(edit fleet, :fruit, :loading)
-  expect shippers.record_waits(edit fleet, Yard.new(), 55).map(wait => wait.need) == [:train]
-  expect shippers.record_waits(edit fleet, Yard.new(), 60).map(wait => wait.need)
-    == [:arrival_track, :arrival_track]
-}
-
-test "a load that's ready to leave waits for the next train on the side where it stands" {
-  var shippers = Shippers.new([]), fleet = Fleet.new()
-  (side, zone) = (each(Gauge.all), each(Zone.loading, Zone.departure))
-  fleet.buy_wagon(:ordinary, side, 0)
-  fleet.shunt(0, zone, 0)
-  fleet.load(0, Shipment {
-    ..order(1, :fruit),
-    origin: if zone is :loading { side } else { side.other() },
-  })
-
-  expect shippers.record_waits(edit fleet, Yard.new(), 5) == [Shortage { need: :train, side }]
 }
 
 test "a shipment isn't lost to the road until the machine that's working on it has finished" {

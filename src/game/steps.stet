@@ -39,8 +39,8 @@ pub fn Game.tick(edit self) {
   started = @yard.start_jobs(edit @fleet, @now)
   pay_for_jobs(edit @today, started)
   record_usage(edit @today, @yard)
-  @shortages = @shippers.record_waits(edit @fleet, @yard, @now)
-  @today.record_waits(@shortages)
+  @shortages = delays.blame(edit @shippers, edit @fleet, @yard, @now)
+  @today.add_yard_waits(@shortages)
   @now += clock.step
   if @now % clock.day == 0 { @end_day() }
 }
