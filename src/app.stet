@@ -91,7 +91,9 @@ pub fn App.open_last_sheet(edit self) {
 }
 
 pub fn App.turn_sheet(edit self, by: Int) {
-  if @screen is :sheet(open) and 0 <= open + by < @game.sheets.size { @screen = :sheet(open + by) }
+  if @screen is :sheet(index) and 0 <= index + by < @game.sheets.size {
+    @screen = :sheet(index + by)
+  }
 }
 
 pub fn App.change_speed(edit self, by: Int) {
@@ -112,8 +114,8 @@ fn App.rows(self, tab: Tab) -> List<Row> {
     :cargo => Cargo.all.map(cargo => Row.cargo(cargo))
     :build => Item.all.map(item => Row.item(item))
     :empties => standing_orders.map(order => Row.order(order))
-    :contracts =>
-      [Row.offer] + @game.contracts.open().map(contract => Row.contract(contract.offer.day))
+    :contracts => [Row.offer]
+      + @game.contracts.in_stage(:open).map(contract => Row.contract(contract.offer.day))
   }
 }
 

@@ -78,14 +78,14 @@ table treatment_for(customer: Customer) -> Treatment {
 }
 
 fn Game.contract_loads_by(self, treatment: Treatment, weight: fn(Cargo) -> Int) -> Int {
-  @contracts.open()
+  @contracts.in_stage(:open)
     .filter(contract => treatment_for(contract.offer.customer) == treatment)
     .sum(contract => contract.loads_on(@today.day) * weight(contract.offer.customer.cargo))
 }
 
 // Contracts have tight hours, so on their days this keeps each machine busy for only 15 hours.
 fn Game.build_for_contracts(edit self) {
-  ordering = @contracts.open().filter(contract => contract.loads_on(@today.day) > 0)
+  ordering = @contracts.in_stage(:open).filter(contract => contract.loads_on(@today.day) > 0)
   if ordering.is_empty() { return }
   for contract in ordering {
     (customer, origin) = (contract.offer.customer, contract.offer.origin)

@@ -24,10 +24,10 @@ pub fn Verdict.payout(self) -> Int {
   if @stage is :kept { @offer.customer.bond + @offer.customer.bonus } else { 0 }
 }
 
-// `open` has the shipments that are still on their way. An overdue one is counted from there until
-// it arrives or is lost, so each load counts once.
-pub fn Contract.misses(self, open: [Shipment], now: Minute) -> Size {
-  @late_or_lost + open.count(load => load.contract == @offer and now > load.due())
+// `outstanding` has the shipments that are still on their way. An overdue one is counted from there
+// until it arrives or is lost, so each load counts once.
+pub fn Contract.misses(self, outstanding: [Shipment], now: Minute) -> Size {
+  @late_or_lost + outstanding.count(load => load.contract == @offer and now > load.due())
 }
 
 // Until it's signed, this is its cargo's treatment, which is the one that it begins with.
@@ -92,7 +92,9 @@ pub fn Contracts.new(season: [Offer]) -> Contracts {
 
 pub fn Contracts.offered_on(self, day: Int) -> Contract? { @all.get(day - 1) }
 
-pub fn Contracts.open(self) -> List<Contract> { @all.filter(contract => contract.stage is :open) }
+pub fn Contracts.in_stage(self, stage: Stage) -> List<Contract> {
+  @all.filter(contract => contract.stage == stage)
+}
 
 pub fn Contracts.sign(edit self, day: OfferDay) {
   proved require @all.get(day - 1)?.stage is some(:unsigned)
@@ -161,29 +163,34 @@ spec fn count_past_due(loads: [Shipment], offer: Offer, now: Minute) -> Int {
 }
 
 // What a contract becomes at a midnight when these shipments are still on their way.
-spec fn Contract.next_stage(self, open: [Shipment], now: Minute) -> Stage {
+spec fn Contract.next_stage(self, outstanding: [Shipment], now: Minute) -> Stage {
   if @stage is not :open { return @stage }
-  missed = @late_or_lost + count_past_due(open, @offer, now)
+  missed = @late_or_lost + count_past_due(outstanding, @offer, now)
   if missed > @offer.customer.misses_allowed { return :broken }
   if @on_time + missed == 3 * @offer.customer.loads_a_day { :kept } else { :open }
 }
 
-pub spec fn Contracts.has_judged(self, before: Contracts, open: [Shipment], now: Minute) -> Bool {
+pub spec fn Contracts.has_judged(
+  self,
+  before: Contracts,
+  outstanding: [Shipment],
+  now: Minute,
+) -> Bool {
   @all.size == before.all.size and every index, contract in before.all {
-    @all[index] == Contract { ..contract, stage: contract.next_stage(open, now) }
+    @all[index] == Contract { ..contract, stage: contract.next_stage(outstanding, now) }
   }
 }
 
-// Judges every open contract. `open` has the shipments that are still on their way.
-pub fn Contracts.judge(edit self, open: [Shipment], now: Minute) -> List<Verdict> {
-  claim @has_judged(old self, open, now)
+// Judges every open contract. `outstanding` has the shipments that are still on their way.
+pub fn Contracts.judge(edit self, outstanding: [Shipment], now: Minute) -> List<Verdict> {
+  claim @has_judged(old self, outstanding, now)
   claim result.sum(verdict => verdict.payout()) == @earnings() - (old self).earnings()
   claim result.size == (old @all).count(contract => contract.stage is :open)
 
   var verdicts = List<Verdict>()
   for edit contract in @all {
     if contract.stage is not :open { continue }
-    (offer, on_time, misses) = (contract.offer, contract.on_time, contract.misses(open, now))
+    (offer, on_time, misses) = (contract.offer, contract.on_time, contract.misses(outstanding, now))
     if misses > offer.customer.misses_allowed {
       contract.stage = :broken
     } else if on_time + misses == offer.total_loads() {

@@ -56,8 +56,12 @@ fn Contracts.deliver_on_time(edit self, first: Int, last: Int) {
   }
 }
 
-fn Contracts.grocer_verdict(edit self, open: [Shipment], now: Minute) -> (Stage, Size, Size)? {
-  verdict = try @judge(open, now).first_where(judged => judged.offer == grocer)
+fn Contracts.grocer_verdict(
+  edit self,
+  outstanding: [Shipment],
+  now: Minute,
+) -> (Stage, Size, Size)? {
+  verdict = try @judge(outstanding, now).first_where(judged => judged.offer == grocer)
   (verdict.stage, verdict.on_time, verdict.misses)
 }
 

@@ -51,8 +51,8 @@ pub fn show(state: App) {
   offer_row("Today", season.contracts.offered_on(day), state.cursor is :offer)
   offer_row("Tomorrow", season.contracts.offered_on(day + 1), false)
   ui.label(warning(state), style: Style { color: :red })
-  open = season.contracts.open()
-  if open.is_empty() {
+  open_contracts = season.contracts.in_stage(:open)
+  if open_contracts.is_empty() {
     return ui.label(
       " No contract is open. Loads come on the three days after you sign. ? explains.",
       style: dim,
@@ -60,7 +60,7 @@ pub fn show(state: App) {
   }
 
   ui.label(contracts_heading, style: dim)
-  for contract in open {
+  for contract in open_contracts {
     contract_row(season, contract, state.cursor == :contract(contract.offer.day))
   }
 }
@@ -88,7 +88,7 @@ fn offer_row(label: Str, contract: Contract?, is_selected: Bool) {
 fn contract_row(season: Game, contract: Contract, is_selected: Bool) {
   offer = contract.offer
   days = "{offer.day + 1} to {offer.day + offers.ordering_days}"
-  misses = contract.misses(season.shippers.open_shipments(season.fleet), season.now)
+  misses = contract.misses(season.shippers.outstanding(season.fleet), season.now)
   allowed = offer.customer.misses_allowed
   line([
     marker(is_selected),

@@ -49,7 +49,7 @@ test "the arrows on a contract's row change its treatment, and no other" {
 
   // The cursor stays there overnight, where Enter signs nothing.
   expect player.press("m \r" + left).contains("‹ swap the wheels  ›")
-  expect player.app.game.contracts.open().size == 1
+  expect player.app.game.contracts.in_stage(:open).size == 1
   expect player.press(down).contains("▸Today")
 }
 

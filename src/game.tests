@@ -37,7 +37,7 @@ pub fn with_two_contracts(seed: Int, cash: Int) -> Game {
     game.finish_day()
   }
 
-  expect game.contracts.open().size == 2
+  expect game.contracts.in_stage(:open).size == 2
   Game { ..game, sheets: [], today: Sheet.new(3, cash) }
 }
 

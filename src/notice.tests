@@ -51,7 +51,7 @@ fn signing_refusals(game: Game) -> List<(Text, Bool)> {
     lack_of_cash(game, contract?.offer.customer.bond else 0),
     ("There's no offer today", contract is none),
     ("You've already signed this offer", contract?.stage is some(:open)),
-    ("Two contracts are open already", game.contracts.open().size == 2),
+    ("Two contracts are open already", game.contracts.in_stage(:open).size == 2),
   ]
 }
 

@@ -59,8 +59,8 @@ fn make(move: Move, edit season: Game, edit plain: Model) {
     }
     :sign => expect try_to_sign(edit season) == plain.sign()
     :assign_contract(is_newest, treatment) => {
-      open = plain.open_contracts
-      day = (if is_newest { open.last() } else { open.first() }) else return
+      days = plain.open_contracts
+      day = (if is_newest { days.last() } else { days.first() }) else return
       season.assign_contract(day, treatment)
       plain.contract_plan[day] = treatment
     }
@@ -196,10 +196,10 @@ fn compare_shortages(season: Game, plain: Model) {
 
 // The same contracts are open, with the same loads on time and the same misses so far.
 fn compare_contracts(season: Game, plain: Model) {
-  open = season.contracts.open()
-  expect open.map(contract => Int(contract.offer.day)) == plain.open_contracts
-  for contract in open {
-    misses = contract.misses(season.shippers.open_shipments(season.fleet), season.now)
+  open_contracts = season.contracts.in_stage(:open)
+  expect open_contracts.map(contract => Int(contract.offer.day)) == plain.open_contracts
+  for contract in open_contracts {
+    misses = contract.misses(season.shippers.outstanding(season.fleet), season.now)
     expect (Int(contract.on_time), Int(misses)) == plain.tally(contract.offer.day)
   }
 }
@@ -287,18 +287,18 @@ fn check_explained(entry: Late) {
 }
 
 fn check_sheets(game: Game, starting_cash: Int) {
-  open = game.shippers.open_shipments(game.fleet)
+  outstanding = game.shippers.outstanding(game.fleet)
   closed_late =
     game.sheets.flat_map(sheet => sheet.late.filter(entry => entry.outcome is not :overdue))
   numbers =
-    open.map(shipment => shipment.label()) + closed_late.map(entry => entry.shipment.label())
+    outstanding.map(shipment => shipment.label()) + closed_late.map(entry => entry.shipment.label())
   expect Set.of(numbers).size == numbers.size
   expect numbers.size + game.sheets.sum(sheet => sheet.on_time)
     == trade.orders(game.seed).count(order => order.ordered < game.now)
       + game.contracts.all.sum(contract => contract.ordered)
 
   last = game.sheets[game.sheets.size - 1]
-  for shipment in open {
+  for shipment in outstanding {
     expect last.late.any(entry => entry.shipment.label() == shipment.label())
       == (shipment.due() < game.now)
     expect game.now <= shipment.due() + 30 * clock.hour

@@ -211,18 +211,18 @@ pub fn Sheet.record_verdicts(edit self, take verdicts: List<Verdict>) {
   @verdicts = verdicts
 }
 
-// Adds the open shipments that are already late, and puts the latest first.
-pub fn Sheet.close(edit self, open: [Shipment], now: Minute) {
+// Adds the outstanding shipments that are already late, and puts the latest first.
+pub fn Sheet.close(edit self, outstanding: [Shipment], now: Minute) {
   claim every key: LoadKey { @settlements(key) == (old self).settlements(key) }
-  claim every shipment in open {
+  claim every shipment in outstanding {
     if now > shipment.deadline() { @lists(shipment, :overdue, now) }
   }
 
-  claim @late.size == (old @late).size + open.count(shipment => now > shipment.deadline())
+  claim @late.size == (old @late).size + outstanding.count(shipment => now > shipment.deadline())
   claim every entry in old @late { @late.has(entry) }
   claim @has_booked(old self, _ => 0)
 
-  for shipment in open {
+  for shipment in outstanding {
     if now > shipment.due() { @list_as_late(shipment, :overdue, now) }
   }
 

@@ -155,6 +155,6 @@ pub fn Shippers.blame_missing_wagons(edit self, plan: Plan) -> List<Shortage> {
 }
 
 // Every shipment that has been ordered, and not yet delivered or lost.
-pub fn Shippers.open_shipments(self, fleet: Fleet) -> List<Shipment> {
+pub fn Shippers.outstanding(self, fleet: Fleet) -> List<Shipment> {
   @backlog + fleet.wagons.filter_map(wagon => wagon.load)
 }

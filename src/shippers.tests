@@ -54,6 +54,6 @@ test "a shipment goes by road a day after it was due, unless it's on its last tr
   for zone in [Zone.loading, :sidings, :outbound] { _ = add_load(edit fleet, :fruit, zone) }
   expect shippers.give_up(edit fleet, Yard.new(), 30 * 60 - 5).is_empty()
   expect shippers.give_up(edit fleet, Yard.new(), 30 * 60).map(lost => lost.number) == [9, 0, 1]
-  expect shippers.open_shipments(fleet).map(open => open.number) == [2]
+  expect shippers.outstanding(fleet).map(shipment => shipment.number) == [2]
   expect fleet.wagons.map(wagon => wagon.track.zone) == [:depot, :sidings, :outbound]
 }

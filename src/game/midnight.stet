@@ -24,7 +24,7 @@ fn Game.end_day(edit self) {
     })
 
   // Every open contract is judged, and the bank goes by the cash that includes what they pay.
-  claim @contracts.has_judged(old @contracts, @shippers.open_shipments(@fleet), @now)
+  claim @contracts.has_judged(old @contracts, @shippers.outstanding(@fleet), @now)
   claim if old @status is :playing { (@status is :bankrupt) == (@today.opening_cash < -overdraft) }
 
   // The day's waits stay on its own sheet, and the next day starts with none.
@@ -41,9 +41,9 @@ fn Game.end_day(edit self) {
   }
 
   @today.pay(:upkeep, @upkeep())
-  open = @shippers.open_shipments(@fleet)
-  @today.record_verdicts(@contracts.judge(open, @now))
-  @today.close(open, @now)
+  outstanding = @shippers.outstanding(@fleet)
+  @today.record_verdicts(@contracts.judge(outstanding, @now))
+  @today.close(outstanding, @now)
   @sheets.push(@today)
   closing_cash = @today.cash()
   if closing_cash < -overdraft {

@@ -29,7 +29,7 @@ pub fn Refusal.applies(self, game: Game) -> Bool {
     :no_offer => game.contracts.offered_on(game.today.day) is none
     :already_signed => game.contracts.offered_on(game.today.day) is some(contract)
       and contract.stage is not :unsigned
-    :too_many_open => game.contracts.open().size >= contracts.max_open
+    :too_many_open => game.contracts.in_stage(:open).size >= contracts.max_open
   }
 }
 

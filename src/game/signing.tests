@@ -4,22 +4,22 @@ test "a bond takes cash that I have, down to the last dollar" (seed: Int) {
   var poorer = copy game
   poorer.buy(:siding, :standard)
   expect poorer.sign() fails :short_of(1000)
-  expect poorer.cash() == 700 and poorer.contracts.open().is_empty()
+  expect poorer.cash() == 700 and poorer.contracts.in_stage(:open).is_empty()
 
   game.sign()
-  expect game.cash() == 0 and game.contracts.open().size == 1
+  expect game.cash() == 0 and game.contracts.in_stage(:open).size == 1
 }
 
 test "a third contract is refused whatever my cash" {
   cash = each(-500, 0, 90_000)
   var game = with_two_contracts(1, cash)
   expect game.sign() fails :too_many_open
-  expect game.cash() == cash and game.contracts.open().size == 2
+  expect game.cash() == cash and game.contracts.in_stage(:open).size == 2
 }
 
 test "once one of two contracts is settled, the next day's offer can be signed" {
   var game = with_two_contracts(each(1..=4), 90_000)
-  while game.contracts.open().size == 2 {
+  while game.contracts.in_stage(:open).size == 2 {
     expect game.sign() fails :too_many_open
     game.finish_day()
   }
@@ -69,7 +69,7 @@ test "with no other trade and plenty of everything, just the treatments that are
     }
   }
 
-  while game.contracts.open().size > 0 { game.finish_day() }
+  while game.contracts.in_stage(:open).size > 0 { game.finish_day() }
   advice = offer.customer.instead_of(treatment)
   expect game.contracts.all[day - 1].stage == if advice is none { :kept } else { :broken }
   if advice is some(better) { expect offer.customer.instead_of(better) is none }
