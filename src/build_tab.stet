@@ -11,37 +11,37 @@ import ./styles { dim }
 import ./tab_rows { line, marker }
 import ./yard
 
-pub fn show(state: App) {
+pub fn show(app: App) {
   for item in Item.all {
-    is_selected = state.cursor == :item(item)
+    is_selected = app.cursor == :item(item)
     upkeep = if item.upkeep > 0 { "+{dollars(item.upkeep)}/day" } else { "" }
     offer = Run {
       text: "{item.title.pad_end(17)}{dollars(item.price).pad_start(7)} {upkeep.pad_end(9)}",
-      style: Style { dim: item.price > state.game.cash() },
+      style: Style { dim: item.price > app.game.cash() },
     }
 
     line(
       [marker(is_selected), offer]
-        + stock(state, item, is_selected)
+        + stock(app, item, is_selected)
         + [Run { text: "  " + purpose(item), style: dim }]
     )
   }
 }
 
-fn stock(state: App, item: Item, is_selected: Bool) -> List<Run> {
+fn stock(app: App, item: Item, is_selected: Bool) -> List<Run> {
   if not item.for_one_side {
     return [
       Run {
-        text: "      have {state.game.owned(item, :standard)}".pad_end(18),
+        text: "      have {app.game.owned(item, :standard)}".pad_end(18),
         style: Style { reverse: is_selected },
       },
     ]
   }
 
   Gauge.all.map(side => {
-    is_chosen = is_selected and side == state.side
+    is_chosen = is_selected and side == app.side
     Run {
-      text: "{if is_chosen { "▸" } else { " " }}{side.side} {state.game.owned(item, side)}".pad_end(
+      text: "{if is_chosen { "▸" } else { " " }}{side.side} {app.game.owned(item, side)}".pad_end(
         9
       ),
       style: Style { color: map.side_color(side), reverse: is_chosen },

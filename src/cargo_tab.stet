@@ -32,10 +32,10 @@ const heading = layout.heading([
   tomorrow_column,
 ])
 
-pub fn show(state: App) {
+pub fn show(app: App) {
   ui.label(heading, style: dim)
-  for cargo in Cargo.all { cargo_row(state.game, cargo, state.cursor == :cargo(cargo)) }
-  ui.label(" {trade.period_of(state.game.today.day).news}", style: Style { italic: true })
+  for cargo in Cargo.all { cargo_row(app.game, cargo, app.cursor == :cargo(cargo)) }
+  ui.label(" {trade.period_of(app.game.today.day).news}", style: Style { italic: true })
 }
 
 fn cargo_row(game: Game, cargo: Cargo, is_selected: Bool) {

@@ -83,11 +83,11 @@ pub spec fn Contracts.holding(self, key: LoadKey) -> Int {
   Int(key.number > contract.ordered)
 }
 
-pub fn Contracts.new(season: [Offer]) -> Contracts {
-  proved require every index, offer in season { offer.day == index + 1 }
+pub fn Contracts.new(offered: [Offer]) -> Contracts {
+  proved require every index, offer in offered { offer.day == index + 1 }
   claim result.are_all_unsigned() and result.earnings() == 0
 
-  Contracts { all: season.map(offer => Contract { offer }) }
+  Contracts { all: offered.map(offer => Contract { offer }) }
 }
 
 pub fn Contracts.offered_on(self, day: Int) -> Contract? { @all.get(day - 1) }

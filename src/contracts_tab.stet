@@ -45,13 +45,13 @@ const contracts_heading = layout.heading([
   misses_column,
 ])
 
-pub fn show(state: App) {
-  (season, day) = (state.game, state.game.today.day)
+pub fn show(app: App) {
+  (game, day) = (app.game, app.game.today.day)
   ui.label(offers_heading, style: dim)
-  offer_row("Today", season.contracts.offered_on(day), state.cursor is :offer)
-  offer_row("Tomorrow", season.contracts.offered_on(day + 1), false)
-  ui.label(warning(state), style: Style { color: :red })
-  open_contracts = season.contracts.in_stage(:open)
+  offer_row("Today", game.contracts.offered_on(day), app.cursor is :offer)
+  offer_row("Tomorrow", game.contracts.offered_on(day + 1), false)
+  ui.label(warning(app), style: Style { color: :red })
+  open_contracts = game.contracts.in_stage(:open)
   if open_contracts.is_empty() {
     return ui.label(
       " No contract is open. Loads come on the three days after you sign. ? explains.",
@@ -61,7 +61,7 @@ pub fn show(state: App) {
 
   ui.label(contracts_heading, style: dim)
   for contract in open_contracts {
-    contract_row(season, contract, state.cursor == :contract(contract.offer.day))
+    contract_row(game, contract, app.cursor == :contract(contract.offer.day))
   }
 }
 
@@ -85,15 +85,15 @@ fn offer_row(label: Str, contract: Contract?, is_selected: Bool) {
   )
 }
 
-fn contract_row(season: Game, contract: Contract, is_selected: Bool) {
+fn contract_row(game: Game, contract: Contract, is_selected: Bool) {
   offer = contract.offer
   days = "{offer.day + 1} to {offer.day + offers.ordering_days}"
-  misses = contract.misses(season.shippers.outstanding(season.fleet), season.now)
+  misses = contract.misses(game.shippers.outstanding(game.fleet), game.now)
   allowed = offer.customer.misses_allowed
   line([
     marker(is_selected),
     Run { text: contract_column.cell("#{offer.day} {offer.title()}") + days_column.cell(days) },
-    setting(contract.treatment(season.yard.plan).title, treatment_column, is_selected),
+    setting(contract.treatment(game.yard.plan).title, treatment_column, is_selected),
     Run { text: on_time_column.cell("{contract.on_time} of {offer.total_loads()}") },
     Run {
       text: misses_column.cell("{misses} ({allowed} allowed)"),
@@ -103,11 +103,11 @@ fn contract_row(season: Game, contract: Contract, is_selected: Bool) {
 }
 
 // Returns "" unless the selected row's treatment is too slow for its customer.
-fn warning(state: App) -> Text {
-  season = state.game
-  day: Int = if state.cursor is :contract(signed_on) { signed_on } else { season.today.day }
-  contract = season.contracts.offered_on(day) else return ""
-  (customer, treatment) = (contract.offer.customer, contract.treatment(season.yard.plan))
+fn warning(app: App) -> Text {
+  game = app.game
+  day: Int = if app.cursor is :contract(signed_on) { signed_on } else { game.today.day }
+  contract = game.contracts.offered_on(day) else return ""
+  (customer, treatment) = (contract.offer.customer, contract.treatment(game.yard.plan))
   advice = customer.instead_of(treatment) else return ""
   slow = treatment.title[..1].upper_ascii() + treatment.title[1..]
   "\"{slow}\" is too slow for the {customer.title}. Use \"{advice.title}\"."

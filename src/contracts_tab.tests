@@ -96,12 +96,12 @@ test "each offer warns of just the treatments that are too slow for its customer
     (Customer.refinery, ["", "", ""]),
     (Customer.mill, ["", "", ""]),
   ])
-  season = offers.draw(1)
-  expect season[1..4].map(offer => offer.customer) == [:port, :car_plant, :refinery]
+  offered = offers.draw(1)
+  expect offered[1..4].map(offer => offer.customer) == [:port, :car_plant, :refinery]
 
   var player = Player.new()
   player.app.game = game.with_cash(1, 90_000)
-  for offer in season {
+  for offer in offered {
     for expected in warnings.get(offer.customer) else panic("every customer is listed") {
       expect player.warning("4") == expected
       _ = player.press("1" + down.repeat(Int(offer.customer.cargo)) + right)

@@ -1,7 +1,7 @@
 // The Empties tab: the standing orders for empty wagons.
 import extra/term_ui as ui
 import extra/tui { Run }
-import ./app { App, StandingOrder }
+import ./app { App, StandingOrder, standing_orders }
 import ./empties
 import ./game { Game }
 import ./layout { Column }
@@ -11,10 +11,10 @@ import ./tab_rows { line, marker, setting }
 const title_column = Column { width: 30 }
 const value_column = Column { width: 18 }
 
-pub fn show(state: App) {
-  for order in app.standing_orders {
-    is_selected = state.cursor == :order(order)
-    (title, value, remark) = describe(order, state.game)
+pub fn show(app: App) {
+  for order in standing_orders {
+    is_selected = app.cursor == :order(order)
+    (title, value, remark) = describe(order, app.game)
     line([
       marker(is_selected),
       Run { text: title_column.cell(title) },

@@ -63,9 +63,9 @@ test "the map shows each wagon where it is" {
 test "a contract's load is drawn with a small letter" {
   usual = Shipment { number: 1, cargo: :fruit, origin: :standard, ordered: 0 }
   contract = Offer { day: 1, customer: :grocer, origin: :standard }
-  var season = with_orders([usual, Shipment { ..usual, contract }])
-  while season.now < 60 { season.tick() }
-  expect drawn(season).contains("[F>[f>")
+  var game = with_orders([usual, Shipment { ..usual, contract }])
+  while game.now < 60 { game.tick() }
+  expect drawn(game).contains("[F>[f>")
 }
 
 test "the signal doesn't turn red for a train that has a clear arrival track" {
@@ -116,14 +116,14 @@ test "a train of any length at either signal shows its engine and every wagon" {
     ordered: 120,
   })
 
-  var season = with_orders(ahead + train)
-  season.keep_empties(side.other(), 0)
-  while season.now < (if is_held { 240 } else { 180 }) { season.tick() }
+  var game = with_orders(ahead + train)
+  game.keep_empties(side.other(), 0)
+  while game.now < (if is_held { 240 } else { 180 }) { game.tick() }
 
   is_west = side is :standard
   signal = if is_held { "●" } else if is_west { "─" } else { "═" }
   letters = train.sorted_by(load => load.due()).map(load => "{load.cargo.title.first_bytes(1)}")
-  row = "{drawn(season).lines()[2]}"
+  row = "{drawn(game).lines()[2]}"
   expect places(row, side, 1) == [if is_west { "█▄{signal}" } else { "{signal}▄█" }]
   expect places(row, side, 1 + length)[1..]
     == letters.map(letter => if is_west { "[{letter}>" } else { "<{letter}]" })
@@ -137,11 +137,11 @@ test "a side's last two places are marked as kept" {
 }
 
 // Returns how many kept places are on the screen, and how many are in sidings that don't fit on it.
-fn check_kept_places(season: Game, lines: [Str], side: Gauge) -> (Int, Int) {
-  built = season.yard.equipment.sidings.on(side)
+fn check_kept_places(game: Game, lines: [Str], side: Gauge) -> (Int, Int) {
+  built = game.yard.equipment.sidings.on(side)
   rows = if built <= 5 { built } else { 4 }
   shown = lines[5..5 + rows].flat_map(row => places(row, side, 8))
-  taken = season.fleet.wagons.filter(wagon => wagon.is_on(side, :sidings)).map(wagon => wagon.spot)
+  taken = game.fleet.wagons.filter(wagon => wagon.is_on(side, :sidings)).map(wagon => wagon.spot)
   free = 8 * built - taken.size
   bare = if side is :standard { "───" } else { "═══" }
   for spot, place in shown {
@@ -153,7 +153,7 @@ fn check_kept_places(season: Game, lines: [Str], side: Gauge) -> (Int, Int) {
   }
 
   // No load waits for siding space beside track that looks free.
-  expect not (season.shortages.has(Shortage { need: :siding_space, side }) and shown.has(bare))
+  expect not (game.shortages.has(Shortage { need: :siding_space, side }) and shown.has(bare))
 
   marks = shown.count(place => place == "-x-")
   (marks, if free <= 2 { free - marks } else { 0 })
@@ -161,18 +161,18 @@ fn check_kept_places(season: Game, lines: [Str], side: Gauge) -> (Int, Int) {
 
 // The yard has wagons enough to fill its sidings, and one crane, so it soon does.
 fn check_crowded_yard(seed: Int, built: Size) -> Set<(Int, Int)> {
-  var season = with_cash(seed, 1_000_000), seen = Set<(Int, Int)>()
+  var game = with_cash(seed, 1_000_000), seen = Set<(Int, Int)>()
   for side in Gauge.all {
     for _ in 1..built {
-      season.buy(:siding, side)
-      for _ in 0..12 { season.buy(:wagon, side) }
+      game.buy(:siding, side)
+      for _ in 0..12 { game.buy(:wagon, side) }
     }
   }
 
-  while season.today.day <= 7 {
-    season.tick()
-    screen = drawn(season)
-    for side in Gauge.all { seen.add(check_kept_places(season, screen.lines(), side)) }
+  while game.today.day <= 7 {
+    game.tick()
+    screen = drawn(game)
+    for side in Gauge.all { seen.add(check_kept_places(game, screen.lines(), side)) }
   }
 
   seen
@@ -205,13 +205,13 @@ test "what doesn't fit on the screen is counted" {
 }
 
 test "100 engines and 1,000 wheel sets are shown whole, and clear of what they count" {
-  var season = with_cash(1, 1_000_000)
+  var game = with_cash(1, 1_000_000)
   for side in Gauge.all {
-    season.buy_until(100, :engine, side)
-    season.buy_until(1000, :wheel_set, side)
+    game.buy_until(100, :engine, side)
+    game.buy_until(1000, :wheel_set, side)
   }
 
-  screen = drawn(season)
+  screen = drawn(game)
   expect screen.lines()[4].starts_with("100 eng. ") and screen.lines()[4].ends_with(" 100 eng.")
   expect screen.lines()[4].count("█") == 8
   expect screen.lines()[12]
@@ -228,22 +228,22 @@ test "a new season's map shows its stock" {
 }
 
 // Every word on the map that has a digit in it has to be just one of the yard's counts.
-fn check_counts(season: Game) {
+fn check_counts(game: Game) {
   var counts = List<Int>()
   for side in Gauge.all {
-    counts.extend([season.fleet.count_on(side, :depot), season.owned(:wheel_set, side)])
-    if season.owned(:engine, side) > 4 { counts.push(season.owned(:engine, side)) }
-    if season.owned(:siding, side) > 5 {
-      counts.push(season.owned(:siding, side) - 4)
+    counts.extend([game.fleet.count_on(side, :depot), game.owned(:wheel_set, side)])
+    if game.owned(:engine, side) > 4 { counts.push(game.owned(:engine, side)) }
+    if game.owned(:siding, side) > 5 {
+      counts.push(game.owned(:siding, side) - 4)
       counts.push(
-        season.fleet.wagons.count(wagon => wagon.is_on(side, :sidings) and wagon.spot >= 32)
+        game.fleet.wagons.count(wagon => wagon.is_on(side, :sidings) and wagon.spot >= 32)
       )
     }
   }
 
-  machines = 1 + season.owned(:crane, :standard) + season.owned(:jacks, :standard)
+  machines = 1 + game.owned(:crane, :standard) + game.owned(:jacks, :standard)
   if machines > 12 { counts.push(machines - 11) }
-  screen = drawn(season)
+  screen = drawn(game)
   figures = screen.words().filter(word => word.bytes.any(byte => byte.is_digit()))
   expect figures.map(word => "{word}").sorted() == counts.map(count => "{count}").sorted()
 }
@@ -256,21 +256,21 @@ test "whatever I buy, each count on the map is whole and stands clear" (
   purchases: [(Item, Gauge, Spending); 3],
 ) {
   set_time_limit(120s)
-  var season = with_cash(1, 4 * fortune)
+  var game = with_cash(1, 4 * fortune)
   for (item, side, spending) in purchases {
-    season.buy_until(season.owned(item, side) + spending / item.price, item, side)
-    check_counts(season)
-    season.tick()
-    check_counts(season)
+    game.buy_until(game.owned(item, side) + spending / item.price, item, side)
+    check_counts(game)
+    game.tick()
+    check_counts(game)
   }
 }
 
 test "each count stays whole and clear as it gains a digit, up to all that a season can buy" {
   (item, side) = (each(Item.all), each(Gauge.all))
-  var season = with_cash(1, fortune)
+  var game = with_cash(1, fortune)
   for count in [9, 10, 99, 100, 999, 1000, fortune / item.price] {
     if count > fortune / item.price { continue }
-    season.buy_until(count, item, side)
-    check_counts(season)
+    game.buy_until(count, item, side)
+    check_counts(game)
   }
 }

@@ -1,6 +1,7 @@
 import random
 import ./app { App }
 import ./clock
+import ./game { with_busy_cranes, with_cash, with_stuck_loads, with_two_contracts }
 import ./player { Player, build_keys, contract_keys, down, left, right, up }
 
 // Lets the clock run until this many minutes into the day, and returns what's beside the tabs.
@@ -11,9 +12,9 @@ fn Player.notice_at(edit self, minutes: Int) -> Text {
 }
 
 // Whether every machine of the selected kind has a job that hasn't ended.
-fn are_all_busy(season: Game, item: Item, side: Gauge) -> Bool {
-  busy = season.yard.running.count(
-    work => work.ends > season.now and match work.job.task {
+fn are_all_busy(game: Game, item: Item, side: Gauge) -> Bool {
+  busy = game.yard.running.count(
+    work => work.ends > game.now and match work.job.task {
       :transship => item is :crane
       :swap_wheels => item is :jacks
       :break_up | :fetch | :assemble => item is :engine and work.job.side == side
@@ -21,7 +22,7 @@ fn are_all_busy(season: Game, item: Item, side: Gauge) -> Bool {
     }
   )
 
-  item is :crane | :jacks | :engine and busy == season.owned(item, side)
+  item is :crane | :jacks | :engine and busy == game.owned(item, side)
 }
 
 // This and the next two give each refusal's words, and whether it's true now.
@@ -56,11 +57,11 @@ fn signing_refusals(game: Game) -> List<(Text, Bool)> {
 }
 
 // Every refusal that would be true of the selected row now, worked out from the rules in NOTES.md.
-fn true_refusals(state: App) -> List<Text> {
-  game = state.game
+fn true_refusals(app: App) -> List<Text> {
+  game = app.game
   refusals = [(Text("The season is over"), game.status is not :playing)]
-    + if state.cursor is :item(item) {
-      build_refusals(game, item, state.side)
+    + if app.cursor is :item(item) {
+      build_refusals(game, item, app.side)
     } else {
       signing_refusals(game)
     }
@@ -134,24 +135,24 @@ test "signing is refused with its reason" {
   var player = Player.new()
   expect player.press("2\r\r" + down.repeat(3) + "\r4\r").contains("You're $300 short")
 
-  player.app.game = game.with_cash(1, 90_000)
+  player.app.game = with_cash(1, 90_000)
   expect player.press("\rm \r").contains("Signed")
-  player.app.game = game.with_two_contracts(1, 90_000)
+  player.app.game = with_two_contracts(1, 90_000)
   expect player.press("\r").contains("Two contracts are open already")
 
-  player.app.game = game.with_cash(1, 90_000)
+  player.app.game = with_cash(1, 90_000)
   expect player.press("m ".repeat(10) + "\r").contains("There's no offer today")
   expect player.press("m ".repeat(4) + "\r").contains("Contracts    The season is over")
 }
 
 test "a sale of something that's in use gives its reason, and changes nothing" {
-  (season, row, reason) = each(
-    (game.with_busy_cranes(), 0, "They're all busy. Let a job finish"),
-    (game.with_stuck_loads(7, 2), 3, "That side's wagons wouldn't fit"),
-    (game.with_stuck_loads(7, 0), 3, "The loads there could jam the yard"),
+  (game, row, reason) = each(
+    (with_busy_cranes(), 0, "They're all busy. Let a job finish"),
+    (with_stuck_loads(7, 2), 3, "That side's wagons wouldn't fit"),
+    (with_stuck_loads(7, 0), 3, "The loads there could jam the yard"),
   )
   var player = Player.new()
-  player.app.game = season
+  player.app.game = game
   before = player.press("2" + down.repeat(row))
   expect player.notice("x") == reason
   expect player.press(down + up) == before
@@ -184,7 +185,7 @@ test "a refusal goes when I change side" {
 
 test "a refusal stays while its own reason is true, even once an earlier one is too" {
   var player = Player.new()
-  player.app.game = game.with_stuck_loads(7, 0)
+  player.app.game = with_stuck_loads(7, 0)
   expect player.notice("2" + down.repeat(3) + "x") == "The loads there could jam the yard"
   player.app.game.keep_empties(:standard, 2)
   expect player.notice_at(9 * 60) == "The loads there could jam the yard"

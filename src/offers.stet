@@ -63,11 +63,11 @@ pub fn draw(seed: Int) -> List<Offer> {
 }
 
 test "days 1 to 10 offer each customer once each way, beginning with the Grocer" (seed: Int) {
-  season = draw(seed)
-  expect season.map(offer => Int(offer.day)) == [1, 2, 3, 4, 5, 6, 7, 8, 9, 10]
-  expect Set.of(season.map(offer => (offer.customer, offer.origin))).size == 10
-  expect season[0] == Offer { day: 1, customer: :grocer, origin: :standard }
-  expect season[0].title() == "eastbound Grocer"
+  offered = draw(seed)
+  expect offered.map(offer => Int(offer.day)) == [1, 2, 3, 4, 5, 6, 7, 8, 9, 10]
+  expect Set.of(offered.map(offer => (offer.customer, offer.origin))).size == 10
+  expect offered[0] == Offer { day: 1, customer: :grocer, origin: :standard }
+  expect offered[0].title() == "eastbound Grocer"
 }
 
 test "a seed always gives the same order, and seeds 1 to 10 don't all share one" {

@@ -48,8 +48,8 @@ table advice(need: Need) -> Str {
   :departure_track  => "The line is full. Send fewer empties that way."
 }
 
-pub fn show(edit state: App, index: Size) {
-  page = state.game.sheets[index]
+pub fn show(edit app: App, index: Size) {
+  page = app.game.sheets[index]
   heading = " Daily sheet for day {page.day}"
   tally = "{page.on_time} on time, {page.count(:delivered)} late, {page.count(:lost)} lost, {page.count(:overdue)} overdue "
   ui.label(heading + tally.pad_start(screen_width - heading.size), style: banner)
@@ -68,21 +68,19 @@ pub fn show(edit state: App, index: Size) {
   }
 
   ui.separator()
-  outlook(state.game)
-  is_over = state.game.status is not :playing
+  outlook(app.game)
+  is_over = app.game.status is not :playing
   ui.label(
     "Space back to the yard  ↑↓ scroll  ←→ other days  {if is_over { "r play again  " } else { "" }}q quit",
     style: dim,
   )
 
-  if is_over and ui.is_pressed(:char('r')) {
-    state = App { ..App.new(state.game.seed), screen: :yard }
-  }
+  if is_over and ui.is_pressed(:char('r')) { app = App { ..App.new(app.game.seed), screen: :yard } }
 
-  if ui.is_pressed(:left) { state.turn_sheet(-1) }
-  if ui.is_pressed(:right) { state.turn_sheet(1) }
+  if ui.is_pressed(:left) { app.turn_sheet(-1) }
+  if ui.is_pressed(:right) { app.turn_sheet(1) }
   if ui.is_pressed(:char(' ')) or ui.is_pressed(:escape) or ui.is_pressed(:char('s')) {
-    state.screen = :yard
+    app.screen = :yard
   }
 }
 
@@ -187,22 +185,22 @@ fn late_row(entry: Late) {
   })
 }
 
-fn outlook(season: Game) {
-  match season.status {
+fn outlook(game: Game) {
+  match game.status {
     :playing => {
-      ui.label("Day {season.today.day}: {trade.period_of(season.today.day).news}", style: bold)
-      if season.contracts.offered_on(season.today.day)?.offer is some(offer) {
+      ui.label("Day {game.today.day}: {trade.period_of(game.today.day).news}", style: bold)
+      if game.contracts.offered_on(game.today.day)?.offer is some(offer) {
         ui.label(
           "Today's offer is the {offer.title()}, with a bonus of {dollars(offer.customer.bonus)}."
         )
       }
     }
     :bankrupt => ui.label(
-      "The bank has closed your yard, which owes {dollars(-season.cash())}. This was season {season.seed}.",
+      "The bank has closed your yard, which owes {dollars(-game.cash())}. This was season {game.seed}.",
       style: alarm,
     )
     :season_over => {
-      earned = stars.earned(season.cash())
+      earned = stars.earned(game.cash())
       rating = "★".repeat(earned) + "☆".repeat(stars.targets.size - earned)
       next = if stars.targets.get(earned) is some(target) {
         "The next star is at {dollars(target)}."
@@ -211,7 +209,7 @@ fn outlook(season: Game) {
       }
 
       ui.label(
-        "{rating}  You ended season {season.seed} with {dollars(season.cash())}. {next}",
+        "{rating}  You ended season {game.seed} with {dollars(game.cash())}. {next}",
         style: Style { color: :yellow, bold: true },
       )
     }

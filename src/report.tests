@@ -5,23 +5,23 @@ import ./player { Player, down, left, right, single_spaced }
 import ./shipment { Shipment }
 
 // The rows of a day's sheet, on the smallest screen.
-pub fn screen(season: Game, day: Int) -> List<Text> {
-  var player = Player.reading(season, day)
+pub fn screen(game: Game, day: Int) -> List<Text> {
+  var player = Player.reading(game, day)
   player.screen().lines().map(line => "{line}")
 }
 
 // The rows between the sheet's first two rules, which have the waits and the advice.
-pub fn advice_rows(season: Game, day: Int) -> List<Text> {
-  copy screen(season, day).split_where(row => row.starts_with("─")).list()[1]
+pub fn advice_rows(game: Game, day: Int) -> List<Text> {
+  copy screen(game, day).split_where(row => row.starts_with("─")).list()[1]
 }
 
 pub fn usual_advice(need: Need) -> Str { advice(need) }
 
 fn left_alone(seed: Int, days: Int, plan: [Treatment; 5] = [:move_cargo; 5]) -> Game {
-  var season = Game.new(seed)
-  for cargo in Cargo.all { season.assign(cargo, plan[Int(cargo)]) }
-  for _ in 0..days { season.finish_day() }
-  season
+  var game = Game.new(seed)
+  for cargo in Cargo.all { game.assign(cargo, plan[Int(cargo)]) }
+  for _ in 0..days { game.finish_day() }
+  game
 }
 
 test "midnight brings up the sheet, and the game waits after it's closed" {
@@ -101,9 +101,9 @@ test "a long sheet scrolls to its last shipment" {
 }
 
 test "a backed-up sheet points to the crane, and not to the wagons that queue behind it" {
-  season = left_alone(1, 4)
-  expect season.sheets[3].cash() == 6474
-  expect advice_rows(season, 4) == [
+  game = left_alone(1, 4)
+  expect game.sheets[3].cash() == 6474
+  expect advice_rows(game, 4) == [
     "The yard backed up behind:",
     "crane                   108h30  Build a crane, or treat slow cargo another way.",
     "In all, the late shipments waited longest for:",

@@ -7,7 +7,7 @@ import ./clock
 import ./dispatch { Task }
 import ./equipment { Machine }
 import ./fleet { Kind, Wagon, Zone }
-import ./game { Game, Refusal }
+import ./game { Game, Refusal, with_cash }
 import ./gauge { Gauge }
 import ./model { Day, Model }
 import ./player { single_spaced }
@@ -26,42 +26,42 @@ type Move =
   | sign
   | assign_contract(is_newest: Bool, Treatment)
 
-fn try_to_buy(edit season: Game, item: Item, side: Gauge) -> Bool {
-  season.buy(item, side) catch _ { return false }
+fn try_to_buy(edit game: Game, item: Item, side: Gauge) -> Bool {
+  game.buy(item, side) catch _ { return false }
   true
 }
 
-fn try_to_sign(edit season: Game) -> Bool {
-  season.sign() catch _ { return false }
+fn try_to_sign(edit game: Game) -> Bool {
+  game.sign() catch _ { return false }
   true
 }
 
-fn try_to_sell(edit season: Game, item: Item, side: Gauge) -> Refusal? {
-  season.sell(item, side) catch refusal { return refusal }
+fn try_to_sell(edit game: Game, item: Item, side: Gauge) -> Refusal? {
+  game.sell(item, side) catch refusal { return refusal }
   none
 }
 
-fn make(move: Move, edit season: Game, edit plain: Model) {
+fn make(move: Move, edit game: Game, edit plain: Model) {
   match move {
-    :buy(item, side) => expect try_to_buy(edit season, item, side) == plain.buy(item, side)
-    :sell(item, side) => expect try_to_sell(edit season, item, side) == plain.sell(item, side)
+    :buy(item, side) => expect try_to_buy(edit game, item, side) == plain.buy(item, side)
+    :sell(item, side) => expect try_to_sell(edit game, item, side) == plain.sell(item, side)
     :assign(cargo, treatment) => {
-      season.assign(cargo, treatment)
+      game.assign(cargo, treatment)
       plain.plan[cargo] = treatment
     }
     :keep(side, count) => {
-      season.keep_empties(side, count)
+      game.keep_empties(side, count)
       plain.keep[side] = count
     }
     :transfer(kind, eastward) => {
-      season.change_transfer(kind, eastward)
+      game.change_transfer(kind, eastward)
       plain.eastward_per_day.get_or_insert(kind, 0) += eastward
     }
-    :sign => expect try_to_sign(edit season) == plain.sign()
+    :sign => expect try_to_sign(edit game) == plain.sign()
     :assign_contract(is_newest, treatment) => {
       days = plain.open_contracts
       day = (if is_newest { days.last() } else { days.first() }) else return
-      season.assign_contract(day, treatment)
+      game.assign_contract(day, treatment)
       plain.contract_plan[day] = treatment
     }
   }
@@ -167,8 +167,8 @@ fn check_yard(game: Game) {
 }
 
 // The same jobs have started in the same order, and every wagon, load and spare is in its place.
-fn compare_yard(season: Game, plain: Model) {
-  expect season.yard.running.map(work => model.Job {
+fn compare_yard(game: Game, plain: Model) {
+  expect game.yard.running.map(work => model.Job {
     task: work.job.task,
     wagon: work.job.wagon,
     side: work.job.side,
@@ -176,30 +176,29 @@ fn compare_yard(season: Game, plain: Model) {
     ends: work.ends,
   }) == plain.running
 
-  expect season.fleet.wagons.map(
+  expect game.fleet.wagons.map(
     wagon => (wagon.kind, wagon.wheels, wagon.track.zone, wagon.load?.label())
   ) == plain.wagons.map(wagon => (wagon.kind, wagon.side, wagon.zone, wagon.load?.name()))
-  expect season.shippers.backlog.map(order => order.label())
-    == plain.backlog.map(load => load.name())
+  expect game.shippers.backlog.map(order => order.label()) == plain.backlog.map(load => load.name())
   for side in Gauge.all {
-    expect season.fleet.spare_wheels.on(side) == plain.owned(:wheel_set, side)
+    expect game.fleet.spare_wheels.on(side) == plain.owned(:wheel_set, side)
   }
 }
 
-fn compare_shortages(season: Game, plain: Model) {
-  expect season.shortages.size == plain.shortages.size
+fn compare_shortages(game: Game, plain: Model) {
+  expect game.shortages.size == plain.shortages.size
   for cause in Set.of(plain.shortages) {
-    expect (cause, season.shortages.count(other => other == cause))
+    expect (cause, game.shortages.count(other => other == cause))
       == (cause, plain.shortages.count(other => other == cause))
   }
 }
 
 // The same contracts are open, with the same loads on time and the same misses so far.
-fn compare_contracts(season: Game, plain: Model) {
-  open_contracts = season.contracts.in_stage(:open)
+fn compare_contracts(game: Game, plain: Model) {
+  open_contracts = game.contracts.in_stage(:open)
   expect open_contracts.map(contract => Int(contract.offer.day)) == plain.open_contracts
   for contract in open_contracts {
-    misses = contract.misses(season.shippers.outstanding(season.fleet), season.now)
+    misses = contract.misses(game.shippers.outstanding(game.fleet), game.now)
     expect (Int(contract.on_time), Int(misses)) == plain.tally(contract.offer.day)
   }
 }
@@ -235,7 +234,7 @@ fn compare_sheet(page: Sheet, plain: Day) {
 
 // The screen names the model's hold-up exactly when the sheet is backed up, and then gives no
 // advice to spend money on the queue behind it.
-fn compare_advice(season: Game, page: Sheet, plain: Day) {
+fn compare_advice(game: Game, page: Sheet, plain: Day) {
   causes = page.causes().first_items(3)
   is_backed_up = causes.any(cause => cause.shortage.need is :arrival_track | :siding_space)
   hold_up = if is_backed_up { plain.hold_up() } else { none }
@@ -263,9 +262,9 @@ fn compare_advice(season: Game, page: Sheet, plain: Day) {
     expected.push("{cause.shortage.title()} {clock.span(cause.minutes)} {advice}")
   }
 
-  rows = report.advice_rows(season, page.day).filter(row => not row.is_blank())
+  rows = report.advice_rows(game, page.day).filter(row => not row.is_blank())
   expect rows.map(row => single_spaced(row)) == expected
-  expect report.screen(season, page.day)[23].ends_with("q quit")
+  expect report.screen(game, page.day)[23].ends_with("q quit")
 }
 
 fn minutes_waited(shipment: Shipment) -> Int {
@@ -314,33 +313,33 @@ fn check_sheets(game: Game, starting_cash: Int) {
 // any. The `opening` moves are all made before the clock starts.
 fn play(take start: Game, moves: [Move], opening: [Move] = [], interval: Int = 120) -> Game {
   starting_cash = start.cash()
-  var plain = Model.new(start.seed, starting_cash), season = start
-  for move in opening { make(move, edit season, edit plain) }
-  while season.status is :playing {
-    if season.now % interval == 0 and moves.get(season.now / interval) is some(move) {
-      make(move, edit season, edit plain)
-      check_machines(season)
-      check_places(season)
+  var plain = Model.new(start.seed, starting_cash), game = start
+  for move in opening { make(move, edit game, edit plain) }
+  while game.status is :playing {
+    if game.now % interval == 0 and moves.get(game.now / interval) is some(move) {
+      make(move, edit game, edit plain)
+      check_machines(game)
+      check_places(game)
     }
 
-    season.tick()
+    game.tick()
     plain.tick()
-    check_yard(season)
-    check_machines(season)
-    compare_yard(season, plain)
-    compare_shortages(season, plain)
-    compare_contracts(season, plain)
-    compare_accounts(season.today, plain.today)
-    expect (season.cash(), season.status) == (plain.cash, plain.status)
-    if season.now % clock.day == 0 {
-      check_sheets(season, starting_cash)
-      page = season.sheets[season.sheets.size - 1]
+    check_yard(game)
+    check_machines(game)
+    compare_yard(game, plain)
+    compare_shortages(game, plain)
+    compare_contracts(game, plain)
+    compare_accounts(game.today, plain.today)
+    expect (game.cash(), game.status) == (plain.cash, plain.status)
+    if game.now % clock.day == 0 {
+      check_sheets(game, starting_cash)
+      page = game.sheets[game.sheets.size - 1]
       compare_sheet(page, plain.yesterday)
-      compare_advice(season, page, plain.yesterday)
+      compare_advice(game, page, plain.yesterday)
     }
   }
 
-  season
+  game
 }
 
 fn pick<T: Copy>(edit rng: random.Rng, choices: [T]) -> T { choices[rng.below(choices.size)] }
@@ -370,7 +369,7 @@ fn random_moves(seed: Int) -> List<Move> {
 }
 
 // The player starts with too much money to go bankrupt, and so meets the heaviest trade.
-fn random_season(seed: Int) -> Game { play(game.with_cash(seed, 1_000_000), random_moves(seed)) }
+fn random_season(seed: Int) -> Game { play(with_cash(seed, 1_000_000), random_moves(seed)) }
 
 // This player also tries to sign most offers, and changes its contracts' treatments. Its yard
 // starts with a random amount of extra equipment, so that some contracts are kept and some are
@@ -390,7 +389,7 @@ fn random_season_with_contracts(seed: Int) -> Game {
     }
   }
 
-  play(game.with_cash(seed, 1_000_000), moves, opening)
+  play(with_cash(seed, 1_000_000), moves, opening)
 }
 
 const minutes_between_deals = 25
@@ -416,9 +415,9 @@ fn random_deals(seed: Int) -> List<Move> {
 // A checksum of each day's first six accounts, and of each late shipment with all of its waits. The
 // first checksums below were recorded before the seventh account, Contracts, was added, and taking
 // it in would change them. The cash that's checked beside each includes it.
-fn checksum(season: Game) -> u64 {
+fn checksum(game: Game) -> u64 {
   var record = ""
-  for page in season.sheets {
+  for page in game.sheets {
     record.add("{Account.all[..6].map(account => page.amount(account))} {page.on_time} ")
     for entry in page.late {
       record.add("{entry.shipment.number} {entry.outcome} {entry.minutes_late} ")
@@ -481,30 +480,29 @@ test "the random seasons keep, break and leave open contracts, with and without 
 
 test "the rules hold through a whole season of random sales" (seed: Int) {
   set_time_limit(120s)
-  season =
-    play(game.with_cash(seed, 1_000_000), random_deals(seed), interval: minutes_between_deals)
-  expect season.status == :season_over
+  game = play(with_cash(seed, 1_000_000), random_deals(seed), interval: minutes_between_deals)
+  expect game.status == :season_over
 }
 
 test "the random sales renumber machines, move wagons, and meet the yard's three refusals" {
   set_time_limit(120s)
   var refusals = Set<Refusal>(), renumbered = 0, moved = 0
   for seed in 1..=4 {
-    var season = game.with_cash(seed, 1_000_000), plain = Model.new(seed, 1_000_000)
+    var game = with_cash(seed, 1_000_000), plain = Model.new(seed, 1_000_000)
     for move in random_deals(seed) {
       if move is :sell(item, side) {
-        (running, wagons) = (copy season.yard.running, copy season.fleet.wagons)
-        refusal = try_to_sell(edit season, item, side)
+        (running, wagons) = (copy game.yard.running, copy game.fleet.wagons)
+        refusal = try_to_sell(edit game, item, side)
         expect refusal == plain.sell(item, side)
         if refusal is some(reason) { refusals.add(reason) }
-        renumbered += season.yard.running.count(work => not running.has(work))
-        if season.fleet.wagons != wagons { moved += 1 }
+        renumbered += game.yard.running.count(work => not running.has(work))
+        if game.fleet.wagons != wagons { moved += 1 }
       } else {
-        make(move, edit season, edit plain)
+        make(move, edit game, edit plain)
       }
 
       for _ in 0..minutes_between_deals by clock.step {
-        season.tick()
+        game.tick()
         plain.tick()
       }
     }
@@ -524,7 +522,7 @@ test "the random sales renumber machines, move wagons, and meet the yard's three
 test "with nothing signed, every shipment, wait and dollar is as it was" {
   set_time_limit(120s)
   seasons = [random_season(1), random_season(2), play(Game.new(3), [])]
-  expect seasons.map(season => (season.cash(), checksum(season)))
+  expect seasons.map(game => (game.cash(), checksum(game)))
     == [(985274, 13017529034898077498), (968092, 8319652130364099899), (-3079, 9596987950085950438)]
 }
 
@@ -532,7 +530,7 @@ test "with nothing signed, every shipment, wait and dollar is as it was" {
 test "with nothing sold, every shipment, wait and dollar is as it was" {
   set_time_limit(120s)
   seasons = [1, 2, 3].map(seed => random_season_with_contracts(seed))
-  expect seasons.map(season => (season.cash(), checksum(season))) == [
+  expect seasons.map(game => (game.cash(), checksum(game))) == [
     (1004830, 3113298610807286458),
     (965366, 9391953413952497310),
     (969363, 15060749853867182033),

@@ -79,10 +79,10 @@ test "a seed always gives the same season, and another seed a different one" {
 }
 
 test "each day's orders are close to the forecast" (seed: Int) {
-  season = orders(seed)
-  expect season.map(order => order.ordered).is_sorted()
+  all = orders(seed)
+  expect all.map(order => order.ordered).is_sorted()
   for day in 1..=season_days {
-    today = season.filter(order => clock.day_of(order.ordered) == day)
+    today = all.filter(order => clock.day_of(order.ordered) == day)
     for origin in Gauge.all {
       for cargo in Cargo.all {
         loads = today.count(order => order.origin == origin and order.cargo == cargo)

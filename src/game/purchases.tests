@@ -1,3 +1,5 @@
+import ../shipment { Shipment }
+
 test "a purchase adds one item, on the side that was chosen" {
   (item, side) = (each(Item.all), each(Gauge.all))
   before = Game.new(0)
@@ -74,7 +76,7 @@ test "a siding isn't sold if loads that have yet to cross would take the last tw
 
 test "selling sidings can't make the two sides lock each other up" {
   (eastbound, westbound) = (each(5..=9), each(5..=9))
-  var game = with_orders(List.filled_by(eastbound + westbound, number => shipment.Shipment {
+  var game = with_orders(List.filled_by(eastbound + westbound, number => Shipment {
     ..at_midnight(:containers),
     number,
     origin: if number < eastbound { :standard } else { :broad },

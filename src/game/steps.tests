@@ -1,3 +1,6 @@
+import ../sheet { Account }
+import ../shipment { Shipment }
+
 test "each treatment delivers a load, at its own cost" {
   // The yard also fetches two empties to each side, and a crane's is replaced.
   (treatment, handling, damage) = each(
@@ -10,7 +13,7 @@ test "each treatment delivers a load, at its own cost" {
   game.finish_day()
   sheet = game.sheets[0]
   expect sheet.on_time == 1 and sheet.late.is_empty()
-  expect sheet.Account.all.map(account => sheet.amount(account))
+  expect Account.all.map(account => sheet.amount(account))
     == [120, 0, -handling, -damage, -440, 0, 0]
   expect game.cash() == 3000 + 120 - handling - damage - 440
 }
@@ -28,7 +31,7 @@ test "the sheet says that a late shipment waited for spare wheels, until they we
 }
 
 test "a lost shipment is on the sheet with all that it waited for" {
-  var game = with_orders([shipment.Shipment { ..at_midnight(:fruit), ordered: 30 }])
+  var game = with_orders([Shipment { ..at_midnight(:fruit), ordered: 30 }])
   game.keep_empties(:broad, 0)
   for _ in 0..2 { game.finish_day() }
   [entry] = game.sheets[1].late else panic("just one shipment is late")
@@ -40,7 +43,7 @@ test "a lost shipment is on the sheet with all that it waited for" {
 }
 
 test "no standing order for empties can shut loads out of the sidings" {
-  var game = with_orders([shipment.Shipment { ..at_midnight(:machines), ordered: 12 * 60 }])
+  var game = with_orders([Shipment { ..at_midnight(:machines), ordered: 12 * 60 }])
   game.assign(:machines, :swap_wheels)
   keep = each(0, 3, 6, 50)
   for side in Gauge.all { game.keep_empties(side, keep) }
@@ -52,8 +55,7 @@ test "no standing order for empties can shut loads out of the sidings" {
 test "a wagon that comes back to a depot goes to the order that's waiting there" {
   // The west's twenty wagons leave with oil, and one more order waits for the wagon from the east.
   oil = loads_at_midnight(21, :oil)
-  var game =
-    with_orders(oil + [shipment.Shipment { ..at_midnight(:machines), number: 21, origin: :broad }])
+  var game = with_orders(oil + [Shipment { ..at_midnight(:machines), number: 21, origin: :broad }])
   for cargo in Cargo.all { game.assign(cargo, :swap_wheels) }
   game.finish_day()
   expect game.shippers.backlog.map(order => order.number) == []
