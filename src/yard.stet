@@ -53,6 +53,9 @@ pub spec fn Yard.unfinished(self, machine: Machine, now: Minute) -> Int {
 // Takes away a machine that has no job, and renumbers the later ones to close the gap.
 pub fn Yard.remove_machine(edit self, machine: Machine, now: Minute) {
   proved require @can_spare(machine, now)
+  claim every id: WagonId {
+    if @is_working_on(id) { (old self).is_working_on(id) }
+  }
 
   if @idle(machine) == 0 { @finish_jobs(now) }
   removed = @free_unit(machine)

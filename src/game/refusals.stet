@@ -35,5 +35,7 @@ pub fn Refusal.applies(self, game: Game) -> Bool {
 
 // Fails with the first of these reasons that applies.
 fn Game.refuse_if(self, reasons: [Refusal]) {
+  claim fails == any reason in reasons { reason.applies(self) }
+
   if reasons.first_where(reason => reason.applies(self)) is some(first) { fail first }
 }
