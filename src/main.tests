@@ -61,6 +61,20 @@ test "--seed chooses the season" {
   expect main() == 0 and Stdout.out.contains("season 7.")
 }
 
+test "the first day in README.md goes as it's shown" {
+  run_as_written()
+  Env.arguments = ["--seed", "1"]
+  Stdin.after(1s, " m")
+  Stdin.after(2s, "qy")
+  expect main() == 0
+  expect last_screen().lines()[..4].map(row => "{row}") == [
+    " Daily sheet for day 1                    24 on time, 0 late, 0 lost, 0 overdue",
+    " Opening    Fees   Fines Handling  Damage  Upkeep Purchases Contracts Closing",
+    "  $3,000  $2,070      $0    -$248   -$386   -$440        $0        $0  $3,996",
+    "Busy  west engines 26%  changer 0%  cranes 81%  jacks 0%  east engines 29%",
+  ]
+}
+
 test "the smallest and the largest seed each start a season" {
   run_as_written()
   Env.arguments = ["--seed", each("0", "4294967295")]
