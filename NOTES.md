@@ -20,7 +20,6 @@
     - It gives way to the line of keys as soon as its own reason stops being true, even if another now applies, or when I change side. It doesn't come back by itself.
 
 ## Other rules
-- A game is a season of 14 days, judged by the cash that's left. $15,000, $35,000, $55,000 and $75,000 each earn a star.
 - The most urgent job is the one whose shipment is due first, and a tie goes to the wagon that was bought first. Moving an empty wagon has no deadline, so it comes after every shipment.
 - Each wagon stands on one wheel set. Adjustable sets have no one width, so they're counted as a third kind, which also changes only by purchase.
 - Of the jobs for empties, taking them off an arrived train comes first, oldest wagon first. Then the west's go before the east's, and on each side those for ordinary wagons go before those for adjustable ones, whatever their age. For one kind on one side, sending a wagon across comes before sending one home or fetching one.
@@ -32,31 +31,29 @@
 - A train has at most 8 wagons, and leaves on an even hour or when it's full, if its line is clear. The journey takes an hour. An arriving train waits at the signal until the arrival track is empty. There it shows all of its wagons, and the signal is red if it's held.
 - A shipment is delivered when its train reaches the other country. Its wagon stays there, and is free two hours later.
 - A depot's wagons go to the orders that are due first, and of loads that are ordered and due together, to the earlier contract's. The yard fetches only the wagons that no order is waiting for.
-- A late delivery pays half of its fee. A shipment that's a day late is lost to the road, which earns nothing and costs half of its fee, unless it's on its last train. If a machine is working on it, that job ends first.
-- Shipments that are open at the season's end are neither paid nor fined, even if they're overdue.
-- The sheet also lists shipments that are overdue and still on their way.
+- A shipment that's a day late isn't lost to the road if it's on its last train. If a machine is working on it, that job ends first.
+- Shipments that are still on their way at the season's end are neither paid nor fined, even if they're overdue.
 - A sheet is backed up if any of the three causes that it lists is an arrival track or siding space. Its hold-up is the cause that loads waited longest for during that day alone, added up over every load on an arrival track or in the sidings, late or not. Waits for siding space are left out, sides count separately, and a tie goes to the name that's first in the alphabet, as it's shown, with its side.
 - A backed-up sheet gives its hold-up, with its time and its usual advice, above the three causes. The advice beside "arrival track", "siding space" and "wagon to load" is then "Clear the hold-up above first." A sheet that isn't backed up, or whose day had no waits that count, names no hold-up and gives the usual advice.
 - A new treatment applies at once to ordinary wagons that are waiting to cross. If it's "adjustable wagon", they go to the jacks. A loaded adjustable wagon always uses the changer, and cranes never load one.
 - Each side keeps the ordered number of ordinary empties, fetching them from its depot for a fee, and sends home any beyond twice that. While one is due to be sent across, both numbers are one higher. They get half of its sidings at most. Adjustable empties are sent home unless they're due to be sent across.
 - An order to send empties across is spread over the day. What isn't sent by midnight isn't carried over.
 - Purchases arrive at once. There's one gauge changer, which can't be sold, and no more can be built.
-- A job's handling and a crane's damage are paid as the job starts. Upkeep is paid at midnight, in full even for what was bought that day. A yard that then owes more than $1,000 is closed.
+- A job's handling and a crane's damage are paid as the job starts. Upkeep is paid at midnight, before the bank looks at my cash, in full for all that I then have, and not for what I've sold.
 - The "Waiting for" line shows as many whole causes as fit, commonest first, and then says how many more there are.
 - Any notice goes when I move the cursor or open a tab, or when a sheet comes up.
 - The game pauses at midnight, and waits while a page is open or the window is too small.
 - The help explains the map's marks for kept and held places. Its second page, which "?" opens directly from the Contracts tab, explains contracts, and says that the bank doesn't count a bond as cash.
 
 ### Selling
-- In Build, x sells one of the selected item for half its price: a crane for $500, jacks for $200, a shunting engine for $350, or a siding for $150. An engine or a siding is sold on the chosen side.
-- It leaves the yard and the map at once, and I have the cash at once, even if I'm overdrawn. The money goes in the Purchases account, which may be above zero.
-- What I've sold costs no upkeep that night, and counts toward the Busy figures only while I had it.
+- An engine or a siding is sold on the chosen side. What I sell leaves the yard and the map at once, and I have the cash at once, even if I'm overdrawn. The money goes in the Purchases account, which may be above zero.
+- What I've sold counts toward the Busy figures only while I had it.
 - A sale that can't be made now is refused, and never waits. Machines are all busy when every one of that kind (for engines, on that side) is in the middle of a job. A side's wagons include the places that are held for jobs.
-- The machine that goes is an idle one, or else one whose job ends at the time on the clock. The wagons in a sold siding move to free places in the others, at once and for nothing.
+- The machine that goes is an idle one, or else one whose job ends at the time on the clock. The wagons in a sold siding move at once and for nothing.
 - The notice reads like "Sold: siding (east) for $150". A shunting engine is just "engine" there, so that the figure fits.
 
 ### Contracts
-- Days 1 to 10 each have one offer, open until midnight. Each customer comes twice a season, once each way. Day 1's is the eastbound Grocer, and the season's number draws the order of the rest.
+- An offer can be signed until midnight, and can't be canceled afterward. Each customer comes twice a season, once each way. Day 1's is the eastbound Grocer, and the season's number draws the order of the rest.
 
   | Customer | Cargo | Loads a day | Within | Misses allowed | Bond | Bonus |
   |-|-|-|-|-|-|-|
@@ -66,15 +63,14 @@
   | Refinery | Oil | 12 | 7h | 2 | $2,000 | $3,000 |
   | Mill | Grain | 36 | 10h | 4 | $2,000 | $4,000 |
 
-- A contract that I've signed can't be canceled.
-- A contract orders its loads on the three days after signing, evenly spaced from 00:00, on top of the usual trade. They're due within its hours. Fees, damage, fines, urgency and the road apply as to any shipment.
-- Each contract has its own treatment, which begins as its cargo's. From then on only the arrows on its row change it, at once. Loads that outlast their contract keep its last treatment.
+- A contract's loads are ordered evenly spaced from 00:00, and are due within its hours. Fees, damage, fines, urgency and the road apply as to any shipment.
+- A contract's treatment begins as its cargo's. From then on only the arrows on its row change it, at once. Loads that outlast their contract keep its last treatment.
 - A miss is a load that arrived late, was lost or is overdue, and each counts once. A load that's due at midnight isn't overdue on that night's sheet.
 - At midnight, before the bank looks at my cash, every open contract is judged. With more misses than allowed, it's broken: the bond is gone and it orders no more, but loads that it has ordered still travel, and are paid or fined. Otherwise, if all its loads have arrived or missed, it's kept, and pays the bond and the bonus. Otherwise it stays open.
-- A contract that's still open when the bank closes the yard is never settled, and its bond doesn't count toward the cash that the bank looks at.
+- A contract that's still open when the bank closes the yard is never settled.
 - The Contracts tab shows today's and tomorrow's offers, and each open contract with its days, treatment, loads on time and misses, counting those that are overdue now. The cursor skips tomorrow's offer, and goes back to today's when its contract is settled.
-- The line under the offers warns when the timetable alone makes the selected row's treatment too slow, which is in just these cases. For the Grocer or the Car plant, "move the cargo" and "swap the wheels" are too slow, and the advice is "adjustable wagon". For the Port, "swap the wheels" is, and the advice is "move the cargo".
+- The warning is on the line under the offers, is about the selected row, and comes in just these cases. For the Grocer or the Car plant, "move the cargo" and "swap the wheels" are too slow, and the advice is "adjustable wagon". For the Port, "swap the wheels" is, and the advice is "move the cargo".
 - The warning reads like `"Move the cargo" is too slow for the Grocer. Use "adjustable wagon".` It goes by the cargo's treatment for an unsigned offer, and by the contract's own once it's signed. It follows a change at once, and doesn't stop me from signing.
-- The map draws a contract's loads with a small letter, as "[f>". The sheet numbers them by day of signing and order, as #1/7.
+- The sheet numbers a contract's loads by day of signing and order, as #1/7.
 - "Net loads" in Empties counts the day's contract loads under their own treatment. The Cargo forecast leaves them out.
 - The sheet's Contracts account has the bonds and bonuses. The sheet has a line for each contract judged that night, with its outcome, loads on time and misses as they were then. Its outlook names the present day's offer, even on an earlier day's sheet.
